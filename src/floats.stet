@@ -1,0 +1,49 @@
+// The layout of a float's bits.
+//
+// The rest of the program handles a value as a Cell, which is its bits moved to the top of a 64-bit
+// word. The sign is then the highest bit at either precision, so one set of loops serves both. A
+// bit's position counts from the top: 0 is the sign, and the exponent and the fraction follow.
+
+pub type Cell = u64
+pub type FractionBits = Int where 0 <= it <= 52
+
+pub table Precision | bytes: Size | exponent_bits: Size | fraction_bits: FractionBits {
+  float32           | 4           | 8                   | 23
+  float64           | 8           | 11                  | 52
+}
+
+pub const sign_bit: u64 = 1 << 63
+
+pub fn Precision.bits(self) -> Size { 8 * @bytes }
+
+// The number of bits in the sign and the exponent, which are always kept.
+pub fn Precision.fraction_start(self) -> Size { 1 + @exponent_bits }
+
+// Returns the cell of this precision that's nearest to the number.
+pub fn Precision.cell(self, number: F64) -> Cell {
+  match self {
+    :float32 => u64(F32(number).bits()) << 32
+    :float64 => number.bits()
+  }
+}
+
+pub fn Precision.number(self, cell: Cell) -> F64 {
+  match self {
+    :float32 => F64(F32.from_bits(u32(cell >> 32)))
+    :float64 => F64.from_bits(cell)
+  }
+}
+
+pub fn Precision.largest(self) -> Cell {
+  match self {
+    :float32 => 0x7f7f_ffff_0000_0000
+    :float64 => 0x7fef_ffff_ffff_ffff
+  }
+}
+
+// Returns an integer that sorts as the float does. Both zeros have the rank 0, and infinities and
+// NaNs rank beyond every finite number.
+pub inline fn rank(cell: Cell) -> Int {
+  magnitude = Int(cell & ~sign_bit)
+  if cell >= sign_bit { -magnitude } else { magnitude }
+}
