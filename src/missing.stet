@@ -18,9 +18,11 @@ pub fn Missing.add_marker(edit self, marker: Cell) { @markers.push_unique(rank(m
 pub fn Missing.add_below(edit self, limit: Cell) { @lowest = max(@lowest, rank(limit)) }
 pub fn Missing.add_above(edit self, limit: Cell) { @highest = min(@highest, rank(limit)) }
 
-pub fn Missing.has(self, cell: Cell) -> Bool {
-  rank(cell) < @lowest or rank(cell) > @highest or @markers.has(rank(cell))
+pub inline fn Missing.is_out_of_range(self, cell: Cell) -> Bool {
+  (rank(cell) < @lowest) | (rank(cell) > @highest)
 }
+
+pub fn Missing.has(self, cell: Cell) -> Bool { @is_out_of_range(cell) or @markers.has(rank(cell)) }
 
 pub const all_ones = u64.max_value()
 
@@ -28,9 +30,8 @@ pub const all_ones = u64.max_value()
 pub simd fn Missing.mask_present(self, cells: [Cell], edit masks: [u64]) {
   require masks.size == cells.size
 
-  (lowest, highest) = (@lowest, @highest)
   for i, cell in cells {
-    masks[i] = if (rank(cell) < lowest) | (rank(cell) > highest) { 0 } else { all_ones }
+    masks[i] = if @is_out_of_range(cell) { 0 } else { all_ones }
   }
 
   for marker in @markers {
