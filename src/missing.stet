@@ -29,6 +29,9 @@ pub const all_ones = u64.max_value()
 // Sets each mask to 0 if its cell is missing, and otherwise to all ones.
 pub simd fn Missing.mask_present(self, cells: [Cell], edit masks: [u64]) {
   require masks.size == cells.size
+  claim every i in 0..cells.size {
+    masks[i] == if @has(cells[i]) { 0 } else { all_ones }
+  }
 
   for i, cell in cells {
     masks[i] = if @is_out_of_range(cell) { 0 } else { all_ones }

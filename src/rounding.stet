@@ -3,7 +3,7 @@
 // Floats of one sign are in the same order as their bits, and are evenly spaced between one power
 // of two and the next. So the nearest bit pattern is also the nearest value, and a carry out of the
 // fraction moves the exponent just as it should.
-import ./floats { Cell, FractionBits, Precision, rank }
+import ./floats { Cell, FractionBits, Precision, rank, sign_bit }
 import ./missing { Missing }
 
 // How many of a cell's lowest bits are rounded away. A float32's include the 32 that it doesn't
@@ -14,6 +14,19 @@ pub fn dropped_bits(precision: Precision, kept: FractionBits) -> Dropped {
   require kept <= precision.fraction_bits
 
   64 - precision.fraction_start() - kept
+}
+
+// The rule, by division: the multiple of the step that's closest, or the even one of two.
+spec fn nearest_multiple(bits: Int, step: Int) -> Int {
+  if step <= 0 { return bits }
+  (below, over) = (bits / step, bits % step)
+  goes_up = 2 * over > step or (2 * over == step and below % 2 == 1)
+  if goes_up { bits - over + step } else { bits - over }
+}
+
+spec fn is_rounding_of(rounded: Cell, cell: Cell, dropped: Dropped, missing: Missing) -> Bool {
+  near = nearest(cell, dropped)
+  rounded == if missing.has(cell) or missing.has(near) { cell } else { near }
 }
 
 // Adds just under half a step, or exactly half if the last kept bit is odd, and then truncates.
@@ -27,6 +40,8 @@ inline fn nearest(cell: Cell, dropped: Dropped) -> Cell {
 // largest numbers from becoming infinite.
 pub simd fn round_cells(cells: [Cell], dropped: Dropped, missing: Missing, edit rounded: [Cell]) {
   require rounded.size == cells.size
+  claim every i in 0..cells.size { is_rounding_of(rounded[i], cells[i], dropped, missing) }
+  claim every i in 0..cells.size { missing.has(rounded[i]) == missing.has(cells[i]) }
 
   for i, cell in cells {
     near = nearest(cell, dropped)
@@ -46,4 +61,30 @@ pub simd fn round_cells(cells: [Cell], dropped: Dropped, missing: Missing, edit 
       }
     }
   }
+}
+
+pub proof fn goes_to_nearest_even(cell: Cell, precision: Precision, kept: FractionBits) {
+  require kept <= precision.fraction_bits, cell & ~sign_bit <= precision.largest()
+
+  spec dropped = dropped_bits(precision, kept)
+  claim Int(nearest(cell, dropped)) == nearest_multiple(Int(cell), 1 << dropped) by {
+    cases dropped
+  }
+
+  claim (nearest(cell, dropped) >= sign_bit) == (cell >= sign_bit)
+}
+
+pub proof fn rounding_again_changes_nothing(
+  cell: Cell,
+  once: Cell,
+  twice: Cell,
+  dropped: Dropped,
+  missing: Missing,
+) {
+  require is_rounding_of(once, cell, dropped, missing),
+    is_rounding_of(twice, once, dropped, missing)
+
+  claim twice == once
+
+  prove nearest(nearest(cell, dropped), dropped) == nearest(cell, dropped) by bits
 }
