@@ -1,0 +1,49 @@
+// Makes a file in which the cells count up from 0, and every other byte is 0xee.
+fn counting_file(field: Field) -> List<u8> {
+  var file = List.filled(field.start, u8(0xee))
+  for slab in 0..field.slabs {
+    for i in 0..field.slab_cells {
+      number = F64(slab * field.slab_cells + i)
+      match field.precision {
+        :float32 => file.put_be32(F32(number).bits())
+        :float64 => file.put_be64(number.bits())
+      }
+    }
+
+    file.grow_by(field.slab_stride - field.slab_bytes(), 0xee)
+  }
+
+  file
+}
+
+fn spaced_field(precision: Precision, slab_cells: Size, slabs: Size) -> Field {
+  Field { precision, start: 12, slab_cells, slabs, slab_stride: slab_cells * precision.bytes + 4 }
+}
+
+test "any range of cells can be loaded, across slabs" {
+  field = spaced_field(each(Precision.all), 3, 4)
+  file = counting_file(field)
+  for first in 0..12 {
+    for count in 0..=12 - first {
+      var cells = List.filled(count, u64(0))
+      field.load(file, first, edit cells)
+      expect cells == List.filled_by(count, i => field.precision.cell(F64(first + i)))
+    }
+  }
+}
+
+test "editing blocks reaches every cell, and no other byte" {
+  (slab_cells, slabs) = each((5, 0), (1, 1), (4096, 2), (3001, 3), (1, 4097))
+  field = spaced_field(each(Precision.all), slab_cells, slabs)
+  var file = counting_file(field)
+  field.edit_blocks(edit file, (_, edit cells) => cells.fill(0))
+  expect file.count(byte => byte == 0) == field.cells() * field.precision.bytes
+
+  field.edit_blocks(edit file, (block, edit cells) => {
+    for i in 0..cells.size {
+      cells[i] |= field.precision.cell(F64(block * block_cells + i))
+    }
+  })
+
+  expect file == counting_file(field)
+}
