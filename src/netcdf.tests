@@ -1,0 +1,71 @@
+import ./samples { Sample, damage, mixed_file, netcdf_file }
+
+fn header_of(file: [u8]) -> Header { read_header(file, file.size) }
+
+fn numbers_of(file: [u8], variable: Variable) -> List<F64> {
+  field = variable.field else return []
+  var cells = List.filled(field.cells(), u64(0))
+  if cells.size > 0 { field.load(file, 0, edit cells) }
+  cells.map(cell => field.precision.number(cell))
+}
+
+test "the variables of each version are found" {
+  file = mixed_file(each(1, 2, 5))
+  header = header_of(file)
+  expect header.dimensions
+    == [Dimension { name: "time", length: 2 }, Dimension { name: "x", length: 3 }]
+  expect header.variables.map(variable => variable.name) == ["a", "x", "flag", "b"]
+  expect header.variables[0].attributes.get("units") == Value.text("K")
+  expect header.variables[0].attributes.get("_FillValue") == Value.numbers([5.0])
+  expect header.variables.map(variable => numbers_of(file, variable))
+    == [[1.0, 2.0, 3.0, 4.0, 5.0, 6.0], [0.1, 0.2, 0.3], [], [-1.5, -2.5]]
+}
+
+test "a streamed file's records are counted from its size" {
+  var file = mixed_file()
+  file.store_be32(4, u32.max_value())
+  expect header_of(file).records == 2
+  expect header_of(file[..file.size - 1]).records == 1
+}
+
+test "a file may have no records yet" {
+  file = netcdf_file([("time", 0)], [Sample { name: "a", dimensions: [0], numbers: [] }])
+  expect header_of(file).variables[0].field?.cells() == 0
+}
+
+test "a lone record variable isn't padded" {
+  flag = Sample { name: "flag", dimensions: [0], numbers: [1.0, 2.0, 3.0], precision: none }
+  expect header_of(netcdf_file([("time", 0)], [flag], records: 3)).records == 3
+}
+
+test "attributes of each kind are read as numbers" {
+  for kind in [Kind.byte, :short, :int, :int64] {
+    expect to_value(kind, List.filled(2 * kind.bytes, u8(255))) == :numbers([-1.0, -1.0])
+  }
+
+  for kind in [Kind.ubyte, :ushort, :uint, :uint64] {
+    expect to_value(kind, List.filled(kind.bytes - 1, u8(0)) + [200]) == :numbers([200.0])
+  }
+
+  expect to_value(:float, [0xbf, 0xc0, 0, 0]) == :numbers([-1.5])
+  expect to_value(:char, ['l', 'a', 't', 0]) == :text("lat")
+}
+
+test "other files are refused, each for its reason" {
+  expect header_of("") fails Problem.not_netcdf
+  expect header_of(['C', 'D', 'F', 3]) fails Problem.not_netcdf
+  expect header_of([0x89, 'H', 'D', 'F', 13, 10, 26, 10]) fails Problem.netcdf4
+  file = mixed_file()
+  for size in 4..file.size { expect header_of(file[..size]) fails Problem.cut_short }
+}
+
+test "variables that overlap are refused" {
+  short = Sample { name: "short", dimensions: [0], numbers: [1.0] }
+  expect header_of(netcdf_file([("x", 2)], [short, short])) fails Problem.bad_header
+}
+
+test "whatever a damaged header lists can be loaded" (position: u16, new_byte: u8?, is_wide: Bool) {
+  file = damage(mixed_file(if is_wide { 5 } else { 1 }), position, new_byte)
+  header = header_of(file) catch _ { return }
+  for variable in header.variables { _ = numbers_of(file, variable) }
+}

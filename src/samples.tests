@@ -1,0 +1,155 @@
+// Writes small NetCDF files for the tests. It shares no code with the reader.
+import ./floats { Precision }
+import ./netcdf { Value }
+
+pub data Sample {
+  name: Text,
+  dimensions: List<Int>,
+  numbers: List<F64>,
+  precision: Precision? = :float32,  // With none, they're written as 16-bit integers.
+  attributes: List<(Text, Value)> = [],
+}
+
+// A dimension of length 0 is the unlimited one.
+pub fn netcdf_file(
+  dimensions: [(Text, Int)],
+  samples: [Sample],
+  records: Int = 0,
+  version: u8 = 1,
+) -> List<u8> {
+  header_size = header(dimensions, samples, records, version, List.filled(samples.size, 0)).size
+  var body = List<u8>(), starts = List.filled(samples.size, 0)
+  in_records =
+    samples.map(sample => sample.dimensions.first() is some(id) and dimensions[id].1 == 0)
+  for i, sample in samples {
+    if in_records[i] { continue }
+    starts[i] = header_size + body.size
+    put_numbers(edit body, sample.precision, sample.numbers)
+    pad(edit body)
+  }
+
+  for record in 0..records {
+    for i, sample in samples {
+      if not in_records[i] { continue }
+      if record == 0 { starts[i] = header_size + body.size }
+      slab = sample.numbers.size / records
+      put_numbers(edit body, sample.precision, sample.numbers[record * slab..][..slab])
+      if in_records.count(it => it) > 1 { pad(edit body) }
+    }
+  }
+
+  header(dimensions, samples, records, version, starts) + body
+}
+
+fn header(
+  dimensions: [(Text, Int)],
+  samples: [Sample],
+  records: Int,
+  version: u8,
+  starts: [Int],
+) -> List<u8> {
+  var out = Writer { bytes: ['C', 'D', 'F', version], is_wide: version == 5 }
+  out.count(records)
+  out.list(10, dimensions.size)
+  for (name, length) in dimensions {
+    out.text(name)
+    out.count(length)
+  }
+
+  out.attributes([("title", :text("sample"))])
+  out.list(11, samples.size)
+  for i, sample in samples {
+    out.text(sample.name)
+    out.count(sample.dimensions.size)
+    for id in sample.dimensions { out.count(id) }
+    out.attributes(sample.attributes)
+    out.bytes.put_be32(match sample.precision {
+      none => 3
+      some(:float32) => 5
+      some(:float64) => 6
+    })
+
+    out.count(0)
+    if version == 1 {
+      out.bytes.put_be32(u32(starts[i]))
+    } else {
+      out.bytes.put_be64(u64(starts[i]))
+    }
+  }
+
+  out.bytes
+}
+
+type Writer { bytes: List<u8>, is_wide: Bool }
+
+fn Writer.count(edit self, n: Int) {
+  if @is_wide { @bytes.put_be64(u64(n)) } else { @bytes.put_be32(u32(n)) }
+}
+
+fn Writer.list(edit self, tag: u32, size: Int) {
+  @bytes.put_be32(if size == 0 { 0 } else { tag })
+  @count(size)
+}
+
+fn Writer.text(edit self, text: Str) {
+  @count(text.size)
+  @bytes.extend(text)
+  pad(edit @bytes)
+}
+
+fn Writer.attributes(edit self, attributes: [(Text, Value)]) {
+  @list(12, attributes.size)
+  for (name, value) in attributes {
+    @text(name)
+    match value {
+      :text(text) => {
+        @bytes.put_be32(2)
+        @text(text)
+      }
+      :numbers(numbers) => {
+        @bytes.put_be32(6)
+        @count(numbers.size)
+        put_numbers(edit @bytes, :float64, numbers)
+      }
+    }
+  }
+}
+
+fn put_numbers(edit bytes: List<u8>, precision: Precision?, numbers: [F64]) {
+  for number in numbers {
+    match precision {
+      none => bytes.put_be16(u16.wrap(number.to_int() else panic("not a whole number")))
+      some(:float32) => bytes.put_be32(F32(number).bits())
+      some(:float64) => bytes.put_be64(number.bits())
+    }
+  }
+}
+
+fn pad(edit bytes: List<u8>) { bytes.grow_to(bytes.size.round_up(4), 0) }
+
+// A file with fixed and record variables, of both precisions and of integers.
+pub fn mixed_file(version: u8 = 1) -> List<u8> {
+  netcdf_file(
+    [("time", 0), ("x", 3)],
+    [
+      Sample {
+        name: "a",
+        dimensions: [0, 1],
+        numbers: [1.0, 2.0, 3.0, 4.0, 5.0, 6.0],
+        attributes: [("units", :text("K")), ("_FillValue", :numbers([5.0]))],
+      },
+      Sample { name: "x", dimensions: [1], numbers: [0.1, 0.2, 0.3], precision: :float64 },
+      Sample { name: "flag", dimensions: [0], numbers: [7.0, 8.0], precision: none },
+      Sample { name: "b", dimensions: [0], numbers: [-1.5, -2.5], precision: :float64 },
+    ],
+    records: 2,
+    version: version,
+  )
+}
+
+// Returns the bytes with one of them replaced, or cut off at that one.
+pub fn damage(take bytes: List<u8>, position: u16, new_byte: u8?) -> List<u8> {
+  index = Int(position) % bytes.size
+  if new_byte is some(byte) { bytes[index] = byte } else { bytes.truncate(index) }
+  bytes
+}
