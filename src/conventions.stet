@@ -1,0 +1,61 @@
+// What a variable's attributes mean, by the NetCDF and CF conventions.
+import ./floats { Cell, Precision }
+import ./missing { Missing }
+import ./netcdf { Header, Variable }
+
+// NetCDF puts this in cells that were never written, unless the variable has its own _FillValue.
+const default_fill = 9.9692099683868690e36
+
+pub fn missing_cells(variable: Variable, precision: Precision) -> Missing {
+  var missing = Missing.new(precision)
+  fills = cells_in(variable, "_FillValue", precision)
+  if not variable.attributes.has("_FillValue") { missing.add_marker(precision.cell(default_fill)) }
+  for marker in fills + cells_in(variable, "missing_value", precision) {
+    missing.add_marker(marker)
+  }
+
+  for limit in cells_in(variable, "valid_min", precision) { missing.add_below(limit) }
+  for limit in cells_in(variable, "valid_max", precision) { missing.add_above(limit) }
+  if cells_in(variable, "valid_range", precision) is [low, high] {
+    missing.add_below(low)
+    missing.add_above(high)
+  }
+
+  missing
+}
+
+// Returns an attribute's numbers at the variable's own precision, since real files often give them
+// as another type, or even as text. NaNs are left out, as they're missing anyway and limit nothing.
+fn cells_in(variable: Variable, attribute: Str, precision: Precision) -> List<Cell> {
+  value = variable.attributes.get(attribute) else return []
+  numbers = match value {
+    :numbers(given) => given
+    :text(text) => text.words().filter_map(word => word.to_float())
+  }
+
+  numbers.filter(number => not number.is_nan()).map(number => precision.cell(number))
+}
+
+// The attributes that name the variables which say where another one's cells are.
+const grid_attributes: List<Text> = [
+  "coordinates", "bounds", "climatology", "formula_terms", "cell_measures",
+]
+
+// Returns the names of the variables that describe the grid. Rounding one would move the cells.
+pub fn grid_names(header: Header) -> Set<Text> {
+  var names = Set<Text>()
+  for variable in header.variables {
+    if variable.dimensions is [id] and header.dimensions[id].name == variable.name {
+      names.add(variable.name)
+    }
+
+    for attribute in grid_attributes {
+      // A label, as in "area: areacella", matches no variable because of its colon.
+      if variable.attributes.get(attribute) is some(:text(text)) {
+        for word in text.words() { names.add(word) }
+      }
+    }
+  }
+
+  names
+}
