@@ -1,4 +1,5 @@
 // Writes small NetCDF files for the tests. It shares no code with the reader.
+import random
 import ./floats { Precision }
 import ./netcdf { Value }
 
@@ -152,4 +153,14 @@ pub fn damage(take bytes: List<u8>, position: u16, new_byte: u8?) -> List<u8> {
   index = Int(position) % bytes.size
   if new_byte is some(byte) { bytes[index] = byte } else { bytes.truncate(index) }
   bytes
+}
+
+// Returns numbers from 1 to 2 whose first `real_bits` fraction bits change only every 50 cells, and
+// whose others are noise.
+pub fn signal_and_noise(count: Size, real_bits: Int, seed: Int = 1) -> List<F64> {
+  var rng = random.new(seed), level = 0
+  List.filled_by(count, i => {
+    if i % 50 == 0 { level = rng.below(1 << real_bits) }
+    1.0 + (F64(level) + 0.999_999 * rng.float()) / F64(1 << real_bits)
+  })
 }

@@ -1,0 +1,141 @@
+// Measures each variable of a file, and decides how many fraction bits it keeps.
+import ./conventions
+import ./cut { Share }
+import ./field { Field }
+import ./floats { FractionBits }
+import ./information { Information, Profile }
+import ./missing { Missing }
+import ./netcdf { Dimension, Header }
+import ./pairs { Axis }
+
+pub data Request {
+  share: Share,
+  along: Text? = none,               // the dimension to pair cells along, where a variable has it
+  widths: Map<Text, Width> = Map(),  // variables whose width the user has chosen
+}
+
+pub type Width = all | bits(FractionBits)
+
+pub type Mistake = no_dimension(Text) | no_variable(Text) | too_wide(Text)
+
+Mistake is Shown {
+  fn text(self) -> LogLine {
+    match self {
+      :no_dimension(name) => "--along: the file has no dimension {name}"
+      :no_variable(name) => "--keep: the file has no float variable {name}"
+      :too_wide(name) => "--keep: {name} doesn't have that many fraction bits"
+    }
+  }
+}
+
+// What's to be done with one variable that holds floats.
+pub data Plan {
+  name: Text,
+  shape: List<Dimension>,
+  field: Field,
+  missing: Missing,
+  evidence: Evidence,
+  reason: Reason,
+  kept: FractionBits,
+}
+
+pub data Evidence { missing_cells: Int, pairs: Int, along: Text?, profile: Profile }
+
+// The last three leave a variable exact.
+pub type Reason = share | chosen | grid | constant | too_few_pairs
+
+// With this many pairs, a hundredth of a bit can be told from chance. If fewer show no information,
+// that doesn't mean that the variable is noise.
+const pairs_to_find_noise = 1000
+
+// Returns the plans in the header's order.
+pub fn make_plans(file: [u8], header: Header, request: Request) -> List<Plan> {
+  check(header, request)
+  grid = conventions.grid_names(header)
+  var plans = List<Plan>()
+  for variable in header.variables {
+    field = variable.field else continue
+    shape = variable.dimensions.map(id => header.dimensions[id])
+    missing = conventions.missing_cells(variable, field.precision)
+    evidence = measure(file, field, missing, shape, request.along)
+    (reason, kept) = if request.widths.get(variable.name) is some(width) {
+      (Reason.chosen, width.fraction_bits(field))
+    } else if reason_to_leave_exact(evidence, grid.has(variable.name)) is some(why) {
+      (why, field.precision.fraction_bits)
+    } else {
+      (
+        Reason.share,
+        cut.fewest_fraction_bits(
+          evidence.information(),
+          field.precision.fraction_start(),
+          request.share,
+        ),
+      )
+    }
+
+    plans.push(Plan { name: variable.name, shape, field, missing, evidence, reason, kept })
+  }
+
+  plans
+}
+
+fn check(header: Header, request: Request) {
+  if request.along is some(name)
+      and not header.dimensions.any(dimension => dimension.name == name) {
+    fail Mistake.no_dimension(name)
+  }
+
+  for name, width in request.widths {
+    fields = header.variables
+      .filter(variable => variable.name == name)
+      .filter_map(variable => variable.field)
+    if fields.is_empty() { fail Mistake.no_variable(name) }
+    if fields.any(field => width.fraction_bits(field) > field.precision.fraction_bits) {
+      fail Mistake.too_wide(name)
+    }
+  }
+}
+
+fn Width.fraction_bits(self, field: Field) -> FractionBits {
+  match self {
+    :all => field.precision.fraction_bits
+    :bits(count) => count
+  }
+}
+
+fn measure(
+  file: [u8],
+  field: Field,
+  missing: Missing,
+  shape: [Dimension],
+  along: Text?,
+) -> Evidence {
+  chosen = if field.cells() == 0 { none } else { choose_dimension(shape, along) }
+  var axis = Axis { stride: 1, length: 1 }  // With no dimension, no cell has a neighbor.
+  if chosen is some(position) {
+    axis.length = shape[position].length
+    for faster in shape[position + 1..] { axis.stride *= faster.length }
+  }
+
+  tally = pairs.tally(file, field, missing, axis)
+  Evidence {
+    missing_cells: tally.missing_cells,
+    pairs: tally.pairs,
+    along: chosen.map(position => shape[position].name),
+    profile: information.profile(tally, field.precision),
+  }
+}
+
+fn choose_dimension(shape: [Dimension], along: Text?) -> Int? {
+  shape.find_last_where(dimension => along == dimension.name)
+    else shape.find_last_where(dimension => dimension.length > 1)
+}
+
+pub fn Evidence.information(self) -> List<Information> { @profile.bits.map(bit => bit.real) }
+
+fn reason_to_leave_exact(evidence: Evidence, is_grid: Bool) -> Reason? {
+  if is_grid { return :grid }
+  if evidence.profile.bits.any(bit => bit.real > 0) { return none }
+  if evidence.pairs > 0 and not evidence.profile.bits.any(bit => bit.varies) { return :constant }
+  if evidence.pairs < pairs_to_find_noise { :too_few_pairs } else { none }
+}

@@ -1,0 +1,87 @@
+import ./floats { Precision }
+import ./samples { Sample, mixed_file, netcdf_file, signal_and_noise }
+
+const usual = Request { share: Share { millionths: 990_000 } }
+
+fn plans_for(file: [u8], request: Request = usual) -> List<Plan> {
+  make_plans(file, netcdf.read_header(file, file.size), request)
+}
+
+fn outcome(
+  numbers: [F64],
+  precision: Precision = :float32,
+  request: Request = usual,
+) -> (Reason, Int) {
+  sample = Sample {
+    name: "a",
+    dimensions: [0, 1],
+    numbers,
+    precision,
+    attributes: [("_FillValue", :numbers([-999.0]))],
+  }
+
+  plan = plans_for(netcdf_file([("x", numbers.size), ("z", 1)], [sample]), request)[0]
+  (plan.reason, plan.kept)
+}
+
+test "the cut falls where the noise starts" {
+  real_bits = each(0, 1, 5, 12)
+  expect outcome(signal_and_noise(3000, real_bits), each(Precision.all)) == (:share, real_bits)
+}
+
+test "a smaller share keeps fewer bits" {
+  half = Request { share: Share { millionths: 450_000 } }
+  expect outcome(signal_and_noise(3000, 10), request: half) == (:share, 5)
+}
+
+test "a coastline isn't information" {
+  var numbers = signal_and_noise(3000, 0)
+  numbers[500..1500].fill(each(-999.0, F64.nan()))
+  expect outcome(numbers) == (:share, 0)
+}
+
+test "a variable with nothing to measure is left exact" {
+  expect outcome(List.filled(2000, 273.15)) == (:constant, 23)
+  expect outcome(List.filled(2000, -999.0)) == (:too_few_pairs, 23)
+  expect outcome([273.15], :float64) == (:too_few_pairs, 52)
+  expect outcome(signal_and_noise(1000, 0)) == (:too_few_pairs, 23)
+  expect outcome(signal_and_noise(1001, 0)) == (:share, 0)
+}
+
+test "cells are paired along the last dimension, or the one that's asked for" {
+  // Each column is smooth, and has nothing to do with the next.
+  columns = List.filled_by(4, seed => signal_and_noise(1000, 20, seed))
+  numbers = List.filled_by(4000, i => columns[i % 4][i / 4])
+  file = netcdf_file(
+    [("time", 0), ("x", 4), ("y", 2)],
+    [Sample { name: "a", dimensions: [0, 1], numbers }],
+    records: 1000,
+  )
+  (along, used, count): (Text?, Text, Int) =
+    each((none, "x", 3000), ("y", "x", 3000), ("time", "time", 3996))
+  evidence = plans_for(file, Request { ..usual, along })[0].evidence
+  expect evidence.along == used and evidence.pairs == count
+  expect (evidence.profile.bits[9].real > 500_000_000) == (used == "time")
+}
+
+test "the grid is left exact, unless the user chooses a width" {
+  expect plans_for(mixed_file()).map(plan => (plan.reason, plan.kept))
+    == [(:too_few_pairs, 23), (:grid, 52), (:too_few_pairs, 52)]
+  widths: Map<Text, Width> = Map.of_pairs([("a", Width.bits(3)), ("x", :bits(40)), ("b", :all)])
+  expect plans_for(mixed_file(), Request { ..usual, widths }).map(plan => (plan.reason, plan.kept))
+    == [(:chosen, 3), (:chosen, 40), (:chosen, 52)]
+}
+
+test "a request that doesn't fit the file is refused" {
+  file = mixed_file()
+  expect plans_for(file, Request { ..usual, along: "z" }) fails Mistake.no_dimension("z")
+  expect plans_for(file, Request {
+    ..usual,
+    widths: Map.of_pairs([("flag", Width.all)]),
+  }) fails Mistake.no_variable("flag")
+
+  expect plans_for(file, Request {
+    ..usual,
+    widths: Map.of_pairs([("a", Width.bits(24))]),
+  }) fails Mistake.too_wide("a")
+}
