@@ -1,0 +1,65 @@
+import ./field { Field }
+import ./information { Profile }
+import ./missing { Missing }
+import ./netcdf { Dimension }
+import ./plan { Evidence }
+
+const share = Share { millionths: 990_000 }
+
+fn example() -> Plan {
+  var bits = List.filled_by(32, position => Bit { real: 0, varies: position >= 8 })
+  for i, real in [1_000_000_000, 500_000_000, 20_000_000, 5_000] { bits[8 + i].real = real }
+  Plan {
+    name: "tas",
+    shape: [Dimension { name: "lat", length: 50 }, Dimension { name: "lon", length: 100 }],
+    field: Field { precision: :float32, start: 0, slab_cells: 5000, slabs: 1, slab_stride: 20_000 },
+    missing: Missing.new(:float32),
+    evidence: Evidence {
+      missing_cells: 7,
+      pairs: 4940,
+      along: "lon",
+      profile: Profile { chance: 1_897_000, bits },
+    },
+    reason: :share,
+    kept: 2,
+  }
+}
+
+test "a whole chart" {
+  expect draw(example(), share) == """
+    tas: float32, lat 50 × lon 100
+      Cells: 5,000. Missing: 7. Pairs of neighbors along lon: 4,940.
+                      bits of information, less 0.001897 for chance  share so far
+      sign            never changes
+      exponent 1-7    never changes
+      exponent 8      1.000000 ████████████████████████████████████      65.7892%
+      fraction 1      0.500000 ██████████████████                        98.6838%
+      fraction 2      0.020000 ▊                                         99.9996%
+      ─────────── cut ───────────────────────────────────────────────────────────
+      fraction 3      0.000005 ▏                                        100.0000%
+      fraction 4-23   no better than chance
+      Keeps 2 of 23 fraction bits, the fewest that reach 99% of the information.
+
+    """
+}
+
+test "the cut splits a run of noise, and is drawn at either end" {
+  expect draw(Plan { ..example(), reason: :chosen, kept: 10 }, share)
+    .contains("4-10   no better than chance\n  ───")
+  expect draw(Plan { ..example(), reason: :chosen, kept: each(0, 23) }, share).count(" cut ") == 1
+}
+
+test "a variable that isn't cut says why" {
+  expect draw(Plan { ..example(), reason: :grid, shape: [] }, share)
+    == "tas: float32\n  Left exact, since it describes the grid.\n"
+  expect draw(Plan { ..example(), reason: :constant }, share).ends_with("it never changes.\n")
+  expect draw(Plan { ..example(), reason: :too_few_pairs }, share).contains("too few pairs")
+
+  var noise = example()
+  for edit bit in noise.evidence.profile.bits { bit.real = 0 }
+  expect draw(noise, share).ends_with("since no bit does better than chance.\n")
+}
+
+test "a name can't send control codes to the terminal" {
+  expect not draw(Plan { ..example(), name: "a\u{1b}[2J" }, share).has(0x1b)
+}
