@@ -16,6 +16,18 @@ pub data Request {
 
 pub type Width = all | bits(FractionBits)
 
+pub Width is FromText {
+  fn read(text: Str) -> Width? {
+    if text == "all" { :all } else { :bits(try FractionBits.of(try text.parse_digits(10))) }
+  }
+}
+
+Width is Shown {
+  fn text(self) -> Text {
+    if self is :bits(count) { "{count}" } else { "all" }
+  }
+}
+
 pub type Mistake = no_dimension(Text) | no_variable(Text) | too_wide(Text)
 
 Mistake is Shown {
