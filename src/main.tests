@@ -1,5 +1,7 @@
 // These tests run the real main on a simulated machine.
-import server/scenarios { CommandResult, run_command }
+import server/scenarios { CommandResult, check_all_or_nothing, read_file_bytes, run_command }
+import ./floats { Precision }
+import ./netcdf { Value }
 import ./samples { Sample, mixed_file, netcdf_file, signal_and_noise }
 
 fn with_tool(scene: fn()) {
@@ -27,6 +29,55 @@ test "measure charts each variable's cut" with scenarios {
     expect run_command("measure mixed.nc").stdout.count("Left exact") == 3
     expect run_command("measure flag.nc") == CommandResult { stdout: "No variable holds floats.\n" }
   })
+}
+
+// Has a fixed variable and a record variable to round, among others that have to stay as they are.
+fn small_file(numbers: [F64], precision: Precision) -> List<u8> {
+  attributes: List<(Text, Value)> = [("_FillValue", :numbers([-999.9]))]
+  netcdf_file(
+    [("time", 0), ("x", 2), ("y", 4)],
+    [
+      Sample { name: "fixed", dimensions: [2], numbers, precision, attributes },
+      Sample { name: "x", dimensions: [1], numbers: [0.1, 0.2], precision },
+      Sample { name: "flag", dimensions: [0], numbers: [1.0, 3.0], precision: none },
+      Sample { name: "moving", dimensions: [0, 1], numbers, precision, attributes },
+    ],
+    records: 2,
+  )
+}
+
+const three_bits = "--keep fixed=3 --keep moving=3"
+
+test "round changes the values, and nothing else in the file" with scenarios {
+  precision = each(Precision.all)
+  with_tool(() => {
+    original = small_file([8.5, -999.9, -9.5, 12.3], precision)
+    scenarios.write_file("in.nc", original)
+    expect run_command("round in.nc out.nc {three_bits}")
+      == run_command("measure in.nc {three_bits}")
+    expect read_file_bytes("out.nc") == small_file([8.0, -999.9, -10.0, 12.0], precision)
+    expect read_file_bytes("in.nc") == original
+  })
+}
+
+test "rounding again at the width that was measured changes nothing" with scenarios {
+  with_tool(() => {
+    expect run_command("round wave.nc once.nc").exit_code == 0
+    expect run_command("round once.nc twice.nc --keep wave=5").exit_code == 0
+    expect read_file_bytes("once.nc") != read_file_bytes("wave.nc")
+    expect read_file_bytes("twice.nc") == read_file_bytes("once.nc")
+  })
+}
+
+test "the input is never replaced" with scenarios {
+  with_tool(() => {
+    expect run_command("round wave.nc ./wave.nc")
+      == refusal(2, "the output would replace the input")
+  })
+}
+
+test "whatever fails, the output is whole or isn't there" with scenarios {
+  with_tool(() => check_all_or_nothing("round mixed.nc out.nc --keep a=1"))
 }
 
 test "each kind of failure has its exit code" with scenarios {

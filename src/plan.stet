@@ -1,12 +1,13 @@
 // Measures each variable of a file, and decides how many fraction bits it keeps.
 import ./conventions
 import ./cut { Share }
-import ./field { Field }
+import ./field { Field, block_cells }
 import ./floats { FractionBits }
 import ./information { Information, Profile }
 import ./missing { Missing }
 import ./netcdf { Dimension, Header }
 import ./pairs { Axis }
+import ./rounding
 
 pub data Request {
   share: Share,
@@ -150,4 +151,15 @@ fn reason_to_leave_exact(evidence: Evidence, is_grid: Bool) -> Reason? {
   if evidence.profile.bits.any(bit => bit.real > 0) { return none }
   if evidence.pairs > 0 and not evidence.profile.bits.any(bit => bit.varies) { return :constant }
   if evidence.pairs < pairs_to_find_noise { :too_few_pairs } else { none }
+}
+
+// Rounds the variable's cells where they lie in the file.
+pub fn Plan.round(self, edit file: [u8]) {
+  if @kept == @field.precision.fraction_bits { return }
+  dropped = rounding.dropped_bits(@field.precision, @kept)
+  @field.edit_blocks(edit file, (_, edit cells) => {
+    var rounded = [u64(0); block_cells]
+    rounding.round_cells(cells, dropped, @missing, edit rounded[..cells.size])
+    cells.copy_from(rounded[..cells.size])
+  })
 }

@@ -9,3 +9,7 @@ test "$(grep -c 'the fewest that reach 99%' charts)" = 4
 test "$(grep -c 'describes the grid' charts)" = 3
 
 "$PROGRAM" --help | grep -q usage
+
+"$PROGRAM" round sample.nc rounded.nc > round_charts
+cmp charts round_charts
+test "$(wc -c < rounded.nc)" = "$(wc -c < sample.nc)"
