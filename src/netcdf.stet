@@ -57,6 +57,28 @@ pub fn read_header(start: [u8], file_size: Size) -> Header {
   reader.header(file_size) catch cursor.Error(_) { fail Problem.cut_short }
 }
 
+pub fn Header.fields(self) -> List<Field> { @variables.filter_map(variable => variable.field) }
+
+// Visits the offset and the size of each slab of floats, in the file's order.
+pub fn Header.each_slab(self, visit: fn(Size, Size)) {
+  var in_records = List<Field>()
+  for variable in @variables {
+    field = variable.field else continue
+    if variable.has_records {
+      in_records.push(field)
+    } else {
+      visit(field.start, field.slab_bytes())
+    }
+  }
+
+  if in_records.is_empty() { return }  // Nothing limits the count of records that hold nothing.
+  for record in 0..@records {
+    for field in in_records {
+      visit(field.start + record * field.slab_stride, field.slab_bytes())
+    }
+  }
+}
+
 type Reader { input: Cursor, version: u8 }
 
 // A variable as the header lists it, before the number and the size of the records are known.
