@@ -1,9 +1,10 @@
 // The keepbits command. Only this module reads and writes files.
 import cli
 import io
+import ./archive
 import ./chart
 import ./cut { Share }
-import ./netcdf
+import ./netcdf { Header }
 import ./plan { Plan, Request, Width }
 
 // Finds the bits of a NetCDF file's floats that carry real information, and keeps only those.
@@ -11,6 +12,8 @@ type Command =
   | measure(input: cli.File, Options)  // chart each variable's information and its cut
   // write a NetCDF file with the noise rounded away
   | round(input: cli.File, output: cli.File, Options)
+  | pack(input: cli.File, output: cli.File, Options)  // round, and pack what remains by bit plane
+  | unpack(input: cli.File, output: cli.File)  // turn a packed file into the rounded NetCDF file
 
 data Options {
   // how much of the information to keep, as 0.99 or 99%
@@ -32,6 +35,7 @@ fn main() -> u8 {
   run(command) catch e {
     return match e {
       netcdf.Problem(problem) => io.report(1, "keepbits: can't use the input: {problem.message}")
+      archive.Problem(problem) => io.report(1, "keepbits: can't use the input: {problem.message}")
       plan.Mistake(mistake) => io.report(2, "keepbits: {mistake}")
       SameFile(_) => io.report(2, "keepbits: the output would replace the input")
       io.Error(error) => io.report(3, "keepbits: {error}")
@@ -43,31 +47,59 @@ fn main() -> u8 {
 
 fn run(command: Command) {
   match command {
-    :measure(input, options) => print_charts(plans_for(io.read(input.path()), options), options)
-    :round(input, output, options) => {
-      var file = read_apart(input.path(), output.path())
-      plans = plans_for(file, options)
-      for one in plans { one.round(edit file) }
-      io.save(output.path(), file)
-      print_charts(plans, options)
-    }
+    :measure(input, options) => measure(input.path(), options)
+    :round(input, output, options) => round(input.path(), output.path(), options)
+    :pack(input, output, options) => pack(input.path(), output.path(), options)
+    :unpack(input, output) => unpack(input.path(), output.path())
   }
 }
 
+fn measure(input: Path, options: Options) {
+  file = io.read(input)
+  print_charts(plans_for(file, netcdf.read_header(file, file.size), options), options)
+}
+
+fn round(input: Path, output: Path, options: Options) {
+  var file = read_unless_output(input, output)
+  plans = plans_for(file, netcdf.read_header(file, file.size), options)
+  for one in plans { one.round(edit file) }
+  io.save(output, file)
+  print_charts(plans, options)
+}
+
+fn pack(input: Path, output: Path, options: Options) {
+  var file = read_unless_output(input, output)
+  header = netcdf.read_header(file, file.size)
+  plans = plans_for(file, header, options)
+  for one in plans { one.round(edit file) }
+  packed = archive.pack(file, header, plans.map(one => one.kept))
+  io.save(output, packed)
+
+  print_charts(plans, options)
+  percent = (100.0 * F64(packed.size) / F64(file.size)).to_fixed(1)
+  Console.print(
+    "\nPacked {file.size.with_commas()} bytes into {packed.size.with_commas()} ({percent}%)."
+  )
+}
+
+fn unpack(input: Path, output: Path) {
+  io.save(output, archive.unpack(read_unless_output(input, output)))
+}
+
 // Rounding can't be undone, so the input is never replaced.
-fn read_apart(input: Path, output: Path) -> List<u8> {
+fn read_unless_output(input: Path, output: Path) -> List<u8> {
   if io.is_same_file(input, output) { fail SameFile {} }
   io.read(input)
 }
 
-fn plans_for(file: [u8], options: Options) -> List<Plan> {
+fn plans_for(file: [u8], header: Header, options: Options) -> List<Plan> {
   request = Request {
     share: options.share,
     along: options.along,
     widths: Map.of_pairs(options.keep),
   }
 
-  plan.make_plans(file, netcdf.read_header(file, file.size), request)
+  plan.make_plans(file, header, request)
 }
 
 fn print_charts(plans: [Plan], options: Options) {

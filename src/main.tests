@@ -69,15 +69,39 @@ test "rounding again at the width that was measured changes nothing" with scenar
   })
 }
 
-test "the input is never replaced" with scenarios {
+test "pack and unpack give the same file as round" with scenarios {
+  arguments =
+    each("wave.nc out", "wave.nc out --share 50%", "mixed.nc out --keep a=0", "flag.nc out")
   with_tool(() => {
-    expect run_command("round wave.nc ./wave.nc")
+    expect run_command("pack {arguments}").stdout.contains("\nPacked ")
+    expect run_command("unpack out unpacked.nc") == CommandResult {}
+    expect run_command("round {arguments}").exit_code == 0
+    expect read_file_bytes("unpacked.nc") == read_file_bytes("out")
+  })
+}
+
+test "a damaged packed file is refused, and nothing is written" with scenarios {
+  with_tool(() => {
+    expect run_command("pack wave.nc packed").exit_code == 0
+    packed = read_file_bytes("packed") else panic("pack wrote nothing")
+    scenarios.write_file("packed", packed[..packed.size - 1])
+    expect run_command("unpack packed out.nc")
+      == refusal(1, "can't use the input: it's damaged or incomplete")
+    expect read_file_bytes("out.nc") is none
+  })
+}
+
+test "the input is never replaced" with scenarios {
+  command = each("round", "pack", "unpack")
+  with_tool(() => {
+    expect run_command("{command} wave.nc ./wave.nc")
       == refusal(2, "the output would replace the input")
   })
 }
 
 test "whatever fails, the output is whole or isn't there" with scenarios {
-  with_tool(() => check_all_or_nothing("round mixed.nc out.nc --keep a=1"))
+  command = each("round", "pack")
+  with_tool(() => check_all_or_nothing("{command} mixed.nc out.nc --keep a=1"))
 }
 
 test "each kind of failure has its exit code" with scenarios {

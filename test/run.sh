@@ -13,3 +13,8 @@ test "$(grep -c 'describes the grid' charts)" = 3
 "$PROGRAM" round sample.nc rounded.nc > round_charts
 cmp charts round_charts
 test "$(wc -c < rounded.nc)" = "$(wc -c < sample.nc)"
+
+"$PROGRAM" pack sample.nc sample.kb > /dev/null
+"$PROGRAM" unpack sample.kb unpacked.nc
+cmp rounded.nc unpacked.nc
+test "$(wc -c < sample.kb)" -lt "$(($(wc -c < sample.nc) / 6))"
