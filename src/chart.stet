@@ -50,7 +50,8 @@ fn bars(plan: Plan) -> Text {
   precision = plan.field.precision
   profile = plan.evidence.profile
   cut_at = precision.fraction_start() + plan.kept
-  var out = "  {"".pad_end(15)} bits of information, less {in_bits(profile.chance)} for chance  share so far\n"
+  heading = "information, less {in_bits(profile.chance, 9)} for chance"
+  var out = "  {"bit".pad_end(15)} {heading.pad_end(46)} share so far\n"
 
   var start = 0
   while start < profile.bits.size {
@@ -102,7 +103,8 @@ fn row(all: [Information], position: Size, bit: Bit) -> Text {
   // This rounds down, so that a share which falls just short never looks as if it were enough.
   millionths = cut.total(all[..position + 1]) * cut.whole / cut.total(all)
   percent = "{millionths / 10_000}.{(millionths % 10_000).zero_pad(4)}%"
-  "{in_bits(bit.real)} {bar(bit.real)} {percent.pad_start(13)}"
+  amount = if bit.real < one_bit / 1_000_000 { "< 1e-6  " } else { in_bits(bit.real, 6) }
+  "{amount} {bar(bit.real)} {percent.pad_start(13)}"
 }
 
 // Any information at all gets a visible bar.
@@ -111,7 +113,9 @@ fn bar(amount: Information) -> Text {
   "█".repeat(length / 8) + eighths[length % 8] + " ".repeat(bar_width - length.ceil_div(8))
 }
 
-fn in_bits(amount: Information) -> Text { (F64(amount) / F64(one_bit)).to_fixed(6) }
+fn in_bits(amount: Information, places: u8) -> Text {
+  (F64(amount) / F64(one_bit)).to_fixed(places)
+}
 
 // Names come from the file, and mustn't be able to control the terminal.
 fn safe(name: Str) -> Text { printf.replace_control_chars(name) }

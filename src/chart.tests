@@ -29,7 +29,7 @@ test "a whole chart" {
   expect draw(example(), share) == """
     tas: float32, lat 50 × lon 100
       Cells: 5,000. Missing: 7. Pairs of neighbors along lon: 4,940.
-                      bits of information, less 0.001897 for chance  share so far
+      bit             information, less 0.001897000 for chance       share so far
       sign            never changes
       exponent 1-7    never changes
       exponent 8      1.000000 ████████████████████████████████████      65.7892%
@@ -58,6 +58,13 @@ test "a variable that isn't cut says why" {
   var noise = example()
   for edit bit in noise.evidence.profile.bits { bit.real = 0 }
   expect draw(noise, share).ends_with("since no bit does better than chance.\n")
+}
+
+test "the tiny amounts that a huge field can show don't look like zero" {
+  var huge = example()
+  huge.evidence.profile.chance = 37
+  huge.evidence.profile.bits[11].real = 400
+  expect draw(huge, share).contains("less 0.000000037") and draw(huge, share).contains("< 1e-6   ▏")
 }
 
 test "a name can't send control codes to the terminal" {
