@@ -7,6 +7,13 @@ import ./cut { Share }
 import ./netcdf { Header }
 import ./plan { Plan, Request, Width }
 
+// Nothing is written but by a save, and only once its file has been found not to be the input.
+claim never uses files except [io.read, io.is_same_file, io.save]
+
+claim before io.save(saved, _, _) {
+  any io.read(source, _) returned _ { io.is_same_file(source, saved) returned false }
+}
+
 // Finds the bits of a NetCDF file's floats that carry real information, and keeps only those.
 type Command =
   | measure(input: cli.File, Options)  // chart each variable's information and its cut
