@@ -67,9 +67,7 @@ pub proof fn goes_to_nearest_even(cell: Cell, precision: Precision, kept: Fracti
   require kept <= precision.fraction_bits, cell & ~sign_bit <= precision.largest()
 
   spec dropped = dropped_bits(precision, kept)
-  claim Int(nearest(cell, dropped)) == nearest_multiple(Int(cell), 1 << dropped) by {
-    cases dropped
-  }
+  claim Int(nearest(cell, dropped)) == nearest_multiple(Int(cell), 1 << dropped)
 
   claim (nearest(cell, dropped) >= sign_bit) == (cell >= sign_bit)
 }
