@@ -2,12 +2,16 @@
 
 ## Open questions
 - **Which files hold the fields?** SPEC.md names no format. The program reads classic NetCDF, which
-  is what climate models write and has named variables and missing cells.
+  has named variables and missing cells. NetCDF-4 is refused, with advice on converting it.
 - **What does a variable keep when there's nothing to measure?** Read to the letter, a constant
-  273.15 has no information, so it would keep no fraction bits and become 256. Such a variable is
-  left exact. One that could have shown information, and is only noise, does keep no fraction bits.
-- **What if the nearest value means "missing"?** Then that one cell is left exact, since losing a
-  measurement is worse than keeping a few bits too many.
+  273.15 has no information, so it would keep no fraction bits and become 256. So a variable with no
+  information is left exact if it's constant or has fewer than 1,000 pairs. With more pairs it's
+  noise, and keeps no fraction bits.
+- **What if the nearest value means "missing"?** That happens if it's a fill value, outside the valid
+  range or infinite. Then that one cell is left exact, since losing a measurement is worse than
+  keeping a few bits too many.
+- **Are exact zeros evidence?** They aren't missing, so they count. A field such as rainfall may then
+  keep every bit.
 
 ## Rules that must always hold
 1. Each variable keeps the fewest fraction bits that reach the share I asked for.
@@ -17,3 +21,23 @@
 5. Missing cells never count as evidence, and neither does what chance would give.
 6. Unpacking gives me exactly the rounded file, or tells me that the packed one is damaged.
 7. My input, my grid and everything else that isn't a rounded value stay as they were.
+
+## Other rules
+- A cell is missing if it's NaN or infinite, equals `_FillValue` or a `missing_value`, or is outside
+  `valid_min`, `valid_max` or `valid_range`. With no `_FillValue`, NetCDF's default fill is missing.
+  A missing cell keeps all of its bits.
+- A pair counts only if neither cell is missing. The last cell of a line has no neighbor, even if the
+  grid goes around the globe.
+- A bit's information is its mutual information with the neighbor's, less an allowance for chance,
+  and never below 0. Noise stays under that allowance, at all of a variable's bits, 99 times in 100.
+- The sign and the exponent are measured as they're stored. They're always kept, and their
+  information counts toward the share.
+- A share has at most six decimal places, or four as a percentage. A bare `99` is refused.
+- With no fraction bits, a tie goes to the value whose stored exponent is even.
+- The grid is each coordinate variable, and each that's named by a `coordinates`, `bounds`,
+  `climatology`, `formula_terms` or `cell_measures` attribute. `--keep` can still round one.
+- If `--keep` names a variable twice, the last one counts. A name that isn't in the file is refused,
+  there and in `--along`.
+- The header is copied as it is, so a rounded file doesn't record its widths.
+- An existing output is replaced, unless it's the input.
+- Only floats are compressed. A variable of a few cells takes up to 130 bytes more when it's packed.
