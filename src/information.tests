@@ -1,5 +1,3 @@
-import arrays
-
 test "mutual information, worked by hand" {
   expect mutual_information(100, 50, 50, 50) == one_bit  // The neighbor is always the same,
   expect mutual_information(100, 50, 50, 0) == one_bit   // or always the opposite.
@@ -15,8 +13,8 @@ fn entropy(counts: [Int]) -> F64 {
 }
 
 test "agrees with H(a) + H(b) - H(a, b)" (outcomes: [u32; 4], is_huge: Bool) {
-  [neither, only_first, only_second, both] =
-    arrays.map(outcomes, n => Int(n) * if is_huge { 1_000_003 } else { 1 })
+  counts = outcomes.map(n => Int(n) * if is_huge { 1_000_003 } else { 1 })
+  (neither, only_first, only_second, both) = (counts[0], counts[1], counts[2], counts[3])
   (first, second) = (only_first + both, only_second + both)
   pairs = neither + only_first + only_second + both
   expected = entropy([first, pairs - first])
