@@ -1,8 +1,9 @@
 // These tests run the real main on a simulated machine.
+import crc
 import server/scenarios { CommandResult, check_all_or_nothing, read_file_bytes, run_command }
 import ./floats { Precision }
 import ./netcdf { Value }
-import ./samples { Sample, mixed_file, netcdf_file, signal_and_noise }
+import ./samples { Sample, climate_file, mixed_file, netcdf_file, signal_and_noise }
 
 fn with_tool(scene: fn()) {
   wave = Sample { name: "wave", dimensions: [0], numbers: signal_and_noise(2000, 5) }
@@ -77,6 +78,29 @@ test "pack and unpack give the same file as round" with scenarios {
     expect run_command("unpack out unpacked.nc") == CommandResult {}
     expect run_command("round {arguments}").exit_code == 0
     expect read_file_bytes("unpacked.nc") == read_file_bytes("out")
+  })
+}
+
+fn checksum_of(path: Str) -> u32 { crc.crc32(0, read_file_bytes(path) else panic("no {path}")) }
+
+// These checksums are of what the first version wrote, so the files that it packed still open.
+test "the charts and both kinds of file are the same as ever" with scenarios {
+  (options, expected): (Text, [u32; 3]) = each(
+    ("", [692858358, 163941683, 1677429839]),
+    ("--along lat --keep deep=52 --keep rain=0", [507114067, 2552698546, 902018493]),
+    (
+      "--along time --keep air=22 --keep sea=23 --keep deep=40",
+      [3948121295, 4074424564, 1133484218],
+    ),
+  )
+
+  with_tool(() => {
+    scenarios.write_file("in.nc", climate_file())
+    charts = run_command("round in.nc rounded.nc {options}").stdout
+    expect run_command("pack in.nc packed {options}").stdout.starts_with(charts)
+    expect run_command("unpack packed unpacked.nc") == CommandResult {}
+    expect [crc.crc32(0, charts), checksum_of("rounded.nc"), checksum_of("packed")] == expected
+    expect read_file_bytes("unpacked.nc") == read_file_bytes("rounded.nc")
   })
 }
 

@@ -164,3 +164,30 @@ pub fn signal_and_noise(count: Size, real_bits: Int, seed: Int = 1) -> List<F64>
     1.0 + (F64(level) + 0.999_999 * rng.float()) / F64(1 << real_bits)
   })
 }
+
+// A small model's output, in which each field has several blocks that cross its records.
+pub fn climate_file() -> List<u8> {
+  attributes: List<(Text, Value)> = [("_FillValue", :numbers([1e20]))]
+  var sea = signal_and_noise(9000, 6, seed: 2), rain = signal_and_noise(9000, 3, seed: 3)
+  for i in 0..9000 {
+    if i % 300 < 90 {
+      sea[i] = if i % 4001 == 0 { F64.infinity() } else { 1e20 }
+    }
+
+    if i % 170 < 80 { rain[i] = 0.0 }
+  }
+
+  air = Sample { name: "air", dimensions: [0, 1, 2], numbers: signal_and_noise(9000, 4) }
+  netcdf_file(
+    [("time", 0), ("lat", 30), ("lon", 100)],
+    [
+      Sample { name: "time", dimensions: [0], numbers: [0.1, 0.2, 0.3], precision: :float64 },
+      air,
+      Sample { ..air, name: "sea", numbers: sea, attributes },
+      Sample { name: "flag", dimensions: [0], numbers: [1.0, 2.0, 3.0], precision: none },
+      Sample { ..air, name: "rain", numbers: rain },
+      Sample { ..air, name: "deep", numbers: sea, precision: :float64, attributes },
+    ],
+    records: 3,
+  )
+}
