@@ -1,101 +1,98 @@
-// Counts how many words have a 1 at each bit position, for all 64 positions at once.
+// Counts how many words have a 1 at each bit position, for all the bits of a row at once.
 //
 // This is the Harley-Seal method. Each position has a binary counter whose digits are spread over
-// the words `ones` to `eights`, so that a few logical operations add a word to all the counters.
-// Only the carry out of every 16th word has to be taken apart. Four such sets of counters run side
-// by side.
+// several rows, so that a few logical operations add a row to all the counters. Only every 16th row
+// makes a carry out of the lowest four digits, and only every 256th one out of the next four.
+import masks { Lane16, Lane32 }
 
-// A count for each position, starting from the highest bit.
-pub type Counts = [Int; 64]
+// A row is one vector of the widest kind.
+pub const row_words = 16
+pub const row_bytes = 4 * row_words
+pub type Row = [u32; row_words]
 
-const lanes = 4
-pub const group_words = 16 * lanes
+// Three series of rows are counted side by side.
+pub type Rows = [Row; 3]
 
-// With more words than this, the sum of the lanes' carries might not fit in a byte.
-pub const max_words = 2048
+inline fn zeros() -> Rows { [[0; row_words]; 3] }
 
-type Row = [u64; lanes]
+// Rows are added in groups of 16.
+pub const group_bytes = 16 * row_bytes
 
-// Byte b of word j is the count for bit 8 * b + j.
-type ByteCounts = [Row; 8]
+const digit_count = 16
+pub const max_groups = (1 << digit_count) / 16 - 1
 
-// Adds the bits of `words` to the counts. Their number has to be a multiple of `group_words`.
-pub simd fn add_columns(words: [u64], edit counts: Counts) {
-  require words.size <= max_words, words.size % group_words == 0
+pub type Counter {
+  digits: [Rows; digit_count] = [zeros(); digit_count],
+  sixteens: [Rows; 16] = [zeros(); 16],  // scratch space for the carries
+  pub readonly groups: Size = 0,
+}
 
-  var ones = [u64(0); lanes]
-  var twos = [u64(0); lanes]
-  var fours = [u64(0); lanes]
-  var eights = [u64(0); lanes]
-  var sixteens = [[u64(0); lanes]; 8]
-  for group in 0..words.size / group_words {
-    rows = words[group * group_words..][..group_words]
-    first = add_eight_rows(rows[..8 * lanes], edit ones, edit twos, edit fours)
-    second = add_eight_rows(rows[8 * lanes..], edit ones, edit twos, edit fours)
-    spread(carry_save(edit eights, first, second), 0, edit sixteens)
-  }
+pub fn Counter.new() -> Counter { Counter {} }
 
-  var units = [[u64(0); lanes]; 8]
-  spread(ones, 0, edit units)
-  spread(twos, 1, edit units)
-  spread(fours, 2, edit units)
-  spread(eights, 3, edit units)
+// `rows` gets the number of a group, and that of a row in it.
+pub inline fn Counter.add(edit self, groups: Size, rows: fn(Size, Lane16) -> Rows) {
+  require @groups + groups <= max_groups
 
-  for j in 0..8 {
-    (high, low) = (sum_lanes(sixteens[j]), sum_lanes(units[j]))
-    for byte in 0..8 {
-      counts[63 - 8 * byte - j] += 16 * Int(u8.wrap(high >> (8 * byte)))
-        + Int(u8.wrap(low >> (8 * byte)))
+  for first in 0..groups by 16 {
+    var low = [@digits[0], @digits[1], @digits[2], @digits[3]]
+    count = min(16, groups - first)
+    for i in 0..count {
+      @sixteens[i] = add_sixteen(edit low, row => rows(first + i, row))
     }
+
+    for i in count..16 { @sixteens[i] = zeros() }
+    for i in 0..4 { @digits[i] = low[i] }
+
+    var middle = [@digits[4], @digits[5], @digits[6], @digits[7]]
+    var carry = add_sixteen(edit middle, i => @sixteens[i])
+    for i in 0..4 { @digits[4 + i] = middle[i] }
+    for i in 8..digit_count { carry = carry_save(edit @digits[i], carry, zeros()) }
   }
+
+  @groups += groups
 }
 
-// Returns the carry, which is worth eight.
-inline fn add_eight_rows(words: [u64], edit ones: Row, edit twos: Row, edit fours: Row) -> Row {
-  require words.size == 8 * lanes
+// Returns a series' number of ones at a bit, in those words of a row that `words` has a bit for.
+pub simd fn Counter.count(self, series: Int, bit: Lane32, words: u16) -> Int {
+  require 0 <= series < 3
 
-  first = add_four_rows(words[..4 * lanes], edit ones, edit twos)
-  second = add_four_rows(words[4 * lanes..], edit ones, edit twos)
-  carry_save(edit fours, first, second)
+  var total = 0
+  for i, digit in @digits {
+    ones = masks.bitmask_x16(k => digit[series][k] & (u32(1) << bit) != 0)
+    total += (ones & words).count_ones() << i
+  }
+
+  total
 }
 
-inline fn add_four_rows(words: [u64], edit ones: Row, edit twos: Row) -> Row {
-  require words.size == 4 * lanes
-
-  first = carry_save(edit ones, row(words, 0), row(words, 1))
-  second = carry_save(edit ones, row(words, 2), row(words, 3))
-  carry_save(edit twos, first, second)
+// Returns the carry, which is worth sixteen.
+inline fn add_sixteen(edit digits: [Rows; 4], rows: fn(Lane16) -> Rows) -> Rows {
+  first = add_eight(edit digits, i => rows(i))
+  second = add_eight(edit digits, i => rows(8 + i))
+  carry_save(edit digits[3], first, second)
 }
 
-inline fn row(words: [u64], number: Size) -> Row {
-  require (number + 1) * lanes <= words.size
+inline fn add_eight(edit digits: [Rows; 4], rows: fn(Int) -> Rows) -> Rows {
+  first = add_four(edit digits, i => rows(i))
+  second = add_four(edit digits, i => rows(4 + i))
+  carry_save(edit digits[2], first, second)
+}
 
-  var loaded = [u64(0); lanes]
-  for k in 0..lanes { loaded[k] = words[number * lanes + k] }
-  loaded
+inline fn add_four(edit digits: [Rows; 4], rows: fn(Int) -> Rows) -> Rows {
+  first = carry_save(edit digits[0], rows(0), rows(1))
+  second = carry_save(edit digits[0], rows(2), rows(3))
+  carry_save(edit digits[1], first, second)
 }
 
 // A full adder at each position: adds a and b to the digit, and returns the carry.
-inline fn carry_save(edit digit: Row, a: Row, b: Row) -> Row {
-  var carry = [u64(0); lanes]
-  for k in 0..lanes {
-    carry[k] = (a[k] & b[k]) | ((a[k] ^ b[k]) & digit[k])
-    digit[k] ^= a[k] ^ b[k]
+inline fn carry_save(edit digit: Rows, a: Rows, b: Rows) -> Rows {
+  var carry = zeros()
+  for j in 0..3 {
+    for k in 0..row_words {
+      carry[j][k] = (a[j][k] & b[j][k]) | ((a[j][k] ^ b[j][k]) & digit[j][k])
+      digit[j][k] ^= a[j][k] ^ b[j][k]
+    }
   }
 
   carry
 }
-
-// Adds 2^weight to the count of each bit that's set. The bytes are separate counters, and
-// `max_words` keeps each from carrying into the next, so here and in `sum_lanes` nothing wraps.
-inline fn spread(bits: Row, weight: Int, edit counts: ByteCounts) {
-  require 0 <= weight <= 3
-
-  for j in 0..8 {
-    for k in 0..lanes {
-      counts[j][k] +%= ((bits[k] >> j) & 0x0101_0101_0101_0101) << weight
-    }
-  }
-}
-
-inline fn sum_lanes(counts: Row) -> u64 { counts[0] +% counts[1] +% counts[2] +% counts[3] }

@@ -1,19 +1,31 @@
 import random
 
-fn check_against_plain_count(words: [u64]) {
-  var counts = [7; 64]
-  add_columns(words, edit counts)
-  for position in 0..64 {
-    expect counts[position] == 7 + words.count(word => (word >> (63 - position)) & 1 == 1)
+test "agrees with counting a bit at a time" (seed: u32, sizes: [u8; 2], mask: u32, chosen: u16) {
+  var rng = random.new(seed), counter = Counter.new(), words = List<u32>()
+  series = rng.below(3)
+  for size in sizes {
+    groups = Int(size) % 20
+    var added = List.filled(16 * groups, zeros())
+    for edit rows in added {
+      for k in 0..row_words {
+        rows[series][k] = u32.wrap(rng.next()) | mask
+        if (chosen >> k) & 1 == 1 { words.push(rows[series][k]) }
+      }
+    }
+
+    counter.add(groups, (group, row) => added[16 * group + row])
+  }
+
+  for bit in 0..32 {
+    expect counter.count(series, bit, chosen) == words.count(word => (word >> bit) & 1 == 1)
+    expect counter.count((series + 1) % 3, bit, chosen) == 0
   }
 }
 
-test "agrees with counting a bit at a time" (seed: u32, groups: u8, mask: u64) {
-  var rng = random.new(seed)
-  size = Int(groups) % 9 * group_words
-  check_against_plain_count(List.filled_by(size, _ => rng.next() | mask))
-}
-
 test "no counter overflows when every bit is set" {
-  check_against_plain_count(List.filled(each(max_words - group_words, max_words), u64.max_value()))
+  var counter = Counter.new()
+  counter.add(max_groups, (_, _) => [[u32.max_value(); row_words]; 3])
+  for bit in 0..32 {
+    expect counter.count(bit % 3, bit, 0xffff) == max_groups * 16 * row_words
+  }
 }

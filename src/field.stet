@@ -31,6 +31,14 @@ pub fn Field.load(self, file: [u8], first: Size, edit cells: [Cell]) {
   @load_from(file[@offset(first)..], first, edit cells)
 }
 
+// Fills `bytes` with the field's cells, from number `first` on.
+pub fn Field.read(self, file: [u8], first: Size, edit bytes: [u8]) {
+  (start, width) = (@offset(first), @precision.bytes)
+  @each_run(first, bytes.size / width, (at, from, to) => {
+    bytes[from * width..to * width].copy_from(file[start + at..][..(to - from) * width])
+  })
+}
+
 // Lets `change` edit each block's cells in the file, on all cores.
 pub fn Field.edit_blocks<E>(self, edit file: [u8], change: pure fn(Int, edit [Cell]) fails E) {
   if @cells() == 0 { return }

@@ -1,8 +1,8 @@
 // The layout of a float's bits.
 //
-// The rest of the program handles a value as a Cell, which is its bits moved to the top of a 64-bit
-// word. The sign is then the highest bit at either precision, so one set of loops serves both. A
-// bit's position counts from the top: 0 is the sign, and the exponent and the fraction follow.
+// The rules are written for a Cell, which is a value's bits moved to the top of a 64-bit word. The
+// sign is then the highest bit at either precision. A bit's position counts from the top: 0 is the
+// sign, and the exponent and the fraction follow. The busy loops work on the file's own bytes.
 
 pub type Cell = u64
 pub type FractionBits = Int where 0 <= it <= 52
@@ -34,6 +34,14 @@ pub fn Precision.number(self, cell: Cell) -> F64 {
   }
 }
 
+// Reads one of the cells in a file's big-endian bytes.
+pub inline fn Precision.load(self, bytes: [u8], index: Size) -> Cell {
+  match self {
+    :float32 => u64(bytes.load_be32(4 * index)) << 32
+    :float64 => bytes.load_be64(8 * index)
+  }
+}
+
 pub fn Precision.largest(self) -> Cell {
   match self {
     :float32 => 0x7f7f_ffff_0000_0000
@@ -46,4 +54,12 @@ pub fn Precision.largest(self) -> Cell {
 pub inline fn rank(cell: Cell) -> Int {
   magnitude = Int(cell & ~sign_bit)
   if cell >= sign_bit { -magnitude } else { magnitude }
+}
+
+// The top half of a float32's rank. `sign` is -1 or 0, so this negates with no comparison.
+pub inline fn rank32(bits: u32) -> i32 {
+  claim Int(result) << 32 == rank(u64(bits) << 32)
+
+  sign = i32.wrap(bits) >> 31
+  (i32.wrap(bits & 0x7fff_ffff) ^ sign) -% sign
 }

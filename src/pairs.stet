@@ -1,13 +1,16 @@
 // Counts how the bits of neighboring cells go together.
 import parallel
-import ./columns { Counts, add_columns, group_words, max_words }
+import ./columns { Counter, group_bytes, row_bytes, row_words }
 import ./field { Field }
-import ./floats { Cell }
+import ./floats { Precision }
 import ./missing { Missing }
 
 // The dimension along which cells are paired. A cell's neighbor is `stride` cells later, unless
 // it's the last of its line of `length` cells.
 pub data Axis { stride: Size, length: Size } where stride > 0 and length > 0
+
+// A count for each bit position.
+pub type Counts = [Int; 64]
 
 // Only pairs in which neither cell is missing are counted. For each bit position, the lists have
 // the number of pairs with a 1 in the first cell, in the second, and in both.
@@ -20,21 +23,19 @@ pub data Tally {
 }
 
 // A chunk is small enough to stay in the cache, and a job is large enough to be worth a thread.
-const chunk_cells = max_words
-const job_cells = 32 * chunk_cells
+const chunk_bytes = 128 * group_bytes
+const job_bytes = 16 * chunk_bytes
 const parts = 64
 
 pub fn tally(file: [u8], field: Field, missing: Missing, axis: Axis) -> Tally {
+  job_cells = job_bytes / field.precision.bytes
   parallel.fold(
     field.cells().ceil_div(job_cells),
     parts,
     Tally {},
     (edit total, job) => {
-      var chunk = Chunk {}
-      for start in job * job_cells..min((job + 1) * job_cells, field.cells()) by chunk_cells {
-        chunk.load(file, field, missing, axis, start)
-        chunk.add_to(edit total)
-      }
+      end = min((job + 1) * job_cells, field.cells())
+      total.add(tally_cells(file, field, missing, axis, job * job_cells, end))
     },
     (edit total, take part) => total.add(part),
   )
@@ -50,65 +51,159 @@ fn Tally.add(edit self, other: Tally) {
   }
 }
 
-type ChunkSize = Int where 0 <= it <= chunk_cells
+// Counts the pairs whose first cell is in the range.
+fn tally_cells(
+  file: [u8],
+  field: Field,
+  missing: Missing,
+  axis: Axis,
+  from: Size,
+  to: Size,
+) -> Tally {
+  width = field.precision.bytes
+  chunk_cells = min(chunk_bytes / width, to - from)
+  var counters = Counters.new(field.precision, axis, chunk_cells)
+  var bytes = List.filled(counters.room(), u8(0))
+  for start in from..to by chunk_cells {
+    // The cells are followed by their neighbors. The two overlap if the stride is short.
+    size = min(chunk_cells, to - start)
+    neighbors = (field.cells() - start - axis.stride).clamp(0, size)
+    if axis.stride <= size {
+      field.read(file, start, edit bytes[..min(axis.stride + size, field.cells() - start) * width])
+    } else {
+      field.read(file, start, edit bytes[..size * width])
+      if neighbors > 0 {
+        field.read(file, start + axis.stride, edit bytes[size * width..][..neighbors * width])
+      }
+    }
 
-// Some consecutive cells, and their neighbors. The two overlap if the stride is short.
-type Chunk {
-  size: ChunkSize = 0,
-  neighbors_at: ChunkSize = 0,
-  cells: [Cell; 2 * chunk_cells] = [0; 2 * chunk_cells],
-  present: [u64; 2 * chunk_cells] = [0; 2 * chunk_cells],  // all ones for a cell that isn't missing
-  // all ones for the first cell of a pair that counts
-  counted: [u64; chunk_cells] = [0; chunk_cells],
-  words: [u64; chunk_cells] = [0; chunk_cells],  // scratch space
-}
-
-simd fn Chunk.load(edit self, file: [u8], field: Field, missing: Missing, axis: Axis, start: Size) {
-  @size = min(chunk_cells, field.cells() - start)
-  @neighbors_at = min(axis.stride, @size)
-  neighbors: ChunkSize = (field.cells() - start - axis.stride).clamp(0, @size)
-  loaded = @neighbors_at + neighbors
-
-  field.load(file, start, edit @cells[..@neighbors_at])
-  if neighbors > 0 {
-    field.load(file, start + axis.stride, edit @cells[@neighbors_at..loaded])
+    counters.add(bytes, missing, start, size, neighbors)
   }
 
-  missing.mask_present(@cells[..loaded], edit @present[..loaded])
+  counters.tally()
+}
 
-  for i in 0..neighbors { @counted[i] = @present[i] & @present[@neighbors_at + i] }
-  @counted[neighbors..].fill(0)
-  clear_line_ends(axis, start, edit @counted[..neighbors])
+// These count in words of four bytes, so a float64 is two of them. A list of marks has a bit for
+// each word of a chunk.
+type Counters {
+  precision: Precision,
+  axis: Axis,
+  present: List<u8>,  // marks the cells that aren't missing
+  counted: List<u8>,  // marks the first cell of each pair that counts
+  missing_words: Int = 0,
+  counted_words: Int = 0,
+  ones: Counter = Counter.new(),  // in the first cell of each pair, in the second, and in both
+}
+
+fn Counters.new(precision: Precision, axis: Axis, chunk_cells: Size) -> Counters {
+  size = (chunk_cells * precision.bytes).round_up(group_bytes)
+  reach = (min(axis.stride, chunk_cells) * precision.bytes).round_up(row_bytes)
+  Counters {
+    precision,
+    axis,
+    present: List.filled((size + reach) / 32 + 8, 0),  // `pair_up` reads a little past the end.
+    counted: List.filled(size / 32, 0),
+  }
+}
+
+// The bytes that a chunk needs, to be padded to whole groups.
+fn Counters.room(self) -> Size { 32 * (@present.size - 8) }
+
+// `bytes` has `size` cells from number `start` on, and the neighbors of the first `neighbors`.
+fn Counters.add(
+  edit self,
+  bytes: [u8],
+  missing: Missing,
+  start: Size,
+  size: Size,
+  neighbors: Size,
+) {
+  per_cell = @precision.bytes / 4
+  (words, distance) = (size * per_cell, min(@axis.stride, size) * per_cell)
+  rows = (distance + neighbors * per_cell).ceil_div(row_words)
+  missing.mark_present(@precision, bytes[..rows * row_bytes], edit @present[..2 * rows])
+  @missing_words += words - count_marks(@present, words)
+
+  pair_up(@present, distance, edit @counted)
+  clear_marks(edit @counted, neighbors * per_cell, 8 * @counted.size)
+  clear_line_ends(@axis, start, neighbors, per_cell, edit @counted)
+  @counted_words += count_marks(@counted, words)
+  count_ones(bytes, bytes[4 * distance..], @counted, (4 * words).ceil_div(group_bytes), edit @ones)
+}
+
+// A pair that doesn't count becomes words of zeros, which add nothing.
+simd fn count_ones(firsts: [u8], seconds: [u8], counted: [u8], groups: Size, edit ones: Counter) {
+  require groups * group_bytes <= firsts.size, groups * group_bytes <= seconds.size
+  require groups * 32 <= counted.size
+
+  ones.add(groups, (group, row) => {
+    at = group * group_bytes + row * row_bytes
+    mask = u32(counted.load_le16(32 * group + 2 * row))
+    var rows = [[u32(0); row_words]; 3]
+    for k in 0..row_words { rows[0][k] = firsts.load_le32(at + 4 * k) }
+    for k in 0..row_words { rows[1][k] = seconds.load_le32(at + 4 * k) }
+    for k in 0..row_words {
+      rows[0][k] = if (mask >> k) & 1 != 0 { rows[0][k] } else { 0 }
+      rows[1][k] = if (mask >> k) & 1 != 0 { rows[1][k] } else { 0 }
+      rows[2][k] = rows[0][k] & rows[1][k]
+    }
+
+    rows
+  })
+}
+
+fn Counters.tally(self) -> Tally {
+  per_cell = @precision.bytes / 4
+  var total = Tally { missing_cells: @missing_words / per_cell, pairs: @counted_words / per_cell }
+  for position in 0..@precision.bits() {
+    words: u16 = if per_cell == 1 { 0xffff } else if position < 32 { 0x5555 } else { 0xaaaa }
+    bit = (position % 32) ^ 7  // A word has the float's highest byte in its lowest.
+    total.first[position] = @ones.count(0, bit, words)
+    total.second[position] = @ones.count(1, bit, words)
+    total.both[position] = @ones.count(2, bit, words)
+  }
+
+  total
+}
+
+// Marks each word that's present, if the one at `distance` after it is too.
+simd fn pair_up(present: [u8], distance: Size, edit counted: [u8]) {
+  (firsts, seconds) = (present[..counted.size], present[distance / 8..][..counted.size + 1])
+  shift = distance % 8
+  for i in 0..counted.size {
+    counted[i] = firsts[i] & u8.wrap((u16(seconds[i]) | u16(seconds[i + 1]) << 8) >> shift)
+  }
 }
 
 // The last cells along the axis come in runs of `stride`, and have no neighbors.
-fn clear_line_ends(axis: Axis, start: Size, edit counted: [u64]) {
+fn clear_line_ends(axis: Axis, start: Size, size: Size, per_cell: Size, edit counted: [u8]) {
+  if axis.length == 1 { return counted.fill(0) }
   period = axis.stride * axis.length
   var run_start = period - axis.stride - start % period
-  while run_start < counted.size {
-    counted[max(run_start, 0)..min(run_start + axis.stride, counted.size)].fill(0)
+  while run_start < size {
+    run_end = min(run_start + axis.stride, size)
+    clear_marks(edit counted, max(run_start, 0) * per_cell, run_end * per_cell)
     run_start += period
   }
 }
 
-simd fn Chunk.add_to(edit self, edit total: Tally) {
-  total.missing_cells += @size - count_set(@present[..@size])
-  total.pairs += count_set(@counted)
-
-  // A pair that doesn't count becomes two words of zeros, which add nothing.
-  size = @size.round_up(group_words)
-  (firsts, seconds) = (@cells[..size], @cells[@neighbors_at..][..size])
-  edit words = @words[..size]
-  for i in 0..size { words[i] = seconds[i] & @counted[i] }
-  add_columns(words, edit total.second)
-  for i in 0..size { words[i] &= firsts[i] }
-  add_columns(words, edit total.both)
-  for i in 0..size { words[i] = firsts[i] & @counted[i] }
-  add_columns(words, edit total.first)
+inline fn clear_marks(edit marks: [u8], from: Size, to: Size) {
+  if from >= to { return }
+  (first, last) = (from / 8, (to - 1) / 8)
+  (before, after) = (~(u8(0xff) <<% (from % 8)), u8(0xfe) <<% ((to - 1) % 8))
+  if first == last {
+    marks[first] &= before | after
+  } else {
+    marks[first] &= before
+    marks[first + 1..last].fill(0)
+    marks[last] &= after
+  }
 }
 
-inline fn count_set(masks: [u64]) -> Int {
+// Counts the marks among the first `size`.
+simd fn count_marks(marks: [u8], size: Size) -> Int {
   var count = 0
-  for mask in masks { count += Int(mask & 1) }
+  for i in 0..size / 64 { count += marks.load_le64(8 * i).count_ones() }
+  for i in size / 64 * 64..size { count += Int((marks[i / 8] >> (i % 8)) & 1) }
   count
 }

@@ -1,5 +1,5 @@
 import random
-import ./floats { Precision }
+import ./floats { Cell }
 
 fn tally_of(cells: [Cell], precision: Precision, missing: Missing, axis: Axis) -> Tally {
   var file = List<u8>()
