@@ -34,19 +34,13 @@ pub inline fn Counter.add(edit self, groups: Size, rows: fn(Size, Lane16) -> Row
   require @groups + groups <= max_groups
 
   for first in 0..groups by 16 {
-    var low = [@digits[0], @digits[1], @digits[2], @digits[3]]
     count = min(16, groups - first)
-    for i in 0..count {
-      @sixteens[i] = add_sixteen(edit low, row => rows(first + i, row))
-    }
-
+    add_groups(edit @digits[..4], edit @sixteens[..count], (i, row) => rows(first + i, row))
     for i in count..16 { @sixteens[i] = zeros() }
-    for i in 0..4 { @digits[i] = low[i] }
 
-    var middle = [@digits[4], @digits[5], @digits[6], @digits[7]]
-    var carry = add_sixteen(edit middle, i => @sixteens[i])
-    for i in 0..4 { @digits[4 + i] = middle[i] }
-    for i in 8..digit_count { carry = carry_save(edit @digits[i], carry, zeros()) }
+    var carry = [zeros()]
+    add_groups(edit @digits[4..8], edit carry, (_, row) => @sixteens[row])
+    for i in 8..digit_count { carry[0] = carry_save(edit @digits[i], carry[0], zeros()) }
   }
 
   @groups += groups
@@ -65,23 +59,35 @@ pub simd fn Counter.count(self, series: Int, bit: Lane32, words: u16) -> Int {
   total
 }
 
-// Returns the carry, which is worth sixteen.
-inline fn add_sixteen(edit digits: [Rows; 4], rows: fn(Lane16) -> Rows) -> Rows {
-  first = add_eight(edit digits, i => rows(i))
-  second = add_eight(edit digits, i => rows(8 + i))
-  carry_save(edit digits[3], first, second)
+// Adds a group of rows to four digits for each of the carries, which are worth sixteen.
+inline fn add_groups(edit digits: [Rows], edit carries: [Rows], rows: fn(Size, Lane16) -> Rows) {
+  require digits.size == 4
+
+  var ones = digits[0], twos = digits[1], fours = digits[2], eights = digits[3]
+  for group in 0..carries.size {
+    first = add_eight(edit ones, edit twos, edit fours, i => rows(group, i))
+    second = add_eight(edit ones, edit twos, edit fours, i => rows(group, 8 + i))
+    carries[group] = carry_save(edit eights, first, second)
+  }
+
+  (digits[0], digits[1], digits[2], digits[3]) = (ones, twos, fours, eights)
 }
 
-inline fn add_eight(edit digits: [Rows; 4], rows: fn(Int) -> Rows) -> Rows {
-  first = add_four(edit digits, i => rows(i))
-  second = add_four(edit digits, i => rows(4 + i))
-  carry_save(edit digits[2], first, second)
+inline fn add_eight(
+  edit ones: Rows,
+  edit twos: Rows,
+  edit fours: Rows,
+  rows: fn(Int) -> Rows,
+) -> Rows {
+  first = add_four(edit ones, edit twos, i => rows(i))
+  second = add_four(edit ones, edit twos, i => rows(4 + i))
+  carry_save(edit fours, first, second)
 }
 
-inline fn add_four(edit digits: [Rows; 4], rows: fn(Int) -> Rows) -> Rows {
-  first = carry_save(edit digits[0], rows(0), rows(1))
-  second = carry_save(edit digits[0], rows(2), rows(3))
-  carry_save(edit digits[1], first, second)
+inline fn add_four(edit ones: Rows, edit twos: Rows, rows: fn(Int) -> Rows) -> Rows {
+  first = carry_save(edit ones, rows(0), rows(1))
+  second = carry_save(edit ones, rows(2), rows(3))
+  carry_save(edit twos, first, second)
 }
 
 // A full adder at each position: adds a and b to the digit, and returns the carry.

@@ -1,6 +1,7 @@
 // Finds a variable's cells in a file, and moves them between its big-endian bytes and Cells.
 import parallel
 import ./floats { Cell, Precision }
+import ./input { Input }
 
 // Cells are rounded and packed this many at a time. It's part of the packed format.
 pub const block_cells = 4096
@@ -22,7 +23,7 @@ pub fn Field.block_size(self, block: Size) -> Size {
   min(block_cells, @cells() - block * block_cells)
 }
 
-fn Field.offset(self, cell: Size) -> Size {
+pub fn Field.offset(self, cell: Size) -> Size {
   @start + cell / @slab_cells * @slab_stride + cell % @slab_cells * @precision.bytes
 }
 
@@ -31,12 +32,29 @@ pub fn Field.load(self, file: [u8], first: Size, edit cells: [Cell]) {
   @load_from(file[@offset(first)..], first, edit cells)
 }
 
+fn Field.is_contiguous(self) -> Bool { @slabs == 1 or @slab_stride == @slab_bytes() }
+
 // Fills `bytes` with the field's cells, from number `first` on.
-pub fn Field.read(self, file: [u8], first: Size, edit bytes: [u8]) {
-  (start, width) = (@offset(first), @precision.bytes)
-  @each_run(first, bytes.size / width, (at, from, to) => {
-    bytes[from * width..to * width].copy_from(file[start + at..][..(to - from) * width])
-  })
+pub fn Field.read(self, input: Input, first: Size, edit bytes: [u8]) {
+  start = @offset(first)
+  if @is_contiguous() { return input.read(start, edit bytes) }
+
+  var done: Size = 0, at = start, room = (@slab_cells - first % @slab_cells) * @precision.bytes
+  while done < bytes.size {
+    end = min(done + room, bytes.size)
+    input.read(at, edit bytes[done..end])
+    at += room + @slab_stride - @slab_bytes()
+    (done, room) = (end, @slab_bytes())
+  }
+}
+
+// Reading a slab by itself takes about as long as it does to load this many bytes.
+const slab_cost = 1024
+
+// Holds the whole input if its slabs are so small that this is quicker than reading each one.
+pub fn hold_if_scattered(edit input: Input, fields: [Field]) {
+  slabs = fields.sum(field => if field.is_contiguous() { 0 } else { Int(field.slabs) })
+  if slabs > input.size / slab_cost { input.hold(input.size) }
 }
 
 // Lets `change` edit each block's cells in the file, on all cores.

@@ -28,6 +28,10 @@ test "any range of cells can be loaded, across slabs" {
       var cells = List.filled(count, u64(0))
       field.load(file, first, edit cells)
       expect cells == List.filled_by(count, i => field.precision.cell(F64(first + i)))
+
+      var bytes = List.filled(count * field.precision.bytes, u8(0))
+      field.read(Input.of(copy file), first, edit bytes)
+      expect List.filled_by(count, i => field.precision.load(bytes, i)) == cells
     }
   }
 }

@@ -55,11 +55,3 @@ pub inline fn rank(cell: Cell) -> Int {
   magnitude = Int(cell & ~sign_bit)
   if cell >= sign_bit { -magnitude } else { magnitude }
 }
-
-// The top half of a float32's rank. `sign` is -1 or 0, so this negates with no comparison.
-pub inline fn rank32(bits: u32) -> i32 {
-  claim Int(result) << 32 == rank(u64(bits) << 32)
-
-  sign = i32.wrap(bits) >> 31
-  (i32.wrap(bits & 0x7fff_ffff) ^ sign) -% sign
-}

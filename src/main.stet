@@ -1,14 +1,16 @@
-// The keepbits command. Only this module reads and writes files.
+// The keepbits command.
 import cli
 import io
 import ./archive
 import ./chart
 import ./cut { Share }
+import ./field
+import ./input { Input }
 import ./netcdf { Header }
 import ./plan { Plan, Request, Width }
 
 // Nothing is written but by a save, and only once its file has been found not to be the input.
-claim never uses files except [io.read, io.is_same_file, io.save]
+claim never uses files except [files.read, io.save]
 
 claim before io.save(saved, _, _) {
   any io.read(source, _) returned _ { io.is_same_file(source, saved) returned false }
@@ -61,14 +63,18 @@ fn run(command: Command) {
   }
 }
 
-fn measure(input: Path, options: Options) {
-  file = io.read(input)
-  print_charts(plans_for(file, netcdf.read_header(file, file.size), options), options)
+fn measure(path: Path, options: Options) {
+  var input = Input.open(path)
+  header = netcdf.load_header(edit input)
+  field.hold_if_scattered(edit input, header.fields())
+  plans = plans_for(input, header, options)
+  input.check_unchanged()
+  print_charts(plans, options)
 }
 
 fn round(input: Path, output: Path, options: Options) {
   var file = read_unless_output(input, output)
-  plans = plans_for(file, netcdf.read_header(file, file.size), options)
+  plans = plans_for(Input.of(copy file), netcdf.read_header(file, file.size), options)
   for one in plans { one.round(edit file) }
   io.save(output, file)
   print_charts(plans, options)
@@ -77,7 +83,7 @@ fn round(input: Path, output: Path, options: Options) {
 fn pack(input: Path, output: Path, options: Options) {
   var file = read_unless_output(input, output)
   header = netcdf.read_header(file, file.size)
-  plans = plans_for(file, header, options)
+  plans = plans_for(Input.of(copy file), header, options)
   for one in plans { one.round(edit file) }
   packed = archive.pack(file, header, plans.map(one => one.kept))
   io.save(output, packed)
@@ -99,14 +105,14 @@ fn read_unless_output(input: Path, output: Path) -> List<u8> {
   io.read(input)
 }
 
-fn plans_for(file: [u8], header: Header, options: Options) -> List<Plan> {
+fn plans_for(input: Input, header: Header, options: Options) -> List<Plan> {
   request = Request {
     share: options.share,
     along: options.along,
     widths: Map.of_pairs(options.keep),
   }
 
-  plan.make_plans(file, header, request)
+  plan.make_plans(input, header, request)
 }
 
 fn print_charts(plans: [Plan], options: Options) {

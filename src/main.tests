@@ -128,6 +128,19 @@ test "whatever fails, the output is whole or isn't there" with scenarios {
   with_tool(() => check_all_or_nothing("{command} mixed.nc out.nc --keep a=1"))
 }
 
+test "a long header is read to its end" with scenarios {
+  attributes: List<(Text, Value)> = [("history", :text("x".repeat(300_000)))]
+  wave = Sample { name: "wave", dimensions: [0], numbers: signal_and_noise(2000, 5), attributes }
+  file = netcdf_file([("x", 2000)], [wave])
+  with_tool(() => {
+    scenarios.write_file("long.nc", file)
+    expect run_command("measure long.nc") == run_command("measure wave.nc")
+    scenarios.write_file("long.nc", file[..290_000])
+    expect run_command("measure long.nc")
+      == refusal(1, "can't use the input: it's shorter than its header says")
+  })
+}
+
 test "each kind of failure has its exit code" with scenarios {
   with_tool(() => {
     expect run_command("measure notes.txt")

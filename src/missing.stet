@@ -1,6 +1,7 @@
 // Tells missing cells from measurements.
+import masks
 import ./columns { row_bytes }
-import ./floats { Cell, Precision, rank, rank32 }
+import ./floats { Cell, Precision, rank, sign_bit }
 
 // A cell is missing if its rank is outside the range, or is one of the markers.
 pub type Missing {
@@ -27,50 +28,37 @@ pub fn Missing.has(self, cell: Cell) -> Bool { @is_out_of_range(cell) or @marker
 
 // Whether the limits and the markers are all numbers of this precision.
 pub fn Missing.fits(self, precision: Precision) -> Bool {
-  precision is :float64
-    or (is_float32(@lowest) and is_float32(@highest) and @markers.all(marker => is_float32(marker)))
+  is_number(@lowest, precision)
+    and is_number(@highest, precision)
+    and @markers.all(marker => is_number(marker, precision))
 }
 
-fn is_float32(rank: Int) -> Bool { rank & 0xffff_ffff == 0 }
-
-// The same rule for a row of ranks, at a float's own width. Most variables have just one marker.
-pub type RowTest<T> { lowest: T, highest: T, marker: T, other_markers: List<T> }
-
-pub fn Missing.for_float32(self) -> RowTest<i32> {
-  require @fits(:float32)
-
-  @row_test(rank => i32(rank >> 32))
+fn is_number(ranked: Int, precision: Precision) -> Bool {
+  number = number_at(ranked, precision)
+  not number.is_nan() and rank(precision.cell(number)) == ranked
 }
 
-pub fn Missing.for_float64(self) -> RowTest<Int> { @row_test(rank => rank) }
+fn number_at(ranked: Int, precision: Precision) -> F64 {
+  precision.number(if ranked < 0 { sign_bit | (0 -% u64.wrap(ranked)) } else { u64(ranked) })
+}
 
-inline fn Missing.row_test<T>(self, narrow: fn(Int) -> T) -> RowTest<T> {
-  RowTest {
-    lowest: narrow(@lowest),
-    highest: narrow(@highest),
-    marker: narrow(@markers.first() else Int.min_value()),  // No cell has that rank.
-    other_markers: @markers[min(1, @markers.size)..].map(marker => narrow(marker)),
+// The same rule in floating point, which takes the fewest instructions. Most variables have just
+// one marker.
+pub data Limits<F> { lowest: F, highest: F, marker: F, other_markers: List<F> }
+
+pub inline fn Missing.limits<F>(self, precision: Precision, convert: fn(F64) -> F) -> Limits<F> {
+  markers = @markers.map(marker => number_at(marker, precision))
+  Limits {
+    lowest: convert(number_at(@lowest, precision)),
+    highest: convert(number_at(@highest, precision)),
+    marker: convert(markers.first() else F64.nan()),
+    other_markers: markers[min(1, markers.size)..].map(marker => convert(marker)),
   }
 }
 
-// Returns a bit for each cell that isn't missing.
-pub inline fn RowTest.present<T: Ordered + Plain, n>(self, ranks: [T; n]) -> u16 {
-  var found = u16(0)
-  for k in 0..n {
-    is_present = (ranks[k] >= @lowest) & (ranks[k] <= @highest) & (ranks[k] != @marker)
-    found |= if is_present { u16(1) << k } else { 0 }
-  }
-
-  for marker in @other_markers {
-    var differing = u16(0)
-    for k in 0..n {
-      differing |= if ranks[k] != marker { u16(1) << k } else { 0 }
-    }
-
-    found &= differing
-  }
-
-  found
+// This leaves out the other markers.
+pub inline fn Limits.allows<F: Ordered + Plain>(self, number: F) -> Bool {
+  (number >= @lowest) & (number <= @highest) & (number != @marker)
 }
 
 // Sets a bit for each four bytes of whole rows, to 1 unless they belong to a missing cell.
@@ -81,29 +69,61 @@ pub fn Missing.mark_present(self, precision: Precision, bytes: [u8], edit marks:
   }
 
   match precision {
-    :float32 => mark_float32(@for_float32(), bytes, edit marks)
-    :float64 => mark_float64(@for_float64(), bytes, edit marks)
+    :float32 => mark_float32(@limits(precision, number => F32(number)), bytes, edit marks)
+    :float64 => mark_float64(@limits(precision, number => number), bytes, edit marks)
   }
 }
 
-simd fn mark_float32(rule: RowTest<i32>, bytes: [u8], edit marks: [u8]) {
+simd fn mark_float32(limits: Limits<F32>, bytes: [u8], edit marks: [u8]) {
   require bytes.size == 32 * marks.size
 
   for row in 0..marks.size / 2 {
-    var ranks = [i32(0); 16]
-    for k in 0..16 { ranks[k] = rank32(bytes.load_be32(row_bytes * row + 4 * k)) }
-    marks.store_le16(2 * row, rule.present(ranks))
+    marks.store_le16(2 * row, test_float32s(bytes, row, number => limits.allows(number)))
+  }
+
+  for marker in limits.other_markers {
+    for row in 0..marks.size / 2 {
+      found = test_float32s(bytes, row, number => number != marker)
+      marks.store_le16(2 * row, marks.load_le16(2 * row) & found)
+    }
   }
 }
 
-simd fn mark_float64(rule: RowTest<Int>, bytes: [u8], edit marks: [u8]) {
+simd fn mark_float64(limits: Limits<F64>, bytes: [u8], edit marks: [u8]) {
   require bytes.size == 32 * marks.size
 
   for row in 0..marks.size / 2 {
-    var ranks = [0; 8]
-    for k in 0..8 { ranks[k] = rank(bytes.load_be64(row_bytes * row + 8 * k)) }
-    marks.store_le16(2 * row, doubled[u8.wrap(rule.present(ranks))])
+    marks.store_le16(2 * row, test_float64s(bytes, row, number => limits.allows(number)))
   }
+
+  for marker in limits.other_markers {
+    for row in 0..marks.size / 2 {
+      found = test_float64s(bytes, row, number => number != marker)
+      marks.store_le16(2 * row, marks.load_le16(2 * row) & found)
+    }
+  }
+}
+
+inline fn test_float32s(bytes: [u8], row: Size, holds: fn(F32) -> Bool) -> u16 {
+  var numbers = [F32(0); 16]
+  for k in 0..16 {
+    numbers[k] = F32.from_bits(bytes.load_be32(row_bytes * row + 4 * k))
+  }
+
+  masks.bitmask_x16(k => holds(numbers[k]))
+}
+
+inline fn test_float64s(bytes: [u8], row: Size, holds: fn(F64) -> Bool) -> u16 {
+  var numbers = [0.0; 8], found = u8(0)
+  for k in 0..8 {
+    numbers[k] = F64.from_bits(bytes.load_be64(row_bytes * row + 8 * k))
+  }
+
+  for k in 0..8 {
+    found |= if holds(numbers[k]) { u8(1) << k } else { 0 }
+  }
+
+  doubled[found]
 }
 
 // Each byte, with each of its bits written twice.

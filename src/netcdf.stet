@@ -6,6 +6,7 @@
 import cursor { Cursor }
 import ./field { Field }
 import ./floats { Precision }
+import ./input { Input }
 
 pub data Header { dimensions: List<Dimension>, variables: List<Variable>, records: Size }
 pub data Dimension { name: Text, length: Size }
@@ -49,12 +50,29 @@ const attributes_tag = 12
 // `start` is as much of the file as holds the header. Every variable of the result lies inside the
 // file, after the header, and apart from the others.
 pub fn read_header(start: [u8], file_size: Size) -> Header {
+  header_in(start, file_size) else fail Problem.cut_short
+}
+
+// Returns none if the header goes on past `start`, which has at least four bytes if the file does.
+pub fn header_in(start: [u8], file_size: Size) -> Header? {
   if start.starts_with([0x89, 'H', 'D', 'F']) { fail Problem.netcdf4 }
   ['C', 'D', 'F', version, ..] = start else fail Problem.not_netcdf
   if version is not (1 | 2 | 5) { fail Problem.not_netcdf }
 
   var reader = Reader { input: cursor.new(start), version }
-  reader.header(file_size) catch cursor.Error(_) { fail Problem.cut_short }
+  header = reader.header(file_size) catch cursor.Error(_) { return none }
+  header
+}
+
+// Holds as much of the input as the header takes.
+pub fn load_header(edit input: Input) -> Header {
+  loop {
+    decreases input.size - input.held.size
+
+    if header_in(input.held, input.size) is some(header) { return header }
+    if input.held.size == input.size { fail Problem.cut_short }
+    input.hold(4 * input.held.size + 1)
+  }
 }
 
 pub fn Header.fields(self) -> List<Field> { @variables.filter_map(variable => variable.field) }

@@ -1,8 +1,9 @@
 // Counts how the bits of neighboring cells go together.
-import parallel
+import cores
 import ./columns { Counter, group_bytes, row_bytes, row_words }
 import ./field { Field }
 import ./floats { Precision }
+import ./input { Input }
 import ./missing { Missing }
 
 // The dimension along which cells are paired. A cell's neighbor is `stride` cells later, unless
@@ -23,21 +24,39 @@ pub data Tally {
 }
 
 // A chunk is small enough to stay in the cache, and a job is large enough to be worth a thread.
-const chunk_bytes = 128 * group_bytes
-const job_bytes = 16 * chunk_bytes
-const parts = 64
+const usual_chunk_bytes = 128 * 1024
+const job_chunks = 16
 
-pub fn tally(file: [u8], field: Field, missing: Missing, axis: Axis) -> Tally {
-  job_cells = job_bytes / field.precision.bytes
-  parallel.fold(
-    field.cells().ceil_div(job_cells),
-    parts,
-    Tally {},
-    (edit total, job) => {
-      end = min((job + 1) * job_cells, field.cells())
-      total.add(tally_cells(file, field, missing, axis, job * job_cells, end))
-    },
-    (edit total, take part) => total.add(part),
+// A variable, and how to pair its cells.
+pub data Subject { field: Field, missing: Missing, axis: Axis }
+
+type Job { subject: Size, from: Size, to: Size }
+
+// Returns a tally for each subject. Only tests choose the size of a chunk.
+pub fn tally(
+  input: Input,
+  subjects: [Subject],
+  chunk_bytes: Size = usual_chunk_bytes,
+) -> List<Tally> {
+  require chunk_bytes >= 8
+
+  var jobs = List<Job>()
+  for number, subject in subjects {
+    cells = subject.field.cells()
+    job_cells = job_chunks * (chunk_bytes / subject.field.precision.bytes)
+    for from in 0..cells by job_cells {
+      jobs.push(Job { subject: number, from, to: min(from + job_cells, cells) })
+    }
+  }
+
+  // A file that isn't in the system's cache is quickest to read in its own order.
+  jobs.sort_by_int(job => subjects[job.subject].field.offset(job.from))
+  cores.fold(
+    jobs,
+    :any_order,
+    List.filled(subjects.size, Tally {}),
+    job => (job.subject, tally_cells(input, subjects[job.subject], job, chunk_bytes)),
+    (edit totals, take part) => totals[part.0].add(part.1),
   )
 }
 
@@ -51,15 +70,10 @@ fn Tally.add(edit self, other: Tally) {
   }
 }
 
-// Counts the pairs whose first cell is in the range.
-fn tally_cells(
-  file: [u8],
-  field: Field,
-  missing: Missing,
-  axis: Axis,
-  from: Size,
-  to: Size,
-) -> Tally {
+// Counts the pairs whose first cell is in the job's range.
+fn tally_cells(input: Input, subject: Subject, job: Job, chunk_bytes: Size) -> Tally {
+  Job { from, to, .. } = job
+  Subject { field, missing, axis } = subject
   width = field.precision.bytes
   chunk_cells = min(chunk_bytes / width, to - from)
   var counters = Counters.new(field.precision, axis, chunk_cells)
@@ -69,11 +83,11 @@ fn tally_cells(
     size = min(chunk_cells, to - start)
     neighbors = (field.cells() - start - axis.stride).clamp(0, size)
     if axis.stride <= size {
-      field.read(file, start, edit bytes[..min(axis.stride + size, field.cells() - start) * width])
+      field.read(input, start, edit bytes[..min(axis.stride + size, field.cells() - start) * width])
     } else {
-      field.read(file, start, edit bytes[..size * width])
+      field.read(input, start, edit bytes[..size * width])
       if neighbors > 0 {
-        field.read(file, start + axis.stride, edit bytes[size * width..][..neighbors * width])
+        field.read(input, start + axis.stride, edit bytes[size * width..][..neighbors * width])
       }
     }
 

@@ -1,11 +1,17 @@
 import random
 import ./floats { Cell }
 
-fn tally_of(cells: [Cell], precision: Precision, missing: Missing, axis: Axis) -> Tally {
+fn tally_of(
+  cells: [Cell],
+  precision: Precision,
+  missing: Missing,
+  axis: Axis,
+  chunk_bytes: Size = usual_chunk_bytes,
+) -> Tally {
   var file = List<u8>()
   for cell in cells { file.extend(cell.be_bytes()[..precision.bytes]) }
   field = Field { precision, start: 0, slab_cells: cells.size, slabs: 1, slab_stride: file.size }
-  tally(file, field, missing, axis)
+  tally(Input.of(file), [Subject { field, missing, axis }], chunk_bytes)[0]
 }
 
 // Looks at one pair and one bit at a time.
@@ -43,9 +49,15 @@ fn random_cells(count: Size, precision: Precision, seed: Int) -> List<Cell> {
   })
 }
 
-fn check_against_plain_tally(precision: Precision, lines: Size, axis: Axis, seed: Int) {
+fn check_against_plain_tally(
+  precision: Precision,
+  lines: Size,
+  axis: Axis,
+  seed: Int,
+  chunk_bytes: Size,
+) {
   cells = random_cells(lines * axis.length * axis.stride, precision, seed)
-  expect tally_of(cells, precision, marked(precision), axis)
+  expect tally_of(cells, precision, marked(precision), axis, chunk_bytes)
     == plain_tally(cells, marked(precision), axis)
 }
 
@@ -65,18 +77,27 @@ test "agrees with a plain tally" (
   stride: Short,
   length: Short,
   seed: Int,
+  chunk_cells: u8,
 ) {
-  check_against_plain_tally(precision, lines - 1, Axis { stride, length }, seed)
+  chunk_bytes = (Int(chunk_cells) + 2) * precision.bytes
+  check_against_plain_tally(precision, lines - 1, Axis { stride, length }, seed, chunk_bytes)
 }
 
 test "agrees with a plain tally across chunks" {
   (lines, stride, length) =
     each((1, 1, 2049), (3, 1, 2048), (2, 100, 30), (1, 2047, 3), (1, 2048, 2), (2, 2100, 2))
-  check_against_plain_tally(each(Precision.all), lines, Axis { stride, length }, 1)
+  precision = each(Precision.all)
+  check_against_plain_tally(precision, lines, Axis { stride, length }, 1, 2048 * precision.bytes)
 }
 
 test "agrees with a plain tally across jobs" {
-  check_against_plain_tally(:float32, 70, Axis { stride: 1, length: 1000 }, 2)
+  check_against_plain_tally(
+    :float32,
+    70,
+    Axis { stride: 1, length: 1000 },
+    2,
+    each(8192, usual_chunk_bytes),
+  )
 }
 
 test "what a missing cell holds makes no difference" (precision: Precision, seed: Int) {

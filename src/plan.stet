@@ -4,9 +4,10 @@ import ./cut { Share }
 import ./field { Field, block_cells }
 import ./floats { FractionBits }
 import ./information { Information, Profile }
+import ./input { Input }
 import ./missing { Missing }
-import ./netcdf { Dimension, Header }
-import ./pairs { Axis }
+import ./netcdf { Dimension, Header, Variable }
+import ./pairs { Axis, Subject, Tally }
 import ./rounding
 
 pub data Request {
@@ -62,15 +63,15 @@ pub type Reason = share | chosen | grid | constant | too_few_pairs
 const pairs_to_find_noise = 1000
 
 // Returns the plans in the header's order.
-pub fn make_plans(file: [u8], header: Header, request: Request) -> List<Plan> {
+pub fn make_plans(input: Input, header: Header, request: Request) -> List<Plan> {
   check(header, request)
   grid = conventions.grid_names(header)
+  variables = header.variables.filter_map(variable => to_measure(header, variable, request.along))
+  tallies = pairs.tally(input, variables.map(variable => variable.subject))
   var plans = List<Plan>()
-  for variable in header.variables {
-    field = variable.field else continue
-    shape = variable.dimensions.map(id => header.dimensions[id])
-    missing = conventions.missing_cells(variable, field.precision)
-    evidence = measure(file, field, missing, shape, request.along)
+  for i, variable in variables {
+    Subject { field, missing, .. } = variable.subject
+    evidence = variable.evidence(tallies[i])
     (reason, kept) = if request.widths.get(variable.name) is some(width) {
       (Reason.chosen, width.fraction_bits(field))
     } else if reason_to_leave_exact(evidence, grid.has(variable.name)) is some(why) {
@@ -86,7 +87,15 @@ pub fn make_plans(file: [u8], header: Header, request: Request) -> List<Plan> {
       )
     }
 
-    plans.push(Plan { name: variable.name, shape, field, missing, evidence, reason, kept })
+    plans.push(Plan {
+      name: variable.name,
+      shape: variable.shape,
+      field,
+      missing,
+      evidence,
+      reason,
+      kept,
+    })
   }
 
   plans
@@ -116,13 +125,12 @@ fn Width.fraction_bits(self, field: Field) -> FractionBits {
   }
 }
 
-fn measure(
-  file: [u8],
-  field: Field,
-  missing: Missing,
-  shape: [Dimension],
-  along: Text?,
-) -> Evidence {
+// A variable that holds floats, and the name of the dimension that its cells are paired along.
+type Measured { name: Text, shape: List<Dimension>, along: Text?, subject: Subject }
+
+fn to_measure(header: Header, variable: Variable, along: Text?) -> Measured? {
+  field = try variable.field
+  shape = variable.dimensions.map(id => header.dimensions[id])
   chosen = if field.cells() == 0 { none } else { choose_dimension(shape, along) }
   var axis = Axis { stride: 1, length: 1 }  // With no dimension, no cell has a neighbor.
   if chosen is some(position) {
@@ -130,12 +138,20 @@ fn measure(
     for faster in shape[position + 1..] { axis.stride *= faster.length }
   }
 
-  tally = pairs.tally(file, field, missing, axis)
+  Measured {
+    name: variable.name,
+    along: chosen.map(position => shape[position].name),
+    shape,
+    subject: Subject { field, missing: conventions.missing_cells(variable, field.precision), axis },
+  }
+}
+
+fn Measured.evidence(self, tally: Tally) -> Evidence {
   Evidence {
     missing_cells: tally.missing_cells,
     pairs: tally.pairs,
-    along: chosen.map(position => shape[position].name),
-    profile: information.profile(tally, field.precision),
+    along: @along,
+    profile: information.profile(tally, @subject.field.precision),
   }
 }
 

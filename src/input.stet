@@ -1,0 +1,66 @@
+// The file that's being read. Any core can read any part of it, so it needn't be in memory.
+import io
+import system { Disk }
+
+// A file of up to this size is read whole. Of a larger one this much is, for its header.
+const first_bytes = 64 * 1024
+
+pub type Input {
+  pub readonly size: Size,
+  pub readonly held: List<u8>,  // the first bytes, which are never read again
+  rest: Opened?,
+}
+
+type Opened { file: io.File, at_start: io.Stat }
+
+pub fn Input.of(take bytes: List<u8>) -> Input {
+  Input { size: bytes.size, held: bytes, rest: none }
+}
+
+// A pipe is read whole too, since it can only be read once.
+pub fn Input.open(path: Path) -> Input {
+  file = io.open(path)
+  at_start = file.stat()
+  if at_start.kind is not :file or at_start.size <= first_bytes { return Input.of(file.read_all()) }
+
+  // A model that's still running adds a record before it counts it, so the size is taken last.
+  held = file.read_exact(0, first_bytes) else fail file.error(:changed)
+  Input { size: max(file.size(), at_start.size), held, rest: Opened { file, at_start } }
+}
+
+// Keeps at least the first `size` bytes in memory, or all that there are.
+pub fn Input.hold(edit self, size: Size) {
+  claim @size == old @size and if succeeds { @held.size >= min(size, @size) }
+
+  var held = List.filled(min(max(size, @held.size), @size), u8(0))
+  @read(0, edit held)
+  @held = held
+}
+
+pub inline fn Input.read(self, at: Size, edit bytes: [u8]) {
+  require at + bytes.size <= @size
+
+  if at + bytes.size <= @held.size {
+    bytes.copy_from(@held[at..][..bytes.size])
+  } else {
+    @read_from_file(at, edit bytes)
+  }
+}
+
+fn Input.read_from_file(self, at: Size, edit bytes: [u8]) {
+  some(Opened { file, .. }) = @rest else panic("an input with no file is held whole")
+  known = @held[min(at, @held.size)..]
+  bytes[..known.size].copy_from(known)
+  match Disk.read_at(file.handle, at + known.size, edit bytes[known.size..]) {
+    :ok(found) => if known.size + found < bytes.size { fail file.error(:changed) }
+    :failed(reason) => fail file.error(reason)
+  }
+}
+
+// Fails if the parts that were read may not belong together. As for `io.read`, a file that has
+// grown is taken to have been appended to.
+pub fn Input.check_unchanged(self) {
+  some(Opened { file, at_start }) = @rest else return
+  now = file.stat()
+  if now != at_start and now.size <= at_start.size { fail file.error(:changed) }
+}

@@ -1,0 +1,55 @@
+import system { FakeDisk }
+import tasks
+
+const size = 3 * first_bytes
+
+fn contents() -> List<u8> { List.filled_by(size, i => u8(i % 251)) }
+
+fn disk_with_file() -> FakeDisk {
+  var disk = FakeDisk.new()
+  disk.files["in"] = contents()
+  disk
+}
+
+with Fs, Disk, FileInfo, FileControl = disk_with_file()
+
+test "any part can be read, however much is held" {
+  var input = Input.open("in")
+  expect input.size == size and input.held.size == first_bytes
+  input.hold(each(0, first_bytes + 5, 2 * size))
+
+  var bytes = [u8(0); 10]
+  all = contents()
+  for at in [0, first_bytes - 10, first_bytes - 3, first_bytes, size - 10] {
+    input.read(at, edit bytes)
+    expect bytes == all[at..at + 10]
+  }
+
+  input.check_unchanged()
+}
+
+test "a file that shrinks is noticed" {
+  input = Input.open("in")
+  io.open_to_write("in").resize(size - 1)
+  var bytes = [u8(0); 10]
+  expect input.read(size - 10, edit bytes) fails io.Error { reason: :changed, .. }
+  expect input.check_unchanged() fails io.Error { reason: :changed, .. }
+}
+
+test "a file that's overwritten is noticed" {
+  input = Input.open("in")
+  _ = tasks.sleep(5s)
+  io.open_to_write("in").write_at(first_bytes, "new")
+  expect input.check_unchanged() fails io.Error { reason: :changed, .. }
+}
+
+test "a file that grows is read as it was, with the header that it had" {
+  input = Input.open("in")
+  io.open_to_write("in").add("a new record")
+  io.open_to_write("in").write_at(4, "count")
+
+  var bytes = List.filled(input.size, u8(0))
+  input.read(0, edit bytes)
+  expect bytes == contents()
+  input.check_unchanged()
+}
