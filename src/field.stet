@@ -34,18 +34,83 @@ pub fn Field.load(self, file: [u8], first: Size, edit cells: [Cell]) {
 
 fn Field.is_contiguous(self) -> Bool { @slabs == 1 or @slab_stride == @slab_bytes() }
 
-// Fills `bytes` with the field's cells, from number `first` on.
-pub fn Field.read(self, input: Input, first: Size, edit bytes: [u8]) {
-  start = @offset(first)
-  if @is_contiguous() { return input.read(start, edit bytes) }
+// Returns how many of the field's bytes come before an offset in the file.
+pub fn Field.bytes_before(self, offset: Size) -> Size {
+  if offset <= @start or @cells() == 0 { return 0 }
+  slab = min((offset - @start) / @slab_stride, @slabs - 1)
+  slab * @slab_bytes() + min(offset - @start - slab * @slab_stride, @slab_bytes())
+}
 
-  var done: Size = 0, at = start, room = (@slab_cells - first % @slab_cells) * @precision.bytes
-  while done < bytes.size {
-    end = min(done + room, bytes.size)
-    input.read(at, edit bytes[done..end])
+// Splits `size` of the field's bytes, after its first `skipped`, into runs that lie together in the
+// file. `visit` gets a run's offset in the file, and its range among those `size`.
+pub inline fn Field.each_span<E>(
+  self,
+  skipped: Size,
+  size: Size,
+  visit: fn(Size, Size, Size) fails E,
+) {
+  require skipped + size <= @slabs * @slab_bytes()
+
+  if size == 0 { return }
+  var at = @start + skipped / @slab_bytes() * @slab_stride + skipped % @slab_bytes(), done: Size = 0
+  var room = if @is_contiguous() { size } else { @slab_bytes() - skipped % @slab_bytes() }
+  while done < size {
+    end = min(done + room, size)
+    visit(at, done, end)
     at += room + @slab_stride - @slab_bytes()
     (done, room) = (end, @slab_bytes())
   }
+}
+
+// Fills `bytes` with the field's cells, from number `first` on.
+pub fn Field.read(self, input: Input, first: Size, edit bytes: [u8]) {
+  @each_span(
+    first * @precision.bytes,
+    bytes.size,
+    (at, from, to) => input.read(at, edit bytes[from..to]),
+  )
+}
+
+// Slabs below this size are gathered before they're changed, to save a call for each.
+const small_slab = 1024
+
+// `part` has the input's bytes from offset `at` on. Lets `change` edit the field's cells among
+// them, which it always gets whole, even if an end of the part cuts through one.
+pub fn Field.edit_part(self, input: Input, at: Size, edit part: [u8], change: fn(edit [u8])) {
+  (from, to, width) = (@bytes_before(at), @bytes_before(at + part.size), @precision.bytes)
+  if from == to { return }
+  first = min(from.round_up(width), to)
+  end = max(to - to % width, first)
+  for (cut_from, cut_to) in [(from, first), (end, to)] {
+    if cut_from == cut_to { continue }
+    var cell = [u8(0); 8]
+    @read(input, cut_from / width, edit cell[..width])
+    change(edit cell[..width])
+    @scatter(cell[cut_from % width..][..cut_to - cut_from], cut_from, at, edit part)
+  }
+
+  if @slab_bytes() >= small_slab or @is_contiguous() {
+    @each_span(first, end - first, (start, a, b) => change(edit part[start - at..][..b - a]))
+  } else {
+    var cells = List.filled(end - first, u8(0))
+    @each_span(
+      first,
+      cells.size,
+      (start, a, b) => cells[a..b].copy_from(part[start - at..][..b - a]),
+    )
+    change(edit cells)
+    @scatter(cells, first, at, edit part)
+  }
+}
+
+// Puts the field's bytes that follow its first `skipped` in the part of the file that starts at
+// `at`.
+pub fn Field.scatter(self, bytes: [u8], skipped: Size, at: Size, edit part: [u8]) {
+  @each_span(
+    skipped,
+    bytes.size,
+    (start, a, b) => part[start - at..][..b - a].copy_from(bytes[a..b]),
+  )
 }
 
 // Reading a slab by itself takes about as long as it does to load this many bytes.

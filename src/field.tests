@@ -51,3 +51,29 @@ test "editing blocks reaches every cell, and no other byte" {
 
   expect file == counting_file(field)
 }
+
+test "editing the parts of a file reaches every cell once, wherever it's cut" {
+  (slab_cells, slabs) = each((5, 0), (1, 1), (300, 2), (3, 20))
+  var field = spaced_field(each(Precision.all), slab_cells, slabs)
+  if each(true, false) { field.slab_stride = field.slab_bytes() }
+  input = Input.of(counting_file(field))
+
+  // Each cell's bytes are reversed, which goes wrong if it's done twice or to part of one.
+  var expected = copy input.held
+  for cell in 0..field.cells() {
+    expected[field.offset(cell)..][..field.precision.bytes].reverse()
+  }
+
+  for size in [1, 3, 7, 50, 10_000] {
+    var file = copy input.held
+    for at in 0..file.size by size {
+      field.edit_part(input, at, edit file[at..min(at + size, file.size)], (edit cells) => {
+        for i in 0..cells.size / field.precision.bytes {
+          cells.chunk(i, field.precision.bytes).reverse()
+        }
+      })
+    }
+
+    expect file == expected
+  }
+}

@@ -1,5 +1,6 @@
 // The keepbits command.
 import cli
+import cores
 import io
 import ./archive
 import ./chart
@@ -13,7 +14,7 @@ import ./plan { Plan, Request, Width }
 claim never uses files except [files.read, io.save]
 
 claim before io.save(saved, _, _) {
-  any io.read(source, _) returned _ { io.is_same_file(source, saved) returned false }
+  any io.open(source) returned _ { io.is_same_file(source, saved) returned false }
 }
 
 // Finds the bits of a NetCDF file's floats that carry real information, and keeps only those.
@@ -65,26 +66,46 @@ fn run(command: Command) {
 
 fn measure(path: Path, options: Options) {
   var input = Input.open(path)
-  header = netcdf.load_header(edit input)
-  field.hold_if_scattered(edit input, header.fields())
+  header = load_header(edit input)
   plans = plans_for(input, header, options)
   input.check_unchanged()
   print_charts(plans, options)
 }
 
-fn round(input: Path, output: Path, options: Options) {
-  var file = read_unless_output(input, output)
-  plans = plans_for(Input.of(copy file), netcdf.read_header(file, file.size), options)
-  for one in plans { one.round(edit file) }
-  io.save(output, file)
+fn round(path: Path, output: Path, options: Options) {
+  var input = open_unless_output(path, output)
+  header = load_header(edit input)
+  plans = plans_for(input, header, options)
+  io.save(output, rounded_file(input, plans))
   print_charts(plans, options)
 }
 
-fn pack(input: Path, output: Path, options: Options) {
-  var file = read_unless_output(input, output)
-  header = netcdf.read_header(file, file.size)
-  plans = plans_for(Input.of(copy file), header, options)
-  for one in plans { one.round(edit file) }
+fn rounded_file(input: Input, plans: [Plan]) -> List<u8> {
+  part_bytes = 256 * 1024
+  starts = List.filled_by(input.size.ceil_div(part_bytes), i => i * part_bytes)
+  var room = List<u8>()
+  room.reserve(input.size)
+  file = cores.fold(
+    starts,
+    :in_order,
+    room,
+    at => {
+      var part = List.filled(min(part_bytes, input.size - at), u8(0))
+      plan.read_rounded(input, plans, at, edit part)
+      part
+    },
+    (edit whole, take part) => whole.extend(part),
+  )
+
+  input.check_unchanged()
+  file
+}
+
+fn pack(path: Path, output: Path, options: Options) {
+  var input = open_unless_output(path, output)
+  header = load_header(edit input)
+  plans = plans_for(input, header, options)
+  file = rounded_file(input, plans)
   packed = archive.pack(file, header, plans.map(one => one.kept))
   io.save(output, packed)
 
@@ -95,14 +116,23 @@ fn pack(input: Path, output: Path, options: Options) {
   )
 }
 
-fn unpack(input: Path, output: Path) {
-  io.save(output, archive.unpack(read_unless_output(input, output)))
+fn unpack(path: Path, output: Path) {
+  var input = open_unless_output(path, output)
+  input.hold(input.size)
+  input.check_unchanged()
+  io.save(output, archive.unpack(input.held))
 }
 
 // Rounding can't be undone, so the input is never replaced.
-fn read_unless_output(input: Path, output: Path) -> List<u8> {
-  if io.is_same_file(input, output) { fail SameFile {} }
-  io.read(input)
+fn open_unless_output(path: Path, output: Path) -> Input {
+  if io.is_same_file(path, output) { fail SameFile {} }
+  Input.open(path)
+}
+
+fn load_header(edit input: Input) -> Header {
+  header = netcdf.load_header(edit input)
+  field.hold_if_scattered(edit input, header.fields())
+  header
 }
 
 fn plans_for(input: Input, header: Header, options: Options) -> List<Plan> {

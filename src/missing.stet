@@ -47,12 +47,13 @@ fn number_at(ranked: Int, precision: Precision) -> F64 {
 pub data Limits<F> { lowest: F, highest: F, marker: F, other_markers: List<F> }
 
 pub inline fn Missing.limits<F>(self, precision: Precision, convert: fn(F64) -> F) -> Limits<F> {
-  markers = @markers.map(marker => number_at(marker, precision))
   Limits {
     lowest: convert(number_at(@lowest, precision)),
     highest: convert(number_at(@highest, precision)),
-    marker: convert(markers.first() else F64.nan()),
-    other_markers: markers[min(1, markers.size)..].map(marker => convert(marker)),
+    marker: convert(@markers.first().map(marker => number_at(marker, precision)) else F64.nan()),
+    other_markers: @markers[min(1, @markers.size)..].map(
+      marker => convert(number_at(marker, precision))
+    ),
   }
 }
 

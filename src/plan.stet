@@ -1,14 +1,14 @@
 // Measures each variable of a file, and decides how many fraction bits it keeps.
 import ./conventions
 import ./cut { Share }
-import ./field { Field, block_cells }
+import ./field { Field }
 import ./floats { FractionBits }
 import ./information { Information, Profile }
 import ./input { Input }
 import ./missing { Missing }
 import ./netcdf { Dimension, Header, Variable }
 import ./pairs { Axis, Subject, Tally }
-import ./rounding
+import ./rounding { Dropped }
 
 pub data Request {
   share: Share,
@@ -169,13 +169,18 @@ fn reason_to_leave_exact(evidence: Evidence, is_grid: Bool) -> Reason? {
   if evidence.pairs < pairs_to_find_noise { :too_few_pairs } else { none }
 }
 
-// Rounds the variable's cells where they lie in the file.
-pub fn Plan.round(self, edit file: [u8]) {
-  if @kept == @field.precision.fraction_bits { return }
-  dropped = rounding.dropped_bits(@field.precision, @kept)
-  @field.edit_blocks(edit file, (_, edit cells) => {
-    var rounded = [u64(0); block_cells]
-    rounding.round_cells(cells, dropped, @missing, edit rounded[..cells.size])
-    cells.copy_from(rounded[..cells.size])
-  })
+pub fn Plan.dropped(self) -> Dropped { rounding.dropped_bits(@field.precision, @kept) }
+
+// Rounds some of the variable's cells.
+pub fn Plan.round(self, edit cells: [u8]) {
+  rounding.round_cells(edit cells, @field.precision, @dropped(), @missing)
+}
+
+// Fills `part` with the rounded file's bytes from offset `at` on.
+pub fn read_rounded(input: Input, plans: [Plan], at: Size, edit part: [u8]) {
+  input.read(at, edit part)
+  for plan in plans {
+    if plan.kept == plan.field.precision.fraction_bits { continue }
+    plan.field.edit_part(input, at, edit part, (edit cells) => plan.round(edit cells))
+  }
 }

@@ -3,8 +3,9 @@
 // Floats of one sign are in the same order as their bits, and are evenly spaced between one power
 // of two and the next. So the nearest bit pattern is also the nearest value, and a carry out of the
 // fraction moves the exponent just as it should.
-import ./floats { Cell, FractionBits, Precision, rank, sign_bit }
-import ./missing { Missing }
+import ./columns { row_bytes }
+import ./floats { Cell, FractionBits, Precision, sign_bit }
+import ./missing { Limits, Missing }
 
 // How many of a cell's lowest bits are rounded away. A float32's include the 32 that it doesn't
 // use.
@@ -32,34 +33,99 @@ spec fn is_rounding_of(rounded: Cell, cell: Cell, dropped: Dropped, missing: Mis
 // Adds just under half a step, or exactly half if the last kept bit is odd, and then truncates.
 inline fn nearest(cell: Cell, dropped: Dropped) -> Cell {
   low_bits = (u64(1) << dropped) - 1
-  odd = (cell >> dropped) & low_bits & 1        // There are no ties if nothing is dropped.
+  odd = (cell >> dropped) & (low_bits & 1)      // There are no ties if nothing is dropped.
   (cell +% (low_bits >> 1) +% odd) & ~low_bits  // Only a NaN can wrap, and its result isn't used.
 }
 
-// Rounds each cell, unless it's missing or would then look as if it were. That also keeps the
-// largest numbers from becoming infinite.
-pub simd fn round_cells(cells: [Cell], dropped: Dropped, missing: Missing, edit rounded: [Cell]) {
-  require rounded.size == cells.size
-  claim every i in 0..cells.size { is_rounding_of(rounded[i], cells[i], dropped, missing) }
-  claim every i in 0..cells.size { missing.has(rounded[i]) == missing.has(cells[i]) }
+// The same for a float32's own bits.
+inline fn nearest32(bits: u32, dropped: Dropped) -> u32 {
+  require dropped >= 32
+  claim u64(result) << 32 == nearest(u64(bits) << 32, dropped)
 
-  for i, cell in cells {
-    near = nearest(cell, dropped)
-    rounded[i] = if missing.is_out_of_range(cell) | missing.is_out_of_range(near) {
-      cell
-    } else {
-      near
-    }
+  low_bits = (u32(1) << (dropped - 32)) - 1
+  odd = (bits >> (dropped - 32)) & (low_bits & 1)
+  (bits +% (low_bits >> 1) +% odd) & ~low_bits
+}
+
+// Rounds each cell of a file's bytes, unless it's missing or would then look as if it were. That
+// also keeps the largest numbers from becoming infinite.
+pub fn round_cells(edit bytes: [u8], precision: Precision, dropped: Dropped, missing: Missing) {
+  require bytes.size % precision.bytes == 0, dropped >= 64 - precision.bits()
+  require missing.fits(precision)
+  tested claim every i in 0..bytes.size / precision.bytes {
+    is_rounding_of(precision.load(bytes, i), precision.load(old bytes, i), dropped, missing)
   }
 
-  for marker in missing.markers {
-    for i, cell in cells {
-      rounded[i] = if (rank(cell) == marker) | (rank(rounded[i]) == marker) {
-        cell
-      } else {
-        rounded[i]
+  tested claim every i in 0..bytes.size / precision.bytes {
+    missing.has(precision.load(bytes, i)) == missing.has(precision.load(old bytes, i))
+  }
+
+  if dropped == 64 - precision.bits() { return }
+  match precision {
+    :float32 => {
+      limits = missing.limits(precision, number => F32(number))
+      in_whole_rows(edit bytes, (edit rows) => round_float32s(edit rows, dropped, limits))
+    }
+    :float64 => {
+      limits = missing.limits(precision, number => number)
+      in_whole_rows(edit bytes, (edit rows) => round_float64s(edit rows, dropped, limits))
+    }
+  }
+}
+
+// Pads the last row with zeros.
+inline fn in_whole_rows(edit bytes: [u8], change: fn(edit [u8])) {
+  whole = bytes.size - bytes.size % row_bytes
+  change(edit bytes[..whole])
+  if whole == bytes.size { return }
+
+  var last = [u8(0); row_bytes]
+  last[..bytes.size - whole].copy_from(bytes[whole..])
+  change(edit last)
+  bytes[whole..].copy_from(last[..bytes.size - whole])
+}
+
+simd fn round_float32s(edit bytes: [u8], dropped: Dropped, limits: Limits<F32>) {
+  require dropped >= 32
+
+  for row in 0..bytes.size / row_bytes {
+    var cells = [u32(0); 16], rounded = [u32(0); 16]
+    for k in 0..16 { cells[k] = bytes.load_be32(row_bytes * row + 4 * k) }
+    for k in 0..16 {
+      near = nearest32(cells[k], dropped)
+      may_change = limits.allows(F32.from_bits(cells[k])) & limits.allows(F32.from_bits(near))
+      rounded[k] = if may_change { near } else { cells[k] }
+    }
+
+    for marker in limits.other_markers {
+      for k in 0..16 {
+        is_marked = (F32.from_bits(cells[k]) == marker) | (F32.from_bits(rounded[k]) == marker)
+        rounded[k] = if is_marked { cells[k] } else { rounded[k] }
       }
     }
+
+    for k in 0..16 { bytes.store_be32(row_bytes * row + 4 * k, rounded[k]) }
+  }
+}
+
+simd fn round_float64s(edit bytes: [u8], dropped: Dropped, limits: Limits<F64>) {
+  for row in 0..bytes.size / row_bytes {
+    var cells = [u64(0); 8], rounded = [u64(0); 8]
+    for k in 0..8 { cells[k] = bytes.load_be64(row_bytes * row + 8 * k) }
+    for k in 0..8 {
+      near = nearest(cells[k], dropped)
+      may_change = limits.allows(F64.from_bits(cells[k])) & limits.allows(F64.from_bits(near))
+      rounded[k] = if may_change { near } else { cells[k] }
+    }
+
+    for marker in limits.other_markers {
+      for k in 0..8 {
+        is_marked = (F64.from_bits(cells[k]) == marker) | (F64.from_bits(rounded[k]) == marker)
+        rounded[k] = if is_marked { cells[k] } else { rounded[k] }
+      }
+    }
+
+    for k in 0..8 { bytes.store_be64(row_bytes * row + 8 * k, rounded[k]) }
   }
 }
 
@@ -70,6 +136,17 @@ pub proof fn goes_to_nearest_even(cell: Cell, precision: Precision, kept: Fracti
   claim Int(nearest(cell, dropped)) == nearest_multiple(Int(cell), 1 << dropped)
 
   claim (nearest(cell, dropped) >= sign_bit) == (cell >= sign_bit)
+}
+
+pub proof fn missing_cells_stay_the_same(
+  cell: Cell,
+  rounded: Cell,
+  dropped: Dropped,
+  missing: Missing,
+) {
+  require is_rounding_of(rounded, cell, dropped, missing)
+
+  claim missing.has(rounded) == missing.has(cell)
 }
 
 pub proof fn rounding_again_changes_nothing(

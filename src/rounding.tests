@@ -1,7 +1,14 @@
+import random
+
+fn rounded(cells: [Cell], precision: Precision, dropped: Dropped, missing: Missing) -> List<Cell> {
+  var bytes = cells.flat_map(cell => copy cell.be_bytes()[..precision.bytes])
+  round_cells(edit bytes, precision, dropped, missing)
+  List.filled_by(cells.size, i => precision.load(bytes, i))
+}
+
 fn round_number(number: F64, precision: Precision, kept: FractionBits, missing: Missing) -> F64 {
-  var rounded = [u64(0)]
-  round_cells([precision.cell(number)], dropped_bits(precision, kept), missing, edit rounded)
-  precision.number(rounded[0])
+  dropped = dropped_bits(precision, kept)
+  precision.number(rounded([precision.cell(number)], precision, dropped, missing)[0])
 }
 
 test "ties go to the even neighbor" {
@@ -59,14 +66,44 @@ test "missing cells keep every bit, even a NaN's last" {
   var missing = Missing.new(:float64)
   missing.add_marker(Precision.float64.cell(1e20))
   cells: [u64] = [0x7ff0_0000_0000_0001, u64.max_value(), Precision.float64.cell(1e20)]
-  var rounded = [u64(0); 3]
-  round_cells(cells, dropped_bits(:float64, each(0..=52)), missing, edit rounded)
-  expect rounded == cells
+  expect rounded(cells, :float64, dropped_bits(:float64, each(0..=52)), missing) == cells
 }
 
-test "a second rounding changes nothing" (cells: List<u64>, dropped: Dropped, missing: Missing) {
-  var once = List.filled(cells.size, u64(0)), twice = List.filled(cells.size, u64(0))
-  round_cells(cells, dropped, missing, edit once)
-  round_cells(once, dropped, missing, edit twice)
-  expect twice == once
+// The plain version, which looks at one cell at a time.
+fn plain_rounded(cell: Cell, dropped: Dropped, missing: Missing) -> Cell {
+  near = nearest(cell, dropped)
+  if missing.has(cell) or missing.has(near) { cell } else { near }
+}
+
+test "agrees with the plain version, and a second rounding changes nothing" (
+  precision: Precision,
+  any_bits: List<u64>,
+  width: u8,
+  markers: u8,
+  has_limits: Bool,
+  seed: u32,
+) {
+  // Markers and limits are among a few numbers, and many cells are those or are close to them.
+  var rng = random.new(seed), missing = Missing.new(precision)
+  special = [0.0, -0.0, 1e-44, -1000.0, -999.9, 8.0, 350.0, 3.4028234e38, F64.infinity()].map(
+    number => precision.cell(number)
+  )
+  for _ in 0..markers % 4 { missing.add_marker(special[rng.below(special.size)]) }
+  if has_limits {
+    missing.add_below(special[rng.below(5)])
+    missing.add_above(special[rng.below(special.size)])
+  }
+
+  unused = 64 - precision.bits()
+  var cells = any_bits.map(bits => bits >> unused << unused)
+  for _ in 0..rng.below(50) {
+    step = u64(rng.below(3)) << (unused + rng.below(precision.fraction_bits))
+    cell = special[rng.below(special.size)]
+    cells.push(if rng.chance(0.5) { cell +% step } else { cell -% step })
+  }
+
+  dropped = dropped_bits(precision, Int(width) % (precision.fraction_bits + 1))
+  once = rounded(cells, precision, dropped, missing)
+  expect once == cells.map(cell => plain_rounded(cell, dropped, missing))
+  expect rounded(once, precision, dropped, missing) == once
 }
