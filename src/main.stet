@@ -8,10 +8,15 @@ import ./cut { Share }
 import ./field
 import ./input { Input }
 import ./netcdf { Header }
+import ./output
 import ./plan { Plan, Request, Width }
 
 // Nothing is written but by a save, and only once its file has been found not to be the input.
-claim never uses files except [files.read, io.save]
+claim never uses files except [files.read, io.save, output.save, output.Output.add_parts]
+
+claim before output.save(saved, _, _) {
+  any io.open(source) returned _ { io.is_same_file(source, saved) returned false }
+}
 
 claim before io.save(saved, _, _) {
   any io.open(source) returned _ { io.is_same_file(source, saved) returned false }
@@ -57,10 +62,10 @@ fn main() -> u8 {
 
 fn run(command: Command) {
   match command {
-    :measure(input, options) => measure(input.path(), options)
-    :round(input, output, options) => round(input.path(), output.path(), options)
-    :pack(input, output, options) => pack(input.path(), output.path(), options)
-    :unpack(input, output) => unpack(input.path(), output.path())
+    :measure(from, options) => measure(from.path(), options)
+    :round(from, to, options) => round(from.path(), to.path(), options)
+    :pack(from, to, options) => pack(from.path(), to.path(), options)
+    :unpack(from, to) => unpack(from.path(), to.path())
   }
 }
 
@@ -72,16 +77,26 @@ fn measure(path: Path, options: Options) {
   print_charts(plans, options)
 }
 
-fn round(path: Path, output: Path, options: Options) {
-  var input = open_unless_output(path, output)
+// This much of a rounded file is made at a time, so that it stays in the cache.
+const part_bytes = 256 * 1024
+
+fn round(path: Path, to: Path, options: Options) {
+  var input = open_unless_output(path, to)
   header = load_header(edit input)
   plans = plans_for(input, header, options)
-  io.save(output, rounded_file(input, plans))
+  output.save(to, input.size, (edit out) => {
+    out.add_parts(
+      input.size,
+      part_bytes,
+      (at, edit part) => plan.read_rounded(input, plans, at, edit part),
+    )
+    input.check_unchanged()
+  })
+
   print_charts(plans, options)
 }
 
 fn rounded_file(input: Input, plans: [Plan]) -> List<u8> {
-  part_bytes = 256 * 1024
   starts = List.filled_by(input.size.ceil_div(part_bytes), i => i * part_bytes)
   var room = List<u8>()
   room.reserve(input.size)
@@ -101,13 +116,13 @@ fn rounded_file(input: Input, plans: [Plan]) -> List<u8> {
   file
 }
 
-fn pack(path: Path, output: Path, options: Options) {
-  var input = open_unless_output(path, output)
+fn pack(path: Path, to: Path, options: Options) {
+  var input = open_unless_output(path, to)
   header = load_header(edit input)
   plans = plans_for(input, header, options)
   file = rounded_file(input, plans)
   packed = archive.pack(file, header, plans.map(one => one.kept))
-  io.save(output, packed)
+  io.save(to, packed)
 
   print_charts(plans, options)
   percent = (100.0 * F64(packed.size) / F64(file.size)).to_fixed(1)
@@ -116,16 +131,16 @@ fn pack(path: Path, output: Path, options: Options) {
   )
 }
 
-fn unpack(path: Path, output: Path) {
-  var input = open_unless_output(path, output)
+fn unpack(path: Path, to: Path) {
+  var input = open_unless_output(path, to)
   input.hold(input.size)
   input.check_unchanged()
-  io.save(output, archive.unpack(input.held))
+  io.save(to, archive.unpack(input.held))
 }
 
 // Rounding can't be undone, so the input is never replaced.
-fn open_unless_output(path: Path, output: Path) -> Input {
-  if io.is_same_file(path, output) { fail SameFile {} }
+fn open_unless_output(path: Path, to: Path) -> Input {
+  if io.is_same_file(path, to) { fail SameFile {} }
   Input.open(path)
 }
 

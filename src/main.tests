@@ -128,6 +128,13 @@ test "whatever fails, the output is whole or isn't there" with scenarios {
   with_tool(() => check_all_or_nothing("{command} mixed.nc out.nc --keep a=1"))
 }
 
+test "whatever fails, an output that's written in parts is whole or isn't there" with scenarios {
+  with_tool(() => {
+    scenarios.write_file("in.nc", climate_file())
+    check_all_or_nothing("round in.nc out.nc")
+  })
+}
+
 test "a long header is read to its end" with scenarios {
   attributes: List<(Text, Value)> = [("history", :text("x".repeat(300_000)))]
   wave = Sample { name: "wave", dimensions: [0], numbers: signal_and_noise(2000, 5), attributes }

@@ -1,0 +1,128 @@
+// The file that's being written. It's saved as `io.save` would save it: all or nothing, and
+// durably.
+//
+// The disk is the slowest part of most commands, so a large file goes straight to a hidden draft,
+// from all cores, and is synced while it's still being written.
+import cores
+import io
+import system { Disk, FileId, FsError, OpenFile }
+import tasks
+import unix { FileInfo }
+
+pub type Output { sink: Sink, size: Size = 0 }
+
+type Sink = draft(Draft) | memory(List<u8>)
+type Draft { file: FileId, name: Text }
+
+// Up to this size, there's nothing to gain from a draft.
+const small_bytes = 64 * 1024
+
+// `size` is roughly how much `write` will add.
+pub fn save<E>(path: Path, size: Size, write: fn(edit Output) fails E | io.Error) {
+  drafted = if size > small_bytes { open_draft(path) } else { none }
+  some((_folder, file)) = drafted else {
+    var output = Output { sink: :memory([]) }
+    write(edit output)
+    :memory(bytes) = output.sink else panic("the sink doesn't change")
+    return io.save(path, bytes)
+  }
+
+  write_draft(path, file, write) catch e {
+    _ = Disk.unlink(file)  // If that fails too, the next save removes it.
+    fail e
+  }
+
+  io.sync_parent(path)
+}
+
+// Returns the draft after its folder, which has to stay open. If the path is a link or a device, or
+// anything goes wrong, this leaves it to `io.save` to do the right thing or to say why it can't.
+fn open_draft(path: Path) -> (OpenFile, OpenFile)? {
+  name = try path.name()
+  existing = io.stat_no_follow(path) catch _ { return none }
+  if existing is some(stat) and stat.kind is not :file { return none }
+  if path.display().ends_with("/") { return none }
+  :ok(folder) = FileInfo.open_parent(path, :manage) else return none
+  :ok(file) = Disk.draft(folder, name.bytes, :writable, none) else return none
+  (folder, file)
+}
+
+fn write_draft<E>(path: Path, file: OpenFile, write: fn(edit Output) fails E | io.Error) {
+  draft = Draft { file: file.id(), name: path.display() }
+  var output = Output { sink: :draft(copy draft) }
+  tasks.cancel_when(() => write(edit output), () => keep_syncing(draft.file))
+
+  file.sync() catch reason { fail draft.error(reason) }
+  match Disk.publish(file, false, false) {
+    :done => {}
+    :failed(reason) => fail draft.error(reason)
+    else => fail draft.error(:other)
+  }
+}
+
+// Keeps the disk busy until it's canceled. If a sync fails, so does every later write and sync of
+// the file, so the writer reports that.
+fn keep_syncing(file: FileId) {
+  while tasks.sleep(2ms) is :woke { _ = Disk.sync_yielding(file, false) }
+}
+
+fn Draft.error(self, reason: FsError) -> io.Error { io.Error { path: @name, reason } }
+
+fn Draft.write_at(self, at: Size, bytes: [u8]) {
+  if Disk.write_at(@file, at, bytes) is :failed(reason) { fail @error(reason) }
+}
+
+// Writing is about twice as fast where the space has been set aside.
+fn Draft.reserve(self, at: Size, size: Size) {
+  if size > 0 and Disk.reserve(@file, at, size) is :failed(reason) and reason is not :unsupported {
+    fail @error(reason)
+  }
+}
+
+// A job fills one buffer this many times.
+const job_parts = 8
+
+// Adds `size` bytes, which `fill` makes a part at a time, on all cores. It gets each part's offset.
+pub fn Output.add_parts<E: Copy>(
+  edit self,
+  size: Size,
+  part_bytes: Size,
+  fill: concurrent fn(Size, edit [u8]) fails E | io.Error,
+) {
+  require part_bytes > 0
+
+  (start, end) = (@size, @size + size)
+  match edit @sink {
+    :draft(draft) => {
+      draft.reserve(start, size)
+      _ = cores.map(offsets(start, end, job_parts * part_bytes), first => {
+        var buffer = List.filled(min(part_bytes, end - first), u8(0))
+        for at in first..min(first + job_parts * part_bytes, end) by part_bytes {
+          edit part = buffer[..min(part_bytes, end - at)]
+          fill(at, edit part)
+          draft.write_at(at, part)
+        }
+      })
+    }
+    :memory(bytes) => {
+      bytes.reserve(size)
+      bytes = cores.fold(
+        offsets(start, end, part_bytes),
+        :in_order,
+        bytes.take(),
+        at => {
+          var part = List.filled(min(part_bytes, end - at), u8(0))
+          fill(at, edit part)
+          part
+        },
+        (edit whole, take part) => whole.extend(part),
+      )
+    }
+  }
+
+  @size = end
+}
+
+fn offsets(start: Size, end: Size, step: Size) -> List<Size> {
+  List.filled_by((end - start).ceil_div(step), i => start + i * step)
+}
