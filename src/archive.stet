@@ -49,10 +49,14 @@ pub fn pack(file: [u8], header: Header, widths: [FractionBits]) -> List<u8> {
 
 fn pack_blocks(file: [u8], field: Field, dropped: Dropped) -> List<List<u8>> {
   parallel.filled_by(field.blocks(), block => {
-    var buffer = [u64(0); block_cells]
-    edit cells = buffer[..field.block_size(block)]
-    field.load(file, block * block_cells, edit cells)
-    blocks.pack(cells, field.precision, dropped)
+    var cells = List.filled(field.block_size(block) * field.precision.bytes, u8(0))
+    field.each_span(block * block_cells * field.precision.bytes, cells.size, (at, from, to) => {
+      cells[from..to].copy_from(file[at..][..to - from])
+    })
+
+    var room = [u8(0); blocks.block_room]
+    size = blocks.pack(cells, field.precision, dropped, edit room)
+    copy room[..size]
   })
 }
 

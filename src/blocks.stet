@@ -9,10 +9,11 @@
 // plane marks the exceptions, and their own values follow it, in runs of a LEB128 count and a
 // float.
 import cursor { Cursor }
-import leb128
+import masks
+import ./bitplanes { Plane, mask_of, plane_bytes }
 import ./field { block_cells }
 import ./floats { Cell, Precision }
-import ./planes { Damaged, PlaneCount, Words }
+import ./planes { Damaged, PlaneCount, Words, plane_room }
 import ./rounding { Dropped }
 
 // Where the parts of a cell go in the word that's split into planes.
@@ -24,21 +25,87 @@ fn layout(dropped: Dropped) -> Layout {
   Layout { kept_bits, exception_bit: u64(1) << (dropped - 1), planes: 65 - dropped }
 }
 
-pub fn pack(cells: [Cell], precision: Precision, dropped: Dropped) -> List<u8> {
-  require 0 < cells.size <= block_cells
+// Room for every plane, and for a run of exceptions in every cell.
+pub const block_room = 64 * plane_room + 9 * block_cells
 
-  shape = layout(dropped)
-  var out = List<u8>(), words = [u64(0); block_cells]
-  has_exceptions = any_exception(cells, shape)
-  if has_exceptions {
-    changes_around_exceptions(cells, shape, edit words)
-  } else {
-    changes(cells, shape, edit words)
+// Packs a file's bytes for some cells into the start of `out`, and returns the size.
+pub fn pack(cells: [u8], precision: Precision, dropped: Dropped, edit out: [u8]) -> Size {
+  require 0 < cells.size <= block_cells * precision.bytes, out.size >= block_room
+
+  size = cells.size / precision.bytes
+  if size == block_cells {
+    return pack_padded(cells, size, precision, dropped, edit out)
   }
 
-  planes.put_planes(words, cells.size, shape.planes, edit out)
-  if has_exceptions { put_exceptions(cells, precision, shape, edit out) }
-  out
+  var padded = List.filled(block_cells * precision.bytes, u8(0))
+  padded[..cells.size].copy_from(cells)
+  pack_padded(padded, size, precision, dropped, edit out)
+}
+
+fn pack_padded(
+  cells: [u8],
+  size: Size,
+  precision: Precision,
+  dropped: Dropped,
+  edit out: [u8],
+) -> Size {
+  padding = bitplanes.beyond(size)
+  var exceptions = bitplanes.empty(), skipped = copy padding
+  mark_unlike(cells, precision, ~(u64.max_value() <<% dropped), 0, edit exceptions)
+  for i in 0..plane_bytes { skipped[i] |= exceptions[i] }
+
+  var column = [bitplanes.empty(); 8], above = bitplanes.empty(), changes = bitplanes.empty()
+  var at: Size = 0
+  for position in 0..64 - dropped {
+    bit = position % 8
+    if bit == 0 {
+      above = column[7]
+      match precision {
+        :float32 => bitplanes.split<4>(cells, position / 8, edit column)
+        :float64 => bitplanes.split<8>(cells, position / 8, edit column)
+      }
+
+      bitplanes.find_changes(column[0], above, skipped, edit changes)
+    } else {
+      bitplanes.find_changes(column[bit], column[bit - 1], skipped, edit changes)
+    }
+
+    at += planes.put_plane(changes, size.ceil_div(8), edit out[at..][..plane_room])
+  }
+
+  if dropped == 0 { return at }
+  bitplanes.find_changes(exceptions, bitplanes.empty(), padding, edit changes)
+  at += planes.put_plane(changes, size.ceil_div(8), edit out[at..][..plane_room])
+  at + put_exceptions(cells, precision, exceptions, edit out[at..])
+}
+
+// Marks the cells of a whole block that differ from `pattern` in any of the `chosen` bits.
+simd fn mark_unlike(
+  cells: [u8],
+  precision: Precision,
+  chosen: u64,
+  pattern: Cell,
+  edit marks: Plane,
+) {
+  // Swapping the bytes of these two saves swapping those of every cell.
+  (bits, wanted) = (chosen.swap_bytes(), pattern.swap_bytes())
+  match precision {
+    :float32 => {
+      (narrow, narrow_wanted, block) = (u32.wrap(bits), u32.wrap(wanted), cells[..4 * block_cells])
+      if narrow == 0 { return marks.fill(0) }
+      for row in 0..block_cells / 16 {
+        found =
+          masks.bitmask_x16(k => (block.load_le32(64 * row + 4 * k) ^ narrow_wanted) & narrow != 0)
+        marks.store_le16(2 * row, found)
+      }
+    }
+    :float64 => {
+      block = cells[..8 * block_cells]
+      for row in 0..block_cells / 8 {
+        marks[row] = u8(mask_of(k => (block.load_le64(64 * row + 8 * k) ^ wanted) & bits != 0))
+      }
+    }
+  }
 }
 
 pub fn unpack(packed: [u8], precision: Precision, dropped: Dropped, edit cells: [Cell]) {
@@ -58,38 +125,10 @@ simd fn any_exception(cells: [Cell], shape: Layout) -> Bool {
   seen & ~shape.kept_bits != 0
 }
 
-inline fn to_gray(bits: u64) -> u64 {
-  claim from_gray(result) == bits by bits
-
-  bits ^ (bits >> 1)
-}
-
 inline fn from_gray(code: u64) -> u64 {
   var bits = code
   for step in 0..6 { bits ^= bits >> (1 << step) }
   bits
-}
-
-// The Gray code of a difference is the difference of the codes, since both are made with XOR.
-simd fn changes(cells: [Cell], shape: Layout, edit words: Words) {
-  require 0 < cells.size <= block_cells
-
-  words[0] = to_gray(cells[0]) & shape.kept_bits
-  for i in 1..cells.size {
-    words[i] = to_gray(cells[i] ^ cells[i - 1]) & shape.kept_bits
-  }
-}
-
-fn changes_around_exceptions(cells: [Cell], shape: Layout, edit words: Words) {
-  require cells.size <= block_cells
-
-  var code = u64(0)
-  for i, cell in cells {
-    is_exception = cell & ~shape.kept_bits != 0
-    next = if is_exception { code | shape.exception_bit } else { to_gray(cell) & shape.kept_bits }
-    words[i] = code ^ next
-    code = next
-  }
 }
 
 // Leaves `exception_bit` set in each exception.
@@ -107,25 +146,46 @@ simd fn undo_changes(words: Words, shape: Layout, edit cells: [Cell]) {
   }
 }
 
-fn put_exceptions(cells: [Cell], precision: Precision, shape: Layout, edit out: List<u8>) {
-  var value = u64(0), count = u64(0)
-  for cell in cells {
-    if cell & ~shape.kept_bits == 0 { continue }
-    if cell != value and count > 0 {
-      put_run(value, count, precision, edit out)
-      count = 0
-    }
+// Returns the size of their runs.
+fn put_exceptions(cells: [u8], precision: Precision, exceptions: Plane, edit out: [u8]) -> Size {
+  some(byte) = exceptions.find_where(marks => marks != 0) else return 0
+  var value = precision.load(cells, 8 * byte + exceptions[byte].trailing_zeros())
 
-    value = cell
-    count += 1
+  // They usually all have the one fill value.
+  var others = bitplanes.empty()
+  mark_unlike(cells, precision, u64.max_value(), value, edit others)
+  for i in 0..plane_bytes { others[i] &= exceptions[i] }
+  if bitplanes.count(others) == 0 {
+    return put_run(value, bitplanes.count(exceptions), precision, edit out)
   }
 
-  put_run(value, count, precision, edit out)
+  var at: Size = 0, count: Size = 0
+  bitplanes.each_marked(exceptions, i => {
+    cell = precision.load(cells, i)
+    if cell != value {
+      at += put_run(value, count, precision, edit out[at..])
+      (value, count) = (cell, 0)
+    }
+
+    count += 1
+  })
+
+  at + put_run(value, count, precision, edit out[at..])
 }
 
-fn put_run(value: Cell, count: u64, precision: Precision, edit out: List<u8>) {
-  leb128.put(edit out, count)
-  out.extend(value.be_bytes()[..precision.bytes])
+// A block has so few cells that the count takes one or two bytes.
+fn put_run(value: Cell, count: Size, precision: Precision, edit out: [u8]) -> Size {
+  require count <= block_cells
+
+  if count < 128 {
+    out[0] = u8(count)
+  } else {
+    (out[0], out[1]) = (u8(128 + count % 128), u8(count / 128))
+  }
+
+  at = if count < 128 { 1 } else { 2 }
+  out[at..][..precision.bytes].copy_from(value.be_bytes()[..precision.bytes])
+  at + precision.bytes
 }
 
 fn read_exceptions(edit input: Cursor, precision: Precision, shape: Layout, edit cells: [Cell]) {

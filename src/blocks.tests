@@ -1,10 +1,65 @@
+import leb128
 import random
 import ./rounding { dropped_bits }
 import ./samples { damage }
 
+fn packed(cells: [Cell], precision: Precision, dropped: Dropped) -> List<u8> {
+  var bytes = List<u8>(), out = List.filled(block_room, u8(9))
+  for cell in cells { bytes.extend(cell.be_bytes()[..precision.bytes]) }
+  out.truncate(pack(bytes, precision, dropped, edit out))
+  out
+}
+
+// The plain version, which follows the format a cell and a bit at a time.
+fn plain_packed(cells: [Cell], precision: Precision, dropped: Dropped) -> List<u8> {
+  kept_bits = u64.max_value() <<% dropped
+  var words = List<u64>(), code = u64(0), runs = List<(Cell, u64)>()
+  for cell in cells {
+    var next = (cell ^ (cell >> 1)) & kept_bits
+    if cell & ~kept_bits != 0 {
+      next = code | u64(1) << (dropped - 1)
+      if runs.last()?.0 != cell { runs.push((cell, 0)) }
+      runs[runs.size - 1].1 += 1
+    }
+
+    words.push(code ^ next)
+    code = next
+  }
+
+  var out = List<u8>()
+  for position in 0..min(65 - dropped, 64) {
+    var plane = bitplanes.empty()
+    for i, word in words { plane[i / 8] |= u8((word >> (63 - position)) & 1) << (i % 8) }
+    out.extend(plain_plane(plane[..cells.size.ceil_div(8)]))
+  }
+
+  for (value, count) in runs {
+    leb128.put(edit out, count)
+    out.extend(value.be_bytes()[..precision.bytes])
+  }
+
+  out
+}
+
+fn plain_plane(plane: [u8]) -> List<u8> {
+  var used_groups = u64(0), groups = List<u8>()
+  for number, group in plane.chunks(8).list() {
+    var nonzero = u8(0)
+    for k, byte in group { nonzero |= u8(byte != 0) << k }
+    if nonzero == 0 { continue }
+    used_groups |= u64(1) << number
+    groups += concat([[nonzero], group.filter(byte => byte != 0)])
+  }
+
+  if groups.is_empty() { return [0] }
+  if 8 + groups.size >= plane.size { return concat([[2], plane]) }
+  concat([[1], used_groups.le_bytes(), groups])
+}
+
 fn check_round_trip(cells: [Cell], precision: Precision, dropped: Dropped) {
+  expect packed(cells, precision, dropped) == plain_packed(cells, precision, dropped)
   var found = List.filled(cells.size, u64(9))
-  unpack(pack(cells, precision, dropped), precision, dropped, edit found)
+  unpack(packed(cells, precision, dropped), precision, dropped, edit found)
   expect found == cells
 }
 
@@ -12,7 +67,7 @@ test "a block, worked by hand" {
   // 2 is 0 10000000 0, and 3 is 0 10000000 1. Their Gray codes are 0110000000 and 0110000001.
   cells = [2.0, 3.0, 1e20, 1e20, 3.0].map(number => Precision.float32.cell(number))
   high_planes: List<u8> = [0, 2, 0b1, 2, 0b1, 0, 0, 0, 0, 0, 0]
-  expect pack(cells, :float32, dropped_bits(:float32, 1))
+  expect packed(cells, :float32, dropped_bits(:float32, 1))
     == high_planes + [2, 0b10] + [2, 0b10100] + [2, 0x60, 0xad, 0x78, 0xec]
 }
 
@@ -46,24 +101,45 @@ test "full blocks read back, with and without exceptions" {
   check_round_trip(cells, precision, dropped)
 }
 
+// The cells drift by steps of any size, and their exceptions come in runs of any length.
+test "smooth fields with gaps read back" (precision: Precision, width: u8, seed: u32) {
+  dropped = dropped_bits(precision, Int(width) % (precision.fraction_bits + 1))
+  var rng = random.new(seed), cells = List<Cell>(), level = rng.next()
+  (size, shift, longest) = (1 + rng.below(block_cells), rng.below(64), 1 << rng.below(10))
+  fills = [1e20, -999.9, F64.nan()][..1 + rng.below(3)].map(number => precision.cell(number))
+  while cells.size < size {
+    cells.grow_by(rng.below(longest), fills[rng.below(fills.size)])
+    for _ in 0..=rng.below(longest) {
+      level +%= rng.next() >> shift
+      cells.push(level >> dropped << dropped)
+    }
+  }
+
+  check_round_trip(cells[..size], precision, dropped)
+}
+
+test "a block of nothing but different exceptions fits its room" {
+  check_round_trip(List.filled_by(block_cells, i => u64(2 * i + 1)), :float64, 1)
+}
+
 test "a block costs no more than its kept bits, and a byte for each plane" (
   seed: u32,
   dropped: Dropped,
 ) {
   var rng = random.new(seed)
   cells = List.filled_by(512, _ => rng.next() >> dropped << dropped)
-  expect pack(cells, :float64, dropped).size <= (64 - dropped) * (64 + 1) + 1
+  expect packed(cells, :float64, dropped).size <= (64 - dropped) * (64 + 1) + 1
 }
 
 test "a block that's all missing takes a few bytes" {
   cells = List.filled(block_cells, Precision.float32.cell(1e20))
-  expect pack(cells, :float32, dropped_bits(:float32, 7)).size == 33
+  expect packed(cells, :float32, dropped_bits(:float32, 7)).size == 33
 }
 
 test "a damaged block doesn't cause a panic" (position: u16, new_byte: u8?) {
   var cells =
     List.filled_by(300, i => Precision.float32.cell(if i % 70 < 9 { 1e20 } else { F64(i / 8) }))
   dropped = dropped_bits(:float32, 5)
-  packed = damage(pack(cells, :float32, dropped), position, new_byte)
-  unpack(packed, :float32, dropped, edit cells) catch _ {}
+  damaged = damage(packed(cells, :float32, dropped), position, new_byte)
+  unpack(damaged, :float32, dropped, edit cells) catch _ {}
 }

@@ -1,7 +1,4 @@
-// Splits a block of words into bit planes, and writes each without its zero bytes.
-//
-// A plane has one bit of every word, the first word's in the lowest bit of its first byte. It's
-// written as a byte that gives its form, and then:
+// Writes a bit plane without its zero bytes, as a byte that gives its form, and then:
 //
 //   0  empty    nothing
 //   1  sparse   8 bytes, with a bit for each group of 8 bytes that isn't all zeros. Each of those
@@ -9,6 +6,7 @@
 //   2  dense    all of its bytes
 import cursor { Cursor }
 import masks
+import ./bitplanes { Plane, plane_bytes }
 import ./field { block_cells }
 
 // A short block is padded with zeros.
@@ -19,10 +17,7 @@ pub type PlaneCount = Int where 0 <= it <= 64
 // A packed file holds something that packing never writes.
 pub data Damaged {}
 
-const plane_bytes = block_cells / 8
 const groups = plane_bytes / 8
-
-type Plane = [u8; plane_bytes]
 
 // One byte of each word. Going through these lets a vector instruction handle 32 words at once.
 type Column = [u8; block_cells]
@@ -31,16 +26,6 @@ type Column = [u8; block_cells]
 type Form = empty | sparse | dense
 
 fn Form.code(self) -> u8 { u8(Int(self)) }
-
-// Writes the planes of the words' highest bits, from the top down.
-pub fn put_planes(words: Words, size: WordCount, planes: PlaneCount, edit out: List<u8>) {
-  var column = [u8(0); block_cells], plane = [u8(0); plane_bytes]
-  for position in 0..planes {
-    if position % 8 == 0 { take_column(words, 56 - position, edit column) }
-    take_plane(column, u8(0x80) >> (position % 8), edit plane)
-    put_plane(plane, size.ceil_div(8), edit out)
-  }
-}
 
 // The bits below the planes are left zero.
 pub fn read_planes(edit input: Cursor, size: WordCount, planes: PlaneCount, edit words: Words) {
@@ -60,18 +45,8 @@ pub fn read_planes(edit input: Cursor, size: WordCount, planes: PlaneCount, edit
 
 type Shift = Int where 0 <= it <= 56
 
-simd fn take_column(words: Words, shift: Shift, edit column: Column) {
-  for i in 0..block_cells { column[i] = u8.wrap(words[i] >> shift) }
-}
-
 simd fn add_column(column: Column, shift: Shift, edit words: Words) {
   for i in 0..block_cells { words[i] |= u64(column[i]) << shift }
-}
-
-simd fn take_plane(column: Column, bit: u8, edit plane: Plane) {
-  for group in 0..groups {
-    plane.store_le64(8 * group, masks.bitmask_x64(k => column[64 * group + k] & bit != 0))
-  }
 }
 
 simd fn add_plane(plane: Plane, bit: u8, edit column: Column) {
@@ -83,8 +58,14 @@ simd fn add_plane(plane: Plane, bit: u8, edit column: Column) {
   }
 }
 
-// Picks the shortest form. Only the first `size` bytes of the plane are in use.
-simd fn put_plane(plane: Plane, size: Size, edit out: List<u8>) {
+// The room that writing a plane needs. Its last group is stored whole, zeros and all.
+pub const plane_room = 1 + plane_bytes + 8
+
+// Picks the shortest form, and returns its size. Only the first `size` bytes of the plane are in
+// use.
+pub simd fn put_plane(plane: Plane, size: Size, edit out: [u8]) -> Size {
+  require size <= plane_bytes, out.size == plane_room
+
   var nonzero = [u8(0); groups]  // a bit for each byte
   var sparse_size = 8
   for at in 0..groups / 8 {
@@ -96,33 +77,60 @@ simd fn put_plane(plane: Plane, size: Size, edit out: List<u8>) {
   used_groups = masks.bitmask_x64(group => nonzero[group] != 0)
   sparse_size += used_groups.count_ones()
   if used_groups == 0 {
-    out.push(Form.empty.code())
+    out[0] = Form.empty.code()
+    1
   } else if sparse_size >= size {
-    out.push(Form.dense.code())
-    out.extend(plane[..size])
+    out[0] = Form.dense.code()
+    out[1..][..plane_bytes].copy_from(plane)
+    1 + size
   } else {
-    out.push(Form.sparse.code())
-    out.put_le64(used_groups)
-    put_groups(plane, nonzero, used_groups, edit out)
+    out[0] = Form.sparse.code()
+    out.store_le64(1, used_groups)
+    put_groups(plane, nonzero, used_groups, edit out[9..])
+    1 + sparse_size
   }
 }
 
-fn put_groups(plane: Plane, nonzero: [u8; groups], used_groups: u64, edit out: List<u8>) {
-  var packed = [u8(0); plane_bytes + groups], size = 0, left = used_groups
+inline fn put_groups(plane: Plane, nonzero: [u8; groups], used_groups: u64, edit out: [u8]) {
+  var at: Size = 0, left = used_groups
   while left != 0 {
     group = masks.first_set_bit(left)
     left = masks.clear_first_set_bit(left)
-    packed[size] = nonzero[group]
-    size += 1
+    mask = nonzero[group]
+    edit room = out[at..at + 9]
+    room[0] = mask
+    shuffle(plane[8 * group..][..8], gathering[mask], edit room[1..])
+    at += 1 + mask.count_ones()
+  }
+}
 
-    // A zero is stored too, and then overwritten, since a branch here would be unpredictable.
-    for k in 0..8 {
-      packed[size] = plane[8 * group + k]
-      size += Int(plane[8 * group + k] != 0)
+// Says which of 8 bytes goes in each place, or has 8 for a zero. It's as long as a vector.
+type Order = [u8; 16]
+
+// For each mask, the order that moves the bytes which it has bits for to the front.
+const gathering: [Order; 256] = orders((edit order, place, rank) => order[rank] = place)
+
+fn orders(set: fn(edit Order, u8, u8)) -> [Order; 256] {
+  var all = [[u8(8); 16]; 256]
+  for mask in 0..256 {
+    var rank = u8(0)
+    for place in 0..8 {
+      if (mask >> place) & 1 == 0 { continue }
+      set(edit all[mask], u8(place), rank)
+      rank += 1
     }
   }
 
-  out.extend(packed[..size])
+  all
+}
+
+inline fn shuffle(from: [u8], order: Order, edit to: [u8]) {
+  require from.size == 8, to.size == 8
+
+  var bytes = [u8(0); 16], moved = [u8(0); 16]
+  for k in 0..8 { bytes[k] = from[k] }
+  for k in 0..16 { moved[k] = bytes[order[k] & 15] }
+  for k in 0..8 { to[k] = moved[k] }
 }
 
 // Returns false if the plane is empty.

@@ -1,8 +1,17 @@
 import random
 
 fn packed(words: Words, size: WordCount, planes: PlaneCount) -> List<u8> {
-  var out = List<u8>()
-  put_planes(words, size, planes, edit out)
+  var out = List<u8>(), room = [u8(9); plane_room]
+  for position in 0..planes {
+    var plane = bitplanes.empty()
+    for i in 0..size {
+      plane[i / 8] |= u8((words[i] >> (63 - position)) & 1) << (i % 8)
+    }
+
+    written = put_plane(plane, size.ceil_div(8), edit room)
+    out.extend(room[..written])
+  }
+
   out
 }
 
