@@ -7,14 +7,16 @@
 //     1 byte        how many fraction bits it keeps
 //     a size, bytes for each of its blocks (blocks.stet)
 //   4 bytes       the CRC-32C of all that, lowest byte first
+import cores
 import crc
 import cursor
 import leb128
-import parallel
 import ./blocks
 import ./field { Field, block_cells }
-import ./floats { FractionBits }
+import ./input { Input }
 import ./netcdf { Header }
+import ./output { Output }
+import ./plan { Plan }
 import ./planes { Damaged }
 import ./rounding { Dropped, dropped_bits }
 
@@ -27,37 +29,70 @@ pub table Problem | message: LogLine {
   damaged         | "it's damaged or incomplete"
 }
 
-// `widths` has the fraction bits that each variable of floats was rounded to.
-pub fn pack(file: [u8], header: Header, widths: [FractionBits]) -> List<u8> {
-  require widths.size == header.fields().size
+// Adds bytes to the output, and to its checksum.
+type Writer { out: Output, checksum: u32 = 0 }
 
-  var out = concat([signature, [version]])
-  leb128.put(edit out, u64(file.size))
-  leb128.put(edit out, u64(file.size - float_bytes(header)))
-  each_gap(header, file.size, (from, to) => out.extend(file[from..to]))
+fn Writer.add(edit self, bytes: [u8]) {
+  @checksum = crc.crc32c(@checksum, bytes)
+  @out.add(bytes)
+}
 
-  for i, field in header.fields() {
-    out.push(u8(widths[i]))
-    for block in pack_blocks(file, field, dropped_bits(field.precision, widths[i])) {
-      cursor.put_length_prefixed(edit out, block)
+// The input is read this much at a time, which stays in the cache and is a whole number of blocks.
+const chunk_bytes = 128 * 1024
+const job_chunks = 4
+
+// Rounds each variable as its plan says, and packs the file that results.
+pub fn pack(input: Input, header: Header, plans: [Plan], edit out: Output) {
+  require plans.size == header.fields().size
+
+  var writer = Writer { out: out.take() }, start = concat([signature, [version]])
+  leb128.put(edit start, u64(input.size))
+  leb128.put(edit start, u64(input.size - float_bytes(header)))
+  writer.add(start)
+
+  var buffer = List.filled(min(chunk_bytes, input.size), u8(0))
+  each_gap(header, input.size, (from, to) => {
+    for at in from..to by chunk_bytes {
+      edit chunk = buffer[..min(chunk_bytes, to - at)]
+      input.read(at, edit chunk)
+      writer.add(chunk)
+    }
+  })
+
+  for plan in plans {
+    writer.add([u8(plan.kept)])
+    job_cells = job_chunks * chunk_bytes / plan.field.precision.bytes
+    writer = cores.fold(
+      List.filled_by(plan.field.cells().ceil_div(job_cells), i => i * job_cells),
+      :in_order,
+      writer,
+      from => pack_cells(input, plan, from, min(from + job_cells, plan.field.cells())),
+      (edit so_far, take packed) => so_far.add(packed),
+    )
+  }
+
+  writer.out.add(writer.checksum.le_bytes())
+  out = writer.out.take()
+}
+
+fn pack_cells(input: Input, plan: Plan, from: Size, to: Size) -> List<u8> {
+  precision = plan.field.precision
+  chunk_cells = min(chunk_bytes / precision.bytes, to - from)
+  var buffer = List.filled(chunk_cells * precision.bytes, u8(0)), packed = List<u8>()
+  var room = List.filled(blocks.block_room, u8(0))
+  for first in from..to by chunk_cells {
+    edit chunk = buffer[..min(chunk_cells, to - first) * precision.bytes]
+    plan.field.read(input, first, edit chunk)
+    block_bytes = block_cells * precision.bytes
+    for at in 0..chunk.size by block_bytes {
+      edit cells = chunk[at..min(at + block_bytes, chunk.size)]
+      plan.round(edit cells)
+      size = blocks.pack(cells, precision, plan.dropped(), edit room)
+      cursor.put_length_prefixed(edit packed, room[..size])
     }
   }
 
-  out.put_le32(crc.crc32c(0, out))
-  out
-}
-
-fn pack_blocks(file: [u8], field: Field, dropped: Dropped) -> List<List<u8>> {
-  parallel.filled_by(field.blocks(), block => {
-    var cells = List.filled(field.block_size(block) * field.precision.bytes, u8(0))
-    field.each_span(block * block_cells * field.precision.bytes, cells.size, (at, from, to) => {
-      cells[from..to].copy_from(file[at..][..to - from])
-    })
-
-    var room = [u8(0); blocks.block_room]
-    size = blocks.pack(cells, field.precision, dropped, edit room)
-    copy room[..size]
-  })
+  packed
 }
 
 pub fn unpack(packed: [u8]) -> List<u8> fails Problem {
@@ -111,7 +146,7 @@ fn float_bytes(header: Header) -> Int {
 }
 
 // Visits the ranges of bytes that lie around the floats, in order.
-fn each_gap(header: Header, file_size: Size, visit: fn(Size, Size)) {
+fn each_gap<E>(header: Header, file_size: Size, visit: fn(Size, Size) fails E) {
   var at: Size = 0
   header.each_slab((start, size) => {
     visit(at, start)

@@ -1,8 +1,23 @@
+import ./cut { Share }
+import ./floats { FractionBits }
+import ./plan { Request }
 import ./samples { Sample, damage, mixed_file, netcdf_file, signal_and_noise }
 
+fn plans_at(input: Input, header: Header, width: FractionBits) -> List<Plan> {
+  plans = plan.make_plans(input, header, Request { share: Share { millionths: 0 } })
+  plans.map(one => Plan { ..one, kept: min(width, one.field.precision.fraction_bits) })
+}
+
 fn packed_at(file: [u8], width: FractionBits) -> List<u8> {
-  header = netcdf.read_header(file, file.size)
-  pack(file, header, header.fields().map(field => min(width, field.precision.fraction_bits)))
+  (input, header) = (Input.of(copy file), netcdf.read_header(file, file.size))
+  output.in_memory((edit out) => pack(input, header, plans_at(input, header, width), edit out))
+}
+
+fn rounded_at(file: [u8], width: FractionBits) -> List<u8> {
+  (input, header) = (Input.of(copy file), netcdf.read_header(file, file.size))
+  var rounded = List.filled(file.size, u8(0))
+  plan.read_rounded(input, plans_at(input, header, width), 0, edit rounded)
+  rounded
 }
 
 test "a file reads back at any width, with any bytes after its data" (
@@ -11,7 +26,7 @@ test "a file reads back at any width, with any bytes after its data" (
 ) {
   for cdf in [1, 2, 5] {
     file = mixed_file(u8(cdf)) + tail
-    expect unpack(packed_at(file, width)) == file
+    expect unpack(packed_at(file, width)) == rounded_at(file, width)
   }
 }
 
@@ -33,7 +48,7 @@ test "files of several blocks, of no records and of no variables read back" {
 test "any file whose header is accepted reads back" (position: u16, new_byte: u8?) {
   file = damage(mixed_file(), position, new_byte)
   packed = packed_at(file, 3) catch _ { return }
-  expect unpack(packed) == file
+  expect unpack(packed) == rounded_at(file, 3)
 }
 
 test "any flipped bit or missing end is noticed" {

@@ -1,6 +1,5 @@
 // The keepbits command.
 import cli
-import cores
 import io
 import ./archive
 import ./chart
@@ -12,7 +11,13 @@ import ./output
 import ./plan { Plan, Request, Width }
 
 // Nothing is written but by a save, and only once its file has been found not to be the input.
-claim never uses files except [files.read, io.save, output.save, output.Output.add_parts]
+claim never uses files except [
+  files.read,
+  io.save,
+  output.save,
+  output.Output.add,
+  output.Output.add_parts,
+]
 
 claim before output.save(saved, _, _) {
   any io.open(source) returned _ { io.is_same_file(source, saved) returned false }
@@ -96,39 +101,20 @@ fn round(path: Path, to: Path, options: Options) {
   print_charts(plans, options)
 }
 
-fn rounded_file(input: Input, plans: [Plan]) -> List<u8> {
-  starts = List.filled_by(input.size.ceil_div(part_bytes), i => i * part_bytes)
-  var room = List<u8>()
-  room.reserve(input.size)
-  file = cores.fold(
-    starts,
-    :in_order,
-    room,
-    at => {
-      var part = List.filled(min(part_bytes, input.size - at), u8(0))
-      plan.read_rounded(input, plans, at, edit part)
-      part
-    },
-    (edit whole, take part) => whole.extend(part),
-  )
-
-  input.check_unchanged()
-  file
-}
-
 fn pack(path: Path, to: Path, options: Options) {
   var input = open_unless_output(path, to)
   header = load_header(edit input)
   plans = plans_for(input, header, options)
-  file = rounded_file(input, plans)
-  packed = archive.pack(file, header, plans.map(one => one.kept))
-  io.save(to, packed)
+  var size = 0
+  output.save(to, input.size, (edit out) => {
+    archive.pack(input, header, plans, edit out)
+    input.check_unchanged()
+    size = out.size
+  })
 
   print_charts(plans, options)
-  percent = (100.0 * F64(packed.size) / F64(file.size)).to_fixed(1)
-  Console.print(
-    "\nPacked {file.size.with_commas()} bytes into {packed.size.with_commas()} ({percent}%)."
-  )
+  percent = (100.0 * F64(size) / F64(input.size)).to_fixed(1)
+  Console.print("\nPacked {input.size.with_commas()} bytes into {size.with_commas()} ({percent}%).")
 }
 
 fn unpack(path: Path, to: Path) {

@@ -129,9 +129,10 @@ test "whatever fails, the output is whole or isn't there" with scenarios {
 }
 
 test "whatever fails, an output that's written in parts is whole or isn't there" with scenarios {
+  command = each("round", "pack")
   with_tool(() => {
     scenarios.write_file("in.nc", climate_file())
-    check_all_or_nothing("round in.nc out.nc")
+    check_all_or_nothing("{command} in.nc out.nc")
   })
 }
 

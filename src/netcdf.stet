@@ -78,7 +78,7 @@ pub fn load_header(edit input: Input) -> Header {
 pub fn Header.fields(self) -> List<Field> { @variables.filter_map(variable => variable.field) }
 
 // Visits the offset and the size of each slab of floats, in the file's order.
-pub fn Header.each_slab(self, visit: fn(Size, Size)) {
+pub fn Header.each_slab<E>(self, visit: fn(Size, Size) fails E) {
   var in_records = List<Field>()
   for variable in @variables {
     field = variable.field else continue

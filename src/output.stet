@@ -9,10 +9,16 @@ import system { Disk, FileId, FsError, OpenFile }
 import tasks
 import unix { FileInfo }
 
-pub type Output { sink: Sink, size: Size = 0 }
+pub type Output { sink: Sink, pub readonly size: Size = 0 }
 
 type Sink = draft(Draft) | memory(List<u8>)
-type Draft { file: FileId, name: Text }
+
+type Draft {
+  file: FileId,
+  name: Text,
+  reserved: Size = 0,      // the file's size on the disk
+  waiting: List<u8> = [],  // the last bytes that were added, which haven't been written yet
+}
 
 // Up to this size, there's nothing to gain from a draft.
 const small_bytes = 64 * 1024
@@ -20,19 +26,20 @@ const small_bytes = 64 * 1024
 // `size` is roughly how much `write` will add.
 pub fn save<E>(path: Path, size: Size, write: fn(edit Output) fails E | io.Error) {
   drafted = if size > small_bytes { open_draft(path) } else { none }
-  some((_folder, file)) = drafted else {
-    var output = Output { sink: :memory([]) }
-    write(edit output)
-    :memory(bytes) = output.sink else panic("the sink doesn't change")
-    return io.save(path, bytes)
-  }
-
+  some((_folder, file)) = drafted else return io.save(path, in_memory(write))
   write_draft(path, file, write) catch e {
     _ = Disk.unlink(file)  // If that fails too, the next save removes it.
     fail e
   }
 
   io.sync_parent(path)
+}
+
+pub fn in_memory<E>(write: fn(edit Output) fails E) -> List<u8> {
+  var output = Output { sink: :memory([]) }
+  write(edit output)
+  :memory(bytes) = take output.sink else panic("an output keeps its sink")
+  bytes
 }
 
 // Returns the draft after its folder, which has to stay open. If the path is a link or a device, or
@@ -48,9 +55,15 @@ fn open_draft(path: Path) -> (OpenFile, OpenFile)? {
 }
 
 fn write_draft<E>(path: Path, file: OpenFile, write: fn(edit Output) fails E | io.Error) {
-  draft = Draft { file: file.id(), name: path.display() }
-  var output = Output { sink: :draft(copy draft) }
-  tasks.cancel_when(() => write(edit output), () => keep_syncing(draft.file))
+  id = file.id()
+  var output = Output { sink: :draft(Draft { file: id, name: path.display() }) }
+  tasks.cancel_when(() => write(edit output), () => keep_syncing(id))
+
+  :draft(draft) = edit output.sink else panic("an output keeps its sink")
+  draft.flush(output.size)
+  if draft.reserved > output.size {
+    file.resize(output.size) catch reason { fail draft.error(reason) }
+  }
 
   file.sync() catch reason { fail draft.error(reason) }
   match Disk.publish(file, false, false) {
@@ -72,12 +85,44 @@ fn Draft.write_at(self, at: Size, bytes: [u8]) {
   if Disk.write_at(@file, at, bytes) is :failed(reason) { fail @error(reason) }
 }
 
-// Writing is about twice as fast where the space has been set aside.
-fn Draft.reserve(self, at: Size, size: Size) {
-  if size > 0 and Disk.reserve(@file, at, size) is :failed(reason) and reason is not :unsupported {
-    fail @error(reason)
-  }
+// Writing is about twice as fast where the space has been set aside. It's only for speed, so if it
+// fails, as it may on a disk that's nearly full, the writes are left to find out if that matters.
+fn Draft.reserve(edit self, end: Size) {
+  if end <= @reserved { return }
+  _ = Disk.reserve(@file, @reserved, end - @reserved)
+  @reserved = end
 }
+
+// `end` is the size of the output so far.
+fn Draft.flush(edit self, end: Size) {
+  @write_at(end - @waiting.size, @waiting)
+  @waiting.clear()
+}
+
+// The system is quickest with writes that start and end at multiples of a large size.
+const write_bytes = 256 * 1024
+
+pub fn Output.add(edit self, bytes: [u8]) {
+  match edit @sink {
+    :memory(held) => held.extend(bytes)
+    :draft(draft) => {
+      end = @size + bytes.size
+      if end > draft.reserved { draft.reserve(end + end / 4) }
+      var at = @size
+      while at < end {
+        next = min(at - at % write_bytes + write_bytes, end)
+        draft.waiting.extend(bytes[at - @size..next - @size])
+        if next % write_bytes == 0 { draft.flush(next) }
+        at = next
+      }
+    }
+  }
+
+  @size += bytes.size
+}
+
+// Moves the output out of its place, as for a fold. It has to be put back.
+pub fn Output.take(edit self) -> Output { replace(edit self, Output { sink: :memory([]) }) }
 
 // A job fills one buffer this many times.
 const job_parts = 8
@@ -94,7 +139,8 @@ pub fn Output.add_parts<E: Copy>(
   (start, end) = (@size, @size + size)
   match edit @sink {
     :draft(draft) => {
-      draft.reserve(start, size)
+      draft.flush(start)
+      draft.reserve(end)
       _ = cores.map(offsets(start, end, job_parts * part_bytes), first => {
         var buffer = List.filled(min(part_bytes, end - first), u8(0))
         for at in first..min(first + job_parts * part_bytes, end) by part_bytes {
