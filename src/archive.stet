@@ -133,8 +133,11 @@ fn rebuild(body: [u8]) -> List<u8> {
   })
 
   for one in fields {
+    width = one.field.precision.bytes
     one.field.edit_blocks(edit file, (block, edit cells) => {
-      blocks.unpack(one.blocks[block], one.field.precision, one.dropped, edit cells)
+      var bytes = List.filled(block_cells * width, u8(0))
+      blocks.unpack(one.blocks[block], cells.size, one.field.precision, one.dropped, edit bytes)
+      for i in 0..cells.size { cells[i] = one.field.precision.load(bytes, i) }
     })
   }
 

@@ -1,4 +1,4 @@
-// Splits a block of cells into bit planes, and finds where each plane changes.
+// Splits a block of cells into bit planes and finds where each plane changes, or undoes that.
 //
 // A plane has one bit of every cell, the first cell's in the lowest bit of its first byte. Once the
 // cells are split, a logical operation on a plane does its work for 512 of them at a time.
@@ -40,6 +40,31 @@ pub simd fn split<width>(cells: [u8], byte: Size, edit column: Column) {
   }
 }
 
+// Undoes `split`. The first byte of each cell has to come first, and clears the others.
+pub simd fn join<width>(column: Column, byte: Size, edit cells: [u8]) {
+  require cells.size == width * block_cells, byte < width
+
+  kept = if byte == 0 { u64(0) } else { u64.max_value() }
+  for word in 0..block_cells / 64 {
+    var bytes = [u8(0); 64]
+    for bit in 0..8 {
+      mask = column[bit].load_le64(8 * word)
+      for k in 0..64 {
+        bytes[k] = if (mask >> k) & 1 != 0 { bytes[k] +% (u8(0x80) >> bit) } else { bytes[k] }
+      }
+    }
+
+    for k in 0..64 {
+      at = width * (64 * word + k)
+      if width == 4 {
+        cells.store_le32(at, (cells.load_le32(at) & u32.wrap(kept)) | u32(bytes[k]) << (8 * byte))
+      } else {
+        cells.store_le64(at, (cells.load_le64(at) & kept) | u64(bytes[k]) << (8 * byte))
+      }
+    }
+  }
+}
+
 // Marks each cell whose bit, after an XOR with its bit in `above`, differs from that of the last
 // cell before it that isn't skipped, or from 0 if there's none. A skipped cell is never marked.
 //
@@ -71,6 +96,37 @@ pub simd fn find_changes(plane: Plane, above: Plane, skipped: Plane, edit change
       changes.store_le64(64 * row + 8 * k, (bits[row][k] ^ before[k]) & ~skips[k])
     }
   }
+}
+
+// Undoes `find_changes`, by a running XOR within each word and then across them. A skipped cell
+// gets the bit of the one before it.
+pub simd fn apply_changes(changes: Plane, above: Plane, edit plane: Plane) {
+  var bits = [[u64(0); 8]; 8], flips = u64(0)
+  for row in 0..8 {
+    for k in 0..8 { bits[row][k] = running_xor(word(changes, row, k)) }
+    flips |= mask_of(k => bits[row][k] >= 1 << 63) << (8 * row)
+  }
+
+  is_flipped = running_xor(flips) <<% 1
+  for row in 0..8 {
+    mask = is_flipped >> (8 * row)
+    for k in 0..8 {
+      bits[row][k] = if (mask >> k) & 1 != 0 { ~bits[row][k] } else { bits[row][k] }
+    }
+
+    for k in 0..8 {
+      plane.store_le64(64 * row + 8 * k, bits[row][k] ^ word(above, row, k))
+    }
+  }
+}
+
+// Each bit of the result is the XOR of that bit and all the lower ones.
+inline fn running_xor(changes: u64) -> u64 {
+  claim result ^ (result <<% 1) == changes by bits
+
+  var bits = changes
+  for step in 0..6 { bits ^= bits <<% (1 << step) }
+  bits
 }
 
 inline fn word(plane: Plane, row: Size, k: Size) -> u64 { plane.load_le64(64 * row + 8 * k) }

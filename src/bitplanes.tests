@@ -14,14 +14,17 @@ fn runs(edit rng: random.Rng, longest: Int) -> Plane {
   plane
 }
 
-test "changes are found across any run of skipped cells" (seed: u32, scales: [u8; 2]) {
+test "changes are found and undone across any run of skipped cells" (seed: u32, scales: [u8; 2]) {
   var rng = random.new(seed), changes = [u8(9); plane_bytes], last = false
   (plane, above) = (runs(edit rng, 1 << (scales[0] % 9)), runs(edit rng, 100))
   skipped = runs(edit rng, 1 << (scales[1] % 13))
   find_changes(plane, above, skipped, edit changes)
+  var undone = [u8(9); plane_bytes]
+  apply_changes(changes, above, edit undone)
   for cell in 0..block_cells {
     bit = if has(skipped, cell) { last } else { has(plane, cell) != has(above, cell) }
     expect has(changes, cell) == (bit != last)
+    expect has(undone, cell) == (bit != has(above, cell))
     last = bit
   }
 }

@@ -13,17 +13,8 @@ import masks
 import ./bitplanes { Plane, mask_of, plane_bytes }
 import ./field { block_cells }
 import ./floats { Cell, Precision }
-import ./planes { Damaged, PlaneCount, Words, plane_room }
+import ./planes { Damaged, plane_room }
 import ./rounding { Dropped }
-
-// Where the parts of a cell go in the word that's split into planes.
-type Layout { kept_bits: u64, exception_bit: u64, planes: PlaneCount }
-
-fn layout(dropped: Dropped) -> Layout {
-  kept_bits = u64.max_value() <<% dropped
-  if dropped == 0 { return Layout { kept_bits, exception_bit: 0, planes: 64 } }
-  Layout { kept_bits, exception_bit: u64(1) << (dropped - 1), planes: 65 - dropped }
-}
 
 // Room for every plane, and for a run of exceptions in every cell.
 pub const block_room = 64 * plane_room + 9 * block_cells
@@ -108,44 +99,6 @@ simd fn mark_unlike(
   }
 }
 
-pub fn unpack(packed: [u8], precision: Precision, dropped: Dropped, edit cells: [Cell]) {
-  require cells.size <= block_cells
-
-  shape = layout(dropped)
-  var input = cursor.new(packed), words = [u64(0); block_cells]
-  planes.read_planes(edit input, cells.size, shape.planes, edit words)
-  undo_changes(words, shape, edit cells)
-  if any_exception(cells, shape) { read_exceptions(edit input, precision, shape, edit cells) }
-  if not input.is_at_end() { fail Damaged {} }
-}
-
-simd fn any_exception(cells: [Cell], shape: Layout) -> Bool {
-  var seen = u64(0)
-  for cell in cells { seen |= cell }
-  seen & ~shape.kept_bits != 0
-}
-
-inline fn from_gray(code: u64) -> u64 {
-  var bits = code
-  for step in 0..6 { bits ^= bits >> (1 << step) }
-  bits
-}
-
-// Leaves `exception_bit` set in each exception.
-simd fn undo_changes(words: Words, shape: Layout, edit cells: [Cell]) {
-  require cells.size <= block_cells
-
-  var code = u64(0)
-  for i in 0..cells.size {
-    code ^= words[i]
-    cells[i] = code
-  }
-
-  for edit cell in cells {
-    cell = (from_gray(cell) & shape.kept_bits) | (cell & shape.exception_bit)
-  }
-}
-
 // Returns the size of their runs.
 fn put_exceptions(cells: [u8], precision: Precision, exceptions: Plane, edit out: [u8]) -> Size {
   some(byte) = exceptions.find_where(marks => marks != 0) else return 0
@@ -188,22 +141,57 @@ fn put_run(value: Cell, count: Size, precision: Precision, edit out: [u8]) -> Si
   at + precision.bytes
 }
 
-fn read_exceptions(edit input: Cursor, precision: Precision, shape: Layout, edit cells: [Cell]) {
+// Writes a file's bytes for `size` cells at the start of `cells`, which has room for a whole block.
+pub fn unpack(packed: [u8], size: Size, precision: Precision, dropped: Dropped, edit cells: [u8]) {
+  require size <= block_cells, cells.size == block_cells * precision.bytes
+
+  var input = cursor.new(packed), changes = bitplanes.empty()
+  var column = [bitplanes.empty(); 8], above = bitplanes.empty()
+  for position in 0..(64 - dropped).round_up(8) {
+    bit = position % 8
+    if position < 64 - dropped {
+      planes.read_plane(edit input, size.ceil_div(8), edit changes)
+      bitplanes.apply_changes(changes, above, edit column[bit])
+      above = column[bit]
+    } else {
+      column[bit] = bitplanes.empty()
+    }
+
+    if bit < 7 { continue }
+    match precision {
+      :float32 => bitplanes.join<4>(column, position / 8, edit cells)
+      :float64 => bitplanes.join<8>(column, position / 8, edit cells)
+    }
+  }
+
+  if dropped > 0 {
+    var exceptions = bitplanes.empty()
+    planes.read_plane(edit input, size.ceil_div(8), edit changes)
+    bitplanes.apply_changes(changes, bitplanes.empty(), edit exceptions)
+    padding = bitplanes.beyond(size)
+    for i in 0..plane_bytes { exceptions[i] &= ~padding[i] }
+    read_exceptions(edit input, precision, exceptions, edit cells)
+  }
+
+  if not input.is_at_end() { fail Damaged {} }
+}
+
+fn read_exceptions(edit input: Cursor, precision: Precision, exceptions: Plane, edit cells: [u8]) {
   var value = u64(0), left = u64(0)
-  for edit cell in cells {
-    if cell & shape.exception_bit == 0 { continue }
+  bitplanes.each_marked(exceptions, i => {
     if left == 0 {
       left = input.varint()
       if left == 0 { fail Damaged {} }
-      value = match precision {
-        :float32 => u64(input.be32()) << 32
-        :float64 => input.be64()
-      }
+      value = input.bytes(precision.bytes).load_le64_padded()
     }
 
-    cell = value
+    match precision {
+      :float32 => cells.store_le32(4 * i, u32(value))
+      :float64 => cells.store_le64(8 * i, value)
+    }
+
     left -= 1
-  }
+  })
 
   if left > 0 { fail Damaged {} }
 }

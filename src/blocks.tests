@@ -58,9 +58,9 @@ fn plain_plane(plane: [u8]) -> List<u8> {
 
 fn check_round_trip(cells: [Cell], precision: Precision, dropped: Dropped) {
   expect packed(cells, precision, dropped) == plain_packed(cells, precision, dropped)
-  var found = List.filled(cells.size, u64(9))
-  unpack(packed(cells, precision, dropped), precision, dropped, edit found)
-  expect found == cells
+  var found = List.filled(block_cells * precision.bytes, u8(9))
+  unpack(packed(cells, precision, dropped), cells.size, precision, dropped, edit found)
+  expect List.filled_by(cells.size, i => precision.load(found, i)) == cells
 }
 
 test "a block, worked by hand" {
@@ -137,9 +137,10 @@ test "a block that's all missing takes a few bytes" {
 }
 
 test "a damaged block doesn't cause a panic" (position: u16, new_byte: u8?) {
-  var cells =
+  cells =
     List.filled_by(300, i => Precision.float32.cell(if i % 70 < 9 { 1e20 } else { F64(i / 8) }))
   dropped = dropped_bits(:float32, 5)
   damaged = damage(packed(cells, :float32, dropped), position, new_byte)
-  unpack(damaged, :float32, dropped, edit cells) catch _ {}
+  var found = [u8(0); 4 * block_cells]
+  unpack(damaged, cells.size, :float32, dropped, edit found) catch _ {}
 }

@@ -7,56 +7,16 @@
 import cursor { Cursor }
 import masks
 import ./bitplanes { Plane, plane_bytes }
-import ./field { block_cells }
-
-// A short block is padded with zeros.
-pub type Words = [u64; block_cells]
-pub type WordCount = Int where 0 <= it <= block_cells
-pub type PlaneCount = Int where 0 <= it <= 64
 
 // A packed file holds something that packing never writes.
 pub data Damaged {}
 
 const groups = plane_bytes / 8
 
-// One byte of each word. Going through these lets a vector instruction handle 32 words at once.
-type Column = [u8; block_cells]
-
 // These are in the order of their codes.
 type Form = empty | sparse | dense
 
 fn Form.code(self) -> u8 { u8(Int(self)) }
-
-// The bits below the planes are left zero.
-pub fn read_planes(edit input: Cursor, size: WordCount, planes: PlaneCount, edit words: Words) {
-  words.fill(0)
-  var column = [u8(0); block_cells], plane = [u8(0); plane_bytes]
-  for first in 0..planes by 8 {
-    column.fill(0)
-    for position in first..min(first + 8, planes) {
-      if read_plane(edit input, size.ceil_div(8), edit plane) {
-        add_plane(plane, u8(0x80) >> (position - first), edit column)
-      }
-    }
-
-    add_column(column, 56 - first, edit words)
-  }
-}
-
-type Shift = Int where 0 <= it <= 56
-
-simd fn add_column(column: Column, shift: Shift, edit words: Words) {
-  for i in 0..block_cells { words[i] |= u64(column[i]) << shift }
-}
-
-simd fn add_plane(plane: Plane, bit: u8, edit column: Column) {
-  for at in 0..block_cells / 32 {
-    mask = plane.load_le32(4 * at)
-    for k in 0..32 {
-      column[32 * at + k] |= if (mask >> k) & 1 != 0 { bit } else { 0 }
-    }
-  }
-}
 
 // The room that writing a plane needs. Its last group is stored whole, zeros and all.
 pub const plane_room = 1 + plane_bytes + 8
@@ -110,6 +70,9 @@ type Order = [u8; 16]
 // For each mask, the order that moves the bytes which it has bits for to the front.
 const gathering: [Order; 256] = orders((edit order, place, rank) => order[rank] = place)
 
+// For each mask, the order that moves the front bytes to the places which it has bits for.
+const scattering: [Order; 256] = orders((edit order, place, rank) => order[place] = rank)
+
 fn orders(set: fn(edit Order, u8, u8)) -> [Order; 256] {
   var all = [[u8(8); 16]; 256]
   for mask in 0..256 {
@@ -133,28 +96,36 @@ inline fn shuffle(from: [u8], order: Order, edit to: [u8]) {
   for k in 0..8 { to[k] = moved[k] }
 }
 
-// Returns false if the plane is empty.
-fn read_plane(edit input: Cursor, size: Size, edit plane: Plane) -> Bool {
+// A dense plane has `size` bytes.
+pub fn read_plane(edit input: Cursor, size: Size, edit plane: Plane) {
   form = Form.all.get(input.u8()) else fail Damaged {}
-  plane.fill(0)
+  plane = bitplanes.empty()
   match form {
     :empty => {}
-    :sparse => read_groups(edit input, edit plane)
+    :sparse => {
+      used_groups = input.le64()
+      _ = input.bytes(read_groups(input.rest, used_groups, edit plane))
+    }
     :dense => plane[..size].copy_from(input.bytes(size))
   }
-
-  form is not :empty
 }
 
-fn read_groups(edit input: Cursor, edit plane: Plane) {
-  var left = input.le64()
+// Returns how many bytes the groups take.
+simd fn read_groups(packed: [u8], used_groups: u64, edit plane: Plane) -> Size {
+  var at: Size = 0, left = used_groups
   while left != 0 {
     group = masks.first_set_bit(left)
     left = masks.clear_first_set_bit(left)
-    var nonzero = u64(input.u8())
-    for byte in input.bytes(nonzero.count_ones()) {
-      plane[8 * group + masks.first_set_bit(nonzero)] = byte
-      nonzero = masks.clear_first_set_bit(nonzero)
+    mask = packed.get(at) else fail Damaged {}
+    if at + 9 <= packed.size {
+      shuffle(packed[at + 1..at + 9], scattering[mask], edit plane[8 * group..][..8])
+    } else {
+      last = packed[at + 1..].load_le64_padded().le_bytes()
+      shuffle(last, scattering[mask], edit plane[8 * group..][..8])
     }
+
+    at += 1 + mask.count_ones()
   }
+
+  at
 }

@@ -1,56 +1,59 @@
 import random
 
-fn packed(words: Words, size: WordCount, planes: PlaneCount) -> List<u8> {
-  var out = List<u8>(), room = [u8(9); plane_room]
-  for position in 0..planes {
-    var plane = bitplanes.empty()
-    for i in 0..size {
-      plane[i / 8] |= u8((words[i] >> (63 - position)) & 1) << (i % 8)
-    }
+fn packed(plane: Plane, size: Size) -> List<u8> {
+  var room = [u8(9); plane_room]
+  written = put_plane(plane, size, edit room)
+  copy room[..written]
+}
 
-    written = put_plane(plane, size.ceil_div(8), edit room)
-    out.extend(room[..written])
-  }
-
-  out
+fn plane_of(cells: [Int]) -> Plane {
+  var plane = bitplanes.empty()
+  for cell in cells { plane[cell / 8] |= u8(1) << (cell % 8) }
+  plane
 }
 
 test "each form, worked by hand" {
-  var words = [u64(0); block_cells]
-  words[1] = 0b010 << 61
-  words[9] = 0b011 << 61
-  words[130] = 0b001 << 61
-  second: List<u8> = [1, 0b1, 0, 0, 0, 0, 0, 0, 0, 0b11, 0b10, 0b10]
-  third: List<u8> = [1, 0b101, 0, 0, 0, 0, 0, 0, 0, 0b10, 0b10, 0b1, 0b100]
-  expect packed(words, block_cells, 3) == [0] + second + third
-
-  words[130] = 0
-  expect packed(words, 10, 3) == [0, 2, 0b10, 0b10, 2, 0, 0b10]
+  expect packed(plane_of([]), each(2, plane_bytes)) == [0]
+  expect packed(plane_of([1, 9]), plane_bytes) == [1, 0b1, 0, 0, 0, 0, 0, 0, 0, 0b11, 0b10, 0b10]
+  expect packed(plane_of([9, 130]), plane_bytes)
+    == [1, 0b101, 0, 0, 0, 0, 0, 0, 0, 0b10, 0b10, 0b1, 0b100]
+  expect packed(plane_of([1, 9]), 2) == [2, 0b10, 0b10]
+  expect packed(plane_of([9]), 2) == [2, 0, 0b10]
 }
 
-test "planes read back, however sparse" (
+type UsedBytes = Int where 0 <= it <= plane_bytes
+
+test "a plane reads back, however sparse" (
   seed: u32,
-  size: WordCount,
-  planes: PlaneCount,
+  size: UsedBytes,
   rarity: u8,
+  after: List<u8>,
 ) {
-  var rng = random.new(seed), words = [u64(0); block_cells]
-  for i in 0..size {
-    if rng.below(Int(rarity) + 1) == 0 { words[i] = rng.next() }
-  }
+  var rng = random.new(seed)
+  plane = plane_of(List.filled_by(8 * size, i => i).filter(_ => rng.below(Int(rarity) + 1) == 0))
+  bytes = packed(plane, size)
+  expect bytes.size <= 1 + size
 
-  bytes = packed(words, size, planes)
-  expect bytes.size <= planes * (1 + size.ceil_div(8))
-
-  var input = cursor.new(bytes), found = [u64(9); block_cells]
-  read_planes(edit input, size, planes, edit found)
-  expect input.is_at_end()
-  top = if planes == 0 { u64(0) } else { u64.max_value() <<% (64 - planes) }
-  for edit word in words { word &= top }
-  expect found == words
+  followed = bytes + after
+  var input = cursor.new(followed), found = [u8(9); plane_bytes]
+  read_plane(edit input, size, edit found)
+  expect input.rest == after
+  expect found == plane
 }
 
-test "an unknown form is refused" {
-  var input = cursor.new([3]), words = [u64(0); block_cells]
-  expect read_planes(edit input, 1, 1, edit words) fails Damaged {}
+test "the longest sparse plane fits its room" {
+  var plane = bitplanes.empty()
+  plane[..447].fill(1)
+  expect packed(plane, plane_bytes)[0] == 1 and packed(plane, plane_bytes).size == plane_bytes
+}
+
+test "an unknown form is refused, and so is a plane that's cut short" {
+  var input = cursor.new([3]), plane = bitplanes.empty()
+  expect read_plane(edit input, 1, edit plane) fails Damaged {}
+
+  bytes = packed(plane_of([9, 130, 140]), each(20, plane_bytes))
+  for size in 0..bytes.size {
+    var short = cursor.new(bytes[..size])
+    expect read_plane(edit short, 20, edit plane) fails _
+  }
 }
