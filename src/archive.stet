@@ -12,22 +12,14 @@ import crc
 import cursor
 import leb128
 import ./blocks
-import ./field { Field, block_cells }
+import ./field { block_cells }
 import ./input { Input }
 import ./netcdf { Header }
 import ./output { Output }
 import ./plan { Plan }
-import ./planes { Damaged }
-import ./rounding { Dropped, dropped_bits }
 
-const signature = "keepbit"
-const version = 1
-
-pub table Problem | message: LogLine {
-  not_packed      | "it isn't a packed file"
-  other_version   | "it was packed by another version of keepbits"
-  damaged         | "it's damaged or incomplete"
-}
+pub const signature = "keepbit"
+pub const version = 1
 
 // Adds bytes to the output, and to its checksum.
 type Writer { out: Output, checksum: u32 = 0 }
@@ -47,11 +39,11 @@ pub fn pack(input: Input, header: Header, plans: [Plan], edit out: Output) {
 
   var writer = Writer { out: out.take() }, start = concat([signature, [version]])
   leb128.put(edit start, u64(input.size))
-  leb128.put(edit start, u64(input.size - float_bytes(header)))
+  leb128.put(edit start, u64(input.size - header.floats_before(input.size)))
   writer.add(start)
 
   var buffer = List.filled(min(chunk_bytes, input.size), u8(0))
-  each_gap(header, input.size, (from, to) => {
+  header.each_gap(0, input.size, (from, to) => {
     for at in from..to by chunk_bytes {
       edit chunk = buffer[..min(chunk_bytes, to - at)]
       input.read(at, edit chunk)
@@ -93,68 +85,4 @@ fn pack_cells(input: Input, plan: Plan, from: Size, to: Size) -> List<u8> {
   }
 
   packed
-}
-
-pub fn unpack(packed: [u8]) -> List<u8> fails Problem {
-  if not packed.starts_with(signature) { fail Problem.not_packed }
-  (start, end) = (signature.size + 1, packed.size - 4)
-  if end < start { fail Problem.damaged }
-  if packed[signature.size] != version { fail Problem.other_version }
-  if crc.crc32c(0, packed[..end]) != packed.load_le32(end) { fail Problem.damaged }
-  rebuild(packed[start..end]) catch _ { fail Problem.damaged }
-}
-
-type PackedField { field: Field, dropped: Dropped, blocks: List<[u8]> }
-
-// Anyone can work out a checksum, so this still trusts nothing that it reads.
-fn rebuild(body: [u8]) -> List<u8> {
-  var input = cursor.new(body)
-  file_size = input.varint_size()
-  rest = input.length_prefixed()
-  header = netcdf.read_header(rest, file_size)
-  if rest.size + float_bytes(header) != file_size { fail Damaged {} }
-
-  var fields = List<PackedField>()
-  for field in header.fields() {
-    kept = input.u8()
-    if kept > field.precision.fraction_bits { fail Damaged {} }
-    var found = List<[u8]>()
-    for _ in 0..field.blocks() { found.push(input.length_prefixed()) }
-    fields.push(PackedField { field, dropped: dropped_bits(field.precision, kept), blocks: found })
-  }
-
-  if not input.is_at_end() { fail Damaged {} }
-
-  // The stated size is only allocated now that there's a block for every part of it.
-  var file = List.filled(file_size, u8(0)), used = 0
-  each_gap(header, file_size, (from, to) => {
-    file[from..to].copy_from(rest[used..][..to - from])
-    used += to - from
-  })
-
-  for one in fields {
-    width = one.field.precision.bytes
-    one.field.edit_blocks(edit file, (block, edit cells) => {
-      var bytes = List.filled(block_cells * width, u8(0))
-      blocks.unpack(one.blocks[block], cells.size, one.field.precision, one.dropped, edit bytes)
-      for i in 0..cells.size { cells[i] = one.field.precision.load(bytes, i) }
-    })
-  }
-
-  file
-}
-
-fn float_bytes(header: Header) -> Int {
-  header.fields().sum(field => field.slabs * field.slab_bytes())
-}
-
-// Visits the ranges of bytes that lie around the floats, in order.
-fn each_gap<E>(header: Header, file_size: Size, visit: fn(Size, Size) fails E) {
-  var at: Size = 0
-  header.each_slab((start, size) => {
-    visit(at, start)
-    at = start + size
-  })
-
-  visit(at, file_size)
 }

@@ -1,9 +1,8 @@
-// Finds a variable's cells in a file, and moves them between its big-endian bytes and Cells.
-import parallel
-import ./floats { Cell, Precision }
+// Finds a variable's cells in a file, and reads or changes their big-endian bytes.
+import ./floats { Precision }
 import ./input { Input }
 
-// Cells are rounded and packed this many at a time. It's part of the packed format.
+// Cells are packed this many at a time. It's part of the packed format.
 pub const block_cells = 4096
 
 // The cells lie in slabs of equal size, which may have other variables between them.
@@ -25,11 +24,6 @@ pub fn Field.block_size(self, block: Size) -> Size {
 
 pub fn Field.offset(self, cell: Size) -> Size {
   @start + cell / @slab_cells * @slab_stride + cell % @slab_cells * @precision.bytes
-}
-
-// Fills `cells` with the field's, from number `first` on.
-pub fn Field.load(self, file: [u8], first: Size, edit cells: [Cell]) {
-  @load_from(file[@offset(first)..], first, edit cells)
 }
 
 fn Field.is_contiguous(self) -> Bool { @slabs == 1 or @slab_stride == @slab_bytes() }
@@ -120,76 +114,4 @@ const slab_cost = 1024
 pub fn hold_if_scattered(edit input: Input, fields: [Field]) {
   slabs = fields.sum(field => if field.is_contiguous() { 0 } else { Int(field.slabs) })
   if slabs > input.size / slab_cost { input.hold(input.size) }
-}
-
-// Lets `change` edit each block's cells in the file, on all cores.
-pub fn Field.edit_blocks<E>(self, edit file: [u8], change: pure fn(Int, edit [Cell]) fails E) {
-  if @cells() == 0 { return }
-  var bounds: List<Int> = List.filled_by(@blocks(), block => Int(@offset(block * block_cells)))
-  bounds.push(@offset(@cells() - 1) + @precision.bytes)
-
-  parallel.parts(edit file, bounds, (block, edit bytes) => {
-    var buffer = [u64(0); block_cells]
-    edit cells = buffer[..@block_size(block)]
-    @load_from(bytes, block * block_cells, edit cells)
-    change(block, edit cells)
-    @store_to(edit bytes, block * block_cells, cells)
-  })
-}
-
-// Here and in `store_to`, `bytes` is the file from cell number `first` on.
-fn Field.load_from(self, bytes: [u8], first: Size, edit cells: [Cell]) {
-  @each_run(
-    first,
-    cells.size,
-    (at, from, to) => decode(@precision, bytes[at..], edit cells[from..to]),
-  )
-}
-
-fn Field.store_to(self, edit bytes: [u8], first: Size, cells: [Cell]) {
-  @each_run(
-    first,
-    cells.size,
-    (at, from, to) => encode(@precision, cells[from..to], edit bytes[at..]),
-  )
-}
-
-// Splits `count` cells into the runs that lie in one slab. `visit` gets a run's offset in bytes and
-// its range of cells, both measured from cell number `first`.
-inline fn Field.each_run(self, first: Size, count: Size, visit: fn(Size, Size, Size)) {
-  require first + count <= @cells()
-
-  var at: Size = 0, done: Size = 0, room = @slab_cells - first % @slab_cells
-  while done < count {
-    end = min(done + room, count)
-    visit(at, done, end)
-    at += room * @precision.bytes + @slab_stride - @slab_bytes()
-    (done, room) = (end, @slab_cells)
-  }
-}
-
-simd fn decode(precision: Precision, bytes: [u8], edit cells: [Cell]) {
-  match precision {
-    :float32 => {
-      run = bytes[..4 * cells.size]
-      for i in 0..cells.size { cells[i] = u64(run.load_be32(4 * i)) << 32 }
-    }
-    :float64 => {
-      run = bytes[..8 * cells.size]
-      for i in 0..cells.size { cells[i] = run.load_be64(8 * i) }
-    }
-  }
-}
-
-simd fn encode(precision: Precision, cells: [Cell], edit bytes: [u8]) {
-  match precision {
-    :float32 => {
-      edit run = bytes[..4 * cells.size]
-      for i, cell in cells { run.store_be32(4 * i, u32(cell >> 32)) }
-    }
-    :float64 => {
-      edit run = bytes[..8 * cells.size]
-      for i, cell in cells { run.store_be64(8 * i, cell) }
-    }
-  }
 }

@@ -25,35 +25,16 @@ test "any range of cells can be loaded, across slabs" {
   file = counting_file(field)
   for first in 0..12 {
     for count in 0..=12 - first {
-      var cells = List.filled(count, u64(0))
-      field.load(file, first, edit cells)
-      expect cells == List.filled_by(count, i => field.precision.cell(F64(first + i)))
-
       var bytes = List.filled(count * field.precision.bytes, u8(0))
       field.read(Input.of(copy file), first, edit bytes)
-      expect List.filled_by(count, i => field.precision.load(bytes, i)) == cells
+      expect List.filled_by(count, i => field.precision.load(bytes, i))
+        == List.filled_by(count, i => field.precision.cell(F64(first + i)))
     }
   }
 }
 
-test "editing blocks reaches every cell, and no other byte" {
-  (slab_cells, slabs) = each((5, 0), (1, 1), (4096, 2), (3001, 3), (1, 4097))
-  field = spaced_field(each(Precision.all), slab_cells, slabs)
-  var file = counting_file(field)
-  field.edit_blocks(edit file, (_, edit cells) => cells.fill(0))
-  expect file.count(byte => byte == 0) == field.cells() * field.precision.bytes
-
-  field.edit_blocks(edit file, (block, edit cells) => {
-    for i in 0..cells.size {
-      cells[i] |= field.precision.cell(F64(block * block_cells + i))
-    }
-  })
-
-  expect file == counting_file(field)
-}
-
 test "editing the parts of a file reaches every cell once, wherever it's cut" {
-  (slab_cells, slabs) = each((5, 0), (1, 1), (300, 2), (3, 20))
+  (slab_cells, slabs) = each((5, 0), (1, 1), (300, 2), (3, 20), (1, 70))
   var field = spaced_field(each(Precision.all), slab_cells, slabs)
   if each(true, false) { field.slab_stride = field.slab_bytes() }
   input = Input.of(counting_file(field))

@@ -9,21 +9,12 @@ import ./input { Input }
 import ./netcdf { Header }
 import ./output
 import ./plan { Plan, Request, Width }
+import ./unpacking
 
 // Nothing is written but by a save, and only once its file has been found not to be the input.
-claim never uses files except [
-  files.read,
-  io.save,
-  output.save,
-  output.Output.add,
-  output.Output.add_parts,
-]
+claim never uses files except [files.read, output.save, output.Output.add, output.Output.add_parts]
 
 claim before output.save(saved, _, _) {
-  any io.open(source) returned _ { io.is_same_file(source, saved) returned false }
-}
-
-claim before io.save(saved, _, _) {
   any io.open(source) returned _ { io.is_same_file(source, saved) returned false }
 }
 
@@ -55,7 +46,7 @@ fn main() -> u8 {
   run(command) catch e {
     return match e {
       netcdf.Problem(problem) => io.report(1, "keepbits: can't use the input: {problem.message}")
-      archive.Problem(problem) => io.report(1, "keepbits: can't use the input: {problem.message}")
+      unpacking.Problem(problem) => io.report(1, "keepbits: can't use the input: {problem.message}")
       plan.Mistake(mistake) => io.report(2, "keepbits: {mistake}")
       SameFile(_) => io.report(2, "keepbits: the output would replace the input")
       io.Error(error) => io.report(3, "keepbits: {error}")
@@ -82,9 +73,6 @@ fn measure(path: Path, options: Options) {
   print_charts(plans, options)
 }
 
-// This much of a rounded file is made at a time, so that it stays in the cache.
-const part_bytes = 256 * 1024
-
 fn round(path: Path, to: Path, options: Options) {
   var input = open_unless_output(path, to)
   header = load_header(edit input)
@@ -92,7 +80,7 @@ fn round(path: Path, to: Path, options: Options) {
   output.save(to, input.size, (edit out) => {
     out.add_parts(
       input.size,
-      part_bytes,
+      output.write_bytes,
       (at, edit part) => plan.read_rounded(input, plans, at, edit part),
     )
     input.check_unchanged()
@@ -119,9 +107,11 @@ fn pack(path: Path, to: Path, options: Options) {
 
 fn unpack(path: Path, to: Path) {
   var input = open_unless_output(path, to)
-  input.hold(input.size)
-  input.check_unchanged()
-  io.save(to, archive.unpack(input.held))
+  index = unpacking.read_index(edit input)
+  output.save(to, index.file_size, (edit out) => {
+    index.rebuild(input, edit out)
+    input.check_unchanged()
+  })
 }
 
 // Rounding can't be undone, so the input is never replaced.
@@ -131,7 +121,7 @@ fn open_unless_output(path: Path, to: Path) -> Input {
 }
 
 fn load_header(edit input: Input) -> Header {
-  header = netcdf.load_header(edit input)
+  header = netcdf.load_header(edit input, 0, input.size, input.size)
   field.hold_if_scattered(edit input, header.fields())
   header
 }

@@ -129,10 +129,11 @@ test "whatever fails, the output is whole or isn't there" with scenarios {
 }
 
 test "whatever fails, an output that's written in parts is whole or isn't there" with scenarios {
-  command = each("round", "pack")
+  command = each("round in.nc", "pack in.nc", "unpack packed")
   with_tool(() => {
     scenarios.write_file("in.nc", climate_file())
-    check_all_or_nothing("{command} in.nc out.nc")
+    expect run_command("pack in.nc packed").exit_code == 0
+    check_all_or_nothing("{command} out.nc")
   })
 }
 
@@ -143,6 +144,10 @@ test "a long header is read to its end" with scenarios {
   with_tool(() => {
     scenarios.write_file("long.nc", file)
     expect run_command("measure long.nc") == run_command("measure wave.nc")
+    expect run_command("pack long.nc packed --keep wave=all").exit_code == 0
+    expect run_command("unpack packed unpacked.nc") == CommandResult {}
+    expect read_file_bytes("unpacked.nc") == file
+
     scenarios.write_file("long.nc", file[..290_000])
     expect run_command("measure long.nc")
       == refusal(1, "can't use the input: it's shorter than its header says")

@@ -47,14 +47,9 @@ const dimensions_tag = 10
 const variables_tag = 11
 const attributes_tag = 12
 
-// `start` is as much of the file as holds the header. Every variable of the result lies inside the
-// file, after the header, and apart from the others.
-pub fn read_header(start: [u8], file_size: Size) -> Header {
-  header_in(start, file_size) else fail Problem.cut_short
-}
-
 // Returns none if the header goes on past `start`, which has at least four bytes if the file does.
-pub fn header_in(start: [u8], file_size: Size) -> Header? {
+// Every variable of the result lies inside the file, after the header, and apart from the others.
+fn header_in(start: [u8], file_size: Size) -> Header? {
   if start.starts_with([0x89, 'H', 'D', 'F']) { fail Problem.netcdf4 }
   ['C', 'D', 'F', version, ..] = start else fail Problem.not_netcdf
   if version is not (1 | 2 | 5) { fail Problem.not_netcdf }
@@ -64,21 +59,37 @@ pub fn header_in(start: [u8], file_size: Size) -> Header? {
   header
 }
 
-// Holds as much of the input as the header takes.
-pub fn load_header(edit input: Input) -> Header {
-  loop {
-    decreases input.size - input.held.size
+pub fn read_header(file: [u8], file_size: Size) -> Header {
+  header_in(file, file_size) else fail Problem.cut_short
+}
 
-    if header_in(input.held, input.size) is some(header) { return header }
-    if input.held.size == input.size { fail Problem.cut_short }
+// Reads a header from a range of the input, and holds as much of the input as that takes.
+pub fn load_header(edit input: Input, from: Size, to: Size, file_size: Size) -> Header {
+  require from <= input.held.size, from <= to <= input.size
+
+  while input.held.size < to {
+    if header_in(input.held[from..], file_size) is some(header) { return header }
     input.hold(4 * input.held.size + 1)
   }
+
+  read_header(input.held[from..to], file_size)
 }
 
 pub fn Header.fields(self) -> List<Field> { @variables.filter_map(variable => variable.field) }
 
-// Visits the offset and the size of each slab of floats, in the file's order.
-pub fn Header.each_slab<E>(self, visit: fn(Size, Size) fails E) {
+// Visits the ranges of bytes that lie around the floats in a range of the file, in order.
+pub fn Header.each_gap<E>(self, from: Size, to: Size, visit: fn(Size, Size) fails E) {
+  var at = from
+  @each_slab(from, to, (start, size) => {
+    if at < min(start, to) { visit(at, min(start, to)) }
+    at = max(at, start + size)
+  })
+
+  if at < to { visit(at, to) }
+}
+
+// Visits the offset and the size of each slab of floats that may be in the range, in order.
+fn Header.each_slab<E>(self, from: Size, to: Size, visit: fn(Size, Size) fails E) {
   var in_records = List<Field>()
   for variable in @variables {
     field = variable.field else continue
@@ -89,12 +100,20 @@ pub fn Header.each_slab<E>(self, visit: fn(Size, Size) fails E) {
     }
   }
 
-  if in_records.is_empty() { return }  // Nothing limits the count of records that hold nothing.
-  for record in 0..@records {
+  // Nothing limits the count of records that hold nothing.
+  first = in_records.first() else return
+  if @records == 0 { return }
+  end = min(max(to - first.start, 0).ceil_div(first.slab_stride), @records)
+  for record in max(from - first.start, 0) / first.slab_stride..end {
     for field in in_records {
       visit(field.start + record * field.slab_stride, field.slab_bytes())
     }
   }
+}
+
+// Returns how many bytes of floats come before an offset in the file.
+pub fn Header.floats_before(self, offset: Size) -> Size {
+  @variables.sum(variable => Int(variable.field?.bytes_before(offset) else 0))
 }
 
 type Reader { input: Cursor, version: u8 }

@@ -4,9 +4,9 @@ fn header_of(file: [u8]) -> Header { read_header(file, file.size) }
 
 fn numbers_of(file: [u8], variable: Variable) -> List<F64> {
   field = variable.field else return []
-  var cells = List.filled(field.cells(), u64(0))
-  if cells.size > 0 { field.load(file, 0, edit cells) }
-  cells.map(cell => field.precision.number(cell))
+  var bytes = List.filled(field.cells() * field.precision.bytes, u8(0))
+  field.read(Input.of(copy file), 0, edit bytes)
+  List.filled_by(field.cells(), i => field.precision.number(field.precision.load(bytes, i)))
 }
 
 test "the variables of each version are found" {

@@ -100,7 +100,7 @@ fn Draft.flush(edit self, end: Size) {
 }
 
 // The system is quickest with writes that start and end at multiples of a large size.
-const write_bytes = 256 * 1024
+pub const write_bytes = 256 * 1024
 
 pub fn Output.add(edit self, bytes: [u8]) {
   match edit @sink {
@@ -124,8 +124,8 @@ pub fn Output.add(edit self, bytes: [u8]) {
 // Moves the output out of its place, as for a fold. It has to be put back.
 pub fn Output.take(edit self) -> Output { replace(edit self, Output { sink: :memory([]) }) }
 
-// A job fills one buffer this many times.
-const job_parts = 8
+// A job fills one buffer again and again, for about this many bytes.
+const job_bytes = 2 * 1024 * 1024
 
 // Adds `size` bytes, which `fill` makes a part at a time, on all cores. It gets each part's offset.
 pub fn Output.add_parts<E: Copy>(
@@ -141,9 +141,10 @@ pub fn Output.add_parts<E: Copy>(
     :draft(draft) => {
       draft.flush(start)
       draft.reserve(end)
-      _ = cores.map(offsets(start, end, job_parts * part_bytes), first => {
+      step = job_bytes.round_up(part_bytes)
+      _ = cores.map(offsets(start, end, step), first => {
         var buffer = List.filled(min(part_bytes, end - first), u8(0))
-        for at in first..min(first + job_parts * part_bytes, end) by part_bytes {
+        for at in first..min(first + step, end) by part_bytes {
           edit part = buffer[..min(part_bytes, end - at)]
           fill(at, edit part)
           draft.write_at(at, part)

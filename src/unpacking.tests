@@ -1,7 +1,7 @@
 import ./cut { Share }
 import ./floats { FractionBits }
-import ./plan { Request }
-import ./samples { Sample, damage, mixed_file, netcdf_file, signal_and_noise }
+import ./plan { Plan, Request }
+import ./samples { Sample, climate_file, damage, mixed_file, netcdf_file, signal_and_noise }
 
 fn plans_at(input: Input, header: Header, width: FractionBits) -> List<Plan> {
   plans = plan.make_plans(input, header, Request { share: Share { millionths: 0 } })
@@ -10,7 +10,9 @@ fn plans_at(input: Input, header: Header, width: FractionBits) -> List<Plan> {
 
 fn packed_at(file: [u8], width: FractionBits) -> List<u8> {
   (input, header) = (Input.of(copy file), netcdf.read_header(file, file.size))
-  output.in_memory((edit out) => pack(input, header, plans_at(input, header, width), edit out))
+  output.in_memory(
+    (edit out) => archive.pack(input, header, plans_at(input, header, width), edit out)
+  )
 }
 
 fn rounded_at(file: [u8], width: FractionBits) -> List<u8> {
@@ -18,6 +20,12 @@ fn rounded_at(file: [u8], width: FractionBits) -> List<u8> {
   var rounded = List.filled(file.size, u8(0))
   plan.read_rounded(input, plans_at(input, header, width), 0, edit rounded)
   rounded
+}
+
+fn unpack(packed: [u8]) -> List<u8> {
+  var input = Input.of(copy packed)
+  index = read_index(edit input)
+  output.in_memory((edit out) => index.rebuild(input, edit out))
 }
 
 test "a file reads back at any width, with any bytes after its data" (
@@ -43,6 +51,24 @@ test "files of several blocks, of no records and of no variables read back" {
   )
 
   expect unpack(packed_at(file, 52)) == file
+}
+
+test "the blocks are found, and any part is rebuilt, wherever either file is cut" {
+  long = Sample { name: "a", dimensions: [0], numbers: signal_and_noise(17 * block_cells, 4) }
+  (file, chunk_bytes, part_bytes) = each(
+    (mixed_file(), 1, 1),
+    (mixed_file(), 7, 5),
+    (climate_file(), 1000, 10_001),
+    (netcdf_file([("x", 17 * block_cells)], [long]), 333, 30_002),
+  )
+
+  var input = Input.of(packed_at(file, 3)), rebuilt = List.filled(file.size, u8(9))
+  index = read_index(edit input, chunk_bytes)
+  for at in 0..file.size by part_bytes {
+    index.read(input, at, edit rebuilt[at..min(at + part_bytes, file.size)])
+  }
+
+  expect rebuilt == rounded_at(file, 3)
 }
 
 test "any file whose header is accepted reads back" (position: u16, new_byte: u8?) {
