@@ -16,7 +16,8 @@ import ./field { block_cells }
 import ./input { Input }
 import ./netcdf { Header }
 import ./output { Output }
-import ./plan { Plan }
+import ./pairs { Subject, Tally }
+import ./plan { Plan, Survey }
 
 pub const signature = "keepbit"
 pub const version = 1
@@ -30,12 +31,21 @@ fn Writer.add(edit self, bytes: [u8]) {
 }
 
 // The input is read this much at a time, which stays in the cache and is a whole number of blocks.
-const chunk_bytes = 128 * 1024
+const chunk_bytes = pairs.usual_chunk_bytes
 const job_chunks = 4
 
-// Rounds each variable as its plan says, and packs the file that results.
-pub fn pack(input: Input, header: Header, plans: [Plan], edit out: Output) {
-  require plans.size == header.fields().size
+// Measures, rounds and packs each variable, and returns their plans.
+//
+// A variable is packed by its guessed plan in the same pass that measures it, since reading takes
+// longer than either. If the guess turns out to be wrong, it's packed again.
+pub fn pack(
+  input: Input,
+  header: Header,
+  survey: Survey,
+  guesses: [Plan],
+  edit out: Output,
+) -> List<Plan> {
+  require guesses.size == header.fields().size
 
   var writer = Writer { out: out.take() }, start = concat([signature, [version]])
   leb128.put(edit start, u64(input.size))
@@ -51,38 +61,61 @@ pub fn pack(input: Input, header: Header, plans: [Plan], edit out: Output) {
     }
   })
 
-  for plan in plans {
-    writer.add([u8(plan.kept)])
-    job_cells = job_chunks * chunk_bytes / plan.field.precision.bytes
-    writer = cores.fold(
-      List.filled_by(plan.field.cells().ceil_div(job_cells), i => i * job_cells),
-      :in_order,
-      writer,
-      from => pack_cells(input, plan, from, min(from + job_cells, plan.field.cells())),
-      (edit so_far, take packed) => so_far.add(packed),
-    )
+  var plans = List<Plan>()
+  for number, guess in guesses {
+    (size, checksum) = (writer.out.size, writer.checksum)
+    plan = survey.plan(number, writer.add_variable(input, survey.subject(number), guess))
+    if plan.kept != guess.kept {
+      writer.out.truncate(size)
+      writer.checksum = checksum
+      _ = writer.add_variable(input, survey.subject(number), plan)
+    }
+
+    plans.push(plan)
   }
 
   writer.out.add(writer.checksum.le_bytes())
   out = writer.out.take()
+  plans
 }
 
-fn pack_cells(input: Input, plan: Plan, from: Size, to: Size) -> List<u8> {
+// Returns the tally of the variable's cells, as they were before they were rounded.
+fn Writer.add_variable(edit self, input: Input, subject: Subject, plan: Plan) -> Tally {
+  @add([u8(plan.kept)])
+  (cells, job_cells) = (plan.field.cells(), job_chunks * chunk_bytes / plan.field.precision.bytes)
+  (writer, tally) = cores.fold(
+    List.filled_by(cells.ceil_div(job_cells), i => i * job_cells),
+    :in_order,
+    (Writer { out: @out.take(), checksum: @checksum }, Tally {}),
+    from => pack_cells(input, subject, plan, from, min(from + job_cells, cells)),
+    (edit so_far, take done) => {
+      so_far.0.add(done.0)
+      so_far.1.add(done.1)
+    },
+  )
+
+  self = writer
+  tally
+}
+
+fn pack_cells(
+  input: Input,
+  subject: Subject,
+  plan: Plan,
+  from: Size,
+  to: Size,
+) -> (List<u8>, Tally) {
   precision = plan.field.precision
-  chunk_cells = min(chunk_bytes / precision.bytes, to - from)
-  var buffer = List.filled(chunk_cells * precision.bytes, u8(0)), packed = List<u8>()
-  var room = List.filled(blocks.block_room, u8(0))
-  for first in from..to by chunk_cells {
-    edit chunk = buffer[..min(chunk_cells, to - first) * precision.bytes]
-    plan.field.read(input, first, edit chunk)
-    block_bytes = block_cells * precision.bytes
+  block_bytes = block_cells * precision.bytes
+  var packed = List<u8>(), room = List.filled(blocks.block_room, u8(0))
+  tally = pairs.tally_cells(input, subject, from, to, chunk_bytes, (edit chunk) => {
     for at in 0..chunk.size by block_bytes {
       edit cells = chunk[at..min(at + block_bytes, chunk.size)]
       plan.round(edit cells)
       size = blocks.pack(cells, precision, plan.dropped(), edit room)
       cursor.put_length_prefixed(edit packed, room[..size])
     }
-  }
+  })
 
-  packed
+  (packed, tally)
 }

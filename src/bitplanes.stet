@@ -138,7 +138,7 @@ inline fn load(plane: Plane, row: Size) -> Row {
 }
 
 // Returns a bit for each of 8 words.
-pub inline fn mask_of(is_set: fn(Size) -> Bool) -> u64 {
+inline fn mask_of(is_set: fn(Size) -> Bool) -> u64 {
   var mask = u8(0)
   for k in 0..8 {
     mask |= if is_set(k) { u8(1) << k } else { 0 }

@@ -10,7 +10,7 @@
 // float.
 import cursor { Cursor }
 import masks
-import ./bitplanes { Plane, mask_of, plane_bytes }
+import ./bitplanes { Plane, plane_bytes }
 import ./field { block_cells }
 import ./floats { Cell, Precision }
 import ./planes { Damaged, plane_room }
@@ -92,8 +92,9 @@ simd fn mark_unlike(
     }
     :float64 => {
       block = cells[..8 * block_cells]
-      for row in 0..block_cells / 8 {
-        marks[row] = u8(mask_of(k => (block.load_le64(64 * row + 8 * k) ^ wanted) & bits != 0))
+      for row in 0..block_cells / 16 {
+        found = masks.bitmask_x16(k => (block.load_le64(128 * row + 8 * k) ^ wanted) & bits != 0)
+        marks.store_le16(2 * row, found)
       }
     }
   }

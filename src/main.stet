@@ -8,7 +8,7 @@ import ./field
 import ./input { Input }
 import ./netcdf { Header }
 import ./output
-import ./plan { Plan, Request, Width }
+import ./plan { Plan, Request, Survey, Width }
 import ./unpacking
 
 // Nothing is written but by a save, and only once its file has been found not to be the input.
@@ -68,7 +68,7 @@ fn run(command: Command) {
 fn measure(path: Path, options: Options) {
   var input = Input.open(path)
   header = load_header(edit input)
-  plans = plans_for(input, header, options)
+  plans = survey_for(header, options).make_plans(input)
   input.check_unchanged()
   print_charts(plans, options)
 }
@@ -76,7 +76,7 @@ fn measure(path: Path, options: Options) {
 fn round(path: Path, to: Path, options: Options) {
   var input = open_unless_output(path, to)
   header = load_header(edit input)
-  plans = plans_for(input, header, options)
+  plans = survey_for(header, options).make_plans(input)
   output.save(to, input.size, (edit out) => {
     out.add_parts(
       input.size,
@@ -92,10 +92,10 @@ fn round(path: Path, to: Path, options: Options) {
 fn pack(path: Path, to: Path, options: Options) {
   var input = open_unless_output(path, to)
   header = load_header(edit input)
-  plans = plans_for(input, header, options)
-  var size = 0
+  survey = survey_for(header, options)
+  var plans = List<Plan>(), size = 0
   output.save(to, input.size, (edit out) => {
-    archive.pack(input, header, plans, edit out)
+    plans = archive.pack(input, header, survey, survey.guess_plans(input), edit out)
     input.check_unchanged()
     size = out.size
   })
@@ -126,14 +126,14 @@ fn load_header(edit input: Input) -> Header {
   header
 }
 
-fn plans_for(input: Input, header: Header, options: Options) -> List<Plan> {
+fn survey_for(header: Header, options: Options) -> Survey {
   request = Request {
     share: options.share,
     along: options.along,
     widths: Map.of_pairs(options.keep),
   }
 
-  plan.make_plans(input, header, request)
+  Survey.new(header, request)
 }
 
 fn print_charts(plans: [Plan], options: Options) {

@@ -121,6 +121,18 @@ pub fn Output.add(edit self, bytes: [u8]) {
   @size += bytes.size
 }
 
+// Takes back all but the first `size` bytes.
+pub fn Output.truncate(edit self, size: Size) {
+  require size <= @size
+
+  match edit @sink {
+    :memory(held) => held.truncate(size)
+    :draft(draft) => draft.waiting.truncate(max(draft.waiting.size - (@size - size), 0))
+  }
+
+  @size = size
+}
+
 // Moves the output out of its place, as for a fold. It has to be put back.
 pub fn Output.take(edit self) -> Output { replace(edit self, Output { sink: :memory([]) }) }
 

@@ -1,5 +1,6 @@
 // Counts how the bits of neighboring cells go together.
 import cores
+import random
 import ./columns { Counter, group_bytes, row_bytes, row_words }
 import ./field { Field }
 import ./floats { Precision }
@@ -24,7 +25,7 @@ pub data Tally {
 }
 
 // A chunk is small enough to stay in the cache, and a job is large enough to be worth a thread.
-const usual_chunk_bytes = 128 * 1024
+pub const usual_chunk_bytes = 128 * 1024
 const job_chunks = 16
 
 // A variable, and how to pair its cells.
@@ -49,18 +50,53 @@ pub fn tally(
     }
   }
 
+  run_jobs(input, subjects, jobs, chunk_bytes)
+}
+
+// Returns a tally of chunks from all over each subject: one in 64 of them, or all of a small one.
+pub fn sample(
+  input: Input,
+  subjects: [Subject],
+  chunk_bytes: Size = usual_chunk_bytes,
+) -> List<Tally> {
+  require chunk_bytes >= 8
+
+  // Even steps could land on the same latitude every time.
+  var jobs = List<Job>(), rng = random.new(1)
+  for number, subject in subjects {
+    (cells, chunk_cells) = (subject.field.cells(), chunk_bytes / subject.field.precision.bytes)
+    chunks = cells.ceil_div(chunk_cells)
+    step = (chunks / 32).clamp(1, 64)
+    for first in 0..chunks by step {
+      from = (first + rng.below(min(step, chunks - first))) * chunk_cells
+      jobs.push(Job { subject: number, from, to: min(from + chunk_cells, cells) })
+    }
+  }
+
+  run_jobs(input, subjects, jobs, chunk_bytes)
+}
+
+fn run_jobs(
+  input: Input,
+  subjects: [Subject],
+  take jobs: List<Job>,
+  chunk_bytes: Size,
+) -> List<Tally> {
   // A file that isn't in the system's cache is quickest to read in its own order.
   jobs.sort_by_int(job => subjects[job.subject].field.offset(job.from))
   cores.fold(
     jobs,
     :any_order,
     List.filled(subjects.size, Tally {}),
-    job => (job.subject, tally_cells(input, subjects[job.subject], job, chunk_bytes)),
+    job => (
+      job.subject,
+      tally_cells(input, subjects[job.subject], job.from, job.to, chunk_bytes, (edit _) => {}),
+    ),
     (edit totals, take part) => totals[part.0].add(part.1),
   )
 }
 
-fn Tally.add(edit self, other: Tally) {
+pub fn Tally.add(edit self, other: Tally) {
   @missing_cells += other.missing_cells
   @pairs += other.pairs
   for position in 0..64 {
@@ -70,9 +106,16 @@ fn Tally.add(edit self, other: Tally) {
   }
 }
 
-// Counts the pairs whose first cell is in the job's range.
-fn tally_cells(input: Input, subject: Subject, job: Job, chunk_bytes: Size) -> Tally {
-  Job { from, to, .. } = job
+// Counts the pairs whose first cell is in the range. Once a chunk of those cells has been counted,
+// `then` may do what it likes with their bytes.
+pub fn tally_cells(
+  input: Input,
+  subject: Subject,
+  from: Size,
+  to: Size,
+  chunk_bytes: Size,
+  then: fn(edit [u8]),
+) -> Tally {
   Subject { field, missing, axis } = subject
   width = field.precision.bytes
   chunk_cells = min(chunk_bytes / width, to - from)
@@ -92,6 +135,7 @@ fn tally_cells(input: Input, subject: Subject, job: Job, chunk_bytes: Size) -> T
     }
 
     counters.add(bytes, missing, start, size, neighbors)
+    then(edit bytes[..size * width])
   }
 
   counters.tally()

@@ -100,6 +100,21 @@ test "agrees with a plain tally across jobs" {
   )
 }
 
+test "a sample has all of a small variable, and a small part of a large one" {
+  (cells, expected) = each((0, 0), (1, 1), (63 * 2, 63 * 2), (64 * 2, 32 * 2), (6400 * 2, 100 * 2))
+  field = Field {
+    precision: :float32,
+    start: 0,
+    slab_cells: cells,
+    slabs: 1,
+    slab_stride: 4 * cells,
+  }
+
+  subject = Subject { field, missing: marked(:float32), axis: Axis { stride: 1, length: 1 } }
+  all_nans = Input.of(List.filled(4 * cells, u8(0xff)))
+  expect sample(all_nans, [subject], chunk_bytes: 8)[0].missing_cells == expected
+}
+
 test "what a missing cell holds makes no difference" (precision: Precision, seed: Int) {
   cells = random_cells(300, precision, seed)
   others =

@@ -62,43 +62,48 @@ pub type Reason = share | chosen | grid | constant | too_few_pairs
 // that doesn't mean that the variable is noise.
 const pairs_to_find_noise = 1000
 
-// Returns the plans in the header's order.
-pub fn make_plans(input: Input, header: Header, request: Request) -> List<Plan> {
-  check(header, request)
-  grid = conventions.grid_names(header)
-  variables = header.variables.filter_map(variable => to_measure(header, variable, request.along))
-  tallies = pairs.tally(input, variables.map(variable => variable.subject))
-  var plans = List<Plan>()
-  for i, variable in variables {
-    Subject { field, missing, .. } = variable.subject
-    evidence = variable.evidence(tallies[i])
-    (reason, kept) = if request.widths.get(variable.name) is some(width) {
-      (Reason.chosen, width.fraction_bits(field))
-    } else if reason_to_leave_exact(evidence, grid.has(variable.name)) is some(why) {
-      (why, field.precision.fraction_bits)
-    } else {
-      (
-        Reason.share,
-        cut.fewest_fraction_bits(
-          evidence.information(),
-          field.precision.fraction_start(),
-          request.share,
-        ),
-      )
-    }
+// The variables that hold floats, in the header's order, and what's asked for them.
+pub type Survey { variables: List<Measured>, grid: Set<Text>, request: Request }
 
-    plans.push(Plan {
-      name: variable.name,
-      shape: variable.shape,
-      field,
-      missing,
-      evidence,
-      reason,
-      kept,
-    })
+pub fn Survey.new(header: Header, request: Request) -> Survey {
+  check(header, request)
+  Survey {
+    variables: header.variables.filter_map(variable => to_measure(header, variable, request.along)),
+    grid: conventions.grid_names(header),
+    request,
+  }
+}
+
+pub fn Survey.subject(self, number: Size) -> read Subject { @variables[number].subject }
+
+pub fn Survey.make_plans(self, input: Input) -> List<Plan> {
+  @plans(pairs.tally(input, @variables.map(variable => variable.subject)))
+}
+
+// Returns the plans that a sample suggests. They let writing start before the counting has ended,
+// and only ever decide how long it takes.
+pub fn Survey.guess_plans(self, input: Input) -> List<Plan> {
+  @plans(pairs.sample(input, @variables.map(variable => variable.subject)))
+}
+
+fn Survey.plans(self, tallies: [Tally]) -> List<Plan> {
+  List.filled_by(tallies.size, number => @plan(number, tallies[number]))
+}
+
+pub fn Survey.plan(self, number: Size, tally: Tally) -> Plan {
+  variable = @variables[number]
+  Subject { field, missing, .. } = variable.subject
+  evidence = variable.evidence(tally)
+  (reason, kept) = if @request.widths.get(variable.name) is some(width) {
+    (Reason.chosen, width.fraction_bits(field))
+  } else if reason_to_leave_exact(evidence, @grid.has(variable.name)) is some(why) {
+    (why, field.precision.fraction_bits)
+  } else {
+    start = field.precision.fraction_start()
+    (Reason.share, cut.fewest_fraction_bits(evidence.information(), start, @request.share))
   }
 
-  plans
+  Plan { name: variable.name, shape: variable.shape, field, missing, evidence, reason, kept }
 }
 
 fn check(header: Header, request: Request) {

@@ -4,7 +4,7 @@ import ./samples { Sample, mixed_file, netcdf_file, signal_and_noise }
 const usual = Request { share: Share { millionths: 990_000 } }
 
 fn plans_for(file: [u8], request: Request = usual) -> List<Plan> {
-  make_plans(Input.of(copy file), netcdf.read_header(file, file.size), request)
+  Survey.new(netcdf.read_header(file, file.size), request).make_plans(Input.of(copy file))
 }
 
 fn outcome(

@@ -1,24 +1,30 @@
 import ./cut { Share }
 import ./floats { FractionBits }
-import ./plan { Plan, Request }
+import ./plan { Request, Survey, Width }
 import ./samples { Sample, climate_file, damage, mixed_file, netcdf_file, signal_and_noise }
 
-fn plans_at(input: Input, header: Header, width: FractionBits) -> List<Plan> {
-  plans = plan.make_plans(input, header, Request { share: Share { millionths: 0 } })
-  plans.map(one => Plan { ..one, kept: min(width, one.field.precision.fraction_bits) })
+fn survey_at(header: Header, width: FractionBits) -> Survey {
+  var widths = Map<Text, Width>()
+  for variable in header.variables {
+    field = variable.field else continue
+    widths[variable.name] = :bits(min(width, field.precision.fraction_bits))
+  }
+
+  Survey.new(header, Request { share: Share { millionths: 0 }, widths })
 }
 
 fn packed_at(file: [u8], width: FractionBits) -> List<u8> {
   (input, header) = (Input.of(copy file), netcdf.read_header(file, file.size))
-  output.in_memory(
-    (edit out) => archive.pack(input, header, plans_at(input, header, width), edit out)
-  )
+  survey = survey_at(header, width)
+  output.in_memory((edit out) => {
+    _ = archive.pack(input, header, survey, survey.guess_plans(input), edit out)
+  })
 }
 
 fn rounded_at(file: [u8], width: FractionBits) -> List<u8> {
   (input, header) = (Input.of(copy file), netcdf.read_header(file, file.size))
   var rounded = List.filled(file.size, u8(0))
-  plan.read_rounded(input, plans_at(input, header, width), 0, edit rounded)
+  plan.read_rounded(input, survey_at(header, width).make_plans(input), 0, edit rounded)
   rounded
 }
 
