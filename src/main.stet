@@ -9,6 +9,7 @@ import ./input { Input }
 import ./netcdf { Header }
 import ./output
 import ./plan { Plan, Request, Survey, Width }
+import ./rewriting
 import ./unpacking
 
 // Nothing is written but by a save, and only once its file has been found not to be the input.
@@ -76,13 +77,10 @@ fn measure(path: Path, options: Options) {
 fn round(path: Path, to: Path, options: Options) {
   var input = open_unless_output(path, to)
   header = load_header(edit input)
-  plans = survey_for(header, options).make_plans(input)
+  survey = survey_for(header, options)
+  var plans = List<Plan>()
   output.save(to, input.size, (edit out) => {
-    out.add_parts(
-      input.size,
-      output.write_bytes,
-      (at, edit part) => plan.read_rounded(input, plans, at, edit part),
-    )
+    plans = rewriting.round(input, survey, survey.guess_plans(input), edit out)
     input.check_unchanged()
   })
 

@@ -121,6 +121,8 @@ pub fn Output.add(edit self, bytes: [u8]) {
   @size += bytes.size
 }
 
+pub fn Output.is_on_disk(self) -> Bool { @sink is :draft(_) }
+
 // Takes back all but the first `size` bytes.
 pub fn Output.truncate(edit self, size: Size) {
   require size <= @size

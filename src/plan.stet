@@ -180,12 +180,3 @@ pub fn Plan.dropped(self) -> Dropped { rounding.dropped_bits(@field.precision, @
 pub fn Plan.round(self, edit cells: [u8]) {
   rounding.round_cells(edit cells, @field.precision, @dropped(), @missing)
 }
-
-// Fills `part` with the rounded file's bytes from offset `at` on.
-pub fn read_rounded(input: Input, plans: [Plan], at: Size, edit part: [u8]) {
-  input.read(at, edit part)
-  for plan in plans {
-    if plan.kept == plan.field.precision.fraction_bits { continue }
-    plan.field.edit_part(input, at, edit part, (edit cells) => plan.round(edit cells))
-  }
-}

@@ -1,6 +1,7 @@
 import ./cut { Share }
 import ./floats { FractionBits }
 import ./plan { Request, Survey, Width }
+import ./rewriting
 import ./samples { Sample, climate_file, damage, mixed_file, netcdf_file, signal_and_noise }
 
 fn survey_at(header: Header, width: FractionBits) -> Survey {
@@ -24,7 +25,7 @@ fn packed_at(file: [u8], width: FractionBits) -> List<u8> {
 fn rounded_at(file: [u8], width: FractionBits) -> List<u8> {
   (input, header) = (Input.of(copy file), netcdf.read_header(file, file.size))
   var rounded = List.filled(file.size, u8(0))
-  plan.read_rounded(input, survey_at(header, width).make_plans(input), 0, edit rounded)
+  rewriting.read_rounded(input, survey_at(header, width).make_plans(input), 0, edit rounded)
   rounded
 }
 
