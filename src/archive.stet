@@ -7,11 +7,11 @@
 //     1 byte        how many fraction bits it keeps
 //     a size, bytes for each of its blocks (blocks.stet)
 //   4 bytes       the CRC-32C of all that, lowest byte first
-import cores
 import crc
 import cursor
 import leb128
 import ./blocks
+import ./buffers
 import ./field { block_cells }
 import ./input { Input }
 import ./netcdf { Header }
@@ -83,14 +83,20 @@ pub fn pack(
 fn Writer.add_variable(edit self, input: Input, subject: Subject, plan: Plan) -> Tally {
   @add([u8(plan.kept)])
   (cells, job_cells) = (plan.field.cells(), job_chunks * chunk_bytes / plan.field.precision.bytes)
-  (writer, tally) = cores.fold(
-    List.filled_by(cells.ceil_div(job_cells), i => i * job_cells),
-    :in_order,
+  (writer, tally) = buffers.fold(
+    buffers.offsets(0, cells, job_cells),
     (Writer { out: @out.take(), checksum: @checksum }, Tally {}),
-    from => pack_cells(input, subject, plan, from, min(from + job_cells, cells)),
-    (edit so_far, take done) => {
-      so_far.0.add(done.0)
-      so_far.1.add(done.1)
+    (from, edit packed) => pack_cells(
+      input,
+      subject,
+      plan,
+      from,
+      min(from + job_cells, cells),
+      edit packed,
+    ),
+    (edit so_far, part, packed) => {
+      so_far.0.add(packed)
+      so_far.1.add(part)
     },
   )
 
@@ -104,11 +110,13 @@ fn pack_cells(
   plan: Plan,
   from: Size,
   to: Size,
-) -> (List<u8>, Tally) {
+  edit packed: List<u8>,
+) -> Tally {
   precision = plan.field.precision
   block_bytes = block_cells * precision.bytes
-  var packed = List<u8>(), room = List.filled(blocks.block_room, u8(0))
-  tally = pairs.tally_cells(input, subject, from, to, chunk_bytes, (edit chunk) => {
+  var room = List.filled(blocks.block_room, u8(0))
+  packed.clear()
+  pairs.tally_cells(input, subject, from, to, chunk_bytes, (edit chunk) => {
     for at in 0..chunk.size by block_bytes {
       edit cells = chunk[at..min(at + block_bytes, chunk.size)]
       plan.round(edit cells)
@@ -116,6 +124,4 @@ fn pack_cells(
       cursor.put_length_prefixed(edit packed, room[..size])
     }
   })
-
-  (packed, tally)
 }

@@ -153,6 +153,15 @@ pub simd fn count(plane: Plane) -> Int {
   total
 }
 
+pub fn first_marked(plane: Plane) -> Size? {
+  for at in 0..plane_bytes / 8 {
+    marks = plane.load_le64(8 * at)
+    if marks != 0 { return 64 * at + masks.first_set_bit(marks) }
+  }
+
+  none
+}
+
 // Visits the number of each cell that's marked, in order.
 pub inline fn each_marked<E>(plane: Plane, visit: fn(Size) fails E) {
   for at in 0..plane_bytes / 8 {

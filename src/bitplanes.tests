@@ -34,5 +34,6 @@ test "the cells beyond a short block are marked" {
   var marked = List<Int>()
   each_marked(beyond(size), cell => marked.push(cell))
   expect marked == List.filled_by(block_cells - size, i => size + i)
+  expect first_marked(beyond(size)) == marked.first()
   expect count(beyond(size)) == marked.size
 }

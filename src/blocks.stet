@@ -102,8 +102,8 @@ simd fn mark_unlike(
 
 // Returns the size of their runs.
 fn put_exceptions(cells: [u8], precision: Precision, exceptions: Plane, edit out: [u8]) -> Size {
-  some(byte) = exceptions.find_where(marks => marks != 0) else return 0
-  var value = precision.load(cells, 8 * byte + exceptions[byte].trailing_zeros())
+  first = bitplanes.first_marked(exceptions) else return 0
+  var value = precision.load(cells, first)
 
   // They usually all have the one fill value.
   var others = bitplanes.empty()

@@ -8,6 +8,7 @@ import io
 import system { Disk, FileId, FsError, OpenFile }
 import tasks
 import unix { FileInfo }
+import ./buffers
 
 pub type Output { sink: Sink, pub readonly size: Size = 0 }
 
@@ -156,7 +157,7 @@ pub fn Output.add_parts<E: Copy>(
       draft.flush(start)
       draft.reserve(end)
       step = job_bytes.round_up(part_bytes)
-      _ = cores.map(offsets(start, end, step), first => {
+      _ = cores.map(buffers.offsets(start, end, step), first => {
         var buffer = List.filled(min(part_bytes, end - first), u8(0))
         for at in first..min(first + step, end) by part_bytes {
           edit part = buffer[..min(part_bytes, end - at)]
@@ -167,23 +168,17 @@ pub fn Output.add_parts<E: Copy>(
     }
     :memory(bytes) => {
       bytes.reserve(size)
-      bytes = cores.fold(
-        offsets(start, end, part_bytes),
-        :in_order,
+      bytes = buffers.fold(
+        buffers.offsets(start, end, part_bytes),
         bytes.take(),
-        at => {
-          var part = List.filled(min(part_bytes, end - at), u8(0))
+        (at, edit part) => {
+          buffers.resize(edit part, min(part_bytes, end - at))
           fill(at, edit part)
-          part
         },
-        (edit whole, take part) => whole.extend(part),
+        (edit whole, _, part) => whole.extend(part),
       )
     }
   }
 
   @size = end
-}
-
-fn offsets(start: Size, end: Size, step: Size) -> List<Size> {
-  List.filled_by((end - start).ceil_div(step), i => start + i * step)
 }

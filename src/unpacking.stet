@@ -3,13 +3,13 @@
 // The packed file has one variable after another, while the NetCDF file may have a slab of each in
 // every record. So a first pass finds the blocks, and then any part of the file can be rebuilt.
 // Anyone can work out a checksum, so this trusts nothing that it reads.
-import cores
 import crc
 import cursor
 import io
 import leb128
 import ./archive { signature, version }
 import ./blocks
+import ./buffers
 import ./field { Field, block_cells }
 import ./input { Input }
 import ./netcdf { Header }
@@ -62,16 +62,15 @@ fn find_blocks(edit input: Input, chunk_bytes: Size) -> Index {
   if rest_size + header.floats_before(file_size) != file_size { fail Damaged {} }
 
   // Each chunk has a little of the next, so that the size of any block that starts in it is whole.
-  scan = cores.fold(
-    List.filled_by(end.ceil_div(chunk_bytes), i => i * chunk_bytes),
-    :in_order,
+  scan = buffers.fold(
+    buffers.offsets(0, end, chunk_bytes),
     Scan { fields: header.fields(), next: rest_at + rest_size, end },
-    at => {
-      var chunk = List.filled(min(chunk_bytes + leb128.max_size, end - at), u8(0))
+    (at, edit chunk) => {
+      buffers.resize(edit chunk, min(chunk_bytes + leb128.max_size, end - at))
       input.read(at, edit chunk)
-      (at, chunk)
+      at
     },
-    (edit so_far, take chunk) => so_far.add(chunk.0, chunk.1, min(chunk_bytes, end - chunk.0)),
+    (edit so_far, at, chunk) => so_far.add(at, chunk, min(chunk_bytes, end - at)),
   )
 
   var stated = [u8(0); 4]
