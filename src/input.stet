@@ -64,3 +64,16 @@ pub fn Input.check_unchanged(self) {
   now = file.stat()
   if now != at_start and now.size <= at_start.size { fail file.error(:changed) }
 }
+
+const most_tries = 3
+
+// Starts `work` again if its input changes under it, as `io.read` would, unless that keeps
+// happening.
+pub inline fn retry_if_changed<E>(work: fn() fails E | io.Error) {
+  for _ in 1..most_tries {
+    work() catch io.Error { reason: :changed, .. } { continue }
+    return
+  }
+
+  work()
+}

@@ -53,3 +53,21 @@ test "a file that grows is read as it was, with the header that it had" {
   expect bytes == contents()
   input.check_unchanged()
 }
+
+test "work starts again if the file changes, but not for ever" {
+  changes = each(0, 2, 3)
+  var runs = 0, last_size = 0
+  expected_runs = min(changes + 1, most_tries)
+  retry_if_changed(() => {
+    input = Input.open("in")
+    runs += 1
+    if runs <= changes { io.open_to_write("in").resize(input.size - 1) }
+    input.check_unchanged()
+    last_size = input.size
+  }) catch e {
+    expect e.reason is :changed
+  }
+
+  expect runs == expected_runs
+  expect last_size == if changes < most_tries { size - changes } else { 0 }
+}

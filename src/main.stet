@@ -5,7 +5,7 @@ import ./archive
 import ./chart
 import ./cut { Share }
 import ./field
-import ./input { Input }
+import ./input { Input, retry_if_changed }
 import ./netcdf { Header }
 import ./output
 import ./plan { Plan, Request, Survey, Width }
@@ -44,7 +44,7 @@ type SameFile {}
 
 fn main() -> u8 {
   command = cli.read<Command>("keepbits") catch e { return cli.report(e) }
-  run(command) catch e {
+  retry_if_changed(() => run(command)) catch e {
     return match e {
       netcdf.Problem(problem) => io.report(1, "keepbits: can't use the input: {problem.message}")
       unpacking.Problem(problem) => io.report(1, "keepbits: can't use the input: {problem.message}")
