@@ -18,3 +18,18 @@ test "$(wc -c < rounded.nc)" = "$(wc -c < sample.nc)"
 "$PROGRAM" unpack sample.kb unpacked.nc
 cmp rounded.nc unpacked.nc
 test "$(wc -c < sample.kb)" -lt "$(($(wc -c < sample.nc) / 6))"
+
+# Pipes and links take another way in and out, which holds the whole file.
+cat sample.nc | "$PROGRAM" pack /dev/stdin piped.kb > /dev/null
+cmp sample.kb piped.kb
+cat sample.kb | "$PROGRAM" unpack /dev/stdin /dev/stdout | cmp rounded.nc -
+ln -s target.nc link.nc
+"$PROGRAM" round sample.nc link.nc > /dev/null
+test -L link.nc
+cmp rounded.nc target.nc
+
+# A file that's replaced keeps its mode, and the number of cores makes no difference.
+chmod 640 piped.kb
+STET_CORES=1 "$PROGRAM" pack sample.nc piped.kb > /dev/null
+cmp sample.kb piped.kb
+ls -l piped.kb | grep -q '^-rw-r-----'
