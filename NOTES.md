@@ -39,5 +39,8 @@
 - If `--keep` names a variable twice, the last one counts. A name that isn't in the file is refused,
   there and in `--along`.
 - The header is copied as it is, so a rounded file doesn't record its widths.
-- An existing output is replaced, unless it's the input.
+- An existing output is replaced, unless it's the input. A run that's killed may leave a hidden file
+  beside it, as large as the output, which the next run with that output removes.
+- If the input changes while it's read, the command starts again, and fails the third time. A file
+  that has only grown is read as it was at the start.
 - Only floats are compressed. A variable of a few cells takes up to 130 bytes more when it's packed.

@@ -54,27 +54,51 @@ a file can't be read or written.
   its bits. The chart then has a flat tail, as the sample's `pr` does. Use `--keep` for it.
 - Measuring a rounded file again can give a lower cut, as it's a share of what's left. To repeat a
   rounding, give the same widths with `--keep`.
-- The whole file is held in memory. On four cores, a 1.1 GB sample was measured in 0.6 s, and packed
-  to 16% of its size in 1.4 s and 1.5 GB of memory.
-- The packed format is described at the top of src/archive.stet, src/blocks.stet and src/planes.stet.
+- The packed format is described at the top of src/archive.stet, src/blocks.stet,
+  src/bitplanes.stet and src/planes.stet.
+
+## Speed and memory
+
+These are for ten years of daily output, 4 GB, on four cores with AVX-512 and with the input in the
+system's cache. slow/ten_years.sh makes that file and times it.
+
+| Command | Time | Memory | What limits it |
+|-|-|-|-|
+| measure | 0.27 s | 4 MB | reading, which takes over half of that |
+| round | 2.0 s | 5 MB | the disk, at about 2 GB/s |
+| pack | 0.65 s | 11 MB | the processor |
+| unpack | 1.9 s | 7 MB | the disk |
+
+- `round` and `pack` start writing by the widths that a sample suggests. Every pair is still counted,
+  and the count decides. If the sample was wrong, they write that part again, which takes longer.
+- The whole input is held in memory if it's a pipe, or if its records have less than about 1 KB for
+  each variable of floats. The whole output is if it's a symbolic link or a device, such as
+  /dev/stdout.
 
 ## What's proved
 
 - Given each bit's information, the cut that's chosen reaches the share, and no smaller one does.
-- A finite value's bits go to the nearest pattern of the kept width, a tie goes to the even one, and
-  the sign stays. A cell is left as it is if it's missing, or if that pattern would be missing.
-- Rounding a cell again at the same width changes nothing.
-- A cell is missing after rounding exactly if it was before.
+- The bit arithmetic of rounding takes a finite value to the nearest pattern of the kept width, takes
+  a tie to the even one, and keeps the sign.
+- The rule for a cell is to round it so, unless it's missing or that pattern would be. By that rule,
+  rounding again at the same width changes nothing, and a cell is missing afterward exactly if it was
+  before. That the fast loops follow the rule is only tested.
 - A file is only saved after it has been found not to be the input.
 
 ## What's only tested
 
 - That the nearest bit pattern is the nearest number, against floating-point rounding.
+- That the loops which round cells and find the missing ones follow the rules, against plain versions
+  that take a cell at a time. Their claims are marked `tested`.
 - Reading NetCDF, finding a variable's cells, and telling from its attributes which are missing.
 - Counting pairs and leaving out the missing ones, against a plain count of one bit at a time.
 - The information, the allowance for chance, which variables are left exact, and the chart.
 - That the whole command makes the same cuts and values as a plain version, test/reference.py.
+- That a wrong guess at a width makes no difference to the charts or the output.
+- That a block is packed as a plain version packs it, and that files come out as the first version
+  wrote them.
 - That unpacking gives the rounded file byte for byte. Its checksum is checked on every run.
 - That damaged input doesn't cause a crash, and that a crash leaves no half-written output.
+- That an input which changes while it's read is noticed.
 
 The test files come from two writers in this project. None came from the NetCDF library itself.
