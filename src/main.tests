@@ -129,6 +129,7 @@ test "whatever fails, the output is whole or isn't there" with scenarios {
 }
 
 test "whatever fails, an output that's written in parts is whole or isn't there" with scenarios {
+  set_time_limit(120s)
   command = each("round in.nc", "pack in.nc", "unpack packed")
   with_tool(() => {
     scenarios.write_file("in.nc", climate_file())

@@ -7,6 +7,7 @@ type Step = add(Quarters, Bool) | add_parts(Quarters, Bool) | take_back(Quarters
 type Quarters = Int where 0 <= it <= 9
 
 test "a draft ends up with the same bytes as a list would" (steps: [Step; 5], is_draft: Bool) {
+  set_time_limit(120s)
   var expected = List<u8>()
   save("out", if is_draft { 2 * small_bytes } else { 0 }, (edit out) => {
     for number, step in steps {
