@@ -11,21 +11,27 @@ pub type Input {
   rest: Opened?,
 }
 
-type Opened { file: io.File, at_start: io.Stat }
+type Opened { file: io.File, at_start: io.Stat, growth: Growth }
+
+// What another program may do to the file without spoiling what's been read.
+pub type Growth = never_grows | may_gain_records
+
+// Adding a record to a NetCDF file changes nothing that was there but their count, which ends here.
+const record_count_end = 12
 
 pub fn Input.of(take bytes: List<u8>) -> Input {
   Input { size: bytes.size, held: bytes, rest: none }
 }
 
 // A pipe is read whole too, since it can only be read once.
-pub fn Input.open(path: Path) -> Input {
+pub fn Input.open(path: Path, growth: Growth = :may_gain_records) -> Input {
   file = io.open(path)
   at_start = file.stat()
   if at_start.kind is not :file or at_start.size <= first_bytes { return Input.of(file.read_all()) }
 
   // A model that's still running adds a record before it counts it, so the size is taken last.
   held = file.read_exact(0, first_bytes) else fail file.error(:changed)
-  Input { size: max(file.size(), at_start.size), held, rest: Opened { file, at_start } }
+  Input { size: max(file.size(), at_start.size), held, rest: Opened { file, at_start, growth } }
 }
 
 // Keeps at least the first `size` bytes in memory, or all that there are.
@@ -57,12 +63,23 @@ fn Input.read_from_file(self, at: Size, edit bytes: [u8]) {
   }
 }
 
-// Fails if the parts that were read may not belong together. As for `io.read`, a file that has
-// grown is taken to have been appended to.
+// Fails if the parts that were read may not belong together. A file that has grown is taken to have
+// gained records if it still starts as it did, since a longer one may have been copied over it.
 pub fn Input.check_unchanged(self) {
-  some(Opened { file, at_start }) = @rest else return
+  some(Opened { file, at_start, growth }) = @rest else return
   now = file.stat()
-  if now != at_start and now.size <= at_start.size { fail file.error(:changed) }
+  if now == at_start { return }
+  if growth is :never_grows or now.size <= at_start.size { fail file.error(:changed) }
+  start = file.read_exact(0, first_bytes) else fail file.error(:changed)
+  if start[record_count_end..] != @held[record_count_end..first_bytes] { fail file.error(:changed) }
+}
+
+// An input that changes can look damaged, so if `work` fails, a change gets the blame.
+pub inline fn Input.blame_changes<E>(edit self, work: fn(edit Input) fails E | io.Error) {
+  work(edit self) catch e {
+    @check_unchanged()
+    fail e
+  }
 }
 
 const most_tries = 3

@@ -54,6 +54,19 @@ test "a file that grows is read as it was, with the header that it had" {
   input.check_unchanged()
 }
 
+test "a file that grows is noticed if it starts differently, or isn't one that grows" {
+  (growth, at): (Growth, Int) = each(
+    (:may_gain_records, record_count_end),
+    (:may_gain_records, first_bytes - 1),
+    (:never_grows, size),
+  )
+
+  input = Input.open("in", growth)
+  io.open_to_write("in").add("more")
+  io.open_to_write("in").write_at(at, [255])
+  expect input.check_unchanged() fails io.Error { reason: :changed, .. }
+}
+
 test "work starts again if the file changes, but not for ever" {
   changes = each(0, 2, 3)
   var runs = 0, last_size = 0

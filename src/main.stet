@@ -5,7 +5,7 @@ import ./archive
 import ./chart
 import ./cut { Share }
 import ./field
-import ./input { Input, retry_if_changed }
+import ./input { Growth, Input, retry_if_changed }
 import ./netcdf { Header }
 import ./output
 import ./plan { Plan, Request, Survey, Width }
@@ -58,24 +58,28 @@ fn main() -> u8 {
 }
 
 fn run(command: Command) {
-  match command {
-    :measure(from, options) => measure(from.path(), options)
-    :round(from, to, options) => round(from.path(), to.path(), options)
-    :pack(from, to, options) => pack(from.path(), to.path(), options)
-    :unpack(from, to) => unpack(from.path(), to.path())
+  var input = match command {
+    :measure(from, _) => Input.open(from.path())
+    :round(from, to, _) | :pack(from, to, _) => open_unless_output(from.path(), to.path())
+    :unpack(from, to) => open_unless_output(from.path(), to.path(), :never_grows)
   }
+
+  input.blame_changes((edit opened) => match command {
+    :measure(_, options) => measure(edit opened, options)
+    :round(_, to, options) => round(edit opened, to.path(), options)
+    :pack(_, to, options) => pack(edit opened, to.path(), options)
+    :unpack(_, to) => unpack(edit opened, to.path())
+  })
 }
 
-fn measure(path: Path, options: Options) {
-  var input = Input.open(path)
+fn measure(edit input: Input, options: Options) {
   header = load_header(edit input)
   plans = survey_for(header, options).make_plans(input)
   input.check_unchanged()
   print_charts(plans, options)
 }
 
-fn round(path: Path, to: Path, options: Options) {
-  var input = open_unless_output(path, to)
+fn round(edit input: Input, to: Path, options: Options) {
   header = load_header(edit input)
   survey = survey_for(header, options)
   var plans = List<Plan>()
@@ -87,8 +91,7 @@ fn round(path: Path, to: Path, options: Options) {
   print_charts(plans, options)
 }
 
-fn pack(path: Path, to: Path, options: Options) {
-  var input = open_unless_output(path, to)
+fn pack(edit input: Input, to: Path, options: Options) {
   header = load_header(edit input)
   survey = survey_for(header, options)
   var plans = List<Plan>(), size = 0
@@ -103,8 +106,7 @@ fn pack(path: Path, to: Path, options: Options) {
   Console.print("\nPacked {input.size.with_commas()} bytes into {size.with_commas()} ({percent}%).")
 }
 
-fn unpack(path: Path, to: Path) {
-  var input = open_unless_output(path, to)
+fn unpack(edit input: Input, to: Path) {
   index = unpacking.read_index(edit input)
   output.save(to, index.file_size, (edit out) => {
     index.rebuild(input, edit out)
@@ -113,9 +115,9 @@ fn unpack(path: Path, to: Path) {
 }
 
 // Rounding can't be undone, so the input is never replaced.
-fn open_unless_output(path: Path, to: Path) -> Input {
+fn open_unless_output(path: Path, to: Path, growth: Growth = :may_gain_records) -> Input {
   if io.is_same_file(path, to) { fail SameFile {} }
-  Input.open(path)
+  Input.open(path, growth)
 }
 
 fn load_header(edit input: Input) -> Header {

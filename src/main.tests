@@ -1,5 +1,8 @@
 // These tests run the real main on a simulated machine.
 import crc
+import io
+import sim
+import tasks
 import server/scenarios { CommandResult, check_all_or_nothing, read_file_bytes, run_command }
 import ./floats { Precision }
 import ./netcdf { Value }
@@ -164,5 +167,137 @@ test "each kind of failure has its exit code" with scenarios {
     expect run_command("measure wave.nc --share 99").exit_code == 2
     expect run_command("measure wave.nc --keep wave=-1").exit_code == 2
     expect run_command("measure absent.nc") == refusal(3, "\"absent.nc\": no such file or folder")
+  })
+}
+
+// With a record for each 1,000 cells. Each seed gives another cut.
+fn wave_file(records: Size, seed: Int) -> List<u8> {
+  numbers = signal_and_noise(1000 * records, 2 + seed, seed)
+  wave = Sample { name: "wave", dimensions: [0, 1], numbers }
+  netcdf_file([("time", 0), ("x", 1000)], [wave], records)
+}
+
+fn command_line(command: Str) -> Text {
+  if command == "measure" { "measure in" } else { "{command} in out" }
+}
+
+// What a command prints, and the checksum of what it writes.
+data Outcome { printed: CommandResult, written: u32? }
+
+fn outcome_of(command: Str) -> Outcome {
+  scenarios.remove_file("out")
+  printed = run_command(command_line(command))
+  Outcome { printed, written: read_file_bytes("out").map(bytes => crc.crc32(0, bytes)) }
+}
+
+fn undisturbed(command: Str, contents: [u8]) -> Outcome {
+  scenarios.write_file("in", contents)
+  outcome = outcome_of(command)
+  expect outcome.printed.exit_code == 0
+  outcome
+}
+
+// Returns the input that the command needs for this file, which is too large to be read whole.
+fn input_for(command: Str, file: [u8]) -> List<u8> {
+  scenarios.write_file("in", file)
+  if command == "unpack" {
+    expect run_command("pack in packed --keep wave=all").exit_code == 0
+  }
+
+  contents =
+    read_file_bytes(if command == "unpack" { "packed" } else { "in" }) else panic("no file")
+  expect contents.size > 64 * 1024
+  contents
+}
+
+// Writes over the input in place, as another program would.
+fn overwrite_input(contents: [u8]) {
+  _ = tasks.sleep(1s)
+  scenarios.main_host()
+    .run_function(
+      () => {
+        file = io.open_to_write("in")
+        file.write_at(0, contents)
+        file.resize(contents.size)
+      } catch e {
+        panic("couldn't change the input: {e}")
+      }
+    )
+}
+
+// Changes the input before each of the command's file operations in turn, and lists the outcomes
+// without repeats.
+fn outcomes_of_change(command: Str, first: [u8], second: [u8]) -> List<Outcome> {
+  var outcomes = List<Outcome>(), operation = 1
+  loop {
+    scenarios.write_file("in", first)
+    (outcome, change) = sim.pause_at_file_operation(
+      operation,
+      1m,
+      () => outcome_of(command),
+      _ => overwrite_input(second),
+    )
+
+    if change is none { return outcomes }
+    if outcomes.last() != outcome { outcomes.push(outcome) }
+    operation += 1
+  }
+}
+
+test "an input that's replaced at any moment is never mixed with the old one" with scenarios {
+  command = each("measure", "round", "pack", "unpack")
+  records = each(29, 30, 35)  // The last is longer than the first input even when packed.
+  with_tool(() => {
+    (first, second) =
+      (input_for(command, wave_file(30, 1)), input_for(command, wave_file(records, 2)))
+
+    // It starts again, unless it has finished reading. After that, only `measure` is done with
+    // files.
+    var expected: List<Outcome> = [undisturbed(command, second)]
+    if command != "measure" { expected.push(undisturbed(command, first)) }
+    expect outcomes_of_change(command, first, second) == expected
+  })
+}
+
+test "an input that gains a record is read as it was when it was opened" with scenarios {
+  command = each("measure", "round", "pack")
+  with_tool(() => {
+    (first, second) = (wave_file(30, 1), wave_file(31, 1))
+
+    // If the record comes just after the header was read, it's kept as bytes that follow the data.
+    uncounted = concat([first, second[first.size..]])
+    var expected = [second[..], uncounted, first].map(contents => undisturbed(command, contents))
+    expected.dedup()
+    expect outcomes_of_change(command, first, second) == expected
+  })
+}
+
+test "an input that keeps changing is given up on, and the old output stays" with scenarios {
+  command = each("measure", "round", "pack", "unpack")
+  with_tool(() => {
+    contents = input_for(command, wave_file(30, 1))
+    scenarios.write_file("in", contents)
+    scenarios.write_file("out", "old")
+    process = scenarios.start_command(command_line(command))
+    while process.exit_code() is none {
+      _ = sim.pause_at_file_operation(
+        2,
+        1m,
+        () => {
+          scenarios.set_disk_fault(:ok, optional: true)
+          process.wait_for_exit(2s)
+        },
+        _ => {
+          overwrite_input(contents)
+
+          // This holds the command up until the next pause has been set.
+          scenarios.set_disk_fault(:stalled("in"), optional: true)
+        },
+      )
+    }
+
+    expect process.exit_code() == 3 and process.stdout() == ""
+    expect process.stderr() == "keepbits: \"in\": it has changed since it was read\n"
+    expect scenarios.read_file("out") == "old"
   })
 }
