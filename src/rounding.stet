@@ -63,11 +63,11 @@ pub fn round_cells(edit bytes: [u8], precision: Precision, dropped: Dropped, mis
   if dropped == 64 - precision.bits() { return }
   match precision {
     :float32 => {
-      limits = missing.limits(precision, number => F32(number))
+      limits = missing.float32_limits()
       in_whole_rows(edit bytes, (edit rows) => round_float32s(edit rows, dropped, limits))
     }
     :float64 => {
-      limits = missing.limits(precision, number => number)
+      limits = missing.float64_limits()
       in_whole_rows(edit bytes, (edit rows) => round_float64s(edit rows, dropped, limits))
     }
   }
