@@ -47,85 +47,209 @@ inline fn nearest32(bits: u32, dropped: Dropped) -> u32 {
   (bits +% (low_bits >> 1) +% odd) & ~low_bits
 }
 
+pub spec fn are_rounded(
+  rounded: [u8],
+  cells: [u8],
+  precision: Precision,
+  dropped: Dropped,
+  missing: Missing,
+) -> Bool {
+  rounded.size == cells.size and every i in 0..cells.size / precision.bytes {
+    is_rounding_of(precision.load(rounded, i), precision.load(cells, i), dropped, missing)
+  }
+}
+
 // Rounds each cell of a file's bytes, unless it's missing or would then look as if it were. That
 // also keeps the largest numbers from becoming infinite.
 pub fn round_cells(edit bytes: [u8], precision: Precision, dropped: Dropped, missing: Missing) {
   require bytes.size % precision.bytes == 0, dropped >= 64 - precision.bits()
   require missing.fits(precision)
-  tested claim every i in 0..bytes.size / precision.bytes {
-    is_rounding_of(precision.load(bytes, i), precision.load(old bytes, i), dropped, missing)
-  }
-
-  tested claim every i in 0..bytes.size / precision.bytes {
+  claim are_rounded(bytes, old bytes, precision, dropped, missing)
+  claim every i in 0..bytes.size / precision.bytes {
     missing.has(precision.load(bytes, i)) == missing.has(precision.load(old bytes, i))
   }
 
   if dropped == 64 - precision.bits() { return }
+  whole = bytes.size - bytes.size % row_bytes
+  round_rows(edit bytes[..whole], precision, dropped, missing)
+  if whole == bytes.size { return }
+
+  // The last row is padded with zeros.
+  var last = [u8(0); row_bytes]
+  last[..bytes.size - whole].copy_from(bytes[whole..])
+  round_rows(edit last, precision, dropped, missing)
+  bytes[whole..].copy_from(last[..bytes.size - whole])
+}
+
+fn round_rows(edit bytes: [u8], precision: Precision, dropped: Dropped, missing: Missing) {
+  require bytes.size % row_bytes == 0, dropped >= 64 - precision.bits()
+  proved require missing.fits(precision)
+  claim are_rounded(bytes, old bytes, precision, dropped, missing)
+
   match precision {
-    :float32 => {
-      limits = missing.float32_limits()
-      in_whole_rows(edit bytes, (edit rows) => round_float32s(edit rows, dropped, limits))
-    }
-    :float64 => {
-      limits = missing.float64_limits()
-      in_whole_rows(edit bytes, (edit rows) => round_float64s(edit rows, dropped, limits))
-    }
+    :float32 => round_float32s(edit bytes, dropped, missing.float32_limits())
+    :float64 => round_float64s(edit bytes, dropped, missing.float64_limits())
   }
 }
 
-// Pads the last row with zeros.
-inline fn in_whole_rows(edit bytes: [u8], change: fn(edit [u8])) {
-  whole = bytes.size - bytes.size % row_bytes
-  change(edit bytes[..whole])
-  if whole == bytes.size { return }
+// What a cell has become once the first `tried` of the other markers have been.
+spec fn float32_after(cell: u32, dropped: Dropped, limits: Limits<F32>, tried: Int) -> u32 {
+  require dropped >= 32
 
-  var last = [u8(0); row_bytes]
-  last[..bytes.size - whole].copy_from(bytes[whole..])
-  change(edit last)
-  bytes[whole..].copy_from(last[..bytes.size - whole])
+  near = nearest32(cell, dropped)
+  may_change =
+    limits.passes(F32.from_bits(cell), tried) and limits.passes(F32.from_bits(near), tried)
+  if may_change { near } else { cell }
 }
 
 simd fn round_float32s(edit bytes: [u8], dropped: Dropped, limits: Limits<F32>) {
   require dropped >= 32
+  spec all = limits.other_markers.size
+  claim every i in 0..bytes.size / row_bytes * 16 {
+    bytes.load_be32(4 * i) == float32_after((old bytes).load_be32(4 * i), dropped, limits, all)
+  }
 
   for row in 0..bytes.size / row_bytes {
-    var cells = [u32(0); 16], rounded = [u32(0); 16]
+    invariant every i in 0..16 * row {
+      bytes.load_be32(4 * i)
+        == float32_after((old bytes).load_be32(4 * i), dropped, limits, limits.other_markers.size)
+    }
+
+    invariant every i in 16 * row..bytes.size / 4 {
+      bytes.load_be32(4 * i) == (old bytes).load_be32(4 * i)
+    }
+
+    var cells = [u32(0); 16]
     for k in 0..16 { cells[k] = bytes.load_be32(row_bytes * row + 4 * k) }
-    for k in 0..16 {
-      near = nearest32(cells[k], dropped)
-      may_change = limits.allows(F32.from_bits(cells[k])) & limits.allows(F32.from_bits(near))
-      rounded[k] = if may_change { near } else { cells[k] }
-    }
-
-    for marker in limits.other_markers {
-      for k in 0..16 {
-        is_marked = (F32.from_bits(cells[k]) == marker) | (F32.from_bits(rounded[k]) == marker)
-        rounded[k] = if is_marked { cells[k] } else { rounded[k] }
-      }
-    }
-
-    for k in 0..16 { bytes.store_be32(row_bytes * row + 4 * k, rounded[k]) }
+    store_row32(edit bytes, row, round_row32(cells, dropped, limits))
   }
 }
 
-simd fn round_float64s(edit bytes: [u8], dropped: Dropped, limits: Limits<F64>) {
-  for row in 0..bytes.size / row_bytes {
-    var cells = [u64(0); 8], rounded = [u64(0); 8]
-    for k in 0..8 { cells[k] = bytes.load_be64(row_bytes * row + 8 * k) }
-    for k in 0..8 {
-      near = nearest(cells[k], dropped)
-      may_change = limits.allows(F64.from_bits(cells[k])) & limits.allows(F64.from_bits(near))
-      rounded[k] = if may_change { near } else { cells[k] }
+inline fn round_row32(cells: [u32; 16], dropped: Dropped, limits: Limits<F32>) -> [u32; 16] {
+  require dropped >= 32
+  claim every k in 0..16 {
+    result[k] == float32_after(cells[k], dropped, limits, limits.other_markers.size)
+  }
+
+  var rounded = [u32(0); 16]
+  for k in 0..16 {
+    invariant every j in 0..k { rounded[j] == float32_after(cells[j], dropped, limits, 0) }
+
+    near = nearest32(cells[k], dropped)
+    may_change = limits.allows(F32.from_bits(cells[k])) & limits.allows(F32.from_bits(near))
+    rounded[k] = if may_change { near } else { cells[k] }
+  }
+
+  for tried, marker in limits.other_markers {
+    invariant every j in 0..16 {
+      rounded[j] == float32_after(cells[j], dropped, limits, tried)
     }
 
-    for marker in limits.other_markers {
-      for k in 0..8 {
-        is_marked = (F64.from_bits(cells[k]) == marker) | (F64.from_bits(rounded[k]) == marker)
-        rounded[k] = if is_marked { cells[k] } else { rounded[k] }
+    for k in 0..16 {
+      invariant every j in 0..16 {
+        rounded[j] == float32_after(cells[j], dropped, limits, tried + Int(j < k))
       }
+
+      is_marked = (F32.from_bits(cells[k]) == marker) | (F32.from_bits(rounded[k]) == marker)
+      rounded[k] = if is_marked { cells[k] } else { rounded[k] }
+    }
+  }
+
+  rounded
+}
+
+inline fn store_row32(edit bytes: [u8], row: Size, cells: [u32; 16]) {
+  require row_bytes * (row + 1) <= bytes.size
+  claim every i in 0..bytes.size / 4 {
+    bytes.load_be32(4 * i)
+      == if i / 16 == row { cells[i % 16] } else { (old bytes).load_be32(4 * i) }
+  }
+
+  for k in 0..16 {
+    invariant every i in 0..bytes.size / 4 {
+      bytes.load_be32(4 * i)
+        == if 16 * row <= i < 16 * row + k { cells[i % 16] } else { (old bytes).load_be32(4 * i) }
     }
 
-    for k in 0..8 { bytes.store_be64(row_bytes * row + 8 * k, rounded[k]) }
+    bytes.store_be32(row_bytes * row + 4 * k, cells[k])
+  }
+}
+
+// What a cell has become once the first `tried` of the other markers have been.
+spec fn float64_after(cell: u64, dropped: Dropped, limits: Limits<F64>, tried: Int) -> u64 {
+  near = nearest(cell, dropped)
+  may_change =
+    limits.passes(F64.from_bits(cell), tried) and limits.passes(F64.from_bits(near), tried)
+  if may_change { near } else { cell }
+}
+
+simd fn round_float64s(edit bytes: [u8], dropped: Dropped, limits: Limits<F64>) {
+  spec all = limits.other_markers.size
+  claim every i in 0..bytes.size / row_bytes * 8 {
+    bytes.load_be64(8 * i) == float64_after((old bytes).load_be64(8 * i), dropped, limits, all)
+  }
+
+  for row in 0..bytes.size / row_bytes {
+    invariant every i in 0..8 * row {
+      bytes.load_be64(8 * i)
+        == float64_after((old bytes).load_be64(8 * i), dropped, limits, limits.other_markers.size)
+    }
+
+    invariant every i in 8 * row..bytes.size / 8 {
+      bytes.load_be64(8 * i) == (old bytes).load_be64(8 * i)
+    }
+
+    var cells = [u64(0); 8]
+    for k in 0..8 { cells[k] = bytes.load_be64(row_bytes * row + 8 * k) }
+    store_row64(edit bytes, row, round_row64(cells, dropped, limits))
+  }
+}
+
+inline fn round_row64(cells: [u64; 8], dropped: Dropped, limits: Limits<F64>) -> [u64; 8] {
+  claim every k in 0..8 {
+    result[k] == float64_after(cells[k], dropped, limits, limits.other_markers.size)
+  }
+
+  var rounded = [u64(0); 8]
+  for k in 0..8 {
+    invariant every j in 0..k { rounded[j] == float64_after(cells[j], dropped, limits, 0) }
+
+    near = nearest(cells[k], dropped)
+    may_change = limits.allows(F64.from_bits(cells[k])) & limits.allows(F64.from_bits(near))
+    rounded[k] = if may_change { near } else { cells[k] }
+  }
+
+  for tried, marker in limits.other_markers {
+    invariant every j in 0..8 {
+      rounded[j] == float64_after(cells[j], dropped, limits, tried)
+    }
+
+    for k in 0..8 {
+      invariant every j in 0..8 {
+        rounded[j] == float64_after(cells[j], dropped, limits, tried + Int(j < k))
+      }
+
+      is_marked = (F64.from_bits(cells[k]) == marker) | (F64.from_bits(rounded[k]) == marker)
+      rounded[k] = if is_marked { cells[k] } else { rounded[k] }
+    }
+  }
+
+  rounded
+}
+
+inline fn store_row64(edit bytes: [u8], row: Size, cells: [u64; 8]) {
+  require row_bytes * (row + 1) <= bytes.size
+  claim every i in 0..bytes.size / 8 {
+    bytes.load_be64(8 * i) == if i / 8 == row { cells[i % 8] } else { (old bytes).load_be64(8 * i) }
+  }
+
+  for k in 0..8 {
+    invariant every i in 0..bytes.size / 8 {
+      bytes.load_be64(8 * i)
+        == if 8 * row <= i < 8 * row + k { cells[i % 8] } else { (old bytes).load_be64(8 * i) }
+    }
+
+    bytes.store_be64(row_bytes * row + 8 * k, cells[k])
   }
 }
 
