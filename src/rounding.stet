@@ -7,6 +7,8 @@ import ./columns { row_bytes }
 import ./floats { Cell, FractionBits, Precision, sign_bit }
 import ./missing { Limits, Missing }
 
+part proofs/rounding
+
 // How many of a cell's lowest bits are rounded away. A float32's include the 32 that it doesn't
 // use.
 pub type Dropped = Int where 0 <= it <= 55
@@ -23,6 +25,27 @@ spec fn nearest_multiple(bits: Int, step: Int) -> Int {
   (below, over) = (bits / step, bits % step)
   goes_up = 2 * over > step or (2 * over == step and below % 2 == 1)
   if goes_up { bits - over + step } else { bits - over }
+}
+
+// The number that a cell stands for, by IEEE 754, in units so small that it's a whole number.
+spec fn exact_value(cell: Cell, precision: Precision) -> Int {
+  size = magnitude(Int(cell & ~sign_bit), precision)
+  if cell >= sign_bit { -size } else { size }
+}
+
+spec fn magnitude(bits: Int, precision: Precision) -> Int {
+  opaque
+  unit = exponent_unit(precision)
+  (exponent, fraction) = (bits / unit, bits % unit)
+  if exponent <= 0 { fraction } else { (unit + fraction) * 2.power(exponent - 1) }
+}
+
+// The lowest bit of a cell's exponent.
+spec fn exponent_unit(precision: Precision) -> Int {
+  match precision {
+    :float32 => 1 << 55
+    :float64 => 1 << 52
+  }
 }
 
 spec fn is_rounding_of(rounded: Cell, cell: Cell, dropped: Dropped, missing: Missing) -> Bool {
@@ -262,6 +285,37 @@ pub proof fn goes_to_nearest_even(cell: Cell, precision: Precision, kept: Fracti
   claim (nearest(cell, dropped) >= sign_bit) == (cell >= sign_bit)
 }
 
+// No number that has only the kept bits is closer. That's so even if rounding would overflow, as
+// infinity's bits then stand for the next power of two.
+pub proof fn goes_to_nearest_number(
+  cell: Cell,
+  other: Cell,
+  precision: Precision,
+  kept: FractionBits,
+) {
+  require kept <= precision.fraction_bits, cell & ~sign_bit <= precision.largest()
+
+  spec dropped = dropped_bits(precision, kept)
+  spec near = nearest(cell, dropped)
+  claim near % (1 << dropped) == 0
+  claim if other % (1 << dropped) == 0 {
+    (exact_value(near, precision) - exact_value(cell, precision)).abs()
+      <= (exact_value(other, precision) - exact_value(cell, precision)).abs()
+  }
+
+  spec unit = exponent_unit(precision)
+  spec step = 1 << dropped
+  spec below = cell & (u64.max_value() <<% dropped) & ~sign_bit
+  spec bits = Int(cell & ~sign_bit)
+  spec others = Int(other & ~sign_bit)
+  prove below <= bits < below + step and below + step <= (below / unit + 1) * unit by bits
+  prove if other % step == 0 { others <= below or others >= below + step } by bits
+  prove near % step == 0 and (near >= sign_bit) == (cell >= sign_bit) by bits
+  prove near & ~sign_bit == below and 2 * (bits - below) <= step
+    or near & ~sign_bit == below + step and 2 * (bits - below) >= step by bits
+  nearer_end_is_nearest(bits, below, below + step, Int(near & ~sign_bit), others, precision)
+}
+
 pub proof fn missing_cells_stay_the_same(
   cell: Cell,
   rounded: Cell,
@@ -271,19 +325,23 @@ pub proof fn missing_cells_stay_the_same(
   require is_rounding_of(rounded, cell, dropped, missing)
 
   claim missing.has(rounded) == missing.has(cell)
+  claim if missing.has(cell) { rounded == cell }
 }
 
 pub proof fn rounding_again_changes_nothing(
-  cell: Cell,
-  once: Cell,
-  twice: Cell,
+  cells: [u8],
+  once: [u8],
+  twice: [u8],
+  precision: Precision,
   dropped: Dropped,
   missing: Missing,
 ) {
-  require is_rounding_of(once, cell, dropped, missing),
-    is_rounding_of(twice, once, dropped, missing)
+  require are_rounded(once, cells, precision, dropped, missing)
+  require are_rounded(twice, once, precision, dropped, missing)
 
-  claim twice == once
-
-  prove nearest(nearest(cell, dropped), dropped) == nearest(cell, dropped) by bits
+  claim every i in 0..cells.size / precision.bytes {
+    precision.load(twice, i) == precision.load(once, i)
+  } by {
+    nearest_is_its_own(precision.load(cells, i), dropped)
+  }
 }
