@@ -4,6 +4,9 @@
 // cells are split, a logical operation on a plane does its work for 512 of them at a time.
 import masks
 import ./field { block_cells }
+import ./marks { is_marked, load_64, store_64 }
+
+part proofs/bitplanes
 
 pub const plane_bytes = block_cells / 8
 pub type Plane = [u8; plane_bytes]
@@ -65,59 +68,127 @@ pub simd fn join<width>(column: Column, byte: Size, edit cells: [u8]) {
   }
 }
 
-// Marks each cell whose bit, after an XOR with its bit in `above`, differs from that of the last
-// cell before it that isn't skipped, or from 0 if there's none. A skipped cell is never marked.
+// A cell's bit of the Gray code is the XOR of its own bit and the one above that.
+pub spec fn code(plane: Plane, above: Plane, cell: Int) -> Bool {
+  is_marked(plane, cell) != is_marked(above, cell)
+}
+
+// The code of the last cell before `end` that isn't skipped, or 0 if there's none.
+pub spec fn last_code(plane: Plane, above: Plane, skipped: Plane, end: Int) -> Bool {
+  if end <= 0 { return false }
+  if is_marked(skipped, end - 1) {
+    last_code(plane, above, skipped, end - 1)
+  } else {
+    code(plane, above, end - 1)
+  }
+}
+
+// Marks each cell whose code differs from the last one. A skipped cell is never marked.
 //
 // An addition takes a bit across a run of skipped cells, as it would take a carry across a run of
 // ones. That's done within each word, and also across the words that are skipped whole.
 pub simd fn find_changes(plane: Plane, above: Plane, skipped: Plane, edit changes: Plane) {
+  claim every i in 0..block_cells {
+    is_marked(changes, i)
+      == (last_code(plane, above, skipped, i + 1) != last_code(plane, above, skipped, i))
+  }
+
   var bits = [[u64(0); 8]; 8], ends_in_one = u64(0), all_skipped = u64(0)
   for row in 0..8 {
-    skips = load(skipped, row)
-    for k in 0..8 {
-      bits[row][k] = (word(plane, row, k) ^ word(above, row, k)) & ~skips[k]
+    invariant every w in 0..8 * row { bits[w / 8][w % 8] == codes(plane, above, skipped, w) }
+    invariant every w in 0..64 {
+      has_bit(ends_in_one, w)
+        == (w < 8 * row and last_is_one(codes(plane, above, skipped, w), word_at(skipped, w)))
     }
 
-    ends_in_one |= mask_of(k => bits[row][k] > ~(bits[row][k] | skips[k])) << (8 * row)
-    all_skipped |= mask_of(k => skips[k] == u64.max_value()) << (8 * row)
+    invariant every w in 0..64 {
+      has_bit(all_skipped, w) == (w < 8 * row and word_at(skipped, w) == u64.max_value())
+    }
+
+    skips = load(skipped, row)
+    bits[row] = row_of(k => (word(plane, row, k) ^ word(above, row, k)) & ~skips[k])
+    add_mask(edit ends_in_one, row, k => last_is_one(bits[row][k], skips[k]))
+    add_mask(edit all_skipped, row, k => skips[k] == u64.max_value())
   }
 
   follows_one = (all_skipped +% (ends_in_one <<% 1)) ^ all_skipped
+  proof carries_across_words(plane, above, skipped, ends_in_one, all_skipped)
   for row in 0..8 {
-    skips = load(skipped, row)
-    var before = [u64(0); 8]
-    for k in 0..8 { before[k] = skips[k] +% (bits[row][k] <<% 1) }
-    mask = follows_one >> (8 * row)
-    for k in 0..8 {
-      before[k] = if (mask >> k) & 1 != 0 { before[k] +% 1 } else { before[k] }
+    invariant every i in 0..512 * row {
+      is_marked(changes, i)
+        == (last_code(plane, above, skipped, i + 1) != last_code(plane, above, skipped, i))
     }
 
-    for k in 0..8 {
-      changes.store_le64(64 * row + 8 * k, (bits[row][k] ^ before[k]) & ~skips[k])
+    (skips, mask) = (load(skipped, row), follows_one >> (8 * row))
+    sums = row_of(k => skips[k] +% (bits[row][k] <<% 1))
+    before = row_of(k => if (mask >> k) & 1 != 0 { sums[k] +% 1 } else { sums[k] })
+    found = row_of(k => (bits[row][k] ^ before[k]) & ~skips[k])
+    prove every k in 0..8 { are_changes(found[k], plane, above, skipped, 8 * row + k) } by {
+      prove ((mask >> k) & 1 != 0) == has_bit(follows_one, 8 * row + k)
+      finds_changes_in_word(plane, above, skipped, 8 * row + k)
     }
+
+    store(edit changes, row, found)
   }
 }
 
+// Whether the last of a word's cells that isn't skipped has a 1.
+inline fn last_is_one(bits: u64, skips: u64) -> Bool { bits > ~(bits | skips) }
+
 // Undoes `find_changes`, by a running XOR within each word and then across them. A skipped cell
-// gets the bit of the one before it.
+// gets the code of the one before it.
 pub simd fn apply_changes(changes: Plane, above: Plane, edit plane: Plane) {
+  claim every i in 0..block_cells { code(plane, above, i) == is_odd(changes, i + 1) }
+
   var bits = [[u64(0); 8]; 8], flips = u64(0)
   for row in 0..8 {
-    for k in 0..8 { bits[row][k] = running_xor(word(changes, row, k)) }
-    flips |= mask_of(k => bits[row][k] >= 1 << 63) << (8 * row)
+    invariant every w in 0..8 * row { bits[w / 8][w % 8] == running_xor(word_at(changes, w)) }
+    invariant every w in 0..64 {
+      has_bit(flips, w) == (w < 8 * row and running_xor(word_at(changes, w)) >= 1 << 63)
+    }
+
+    bits[row] = row_of(k => running_xor(word(changes, row, k)))
+    add_mask(edit flips, row, k => bits[row][k] >= 1 << 63)
   }
 
   is_flipped = running_xor(flips) <<% 1
+  proof flips_across_words(changes, flips)
   for row in 0..8 {
+    invariant every i in 0..512 * row { code(plane, above, i) == is_odd(changes, i + 1) }
+
     mask = is_flipped >> (8 * row)
-    for k in 0..8 {
-      bits[row][k] = if (mask >> k) & 1 != 0 { ~bits[row][k] } else { bits[row][k] }
+    undone = row_of(k => if (mask >> k) & 1 != 0 { ~bits[row][k] } else { bits[row][k] })
+    found = row_of(k => undone[k] ^ word(above, row, k))
+    prove every k in 0..8 { is_undone(found[k], changes, above, 8 * row + k) } by {
+      prove ((mask >> k) & 1 != 0) == has_bit(is_flipped, 8 * row + k)
+      undoes_changes_in_word(changes, above, 8 * row + k)
     }
 
-    for k in 0..8 {
-      plane.store_le64(64 * row + 8 * k, bits[row][k] ^ word(above, row, k))
-    }
+    store(edit plane, row, found)
   }
+}
+
+// Whether an odd number of the cells before `end` are marked.
+pub spec fn is_odd(changes: Plane, end: Int) -> Bool {
+  end > 0 and is_odd(changes, end - 1) != is_marked(changes, end - 1)
+}
+
+// The Gray code and the changes can both be undone, for each cell that isn't skipped.
+pub fn changes_read_back(plane: Plane, above: Plane, skipped: Plane) -> ProofOnly<Bool> {
+  claim result
+
+  var changes = empty(), undone = empty()
+  find_changes(plane, above, skipped, edit changes)
+  apply_changes(changes, above, edit undone)
+  prove every end in 0..block_cells + 1 {
+    is_odd(changes, end) == last_code(plane, above, skipped, end)
+  }
+
+  proof_only(
+    every i in 0..block_cells {
+      is_marked(skipped, i) or is_marked(undone, i) == is_marked(plane, i)
+    }
+  )
 }
 
 // Each bit of the result is the XOR of that bit and all the lower ones.
@@ -129,22 +200,63 @@ inline fn running_xor(changes: u64) -> u64 {
   bits
 }
 
-inline fn word(plane: Plane, row: Size, k: Size) -> u64 { plane.load_le64(64 * row + 8 * k) }
+type Lane = Int where 0 <= it < 8
 
-inline fn load(plane: Plane, row: Size) -> Row {
+inline fn word(plane: Plane, row: Lane, k: Lane) -> u64 {
+  claim result == word_at(plane, 8 * row + k)
+
+  load_64(plane, 8 * row + k)
+}
+
+inline fn load(plane: Plane, row: Lane) -> Row { row_of(k => word(plane, row, k)) }
+
+inline fn store(edit plane: Plane, row: Lane, words: Row) {
+  claim every i in 0..block_cells {
+    is_marked(plane, i)
+      == if i / 512 == row { has_bit(words[i / 64 % 8], i % 64) } else { is_marked(old plane, i) }
+  }
+
+  for k in 0..8 {
+    invariant every i in 0..block_cells {
+      is_marked(plane, i)
+        == if 8 * row <= i / 64 < 8 * row + k {
+          has_bit(words[i / 64 % 8], i % 64)
+        } else {
+          is_marked(old plane, i)
+        }
+    }
+
+    store_64(edit plane, 8 * row + k, words[k])
+  }
+}
+
+inline fn row_of(make: fn(Lane) -> u64) -> Row {
+  claim every k in 0..8 { result[k] == make(k) }
+
   var words = [u64(0); 8]
-  for k in 0..8 { words[k] = word(plane, row, k) }
+  for k in 0..8 { words[k] = make(k) }
   words
 }
 
-// Returns a bit for each of 8 words.
-inline fn mask_of(is_set: fn(Size) -> Bool) -> u64 {
-  var mask = u8(0)
-  for k in 0..8 {
-    mask |= if is_set(k) { u8(1) << k } else { 0 }
+// Adds a bit for each of a row's 8 words to a mask that has one for each word of a plane.
+inline fn add_mask(edit mask: u64, row: Lane, is_set: fn(Lane) -> Bool) {
+  claim every w in 0..64 {
+    has_bit(mask, w) == (has_bit(old mask, w) or w / 8 == row and is_set(w % 8))
   }
 
-  mask
+  var bits = u8(0)
+  for k in 0..8 {
+    invariant every j in 0..8 { has_bit(bits, j) == (j < k and is_set(j)) }
+
+    bits |= if is_set(k) { u8(1) << k } else { 0 }
+  }
+
+  prove every w in 0..64 {
+    has_bit(mask | u64(bits) << (8 * row), w)
+      == (has_bit(mask, w) or w / 8 == row and has_bit(bits, w % 8))
+  } by bits
+
+  mask |= u64(bits) << (8 * row)
 }
 
 pub simd fn count(plane: Plane) -> Int {
