@@ -41,3 +41,40 @@ pub inline fn store_64(edit marks: [u8], word: Size, mask: u64) {
 
   marks.store_le64(8 * word, mask)
 }
+
+// The word whose first `count` bits are set as `is_set` says.
+pub spec fn word_of(count: Int, is_set: fn(Int) -> Bool) -> u64 {
+  opaque
+
+  require 0 <= count <= 64
+  claim every k in 0..64 { has_bit(result, k) == (k < count and is_set(k)) }
+
+  if count == 0 { return 0 }
+  word_of(count - 1, is_set) | if is_set(count - 1) { u64(1) <<% (count - 1) } else { 0 }
+}
+
+pub proof fn same_bits_are_equal(a: u64, b: u64) {
+  claim if every k in 0..64 { has_bit(a, k) == has_bit(b, k) } { a == b } by bits
+}
+
+// The number of items in a range that pass a test.
+pub spec fn count_in(from: Int, to: Int, passes: fn(Int) -> Bool) -> Int {
+  range_list(from, to).count(passes)
+}
+
+// A word's count of ones is that of the items which it has marks for.
+pub proof fn ones_are_counted(word: u64, first: Int, passes: fn(Int) -> Bool) {
+  require every k in 0..64 { has_bit(word, k) == passes(first + k) }
+  claim word.count_ones() == count_in(first, first + 64, passes)
+
+  prove every n in 0..65 { count_ones(word, n) == count_in(first, first + n, passes) }
+}
+
+pub proof fn has_byte(marks: [u8], at: Int) {
+  require 0 <= at < marks.size
+  claim every k in 0..8 { has_bit(marks[at], k) == is_marked(marks, 8 * at + k) }
+}
+
+pub proof fn same_bytes_are_equal(a: u8, b: u8) {
+  claim if every k in 0..8 { has_bit(a, k) == has_bit(b, k) } { a == b } by bits
+}
