@@ -2,9 +2,9 @@
 //
 // A plane has one bit of every cell, the first cell's in the lowest bit of its first byte. Once the
 // cells are split, a logical operation on a plane does its work for 512 of them at a time.
-import masks
+import masks { Lane64 }
 import ./field { block_cells }
-import ./marks { is_marked, load_64, store_64 }
+import ./marks { count_in, is_marked, load_64, store_64 }
 
 part proofs/bitplanes
 
@@ -19,8 +19,28 @@ type Row = [u64; 8]
 
 pub inline fn empty() -> Plane { [0; plane_bytes] }
 
+// The plane that marks the cells which pass a test.
+pub spec fn plane_where(passes: fn(Int) -> Bool) -> Plane {
+  opaque
+
+  claim every i in 0..block_cells { is_marked(result, i) == passes(i) } by {
+    marks.has_byte(result, i / 8)
+  }
+
+  var plane = empty()
+  for at in 0..plane_bytes {
+    invariant every i in 0..8 * at { has_bit(plane[i / 8], i % 8) == passes(i) }
+
+    plane[at] = u8.wrap(marks.word_of(8, k => passes(8 * at + k)))
+  }
+
+  plane
+}
+
 // Returns a plane that marks the cells from number `size` on.
 pub fn beyond(size: Size) -> Plane {
+  claim every i in 0..block_cells { is_marked(result, i) == (i >= size) }
+
   var plane = empty()
   if size < block_cells {
     plane[size / 8..].fill(0xff)
@@ -33,38 +53,130 @@ pub fn beyond(size: Size) -> Plane {
 // `cells` is a whole block of a file's bytes, with `width` of them in each cell.
 pub simd fn split<width>(cells: [u8], byte: Size, edit column: Column) {
   require cells.size == width * block_cells, byte < width
+  claim every bit in 0..8 {
+    every i in 0..block_cells {
+      is_marked(column[bit], i) == has_bit(cells[width * i + byte], 7 - bit)
+    }
+  }
 
   for word in 0..block_cells / 64 {
+    invariant every bit in 0..8 {
+      every i in 0..64 * word {
+        is_marked(column[bit], i) == has_bit(cells[width * i + byte], 7 - bit)
+      }
+    }
+
     var bytes = [u8(0); 64]
     for k in 0..64 { bytes[k] = cells[width * (64 * word + k) + byte] }
     for bit in 0..8 {
-      column[bit].store_le64(8 * word, masks.bitmask_x64(k => bytes[k] & (0x80 >> bit) != 0))
+      invariant every done in 0..8 {
+        every i in 0..64 * (word + Int(done < bit)) {
+          is_marked(column[done], i) == has_bit(cells[width * i + byte], 7 - done)
+        }
+      }
+
+      store_64(edit column[bit], word, masks.bitmask_x64(k => bytes[k] & (0x80 >> bit) != 0))
     }
   }
 }
 
 // Undoes `split`. The first byte of each cell has to come first, and clears the others.
 pub simd fn join<width>(column: Column, byte: Size, edit cells: [u8]) {
-  require cells.size == width * block_cells, byte < width
+  require cells.size == width * block_cells, byte < width, width == 4 or width == 8
+  claim every i in 0..block_cells {
+    is_joined(cell_in<width>(cells, i), cell_in<width>(old cells, i), byte, column_byte(column, i))
+  }
 
-  kept = if byte == 0 { u64(0) } else { u64.max_value() }
   for word in 0..block_cells / 64 {
-    var bytes = [u8(0); 64]
-    for bit in 0..8 {
-      mask = column[bit].load_le64(8 * word)
-      for k in 0..64 {
-        bytes[k] = if (mask >> k) & 1 != 0 { bytes[k] +% (u8(0x80) >> bit) } else { bytes[k] }
-      }
+    invariant every i in 0..64 * word {
+      is_joined(
+        cell_in<width>(cells, i),
+        cell_in<width>(old cells, i),
+        byte,
+        column_byte(column, i),
+      )
     }
 
-    for k in 0..64 {
-      at = width * (64 * word + k)
-      if width == 4 {
-        cells.store_le32(at, (cells.load_le32(at) & u32.wrap(kept)) | u32(bytes[k]) << (8 * byte))
-      } else {
-        cells.store_le64(at, (cells.load_le64(at) & kept) | u64(bytes[k]) << (8 * byte))
-      }
+    invariant every i in 64 * word..block_cells {
+      cell_in<width>(cells, i) == cell_in<width>(old cells, i)
     }
+
+    bytes = gather(column, word)
+    for k in 0..64 {
+      invariant every i in 0..64 * word + k {
+        is_joined(
+          cell_in<width>(cells, i),
+          cell_in<width>(old cells, i),
+          byte,
+          column_byte(column, i),
+        )
+      }
+
+      invariant every i in 64 * word + k..block_cells {
+        cell_in<width>(cells, i) == cell_in<width>(old cells, i)
+      }
+
+      put_byte<width>(edit cells, 64 * word + k, byte, bytes[k])
+    }
+  }
+}
+
+// One cell's bits of the planes.
+pub spec fn column_byte(column: Column, cell: Int) -> u8 {
+  opaque
+
+  claim every bit in 0..8 { has_bit(result, 7 - bit) == is_marked(column[bit], cell) }
+
+  u8.wrap(marks.word_of(8, k => 0 <= k < 8 and is_marked(column[7 - k], cell)))
+}
+
+// A cell's bytes as they're loaded quickest, with the first one lowest.
+pub spec fn cell_in<width>(cells: [u8], i: Int) -> u64 {
+  require 0 <= i, width * (i + 1) <= cells.size, width == 4 or width == 8
+
+  if width == 4 { cells.load_le32(4 * i) } else { cells.load_le64(8 * i) }
+}
+
+pub spec fn is_joined(cell: u64, before: u64, byte: Int, value: u8) -> Bool {
+  opaque
+  0 <= byte < 8 and cell == (if byte == 0 { 0 } else { before }) | u64(value) << (8 * byte)
+}
+
+inline fn gather(column: Column, word: Lane64) -> [u8; 64] {
+  claim every k in 0..64 { result[k] == column_byte(column, 64 * word + k) }
+
+  var bytes = [u8(0); 64]
+  for bit in 0..8 {
+    invariant every k in 0..64 {
+      bytes[k] == top_bits(column_byte(column, 64 * word + k), bit)
+    }
+
+    mask = load_64(column[bit], word)
+    for k in 0..64 {
+      invariant every j in 0..64 {
+        bytes[j] == top_bits(column_byte(column, 64 * word + j), bit + Int(j < k))
+      }
+
+      proof adds_a_bit(column_byte(column, 64 * word + k), bit)
+      bytes[k] = if (mask >> k) & 1 != 0 { bytes[k] +% (u8(0x80) >> bit) } else { bytes[k] }
+    }
+  }
+
+  bytes
+}
+
+inline fn put_byte<width>(edit cells: [u8], i: Size, byte: Size, value: u8) {
+  require width * (i + 1) <= cells.size, byte < width, width == 4 or width == 8
+  claim is_joined(cell_in<width>(cells, i), cell_in<width>(old cells, i), byte, value)
+  claim every j in 0..cells.size / width {
+    j == i or cell_in<width>(cells, j) == cell_in<width>(old cells, j)
+  }
+
+  (at, kept) = (width * i, if byte == 0 { u64(0) } else { u64.max_value() })
+  if width == 4 {
+    cells.store_le32(at, (cells.load_le32(at) & u32.wrap(kept)) | u32(value) << (8 * byte))
+  } else {
+    cells.store_le64(at, (cells.load_le64(at) & kept) | u64(value) << (8 * byte))
   }
 }
 
@@ -260,27 +372,67 @@ inline fn add_mask(edit mask: u64, row: Lane, is_set: fn(Lane) -> Bool) {
 }
 
 pub simd fn count(plane: Plane) -> Int {
+  claim result == count_in(0, block_cells, i => is_marked(plane, i))
+
   var total = 0
-  for at in 0..plane_bytes / 8 { total += plane.load_le64(8 * at).count_ones() }
+  for at in 0..plane_bytes / 8 {
+    invariant total == count_in(0, 64 * at, i => is_marked(plane, i))
+
+    proof marks.ones_are_counted(load_64(plane, at), 64 * at, i => is_marked(plane, i))
+    total += load_64(plane, at).count_ones()
+  }
+
   total
 }
 
-pub fn first_marked(plane: Plane) -> Size? {
-  for at in 0..plane_bytes / 8 {
-    marks = plane.load_le64(8 * at)
-    if marks != 0 { return 64 * at + masks.first_set_bit(marks) }
+// Goes through the numbers of a plane's marked cells, in order.
+pub type Marked {
+  pub readonly plane: [u8],
+  pub readonly from: ProofOnly<Int>,  // the first cell that hasn't been passed
+  word: Lane64,
+  left: u64,  // that word's marks from there on
+} where plane.size == plane_bytes
+  claim 0 <= 64 * @word <= @from <= 64 * @word + 64
+  claim every k in 0..64 {
+    has_bit(@left, k) == (64 * @word + k >= @from and is_marked(@plane, 64 * @word + k))
   }
 
-  none
+pub inline fn marked(plane: Plane) -> Marked {
+  claim result.plane == plane and result.from == 0
+
+  Marked { plane, from: proof_only(0), word: 0, left: load_64(plane, 0) }
 }
 
-// Visits the number of each cell that's marked, in order.
-pub inline fn each_marked<E>(plane: Plane, visit: fn(Size) fails E) {
-  for at in 0..plane_bytes / 8 {
-    var left = plane.load_le64(8 * at)
-    while left != 0 {
-      visit(64 * at + masks.first_set_bit(left))
-      left = masks.clear_first_set_bit(left)
-    }
+pub inline fn Marked.next(edit self) -> Size? {
+  claim @plane == old @plane
+  claim if result is some(i) {
+    old @from <= i < block_cells and is_marked(@plane, i) and @from == i + 1
   }
+
+  claim every i in old @from..(result else block_cells) { not is_marked(@plane, i) }
+
+  while @left == 0 {
+    invariant @plane == old @plane and old @from <= @from
+    invariant every i in old @from..@from { not is_marked(@plane, i) }
+    invariant 0 <= 64 * @word <= @from <= 64 * @word + 64
+    invariant every k in 0..64 {
+      has_bit(@left, k) == (64 * @word + k >= @from and is_marked(@plane, 64 * @word + k))
+    }
+
+    prove every i in @from..64 * @word + 64 { not is_marked(@plane, i) } by {
+      prove not has_bit(@left, i - 64 * @word)
+    }
+
+    if @word == 63 { return none }
+    @word += 1
+    (@left, @from) = (load_64(@plane, @word), proof_only(64 * @word))
+  }
+
+  cell = 64 * @word + masks.first_set_bit(@left)
+  prove every i in @from..cell { not is_marked(@plane, i) } by {
+    prove not has_bit(@left, i - 64 * @word)
+  }
+
+  (@left, @from) = (masks.clear_first_set_bit(@left), proof_only(cell + 1))
+  cell
 }

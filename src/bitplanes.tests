@@ -31,9 +31,9 @@ test "changes are found and undone across any run of skipped cells" (seed: u32, 
 
 test "the cells beyond a short block are marked" {
   size = each(0, 1, 7, 8, 4095, 4096)
-  var marked = List<Int>()
-  each_marked(beyond(size), cell => marked.push(cell))
-  expect marked == List.filled_by(block_cells - size, i => size + i)
-  expect first_marked(beyond(size)) == marked.first()
-  expect count(beyond(size)) == marked.size
+  plane = beyond(size)
+  var cells = marked(plane), found = List<Int>()
+  while cells.next() is some(cell) { found.push(cell) }
+  expect found == List.filled_by(block_cells - size, i => size + i)
+  expect count(plane) == found.size
 }

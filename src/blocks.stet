@@ -102,7 +102,8 @@ simd fn mark_unlike(
 
 // Returns the size of their runs.
 fn put_exceptions(cells: [u8], precision: Precision, exceptions: Plane, edit out: [u8]) -> Size {
-  first = bitplanes.first_marked(exceptions) else return 0
+  var marked = bitplanes.marked(exceptions)
+  first = marked.next() else return 0
   var value = precision.load(cells, first)
 
   // They usually all have the one fill value.
@@ -113,8 +114,8 @@ fn put_exceptions(cells: [u8], precision: Precision, exceptions: Plane, edit out
     return put_run(value, bitplanes.count(exceptions), precision, edit out)
   }
 
-  var at: Size = 0, count: Size = 0
-  bitplanes.each_marked(exceptions, i => {
+  var at: Size = 0, count: Size = 1
+  while marked.next() is some(i) {
     cell = precision.load(cells, i)
     if cell != value {
       at += put_run(value, count, precision, edit out[at..])
@@ -122,7 +123,7 @@ fn put_exceptions(cells: [u8], precision: Precision, exceptions: Plane, edit out
     }
 
     count += 1
-  })
+  }
 
   at + put_run(value, count, precision, edit out[at..])
 }
@@ -178,8 +179,8 @@ pub fn unpack(packed: [u8], size: Size, precision: Precision, dropped: Dropped, 
 }
 
 fn read_exceptions(edit input: Cursor, precision: Precision, exceptions: Plane, edit cells: [u8]) {
-  var value = u64(0), left = u64(0)
-  bitplanes.each_marked(exceptions, i => {
+  var value = u64(0), left = u64(0), marked = bitplanes.marked(exceptions)
+  while marked.next() is some(i) {
     if left == 0 {
       left = input.varint()
       if left == 0 { fail Damaged {} }
@@ -192,7 +193,7 @@ fn read_exceptions(edit input: Cursor, precision: Precision, exceptions: Plane, 
     }
 
     left -= 1
-  })
+  }
 
   if left > 0 { fail Damaged {} }
 }

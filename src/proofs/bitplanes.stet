@@ -177,3 +177,23 @@ proof fn undoes_changes_in_word(changes: Plane, above: Plane, w: Int) {
 
   xor_runs_in_word(changes, w)
 }
+
+spec fn top_bits(byte: u8, count: Int) -> u8 {
+  opaque
+
+  require 0 <= count <= 8
+  claim if count == 0 { result == 0 }
+  claim if count == 8 { result == byte }
+
+  byte & u8.wrap(u16(0xff00) >> count)
+}
+
+proof fn adds_a_bit(byte: u8, bit: Int) {
+  require 0 <= bit < 8
+  claim top_bits(byte, bit + 1)
+    == if has_bit(byte, 7 - bit) {
+      top_bits(byte, bit) +% (u8(0x80) >> bit)
+    } else {
+      top_bits(byte, bit)
+    }
+}
