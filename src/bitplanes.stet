@@ -50,6 +50,24 @@ pub fn beyond(size: Size) -> Plane {
   plane
 }
 
+pub inline fn union(a: Plane, b: Plane) -> Plane {
+  claim every i in 0..block_cells { is_marked(result, i) == (is_marked(a, i) or is_marked(b, i)) }
+
+  var plane = empty()
+  for at in 0..plane_bytes { plane[at] = a[at] | b[at] }
+  plane
+}
+
+pub inline fn intersection(a: Plane, b: Plane) -> Plane {
+  claim every i in 0..block_cells {
+    is_marked(result, i) == (is_marked(a, i) and is_marked(b, i))
+  }
+
+  var plane = empty()
+  for at in 0..plane_bytes { plane[at] = a[at] & b[at] }
+  plane
+}
+
 // `cells` is a whole block of a file's bytes, with `width` of them in each cell.
 pub simd fn split<width>(cells: [u8], byte: Size, edit column: Column) {
   require cells.size == width * block_cells, byte < width
@@ -195,14 +213,17 @@ pub spec fn last_code(plane: Plane, above: Plane, skipped: Plane, end: Int) -> B
   }
 }
 
+pub spec fn changes_of(plane: Plane, above: Plane, skipped: Plane) -> Plane {
+  plane_where(i => last_code(plane, above, skipped, i + 1) != last_code(plane, above, skipped, i))
+}
+
 // Marks each cell whose code differs from the last one. A skipped cell is never marked.
 //
 // An addition takes a bit across a run of skipped cells, as it would take a carry across a run of
 // ones. That's done within each word, and also across the words that are skipped whole.
 pub simd fn find_changes(plane: Plane, above: Plane, skipped: Plane, edit changes: Plane) {
-  claim every i in 0..block_cells {
-    is_marked(changes, i)
-      == (last_code(plane, above, skipped, i + 1) != last_code(plane, above, skipped, i))
+  claim changes == changes_of(plane, above, skipped) by {
+    marks.same_marks_are_equal(changes, changes_of(plane, above, skipped))
   }
 
   var bits = [[u64(0); 8]; 8], ends_in_one = u64(0), all_skipped = u64(0)

@@ -55,3 +55,20 @@ pub inline fn rank(cell: Cell) -> Int {
   magnitude = Int(cell & ~sign_bit)
   if cell >= sign_bit { -magnitude } else { magnitude }
 }
+
+// A cell's bytes are in the file from its highest down.
+pub proof fn loads_bytes(precision: Precision, bytes: [u8], index: Size) {
+  require precision.bytes * (index + 1) <= bytes.size
+
+  spec cell = precision.load(bytes, index)
+  claim every k in 0..precision.bytes {
+    bytes[precision.bytes * index + k] == u8.wrap(cell >> (56 - 8 * k))
+  } by {
+    cases precision
+  }
+
+  claim match precision {
+    :float32 => cell.swap_bytes() == bytes.load_le32(4 * index) and u32.wrap(cell) == 0
+    :float64 => cell.swap_bytes() == bytes.load_le64(8 * index)
+  }
+}

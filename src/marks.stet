@@ -78,3 +78,14 @@ pub proof fn has_byte(marks: [u8], at: Int) {
 pub proof fn same_bytes_are_equal(a: u8, b: u8) {
   claim if every k in 0..8 { has_bit(a, k) == has_bit(b, k) } { a == b } by bits
 }
+
+pub proof fn same_marks_are_equal(a: [u8], b: [u8]) {
+  require a.size == b.size, every i in 0..8 * a.size { is_marked(a, i) == is_marked(b, i) }
+  claim a == b
+
+  prove every at in 0..a.size { a[at] == b[at] } by {
+    has_byte(a, at)
+    has_byte(b, at)
+    same_bytes_are_equal(a[at], b[at])
+  }
+}
