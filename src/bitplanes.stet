@@ -68,6 +68,16 @@ pub inline fn intersection(a: Plane, b: Plane) -> Plane {
   plane
 }
 
+pub inline fn without(a: Plane, b: Plane) -> Plane {
+  claim every i in 0..block_cells {
+    is_marked(result, i) == (is_marked(a, i) and not is_marked(b, i))
+  }
+
+  var plane = empty()
+  for at in 0..plane_bytes { plane[at] = a[at] & ~b[at] }
+  plane
+}
+
 // `cells` is a whole block of a file's bytes, with `width` of them in each cell.
 pub simd fn split<width>(cells: [u8], byte: Size, edit column: Column) {
   require cells.size == width * block_cells, byte < width
@@ -313,9 +323,7 @@ pub fn changes_read_back(plane: Plane, above: Plane, skipped: Plane) -> ProofOnl
   var changes = empty(), undone = empty()
   find_changes(plane, above, skipped, edit changes)
   apply_changes(changes, above, edit undone)
-  prove every end in 0..block_cells + 1 {
-    is_odd(changes, end) == last_code(plane, above, skipped, end)
-  }
+  proof changes_add_up(plane, above, skipped)
 
   proof_only(
     every i in 0..block_cells {

@@ -72,3 +72,16 @@ pub proof fn loads_bytes(precision: Precision, bytes: [u8], index: Size) {
     :float64 => cell.swap_bytes() == bytes.load_le64(8 * index)
   }
 }
+
+pub proof fn same_cell_has_same_bytes(precision: Precision, a: [u8], b: [u8], at: Size) {
+  spec index = at / precision.bytes
+
+  require precision.bytes * (index + 1) <= min(a.size, b.size)
+
+  claim if precision.load(a, index) == precision.load(b, index) { a[at] == b[at] } by {
+    cases precision
+  }
+
+  loads_bytes(precision, a, index)
+  loads_bytes(precision, b, index)
+}

@@ -197,3 +197,19 @@ proof fn adds_a_bit(byte: u8, bit: Int) {
       top_bits(byte, bit)
     }
 }
+
+pub proof fn changes_add_up(plane: Plane, above: Plane, skipped: Plane) {
+  claim every end in 0..block_cells + 1 {
+    is_odd(changes_of(plane, above, skipped), end) == last_code(plane, above, skipped, end)
+  }
+}
+
+pub proof fn padding_never_changes(plane: Plane, above: Plane, skipped: Plane, size: Int) {
+  require 0 <= size, every i in size..block_cells { is_marked(skipped, i) }
+
+  spec changes = changes_of(plane, above, skipped)
+  claim every at in size.ceil_div(8)..plane_bytes { changes[at] == 0 } by {
+    marks.has_byte(changes, at)
+    marks.same_bytes_are_equal(changes[at], 0)
+  }
+}
