@@ -13,7 +13,7 @@ test "agrees with counting a bit at a time" (seed: u32, sizes: [u8; 2], mask: u3
       }
     }
 
-    counter.add(groups, (group, row) => added[16 * group + row])
+    counter.add(groups, (group, row) => added[16 * group + row], proof_only(added))
   }
 
   for bit in 0..32 {
@@ -24,7 +24,8 @@ test "agrees with counting a bit at a time" (seed: u32, sizes: [u8; 2], mask: u3
 
 test "no counter overflows when every bit is set" {
   var counter = Counter.new()
-  counter.add(max_groups, (_, _) => [[u32.max_value(); row_words]; 3])
+  full = [[u32.max_value(); row_words]; 3]
+  counter.add(max_groups, (_, _) => full, proof_only(List.filled(16 * max_groups, full)))
   for bit in 0..32 {
     expect counter.count(bit % 3, bit, 0xffff) == max_groups * 16 * row_words
   }

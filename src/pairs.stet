@@ -1,11 +1,14 @@
 // Counts how the bits of neighboring cells go together.
 import cores
 import random
-import ./columns { Counter, group_bytes, row_bytes, row_words }
+import ./columns { Counter, Probe, Rows, group_bytes, row_bytes, row_words }
 import ./field { Field }
 import ./floats { Precision }
 import ./input { Input }
+import ./marks { count_in, is_marked }
 import ./missing { Missing }
+
+part proofs/pairs
 
 // The dimension along which cells are paired. A cell's neighbor is `stride` cells later, unless
 // it's the last of its line of `length` cells.
@@ -193,21 +196,65 @@ fn Counters.add(
 simd fn count_ones(firsts: [u8], seconds: [u8], counted: [u8], groups: Size, edit ones: Counter) {
   require groups * group_bytes <= firsts.size, groups * group_bytes <= seconds.size
   require groups * 32 <= counted.size
+  claim every probe: Probe {
+    ones.total(probe)
+      == (old ones).total(probe)
+        + count_in(0, 256 * groups, word => adds_one(probe, firsts, seconds, counted, word))
+  } by {
+    rows_add_their_words(probe, firsts, seconds, counted, 16 * groups)
+  }
 
-  ones.add(groups, (group, row) => {
-    at = group * group_bytes + row * row_bytes
-    mask = u32(counted.load_le16(32 * group + 2 * row))
-    var rows = [[u32(0); row_words]; 3]
-    for k in 0..row_words { rows[0][k] = firsts.load_le32(at + 4 * k) }
-    for k in 0..row_words { rows[1][k] = seconds.load_le32(at + 4 * k) }
-    for k in 0..row_words {
-      rows[0][k] = if (mask >> k) & 1 != 0 { rows[0][k] } else { 0 }
-      rows[1][k] = if (mask >> k) & 1 != 0 { rows[1][k] } else { 0 }
-      rows[2][k] = rows[0][k] & rows[1][k]
+  ones.add(
+    groups,
+    (group, row) => load_rows(firsts, seconds, counted, 16 * group + row),
+    proof_only(first_rows(firsts, seconds, counted, 16 * groups)),
+  )
+}
+
+// A word of the first cell of a pair, of the second, or of what they have in common. It's 0 unless
+// the pair counts.
+spec fn counted_word(series: Int, firsts: [u8], seconds: [u8], counted: [u8], word: Int) -> u32 {
+  if not is_marked(counted, word) or word < 0 or 4 * word + 4 > min(firsts.size, seconds.size) {
+    return 0
+  }
+
+  (first, second) = (firsts.load_le32(4 * word), seconds.load_le32(4 * word))
+  if series == 0 { first } else if series == 1 { second } else { first & second }
+}
+
+spec fn adds_one(probe: Probe, firsts: [u8], seconds: [u8], counted: [u8], word: Int) -> Bool {
+  opaque
+  has_bit(probe.words, word % row_words)
+    and has_bit(counted_word(probe.series, firsts, seconds, counted, word), probe.bit)
+}
+
+inline fn load_rows(firsts: [u8], seconds: [u8], counted: [u8], row: Size) -> Rows {
+  require row_bytes * (row + 1) <= min(firsts.size, seconds.size), 2 * (row + 1) <= counted.size
+  claim result == rows_at(firsts, seconds, counted, row)
+
+  at = row * row_bytes
+  mask = u32(marks.load_16(counted, row))
+  var rows = [[u32(0); row_words]; 3]
+  for k in 0..row_words { rows[0][k] = firsts.load_le32(at + 4 * k) }
+  for k in 0..row_words { rows[1][k] = seconds.load_le32(at + 4 * k) }
+  for k in 0..row_words {
+    invariant every j in 0..k {
+      every series in 0..3 {
+        rows[series][j] == counted_word(series, firsts, seconds, counted, 16 * row + j)
+      }
     }
 
-    rows
-  })
+    invariant every j in k..row_words {
+      rows[0][j] == firsts.load_le32(at + 4 * j) and rows[1][j] == seconds.load_le32(at + 4 * j)
+    }
+
+    prove ((mask >> k) & 1 != 0) == is_marked(counted, 16 * row + k)
+    rows[0][k] = if (mask >> k) & 1 != 0 { rows[0][k] } else { 0 }
+    rows[1][k] = if (mask >> k) & 1 != 0 { rows[1][k] } else { 0 }
+    rows[2][k] = rows[0][k] & rows[1][k]
+  }
+
+  rows
 }
 
 fn Counters.tally(self) -> Tally {
