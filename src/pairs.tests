@@ -1,5 +1,4 @@
 import random
-import ./floats { Cell }
 
 fn tally_of(
   cells: [Cell],
