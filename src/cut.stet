@@ -33,11 +33,15 @@ spec fn reaches(bits: [Information], leading: Int, share: Share) -> Bool {
   0 <= leading <= bits.size and bits[..leading].sum() * whole >= bits.sum() * share.millionths
 }
 
+pub spec fn is_cut(kept: Int, bits: [Information], fraction_start: Int, share: Share) -> Bool {
+  reaches(bits, fraction_start + kept, share)
+    and every fewer in 0..kept { not reaches(bits, fraction_start + fewer, share) }
+}
+
 // The sign and the exponent, which come before `fraction_start`, count toward the share.
 pub fn fewest_fraction_bits(bits: [Information], fraction_start: Size, share: Share) -> Size {
   require fraction_start <= bits.size <= 64
-  claim reaches(bits, fraction_start + result, share)
-  claim every fewer in 0..result { not reaches(bits, fraction_start + fewer, share) }
+  claim is_cut(result, bits, fraction_start, share)
 
   for end in fraction_start..bits.size {
     if total(bits[..end]) * whole >= total(bits) * share.millionths { return end - fraction_start }

@@ -21,6 +21,7 @@ pub type Counts = [Int; 64]
 // Only pairs in which neither cell is missing are counted. For each bit position, the lists have
 // the number of pairs with a 1 in the first cell, in the second, and in both.
 pub data Tally {
+  cells: Int = 0,  // how many were looked at
   missing_cells: Int = 0,
   pairs: Int = 0,
   first: Counts = [0; 64],
@@ -101,6 +102,7 @@ fn run_jobs(
 }
 
 pub fn Tally.add(edit self, other: Tally) {
+  @cells += other.cells
   @missing_cells += other.missing_cells
   @pairs += other.pairs
   for position in 0..64 {
@@ -152,6 +154,7 @@ type Counters {
   axis: Axis,
   present: List<u8>,  // marks the cells that aren't missing
   counted: List<u8>,  // marks the first cell of each pair that counts
+  cells: Int = 0,
   missing_words: Int = 0,
   counted_words: Int = 0,
   ones: Counter = Counter.new(),  // in the first cell of each pair, in the second, and in both
@@ -262,6 +265,7 @@ fn Counters.add(
   rows = (distance + paired).ceil_div(row_words)
   missing.mark_present(@precision, bytes[..rows * row_bytes], edit @present[..2 * rows])
   proof finds_present(chunk, @present, rows)
+  @cells += size
   @missing_words += words - count_marks(@present, words)
 
   pair_up(@present, distance, edit @counted)
@@ -381,7 +385,12 @@ fn Counters.tally(self) -> Tally {
   claim every position in 0..@precision.bits() { @is_tallied(result, position) }
 
   per_cell = words_of(1, @precision)
-  var total = Tally { missing_cells: @missing_words / per_cell, pairs: @counted_words / per_cell }
+  var total = Tally {
+    cells: @cells,
+    missing_cells: @missing_words / per_cell,
+    pairs: @counted_words / per_cell,
+  }
+
   for position in 0..@precision.bits() {
     invariant every done in 0..position { @is_tallied(total, done) }
 

@@ -15,7 +15,7 @@ fn tally_of(
 
 // Looks at one pair and one bit at a time.
 fn plain_tally(cells: [Cell], missing: Missing, axis: Axis) -> Tally {
-  var total = Tally { missing_cells: cells.count(cell => missing.has(cell)) }
+  var total = Tally { cells: cells.size, missing_cells: cells.count(cell => missing.has(cell)) }
   for i, cell in cells {
     if i / axis.stride % axis.length == axis.length - 1 { continue }
     neighbor = cells[i + axis.stride]

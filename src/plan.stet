@@ -77,20 +77,91 @@ pub fn Survey.new(header: Header, request: Request) -> Survey {
 pub fn Survey.subject(self, number: Size) -> read Subject { @variables[number].subject }
 
 pub fn Survey.make_plans(self, input: Input) -> List<Plan> {
-  @plans(pairs.tally(input, @variables.map(variable => variable.subject)))
+  claim if succeeds {
+    @fits(result) and any pairs.tally(counted, subjects, _) returned tallies {
+      identical(counted, input)
+        and subjects == @subjects()
+        and tallies.size >= result.size
+        and every number, plan in result { @is_plan_of(plan, number, tallies[number]) }
+    }
+  }
+
+  tallies = pairs.tally(input, @subjects())
+  List.filled_by(@variables.size, number => @plan(number, tallies[number]))
 }
 
 // Returns the plans that a sample suggests. They let writing start before the counting has ended,
 // and only ever decide how long it takes.
 pub fn Survey.guess_plans(self, input: Input) -> List<Plan> {
-  @plans(pairs.sample(input, @variables.map(variable => variable.subject)))
+  claim if succeeds { @fits(result) }
+
+  tallies = pairs.sample(input, @subjects())
+  List.filled_by(@variables.size, number => @plan_by(number, tallies[number]))
 }
 
-fn Survey.plans(self, tallies: [Tally]) -> List<Plan> {
-  List.filled_by(tallies.size, number => @plan(number, tallies[number]))
+fn Survey.subjects(self) -> List<Subject> { @variables.map(variable => variable.subject) }
+
+// Whether there's a plan for each variable, at any width.
+pub spec fn Survey.fits(self, plans: [Plan]) -> Bool {
+  plans.size == @variables.size and every number, plan in plans { @is_for(plan, number) }
 }
 
+pub spec fn Survey.is_for(self, plan: Plan, number: Int) -> Bool {
+  0 <= number < @variables.size
+    and plan.name == @variables[number].name
+    and plan.field == @variables[number].subject.field
+    and plan.missing == @variables[number].subject.missing
+}
+
+// Whether this is the variable's plan by a count of all its cells.
+pub spec fn Survey.is_plan_of(self, plan: Plan, number: Int, tally: Tally) -> Bool {
+  @is_for(plan, number)
+    and tally.cells == plan.field.slab_cells * plan.field.slabs
+    and plan.evidence.profile == information.profile(tally, plan.field.precision)
+    and plan.evidence.pairs == tally.pairs
+    and @has_right_width(plan)
+}
+
+// The width is the one that was chosen, or else the cut. All the bits are kept only for the grid,
+// or if there's no information and that doesn't show the variable to be noise.
+spec fn Survey.has_right_width(self, plan: Plan) -> Bool {
+  (precision, evidence) = (plan.field.precision, plan.evidence)
+  if @request.widths.get(plan.name) is some(width) {
+    return plan.reason is :chosen
+      and plan.kept == if width is :bits(count) { count } else { precision.fraction_bits }
+  }
+
+  if @grid.has(plan.name) {
+    return plan.reason is :grid and plan.kept == precision.fraction_bits
+  }
+
+  is_noise = evidence.pairs >= 1000 and any bit in evidence.profile.bits { bit.varies }
+  if is_noise or any bit in evidence.profile.bits { bit.real > 0 } {
+    plan.reason is :share
+      and cut.is_cut(
+        plan.kept,
+        evidence.profile.bits.map(bit => bit.real),
+        precision.fraction_start(),
+        @request.share,
+      )
+  } else {
+    plan.reason is :constant | :too_few_pairs and plan.kept == precision.fraction_bits
+  }
+}
+
+// The tally has to be of all the variable's cells, so that a sample can't decide.
 pub fn Survey.plan(self, number: Size, tally: Tally) -> Plan {
+  require tally.cells == @subject(number).field.cells()
+  claim @is_plan_of(result, number, tally)
+
+  @plan_by(number, tally)
+}
+
+fn Survey.plan_by(self, number: Size, tally: Tally) -> Plan {
+  claim @is_for(result, number) and @has_right_width(result)
+  claim result.evidence.profile == information.profile(tally, result.field.precision)
+  claim result.evidence.pairs == tally.pairs
+
   variable = @variables[number]
   Subject { field, missing, .. } = variable.subject
   evidence = variable.evidence(tally)
@@ -174,9 +245,15 @@ fn reason_to_leave_exact(evidence: Evidence, is_grid: Bool) -> Reason? {
   if evidence.pairs < pairs_to_find_noise { :too_few_pairs } else { none }
 }
 
-pub fn Plan.dropped(self) -> Dropped { rounding.dropped_bits(@field.precision, @kept) }
+pub fn Plan.dropped(self) -> Dropped {
+  claim result == 64 - 1 - @field.precision.exponent_bits - @kept
+
+  rounding.dropped_bits(@field.precision, @kept)
+}
 
 // Rounds some of the variable's cells.
 pub fn Plan.round(self, edit cells: [u8]) {
+  claim rounding.are_rounded(cells, old cells, @field.precision, @dropped(), @missing)
+
   rounding.round_cells(edit cells, @field.precision, @dropped(), @missing)
 }
