@@ -18,6 +18,7 @@ import ./netcdf { Header }
 import ./output { Output }
 import ./pairs { Subject, Tally }
 import ./plan { Plan, Survey }
+import ./rounding
 
 pub const signature = "keepbit"
 pub const version = 1
@@ -46,6 +47,11 @@ pub fn pack(
   edit out: Output,
 ) -> List<Plan> {
   require guesses.size == header.fields().size
+  proved require survey.fits(guesses)
+  claim if succeeds {
+    result.size == guesses.size
+      and every number, plan in result { Writer.add_measured(number: number) returned plan }
+  }
 
   var writer = Writer { out: out.take() }, start = concat([signature, [version]])
   leb128.put(edit start, u64(input.size))
@@ -63,15 +69,7 @@ pub fn pack(
 
   var plans = List<Plan>()
   for number, guess in guesses {
-    (size, checksum) = (writer.out.size, writer.checksum)
-    plan = survey.plan(number, writer.add_variable(input, survey.subject(number), guess))
-    if plan.kept != guess.kept {
-      writer.out.truncate(size)
-      writer.checksum = checksum
-      _ = writer.add_variable(input, survey.subject(number), plan)
-    }
-
-    plans.push(plan)
+    plans.push(writer.add_measured(input, survey, number, guess))
   }
 
   writer.out.add(writer.checksum.le_bytes())
@@ -79,8 +77,39 @@ pub fn pack(
   plans
 }
 
+// Adds a variable at the width that its count gives, and returns that plan.
+fn Writer.add_measured(edit self, input: Input, survey: Survey, number: Size, guess: Plan) -> Plan {
+  proved require survey.is_for(guess, number)
+  claim if succeeds {
+    any Writer.add_variable(_, _, subject, _) returned tally {
+      subject == survey.subject(number) and survey.is_plan_of(result, number, tally)
+    }
+  }
+
+  // Each try starts from the same place, and the last is at the plan's width.
+  claim before Writer.add_variable(writer, _, _, _) {
+    writer.out.size == old @out.size and writer.checksum == old @checksum
+  }
+
+  claim if succeeds {
+    last Writer.add_variable(_, _, _, used) returned _ and used.rounds_as(result)
+  }
+
+  (size, checksum) = (@out.size, @checksum)
+  plan = survey.plan(number, @add_variable(input, survey.subject(number), guess))
+  if plan.kept != guess.kept {
+    @out.truncate(size)
+    @checksum = checksum
+    _ = @add_variable(input, survey.subject(number), plan)
+  }
+
+  plan
+}
+
 // Returns the tally of the variable's cells, as they were before they were rounded.
 fn Writer.add_variable(edit self, input: Input, subject: Subject, plan: Plan) -> Tally {
+  claim before pack_cells(_, counted, used, _, _, _) { counted == subject and used == plan }
+
   @add([u8(plan.kept)])
   (cells, job_cells) = (plan.field.cells(), job_chunks * chunk_bytes / plan.field.precision.bytes)
   (writer, tally) = buffers.fold(
@@ -112,6 +141,8 @@ fn pack_cells(
   to: Size,
   edit packed: List<u8>,
 ) -> Tally {
+  claim before pack_block(used, _, _, _) { used == plan }
+
   precision = plan.field.precision
   block_bytes = block_cells * precision.bytes
   var room = List.filled(blocks.block_room, u8(0))
@@ -119,9 +150,20 @@ fn pack_cells(
   pairs.tally_cells(input, subject, from, to, chunk_bytes, (edit chunk) => {
     for at in 0..chunk.size by block_bytes {
       edit cells = chunk[at..min(at + block_bytes, chunk.size)]
-      plan.round(edit cells)
-      size = blocks.pack(cells, precision, plan.dropped(), edit room)
-      cursor.put_length_prefixed(edit packed, room[..size])
+      pack_block(plan, edit cells, edit room, edit packed)
     }
   })
+}
+
+fn pack_block(plan: Plan, edit cells: [u8], edit room: [u8], edit packed: List<u8>) {
+  spec precision = plan.field.precision
+  claim before blocks.pack(rounded, used, dropped, _) {
+    used == precision
+      and dropped == plan.dropped()
+      and rounding.are_rounded(rounded, old cells, precision, dropped, plan.missing)
+  }
+
+  plan.round(edit cells)
+  size = blocks.pack(cells, plan.field.precision, plan.dropped(), edit room)
+  cursor.put_length_prefixed(edit packed, room[..size])
 }

@@ -73,6 +73,10 @@ fn run(command: Command) {
 }
 
 fn measure(edit input: Input, options: Options) {
+  claim before print_charts(charted, _) {
+    last Survey.make_plans returned plans and identical(plans, charted)
+  }
+
   header = load_header(edit input)
   plans = survey_for(header, options).make_plans(input)
   input.check_unchanged()
@@ -80,6 +84,10 @@ fn measure(edit input: Input, options: Options) {
 }
 
 fn round(edit input: Input, to: Path, options: Options) {
+  claim before print_charts(charted, _) {
+    last rewriting.round returned plans and identical(plans, charted)
+  }
+
   header = load_header(edit input)
   survey = survey_for(header, options)
   var plans = List<Plan>()
@@ -92,6 +100,10 @@ fn round(edit input: Input, to: Path, options: Options) {
 }
 
 fn pack(edit input: Input, to: Path, options: Options) {
+  claim before print_charts(charted, _) {
+    last archive.pack returned plans and identical(plans, charted)
+  }
+
   header = load_header(edit input)
   survey = survey_for(header, options)
   var plans = List<Plan>(), size = 0

@@ -257,3 +257,7 @@ pub fn Plan.round(self, edit cells: [u8]) {
 
   rounding.round_cells(edit cells, @field.precision, @dropped(), @missing)
 }
+
+pub spec fn Plan.rounds_as(self, other: Plan) -> Bool {
+  @field == other.field and @missing == other.missing and @kept == other.kept
+}
