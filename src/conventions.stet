@@ -7,15 +7,35 @@ import ./netcdf { Header, Variable }
 const default_fill = 9.9692099683868690e36
 
 pub fn missing_cells(variable: Variable, precision: Precision) -> Missing {
+  claim every cell: Cell {
+    not precision.is_cell(cell) or precision.is_finite(cell) or result.has(cell)
+  }
+
+  claim every cell in cells_in(variable, "_FillValue", precision) { result.has(cell) }
+  claim every cell in cells_in(variable, "missing_value", precision) { result.has(cell) }
+
   var missing = Missing.new(precision)
-  fills = cells_in(variable, "_FillValue", precision)
+  markers =
+    cells_in(variable, "_FillValue", precision) + cells_in(variable, "missing_value", precision)
   if not variable.attributes.has("_FillValue") { missing.add_marker(precision.cell(default_fill)) }
-  for marker in fills + cells_in(variable, "missing_value", precision) {
+  for at, marker in markers {
+    invariant every done in markers[..at] { missing.has(done) }
+
     missing.add_marker(marker)
   }
 
-  for limit in cells_in(variable, "valid_min", precision) { missing.add_below(limit) }
-  for limit in cells_in(variable, "valid_max", precision) { missing.add_above(limit) }
+  for limit in cells_in(variable, "valid_min", precision) {
+    invariant every marker in markers { missing.has(marker) }
+
+    missing.add_below(limit)
+  }
+
+  for limit in cells_in(variable, "valid_max", precision) {
+    invariant every marker in markers { missing.has(marker) }
+
+    missing.add_above(limit)
+  }
+
   if cells_in(variable, "valid_range", precision) is [low, high] {
     missing.add_below(low)
     missing.add_above(high)

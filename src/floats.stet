@@ -34,6 +34,15 @@ pub fn Precision.number(self, cell: Cell) -> F64 {
   }
 }
 
+pub spec fn Precision.is_cell(self, cell: Cell) -> Bool { self is :float64 or u32.wrap(cell) == 0 }
+
+pub spec fn Precision.is_finite(self, cell: Cell) -> Bool {
+  match self {
+    :float32 => F32.from_bits(u32(cell >> 32)).is_finite()
+    :float64 => F64.from_bits(cell).is_finite()
+  }
+}
+
 // Reads one of the cells in a file's big-endian bytes.
 pub inline fn Precision.load(self, bytes: [u8], index: Size) -> Cell {
   match self {

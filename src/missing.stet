@@ -13,13 +13,37 @@ pub type Missing {
 
 // At first only NaNs and infinities are missing.
 pub fn Missing.new(precision: Precision) -> Missing {
+  claim every cell: Cell {
+    not precision.is_cell(cell) or result.has(cell) == (not precision.is_finite(cell))
+  }
+
   largest = rank(precision.largest())
   Missing { lowest: -largest, highest: largest, markers: [] }
 }
 
-pub fn Missing.add_marker(edit self, marker: Cell) { @markers.push_unique(rank(marker)) }
-pub fn Missing.add_below(edit self, limit: Cell) { @lowest = max(@lowest, rank(limit)) }
-pub fn Missing.add_above(edit self, limit: Cell) { @highest = min(@highest, rank(limit)) }
+pub fn Missing.add_marker(edit self, marker: Cell) {
+  claim every cell: Cell {
+    @has(cell) == ((old self).has(cell) or rank(cell) == rank(marker))
+  }
+
+  @markers.push_unique(rank(marker))
+}
+
+pub fn Missing.add_below(edit self, limit: Cell) {
+  claim every cell: Cell {
+    @has(cell) == ((old self).has(cell) or rank(cell) < rank(limit))
+  }
+
+  @lowest = max(@lowest, rank(limit))
+}
+
+pub fn Missing.add_above(edit self, limit: Cell) {
+  claim every cell: Cell {
+    @has(cell) == ((old self).has(cell) or rank(cell) > rank(limit))
+  }
+
+  @highest = min(@highest, rank(limit))
+}
 
 pub inline fn Missing.is_out_of_range(self, cell: Cell) -> Bool {
   (rank(cell) < @lowest) | (rank(cell) > @highest)
