@@ -1,6 +1,7 @@
 // These tests run the real main on a simulated machine.
 import crc
 import io
+import random
 import sim
 import tasks
 import server/scenarios { CommandResult, check_all_or_nothing, read_file_bytes, run_command }
@@ -61,6 +62,68 @@ test "round changes the values, and nothing else in the file" with scenarios {
       == run_command("measure in.nc {three_bits}")
     expect read_file_bytes("out.nc") == small_file([8.0, -999.9, -10.0, 12.0], precision)
     expect read_file_bytes("in.nc") == original
+  })
+}
+
+// A variable of a generated file. With no precision, it holds integers.
+data Layout { precision: Precision?, has_records: Bool, dimension: u8, width: u8 }
+
+// These give slabs that are tiny, that cross a block, and that cross a part of the output.
+const lengths = [1, 3, 257, 4097, 11_001]
+
+// Scales by a power of two, and lets the processor round. It shares no code with the program.
+fn plain_rounded(number: F64, kept: Int) -> F64 {
+  if number == -999.9 { return number }
+  scale = kept + 1 - number.frexp().1
+  number.ldexp(scale).round_half_even().ldexp(-scale)
+}
+
+test "in any layout, round and unpack write what a plain version does" (
+  layouts: [Layout; 4],
+  seed: u32,
+) with scenarios {
+  set_time_limit(120s)
+  var rng = random.new(seed), before = List<Sample>(), after = List<Sample>(), options = ""
+  records = 1 + rng.below(3)
+  for number, layout in layouts {
+    id = Int(layout.dimension) % lengths.size
+    var sample = Sample {
+      name: "v{number}",
+      dimensions: if layout.has_records { [0, 1 + id] } else { [1 + id] },
+      numbers: List.filled(lengths[id] * if layout.has_records { records } else { 1 }, 7.0),
+      precision: layout.precision,
+      attributes: [("_FillValue", :numbers([-999.9]))],
+    }
+
+    var rounded = copy sample
+    if layout.precision is some(precision) {
+      kept = 1 + Int(layout.width) % precision.fraction_bits
+      for edit cell in sample.numbers {
+        cell = if rng.chance(0.2) {
+          -999.9
+        } else {
+          precision.number(precision.cell(600.0 * rng.float() - 300.0))
+        }
+      }
+
+      rounded.numbers = sample.numbers.map(cell => plain_rounded(cell, kept))
+      options.add(" --keep {sample.name}={kept}")
+    }
+
+    before.push(sample)
+    after.push(rounded)
+  }
+
+  var dimensions: List<(Text, Int)> = [("time", 0)]
+  for length in lengths { dimensions.push(("x{length}", length)) }
+  version = u8([1, 2, 5][rng.below(3)])
+  expected = crc.crc32(0, netcdf_file(dimensions, after, records, version))
+  with_tool(() => {
+    scenarios.write_file("in.nc", netcdf_file(dimensions, before, records, version))
+    expect run_command("round in.nc rounded.nc{options}").exit_code == 0
+    expect run_command("pack in.nc packed{options}").exit_code == 0
+    expect run_command("unpack packed unpacked.nc") == CommandResult {}
+    expect checksum_of("rounded.nc") == expected and checksum_of("unpacked.nc") == expected
   })
 }
 

@@ -1,0 +1,48 @@
+#!/usr/bin/env python3
+"""Has the built program guess a width wrongly, and checks that its files still match its chart."""
+import filecmp
+import os
+import re
+import struct
+import subprocess
+import sys
+
+sys.dont_write_bytecode = True
+sys.path.insert(0, os.path.join(os.path.dirname(__file__), "..", "examples"))
+from make_sample import name
+
+CHUNK_CELLS = 32 * 1024
+CHUNKS = 128
+
+
+def run(*arguments):
+    command = [os.environ["PROGRAM"], *arguments]
+    return subprocess.run(command, check=True, capture_output=True, encoding="utf-8").stdout
+
+
+def write_field(path, varied_chunk):
+    """Writes a field that's constant, apart from a slope in the middle of one chunk."""
+    cells = CHUNKS * CHUNK_CELLS
+    header = b"CDF\x01" + struct.pack(">III", 0, 10, 1) + name("x") + struct.pack(">5I", cells, 0, 0, 11, 1)
+    header += name("v") + struct.pack(">6I", 1, 0, 0, 0, 5, 4 * cells)
+    data = bytearray(struct.pack(">f", 1.1) * cells)
+    slope = struct.pack(">30000f", *(1.1 + i / 40000 for i in range(30000)))
+    start = 4 * (varied_chunk * CHUNK_CELLS + 1000)
+    data[start : start + len(slope)] = slope
+    with open(path, "wb") as file:
+        file.write(header + struct.pack(">I", len(header) + 4) + data)
+
+
+# The sample has only one of the first four chunks. If it misses the slope, it guesses all 23 bits.
+for chunk in 0, 1:
+    write_field("in.nc", chunk)
+    chart = run("measure", "in.nc", "--share", "50%")
+    kept = int(re.search(r"Keeps (\d+) of", chart)[1])
+    assert kept < 23, chart
+    run("round", "in.nc", "expected.nc", "--keep", f"v={kept}")
+
+    assert run("round", "in.nc", "rounded.nc", "--share", "50%") == chart
+    assert run("pack", "in.nc", "packed", "--share", "50%").startswith(chart)
+    run("unpack", "packed", "unpacked.nc")
+    assert filecmp.cmp("expected.nc", "rounded.nc", shallow=False)
+    assert filecmp.cmp("expected.nc", "unpacked.nc", shallow=False)
