@@ -88,12 +88,6 @@ pub simd fn split<width>(cells: [u8], byte: Size, edit column: Column) {
   }
 
   for word in 0..block_cells / 64 {
-    invariant every bit in 0..8 {
-      every i in 0..64 * word {
-        is_marked(column[bit], i) == has_bit(cells[width * i + byte], 7 - bit)
-      }
-    }
-
     var bytes = [u8(0); 64]
     for k in 0..64 { bytes[k] = cells[width * (64 * word + k) + byte] }
     for bit in 0..8 {
@@ -116,15 +110,6 @@ pub simd fn join<width>(column: Column, byte: Size, edit cells: [u8]) {
   }
 
   for word in 0..block_cells / 64 {
-    invariant every i in 0..64 * word {
-      is_joined(
-        cell_in<width>(cells, i),
-        cell_in<width>(old cells, i),
-        byte,
-        column_byte(column, i),
-      )
-    }
-
     invariant every i in 64 * word..block_cells {
       cell_in<width>(cells, i) == cell_in<width>(old cells, i)
     }
@@ -357,18 +342,7 @@ inline fn store(edit plane: Plane, row: Lane, words: Row) {
       == if i / 512 == row { has_bit(words[i / 64 % 8], i % 64) } else { is_marked(old plane, i) }
   }
 
-  for k in 0..8 {
-    invariant every i in 0..block_cells {
-      is_marked(plane, i)
-        == if 8 * row <= i / 64 < 8 * row + k {
-          has_bit(words[i / 64 % 8], i % 64)
-        } else {
-          is_marked(old plane, i)
-        }
-    }
-
-    store_64(edit plane, 8 * row + k, words[k])
-  }
+  for k in 0..8 { store_64(edit plane, 8 * row + k, words[k]) }
 }
 
 inline fn row_of(make: fn(Lane) -> u64) -> Row {
@@ -392,11 +366,6 @@ inline fn add_mask(edit mask: u64, row: Lane, is_set: fn(Lane) -> Bool) {
     bits |= if is_set(k) { u8(1) << k } else { 0 }
   }
 
-  prove every w in 0..64 {
-    has_bit(mask | u64(bits) << (8 * row), w)
-      == (has_bit(mask, w) or w / 8 == row and has_bit(bits, w % 8))
-  } by bits
-
   mask |= u64(bits) << (8 * row)
 }
 
@@ -405,8 +374,6 @@ pub simd fn count(plane: Plane) -> Int {
 
   var total = 0
   for at in 0..plane_bytes / 8 {
-    invariant total == count_in(0, 64 * at, i => is_marked(plane, i))
-
     proof marks.ones_are_counted(load_64(plane, at), 64 * at, i => is_marked(plane, i))
     total += load_64(plane, at).count_ones()
   }
@@ -441,16 +408,7 @@ pub inline fn Marked.next(edit self) -> Size? {
   claim every i in old @from..(result else block_cells) { not is_marked(@plane, i) }
 
   while @left == 0 {
-    invariant @plane == old @plane and old @from <= @from
     invariant every i in old @from..@from { not is_marked(@plane, i) }
-    invariant 0 <= 64 * @word <= @from <= 64 * @word + 64
-    invariant every k in 0..64 {
-      has_bit(@left, k) == (64 * @word + k >= @from and is_marked(@plane, 64 * @word + k))
-    }
-
-    prove every i in @from..64 * @word + 64 { not is_marked(@plane, i) } by {
-      prove not has_bit(@left, i - 64 * @word)
-    }
 
     if @word == 63 { return none }
     @word += 1
@@ -458,9 +416,6 @@ pub inline fn Marked.next(edit self) -> Size? {
   }
 
   cell = 64 * @word + masks.first_set_bit(@left)
-  prove every i in @from..cell { not is_marked(@plane, i) } by {
-    prove not has_bit(@left, i - 64 * @word)
-  }
 
   (@left, @from) = (masks.clear_first_set_bit(@left), proof_only(cell + 1))
   cell

@@ -149,7 +149,6 @@ fn pack_padded(
     invariant position % 8 == 0
       or every bit in 0..8 { column[bit] == block.plane(position / 8 * 8 + bit) }
 
-    proof unfold block.packed_from(position)
     bit = position % 8
     if bit == 0 {
       above = column[7]
@@ -160,7 +159,6 @@ fn pack_padded(
     }
   }
 
-  proof unfold block.packed_from(64 - dropped)
   if dropped == 0 { return at }
   put_changes(exceptions, bitplanes.empty(), padding, size, edit out, edit at)
   at + put_exceptions(cells, precision, exceptions, edit out[at..], block)
@@ -452,7 +450,6 @@ inline fn read_position(
       block.is_read_to(position + 1, input.rest, plane, size, dropped)
     }
   } by {
-    starts_with_changes(block, position)
     undoes_changes(block, position, above, plane)
   }
 }
@@ -464,18 +461,6 @@ inline fn join(column: Column, precision: Precision, byte: Size, edit cells: [u8
   match precision {
     :float32 => bitplanes.join<4>(column, byte, edit cells)
     :float64 => bitplanes.join<8>(column, byte, edit cells)
-  }
-
-  prove every i in 0..block_cells {
-    is_joined(
-      precision.load(cells, i).swap_bytes(),
-      precision.load(old cells, i).swap_bytes(),
-      byte,
-      column_byte(column, i),
-    )
-  } by {
-    floats.loads_bytes(precision, cells, i)
-    floats.loads_bytes(precision, old cells, i)
   }
 }
 
@@ -505,7 +490,6 @@ fn find_exceptions(edit input: Cursor, size: Size) -> Plane {
       exceptions == block.exceptions() and input.rest == block.runs_from(0, 0)
     }
   } by {
-    starts_with_exceptions(block)
     undoes_exceptions(block, undone, exceptions)
   }
 
@@ -639,7 +623,6 @@ inline fn read_run(edit input: Cursor, precision: Precision) -> (u64, u64) {
   bytes = input.bytes(precision.bytes)
   prove bytes == start[end..end + precision.bytes]
   prove bytes.load_le64_padded() == little_endian(bytes)
-  prove every value: Cell { value.swap_bytes().swap_bytes() == value } by { swapping_twice(value) }
   (count, bytes.load_le64_padded())
 }
 
@@ -648,9 +631,6 @@ inline fn store(edit cells: [u8], precision: Precision, i: Size, value: u64) {
   claim every j in 0..block_cells {
     precision.load(cells, j)
       == if j == i { value.swap_bytes() } else { precision.load(old cells, j) }
-  } by {
-    floats.loads_bytes(precision, cells, j)
-    floats.loads_bytes(precision, old cells, j)
   }
 
   match precision {
@@ -676,11 +656,9 @@ pub fn block_reads_back(
   size = cells.size / precision.bytes
   written = pack(cells, precision, dropped, edit room)
   spec block = Block { bytes: cells, precision, dropped }
-  prove block.is_packed_as(room[..written], size, precision, dropped)
   unpack(room[..written], size, precision, dropped, edit found)
   prove every at in 0..cells.size { found[at] == cells[at] } by {
     prove precision.load(found, at / precision.bytes) == block.cell(at / precision.bytes)
-    floats.same_cell_has_same_bytes(precision, found, cells, at)
   }
 
   found[..cells.size] == cells

@@ -121,7 +121,6 @@ inline fn carry_up(
 
   for i in count..16 { sixteens[i] = zeros() }
   proof zeros_add_nothing(sixteens, count)
-  prove sixteens[..count] == (old sixteens)[..count]
 
   var carry = [zeros()]
   add_groups(edit digits[4..8], edit carry, (_, row) => sixteens[row], proof_only(sixteens))
@@ -189,9 +188,7 @@ inline fn add_groups(
 
     first = add_eight(edit ones, edit twos, edit fours, i => rows(group, i))
     second = add_eight(edit ones, edit twos, edit fours, i => rows(group, 8 + i))
-    spec done = carries[..group]
     carries[group] = carry_save(edit eights, first, second)
-    prove carries[..group + 1] == done + [carries[group]]
   }
 
   (digits[0], digits[1], digits[2], digits[3]) = (ones, twos, fours, eights)

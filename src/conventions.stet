@@ -24,11 +24,7 @@ pub fn missing_cells(variable: Variable, precision: Precision) -> Missing {
     missing.add_marker(marker)
   }
 
-  for limit in cells_in(variable, "valid_min", precision) {
-    invariant every marker in markers { missing.has(marker) }
-
-    missing.add_below(limit)
-  }
+  for limit in cells_in(variable, "valid_min", precision) { missing.add_below(limit) }
 
   for limit in cells_in(variable, "valid_max", precision) {
     invariant every marker in markers { missing.has(marker) }

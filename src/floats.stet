@@ -72,25 +72,10 @@ pub proof fn loads_bytes(precision: Precision, bytes: [u8], index: Size) {
   spec cell = precision.load(bytes, index)
   claim every k in 0..precision.bytes {
     bytes[precision.bytes * index + k] == u8.wrap(cell >> (56 - 8 * k))
-  } by {
-    cases precision
   }
 
   claim match precision {
     :float32 => cell.swap_bytes() == bytes.load_le32(4 * index) and u32.wrap(cell) == 0
     :float64 => cell.swap_bytes() == bytes.load_le64(8 * index)
   }
-}
-
-pub proof fn same_cell_has_same_bytes(precision: Precision, a: [u8], b: [u8], at: Size) {
-  spec index = at / precision.bytes
-
-  require precision.bytes * (index + 1) <= min(a.size, b.size)
-
-  claim if precision.load(a, index) == precision.load(b, index) { a[at] == b[at] } by {
-    cases precision
-  }
-
-  loads_bytes(precision, a, index)
-  loads_bytes(precision, b, index)
 }

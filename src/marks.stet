@@ -83,9 +83,5 @@ pub proof fn same_marks_are_equal(a: [u8], b: [u8]) {
   require a.size == b.size, every i in 0..8 * a.size { is_marked(a, i) == is_marked(b, i) }
   claim a == b
 
-  prove every at in 0..a.size { a[at] == b[at] } by {
-    has_byte(a, at)
-    has_byte(b, at)
-    same_bytes_are_equal(a[at], b[at])
-  }
+  prove every at in 0..a.size { a[at] == b[at] } by { has_byte(a, at) }
 }

@@ -192,10 +192,6 @@ simd fn mark_float32(limits: Limits<F32>, bytes: [u8], edit marks: [u8]) {
   }
 
   for tried, marker in limits.other_markers {
-    invariant every i in 0..8 * marks.size {
-      is_marked(marks, i) == limits.passes(float32_in(bytes, i), tried)
-    }
-
     for row in 0..marks.size / 2 {
       invariant every i in 0..8 * marks.size {
         is_marked(marks, i) == limits.passes(float32_in(bytes, i), tried + Int(i < 16 * row))
@@ -220,10 +216,6 @@ simd fn mark_float64(limits: Limits<F64>, bytes: [u8], edit marks: [u8]) {
   }
 
   for tried, marker in limits.other_markers {
-    invariant every i in 0..8 * marks.size {
-      is_marked(marks, i) == limits.passes(float64_in(bytes, i), tried)
-    }
-
     for row in 0..marks.size / 2 {
       invariant every i in 0..8 * marks.size {
         is_marked(marks, i) == limits.passes(float64_in(bytes, i), tried + Int(i < 16 * row))

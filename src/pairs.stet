@@ -370,7 +370,6 @@ inline fn load_rows(firsts: [u8], seconds: [u8], counted: [u8], row: Size) -> Ro
       rows[0][j] == firsts.load_le32(at + 4 * j) and rows[1][j] == seconds.load_le32(at + 4 * j)
     }
 
-    prove ((mask >> k) & 1 != 0) == is_marked(counted, 16 * row + k)
     rows[0][k] = if (mask >> k) & 1 != 0 { rows[0][k] } else { 0 }
     rows[1][k] = if (mask >> k) & 1 != 0 { rows[1][k] } else { 0 }
     rows[2][k] = rows[0][k] & rows[1][k]
@@ -501,7 +500,6 @@ fn clear_line_ends(axis: Axis, precision: Precision, start: Size, size: Size, ed
             and axis.is_line_end(start + cell_of(word, precision))))
     }
 
-    proof ends_of_line(axis, line)
     proof ends_of_line(axis, line + 1)
     run_end = min(run_start + axis.stride, size)
     clear_marks(edit counted, words_of(max(run_start, 0), precision), words_of(run_end, precision))

@@ -111,6 +111,7 @@ inline fn put_groups(plane: Plane, nonzero: [u8; groups], used_groups: u64, edit
   var at: Size = 0, left = used_groups
   spec var next = 0
   while left != 0 {
+    // The groups before `next` have been written, and `left` has the others.
     invariant are_left(left, plane, next)
     invariant at <= out.size and out[..at] + groups_from(plane, next) == groups_from(plane, 0)
 

@@ -156,8 +156,6 @@ inline fn round_row32(cells: [u32; 16], dropped: Dropped, limits: Limits<F32>) -
 
   var rounded = [u32(0); 16]
   for k in 0..16 {
-    invariant every j in 0..k { rounded[j] == float32_after(cells[j], dropped, limits, 0) }
-
     near = nearest32(cells[k], dropped)
     may_change = limits.allows(F32.from_bits(cells[k])) & limits.allows(F32.from_bits(near))
     rounded[k] = if may_change { near } else { cells[k] }
@@ -169,10 +167,6 @@ inline fn round_row32(cells: [u32; 16], dropped: Dropped, limits: Limits<F32>) -
     }
 
     for k in 0..16 {
-      invariant every j in 0..16 {
-        rounded[j] == float32_after(cells[j], dropped, limits, tried + Int(j < k))
-      }
-
       is_marked = (F32.from_bits(cells[k]) == marker) | (F32.from_bits(rounded[k]) == marker)
       rounded[k] = if is_marked { cells[k] } else { rounded[k] }
     }
@@ -235,8 +229,6 @@ inline fn round_row64(cells: [u64; 8], dropped: Dropped, limits: Limits<F64>) ->
 
   var rounded = [u64(0); 8]
   for k in 0..8 {
-    invariant every j in 0..k { rounded[j] == float64_after(cells[j], dropped, limits, 0) }
-
     near = nearest(cells[k], dropped)
     may_change = limits.allows(F64.from_bits(cells[k])) & limits.allows(F64.from_bits(near))
     rounded[k] = if may_change { near } else { cells[k] }
@@ -248,10 +240,6 @@ inline fn round_row64(cells: [u64; 8], dropped: Dropped, limits: Limits<F64>) ->
     }
 
     for k in 0..8 {
-      invariant every j in 0..8 {
-        rounded[j] == float64_after(cells[j], dropped, limits, tried + Int(j < k))
-      }
-
       is_marked = (F64.from_bits(cells[k]) == marker) | (F64.from_bits(rounded[k]) == marker)
       rounded[k] = if is_marked { cells[k] } else { rounded[k] }
     }
@@ -311,6 +299,8 @@ pub proof fn goes_to_nearest_number(
   prove below <= bits < below + step and below + step <= (below / unit + 1) * unit by bits
   prove if other % step == 0 { others <= below or others >= below + step } by bits
   prove near % step == 0 and (near >= sign_bit) == (cell >= sign_bit) by bits
+
+  // Rounding picks the nearer of the two kept patterns around the cell.
   prove near & ~sign_bit == below and 2 * (bits - below) <= step
     or near & ~sign_bit == below + step and 2 * (bits - below) >= step by bits
   nearer_end_is_nearest(bits, below, below + step, Int(near & ~sign_bit), others, precision)

@@ -53,13 +53,6 @@ proof fn carries_in_word(plane: Plane, above: Plane, skipped: Plane, w: Int) {
     == if skips == u64.max_value() { first } else { last_is_one(bits, skips) }
 
   addition_carries(bits, skips, first)
-  prove every k in 0..64 {
-    has_bit(bits, k) == (code(plane, above, 64 * w + k) and not is_marked(skipped, 64 * w + k))
-  }
-
-  prove every k in 0..64 {
-    has_bit(carried(bits, skips, first), k) == last_code(plane, above, skipped, 64 * w + k)
-  }
 }
 
 proof fn carries_across_words(
@@ -80,11 +73,6 @@ proof fn carries_across_words(
   claim every w in 0..64 {
     has_bit(carried(ends_in_one, all_skipped, false), w) == last_code(plane, above, skipped, 64 * w)
   }
-
-  prove every w in 0..64 { not (has_bit(ends_in_one, w) and has_bit(all_skipped, w)) }
-  prove if every w in 0..64 { not (has_bit(ends_in_one, w) and has_bit(all_skipped, w)) } {
-    ends_in_one & all_skipped == 0
-  } by bits
 
   addition_carries(ends_in_one, all_skipped, false)
   prove every w in 0..64 {
@@ -118,22 +106,12 @@ proof fn finds_changes_in_word(plane: Plane, above: Plane, skipped: Plane, w: In
   carries_in_word(plane, above, skipped, w)
 }
 
-proof fn xor_runs(changes: u64) {
-  spec bits = running_xor(changes)
-  claim has_bit(bits, 0) == has_bit(changes, 0)
-  claim every k in 0..63 {
-    has_bit(bits, k + 1) == (has_bit(bits, k) != has_bit(changes, k + 1))
-  }
-}
-
 proof fn xor_runs_in_word(changes: Plane, w: Int) {
   require 0 <= w < 64
   claim every k in 0..64 {
     has_bit(running_xor(word_at(changes, w)), k)
       == (is_odd(changes, 64 * w + k + 1) != is_odd(changes, 64 * w))
   }
-
-  xor_runs(word_at(changes, w))
 }
 
 proof fn flips_across_words(changes: Plane, flips: u64) {
@@ -145,16 +123,10 @@ proof fn flips_across_words(changes: Plane, flips: u64) {
     has_bit(running_xor(flips) <<% 1, w) == is_odd(changes, 64 * w)
   }
 
-  xor_runs(flips)
   prove every w in 0..64 {
     has_bit(flips, w) == (is_odd(changes, 64 * w + 64) != is_odd(changes, 64 * w))
   } by {
     xor_runs_in_word(changes, w)
-    prove has_bit(flips, w) == has_bit(running_xor(word_at(changes, w)), 63)
-  }
-
-  prove every w in 0..64 {
-    has_bit(running_xor(flips), w) == is_odd(changes, 64 * w + 64)
   }
 }
 
@@ -174,8 +146,6 @@ proof fn undoes_changes_in_word(changes: Plane, above: Plane, w: Int) {
     above,
     w,
   )
-
-  xor_runs_in_word(changes, w)
 }
 
 spec fn top_bits(byte: u8, count: Int) -> u8 {
@@ -208,8 +178,5 @@ pub proof fn padding_never_changes(plane: Plane, above: Plane, skipped: Plane, s
   require 0 <= size, every i in size..block_cells { is_marked(skipped, i) }
 
   spec changes = changes_of(plane, above, skipped)
-  claim every at in size.ceil_div(8)..plane_bytes { changes[at] == 0 } by {
-    marks.has_byte(changes, at)
-    marks.same_bytes_are_equal(changes[at], 0)
-  }
+  claim every at in size.ceil_div(8)..plane_bytes { changes[at] == 0 }
 }

@@ -1,10 +1,6 @@
 part of blocks
 
-proof fn starts_empty(block: Block) {
-  claim block.plane(-1) == bitplanes.empty()
-
-  marks.same_marks_are_equal(block.plane(-1), bitplanes.empty())
-}
+proof fn starts_empty(block: Block) { claim block.plane(-1) == bitplanes.empty() }
 
 proof fn is_plane_of_bytes(block: Block, cells: [u8], plane: Plane, byte: Int, bit: Int) {
   require block.is_padded_as(cells, block.precision),
@@ -103,8 +99,6 @@ proof fn is_one_run(block: Block, first: Int, others: Plane) {
     count_in(0, block_cells, i => is_marked(block.exceptions(), i)),
     block.precision,
   )
-
-  prove every i in 0..block_cells { not is_marked(others, i) }
 
   is_last_run(block, 0, block.cell(first))
   is_last_run(block, first + 1, block.cell(first))
@@ -205,7 +199,6 @@ proof fn starts_with_changes(block: Block, position: Int) {
     == packed_plane(block.changes(position), size) + block.packed_from(position + 1)
   claim starts_with_plane(block.packed_from(position), block.changes(position), size)
 
-  unfold block.packed_from(position)
   bitplanes.padding_never_changes(
     block.plane(position),
     block.plane(position - 1),
@@ -223,23 +216,11 @@ proof fn undoes_changes(block: Block, position: Int, above: Plane, plane: Plane)
   claim block.agrees(plane, position)
 
   bitplanes.changes_add_up(block.plane(position), block.plane(position - 1), block.skipped())
-  prove every i in 0..block.size() {
-    block.is_exception(i)
-      or code(plane, above, i) == code(block.plane(position), block.plane(position - 1), i)
-  }
 }
 
 proof fn is_zero_below_cut(block: Block, position: Int) {
   require 64 - block.dropped <= position < 64
   claim block.agrees(bitplanes.empty(), position)
-
-  prove every i in 0..block.size() {
-    block.is_exception(i) or not has_bit(block.cell(i), 63 - position)
-  } by {
-    prove if block.cell(i) & ~(u64.max_value() <<% block.dropped) == 0 {
-      not has_bit(block.cell(i), 63 - position)
-    } by bits
-  }
 }
 
 proof fn joins_a_byte(block: Block, before: [u8], cells: [u8], column: Column, byte: Int) {
@@ -271,10 +252,7 @@ proof fn is_byte_of_cell(block: Block, column: Column, byte: Int, i: Int) {
   prove every k in 0..8 { has_bit(column_byte(column, i), k) == has_bit(expected, k) } by {
     is_bit_of_byte(block.cell(i), byte, 7 - k)
     prove block.agrees(column[7 - k], 8 * byte + 7 - k)
-    prove has_bit(column_byte(column, i), k) == is_marked(column[7 - k], i)
   }
-
-  marks.same_bytes_are_equal(column_byte(column, i), expected)
 }
 
 proof fn joins_to_top(cell: Cell, before: Cell, joined: Cell, byte: Int) {
@@ -285,20 +263,12 @@ proof fn joins_to_top(cell: Cell, before: Cell, joined: Cell, byte: Int) {
     byte,
     u8.wrap(cell >> (56 - 8 * byte)),
   )
-  claim joined == top_bytes(cell, byte + 1) by { cases byte }
+  claim joined == top_bytes(cell, byte + 1)
 }
 
 proof fn has_all_bytes(block: Block, cells: [u8], count: Int) {
   require 64 - block.dropped <= 8 * count <= 64, block.has_top_bytes(cells, block.precision, count)
   claim block.is_right_to(0, cells, block.precision)
-
-  prove every i in 0..block.size() {
-    block.is_exception(i) or top_bytes(block.cell(i), count) == block.cell(i)
-  } by {
-    prove if block.cell(i) & ~(u64.max_value() <<% block.dropped) == 0 {
-      top_bytes(block.cell(i), count) == block.cell(i)
-    } by bits
-  }
 }
 
 proof fn starts_with_exceptions(block: Block) {
@@ -309,7 +279,6 @@ proof fn starts_with_exceptions(block: Block) {
   claim rest == packed_plane(block.exception_changes(), size) + block.runs_from(0, 0)
   claim starts_with_plane(rest, block.exception_changes(), size)
 
-  unfold block.packed_from(64 - block.dropped)
   bitplanes.padding_never_changes(
     block.exceptions(),
     bitplanes.empty(),
@@ -352,9 +321,6 @@ proof fn reads_past(
   claim block.is_in_runs(to, rest, value, left) and block.is_right_to(to, cells, block.precision)
 
   passes_over(block, from, to, value.swap_bytes())
-  prove every i in from..to { not block.is_exception(i) } by {
-    prove not is_marked(block.exceptions(), i)
-  }
 }
 
 spec fn starts_with_run(rest: [u8], value: Cell, count: Int, precision: Precision) -> Bool {
@@ -386,19 +352,15 @@ spec fn is_run_of(rest: [u8], value: Cell, count: Int, precision: Precision) -> 
 
 proof fn run_reads_back(rest: [u8], value: Cell, count: Int, precision: Precision) {
   require starts_with_run(rest, value, count, precision)
-  claim is_run_of(rest, value, count, precision) by { cases precision, count < 128 }
+  claim is_run_of(rest, value, count, precision)
 
   spec end = if count < 128 { 1 } else { 2 }
-  unfold packed_run(value, count, precision)
   prove rest[end..end + precision.bytes] == value.be_bytes()[..precision.bytes]
   prove leb128.end(rest, 0) == end
-  prove leb128.first(rest) == count
   prove little_endian(value.be_bytes()[..precision.bytes]) == value.swap_bytes() by {
     cases precision
   }
 }
-
-proof fn swapping_twice(value: Cell) { claim value.swap_bytes().swap_bytes() == value by bits }
 
 proof fn zero_has_no_run(block: Block, from: Int) {
   decreases block_cells - from

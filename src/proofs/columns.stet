@@ -23,9 +23,7 @@ spec fn Probe.worth_below(self, digits: [Rows; digit_count], end: Int) -> Int {
 }
 
 proof fn all_digits_count(probe: Probe, digits: [Rows; digit_count]) {
-  claim probe.worth_below(digits, digit_count) == probe.worth(digits) by {
-    unfold probe.worth_below(digits, digit_count) 17
-  }
+  claim probe.worth_below(digits, digit_count) == probe.worth(digits)
 }
 
 proof fn counts_a_digit(probe: Probe, digit: Rows, ones: u16) {
@@ -36,7 +34,6 @@ proof fn counts_a_digit(probe: Probe, digit: Rows, ones: u16) {
   claim (ones & probe.words).count_ones() == probe.ones_in(digit)
 
   marks.ones_are_counted(ones & probe.words, 0, k => probe.finds(digit, k))
-  prove count_in(row_words, 64, k => probe.finds(digit, k)) == 0
 }
 
 proof fn zeros_have_no_ones() {
@@ -45,11 +42,7 @@ proof fn zeros_have_no_ones() {
 
 proof fn zeros_add_nothing(rows: [Rows], count: Int) {
   require 0 <= count <= rows.size, every i in count..rows.size { rows[i] == zeros() }
-  claim every probe: Probe { probe.ones_in_all(rows) == probe.ones_in_all(rows[..count]) } by {
-    prove probe.ones_in_all(rows[count..]) == 0
-  }
-
-  zeros_have_no_ones()
+  claim every probe: Probe { probe.ones_in_all(rows) == probe.ones_in_all(rows[..count]) }
 }
 
 // The first words of the digit have had a and b added, and the others are as they were.
@@ -78,13 +71,6 @@ proof fn adds_in_each_word(probe: Probe, before: Rows, a: Rows, b: Rows, digit: 
     Int(probe.finds(digit, k)) + 2 * Int(probe.finds(carry, k))
       == Int(probe.finds(before, k)) + Int(probe.finds(a, k)) + Int(probe.finds(b, k))
   }
-
-  prove every end in 0..row_words + 1 {
-    count_in(0, end, k => probe.finds(digit, k)) + 2 * count_in(0, end, k => probe.finds(carry, k))
-      == count_in(0, end, k => probe.finds(before, k))
-        + count_in(0, end, k => probe.finds(a, k))
-        + count_in(0, end, k => probe.finds(b, k))
-  }
 }
 
 spec fn Probe.ones_in_four(self, a: Rows, b: Rows, c: Rows, d: Rows) -> Int {
@@ -107,10 +93,6 @@ proof fn four_more(probe: Probe, added: [Rows], group: Int, row: Int) {
 
   claim probe.ones_in_all(added[..from + 4])
     == probe.ones_in_all(added[..from]) + probe.ones_in_quarter(added, group, row)
-
-  prove every i in from..from + 4 {
-    probe.ones_in_all(added[..i + 1]) == probe.ones_in_all(added[..i]) + probe.ones_in(added[i])
-  }
 }
 
 proof fn group_has_sixteen(probe: Probe, added: [Rows], group: Int) {
@@ -123,9 +105,6 @@ proof fn group_has_sixteen(probe: Probe, added: [Rows], group: Int) {
       + probe.ones_in_quarter(added, group, 12)
 
   four_more(probe, added, group, 0)
-  four_more(probe, added, group, 4)
-  four_more(probe, added, group, 8)
-  four_more(probe, added, group, 12)
 }
 
 // No one position has counted more than the rows of these groups.
@@ -155,8 +134,6 @@ proof fn word_is_one_word(probe: Probe, k: Lane16, rows: Rows) {
   prove every end in 0..row_words + 1 {
     count_in(0, end, j => has_bit(probe.word(k).words, j)) == Int(k < end)
   }
-
-  prove if probe.finds(rows, k) { probe.word(k).finds(rows, k) }
 }
 
 proof fn never_overflows(

@@ -80,27 +80,6 @@ proof fn pairs_up(present: [u8], distance: Int, counted: [u8], word: Int) {
 
   claim is_marked(counted, word)
     == (is_marked(present, word) and is_marked(present, word + distance))
-
-  shifts_marks(present[distance / 8 + at], present[distance / 8 + at + 1], distance % 8, word % 8)
-}
-
-proof fn shifts_marks(low: u8, high: u8, shift: Int, k: Int) {
-  require 0 <= shift < 8, 0 <= k < 8
-  claim has_bit(shifted(low, high, shift), k)
-    == if shift + k < 8 { has_bit(low, shift + k) } else { has_bit(high, shift + k - 8) } by bits
-}
-
-proof fn is_in_line(axis: Axis, line: Int, offset: Int) {
-  spec period = axis.stride * axis.length
-
-  require line >= 0, 0 <= offset < period
-
-  claim axis.is_line_end(line * period + offset) == (offset >= period - axis.stride)
-
-  spec step = offset / axis.stride
-  prove 0 <= step < axis.length
-  prove (line * period + offset) / axis.stride == line * axis.length + step
-  prove (line * axis.length + step) % axis.length == step
 }
 
 proof fn ends_of_line(axis: Axis, line: Int) {
@@ -109,8 +88,6 @@ proof fn ends_of_line(axis: Axis, line: Int) {
   spec period = axis.stride * axis.length
   claim every cell in line * period..line * period + period {
     axis.is_line_end(cell) == (cell >= line * period + period - axis.stride)
-  } by {
-    is_in_line(axis, line, cell - line * period)
   }
 }
 
@@ -205,8 +182,6 @@ proof fn finds_pairs(chunk: Chunk, present: [u8], counted: [u8]) {
       == chunk.words(chunk.pairs())
   }
 
-  prove chunk.is_counted_in(counted) by { cases chunk.precision }
-
   if chunk.words(chunk.size) <= 8 * counted.size {
     words_count_as_cells(
       chunk.precision,
@@ -234,9 +209,7 @@ proof fn is_bit_of_cell(chunk: Chunk, i: Int, position: Lane64) {
   floats.loads_bytes(chunk.precision, chunk.bytes, i)
   spec swapped = chunk.cell(i).swap_bytes()
   prove chunk.bytes.load_le32(at)
-      == if position < 32 { u32.wrap(swapped) } else { u32.wrap(swapped >> 32) } by {
-    cases chunk.precision, position < 32
-  }
+    == if position < 32 { u32.wrap(swapped) } else { u32.wrap(swapped >> 32) }
 
   swapping_moves_a_bit(chunk.cell(i), position)
 }
@@ -271,17 +244,10 @@ proof fn counts_a_word(chunk: Chunk, series: Series, position: Lane64, counted: 
   spec i = cell_of(word, chunk.precision)
   spec probe = probe_at(series, position, chunk.precision)
   claim chunk.adds_one(probe, counted, word)
-      == (word == word_with(i, position, chunk.precision)
-        and chunk.has_one(i, series, position)) by {
-    cases chunk.precision
-  }
+    == (word == word_with(i, position, chunk.precision) and chunk.has_one(i, series, position))
 
   spec seconds = chunk.bytes[4 * chunk.distance()..]
-  unfold adds_one(probe, chunk.bytes, seconds, counted, word)
-  prove has_bit(probe.words, word % row_words)
-      == (word == word_with(i, position, chunk.precision)) by {
-    cases chunk.precision, position < 32, word % row_words
-  }
+  prove has_bit(probe.words, word % row_words) == (word == word_with(i, position, chunk.precision))
 
   prove is_marked(counted, word) == chunk.is_pair(i)
   if chunk.is_pair(i) {

@@ -60,7 +60,6 @@ proof fn filter_has_ranks(bytes: [u8], mask: u8, count: Int) {
     bytes[k] == 0 or rank_in(mask, k) < kept.size and kept[rank_in(mask, k)] == bytes[k]
   }
 
-  ranks_step(mask)
   if count > 0 { filter_has_ranks(bytes, mask, count - 1) }
 }
 
@@ -69,11 +68,8 @@ proof fn gathers(bytes: [u8], mask: u8, moved: [u8]) {
   claim mask.count_ones() <= 8 and moved[..mask.count_ones()] == bytes.filter(byte => byte != 0)
 
   filter_has_ranks(bytes, mask, 8)
-  ranks_step(mask)
   orders_are_right(mask)
-  prove every k in 0..mask.count_ones() { moved[k] == bytes.filter(byte => byte != 0)[k] } by {
-    prove is_right_order(mask, k)
-  }
+  prove every k in 0..mask.count_ones() { moved[k] == bytes.filter(byte => byte != 0)[k] }
 }
 
 spec fn is_scattered(bytes: [u8], packed: [u8], mask: u8) -> Bool {
@@ -85,7 +81,6 @@ spec fn is_scattered(bytes: [u8], packed: [u8], mask: u8) -> Bool {
 proof fn are_masks(plane: Plane, nonzero: [u8; groups]) {
   require every i in 0..plane_bytes { marks.is_marked(nonzero, i) == is_nonzero(plane, i) }
   claim every group in 0..groups { nonzero[group] == mask_of(plane, group) } by {
-    marks.has_byte(nonzero, group)
     marks.same_bytes_are_equal(nonzero[group], mask_of(plane, group))
   }
 }
@@ -146,10 +141,7 @@ proof fn skips_groups(plane: Plane, from: Int, to: Int) {
   claim groups_from(plane, from) == groups_from(plane, to)
   claim every i in 8 * from..8 * to { plane[i] == 0 }
 
-  if from < to {
-    skips_groups(plane, from + 1, to)
-    prove every k in 0..8 { not has_bit(mask_of(plane, from), k) }
-  }
+  if from < to { skips_groups(plane, from + 1, to) }
 }
 
 proof fn takes_group(plane: Plane, left: u64, next: Int) {

@@ -18,8 +18,6 @@ proof fn is_evenly_spaced(from: Int, to: Int, precision: Precision) {
     cases precision,
       from < exponent_unit(precision),
       to / exponent_unit(precision) == from / exponent_unit(precision)
-    unfold magnitude(to, precision)
-    unfold magnitude(from, precision)
   }
 }
 
@@ -28,10 +26,7 @@ proof fn magnitudes_rise(from: Int, to: Int, precision: Precision) {
   decreases to - from
   claim magnitude(from, precision) <= magnitude(to, precision)
 
-  if from < to {
-    is_evenly_spaced(from, from + 1, precision)
-    magnitudes_rise(from + 1, to, precision)
-  }
+  if from < to { magnitudes_rise(from + 1, to, precision) }
 }
 
 proof fn nearer_end_is_nearest(
@@ -54,10 +49,7 @@ proof fn nearer_end_is_nearest(
 
   is_evenly_spaced(below, bits, precision)
   is_evenly_spaced(below, above, precision)
-  prove magnitude(0, precision) == 0
   prove error <= size - magnitude(below, precision) and error <= magnitude(above, precision) - size
-  magnitudes_rise(0, below, precision)
-  magnitudes_rise(0, other, precision)
   if other <= below { magnitudes_rise(other, below, precision) }
   if other >= above { magnitudes_rise(above, other, precision) }
 }
