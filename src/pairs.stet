@@ -180,8 +180,8 @@ fn Counters.new(precision: Precision, axis: Axis, chunk_cells: Size) -> Counters
 // The bytes that a chunk needs, to be padded to whole groups.
 fn Counters.room(self) -> Size { 32 * (@present.size - 8) }
 
-// `bytes` has `size` cells from number `start` on, and the neighbors of the first `neighbors`.
-// The rule for counting them is written here for one pair and one bit at a time.
+// `bytes` has `size` cells from number `start` on, and the neighbors of the first `neighbors`. The
+// rule for counting them is written here for one pair and one bit at a time.
 spec data Chunk {
   bytes: List<u8>,
   precision: Precision,
