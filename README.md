@@ -55,7 +55,7 @@ a file can't be read or written.
 - Measuring a rounded file again can give a lower cut, as it's a share of what's left. To repeat a
   rounding, give the same widths with `--keep`.
 - The packed format is described at the top of src/archive.stet, src/blocks.stet,
-  src/bitplanes.stet and src/planes.stet.
+  src/bitplanes.stet and src/planes.stet. src/block_format.stet defines a block's bytes exactly.
 
 ## Speed and memory
 
@@ -77,28 +77,54 @@ system's cache. slow/ten_years.sh makes that file and times it.
 
 ## What's proved
 
-- Given each bit's information, the cut that's chosen reaches the share, and no smaller one does.
-- The bit arithmetic of rounding takes a finite value to the nearest pattern of the kept width, takes
-  a tie to the even one, and keeps the sign.
-- The rule for a cell is to round it so, unless it's missing or that pattern would be. By that rule,
-  rounding again at the same width changes nothing, and a cell is missing afterward exactly if it was
-  before. That the fast loops follow the rule is only tested.
-- A file is only saved after it has been found not to be the input.
+These are about the code that really runs, vector loops included, for every input. They cover the
+calls that return, so they don't rule out a panic. The longer proofs are in src/proofs.
+
+- **Rounding** (`round_cells`). Each cell that it's given goes to the nearest number of the kept
+  width, and a tie goes to the even one. The exceptions are a missing cell, and one whose nearest
+  number would be missing, which keep all their bits. So a cell is missing afterward exactly if it
+  was before. Rounding again at the same width changes nothing.
+- **Missing cells** (`missing_cells`, `mark_present`). NaNs, infinities, and the numbers that were
+  read from `_FillValue` and `missing_value` are missing. The loop that marks missing cells for the
+  count marks just those that the variable's markers and limits name.
+- **Counting** (`chunk_is_counted`). For each chunk of cells that has been read, the word-at-a-time
+  count equals a count of one pair and one bit at a time. A pair adds nothing if either cell is
+  missing, or if the first ends its line.
+- **The cut** (`Survey.plan`). Given the information that's worked out from a variable's count, its
+  width reaches the share, and no smaller one does. Otherwise it's the width that `--keep` gave, or
+  the variable is left exact, and then only for a reason that NOTES.md gives.
+- **The width that's written** (`rewriting.round`, `archive.pack`). The plans that are charted come
+  from the count, and never from the sample. Anything that was written at another width is taken
+  back, and written again by those plans.
+- **Packing** (`block_reads_back`, `plane_reads_back`, `changes_read_back`). Unpacking a block gives
+  back the cells that were packed, byte for byte, for any cells, either precision and any width.
+  That includes its Gray code, its planes and its exceptions.
+- **The input.** A file is only saved after it has been found not to be the input.
+
+## What's checked on every run
+
+- That a variable's count has looked at as many cells as it has.
+- A packed file's checksum, before anything is unpacked.
+- That the input hasn't changed, by its size and time, before anything is saved or printed. NOTES.md
+  says what happens if it has grown. A change that keeps both its size and its time isn't noticed.
 
 ## What's only tested
 
-- That the nearest bit pattern is the nearest number, against floating-point rounding.
-- That the loops which round cells and find the missing ones follow the rules, against plain versions
-  that take a cell at a time. Their claims are marked `tested`.
-- Reading NetCDF, finding a variable's cells, and telling from its attributes which are missing.
-- Counting pairs and leaving out the missing ones, against a plain count of one bit at a time.
-- The information, the allowance for chance, which variables are left exact, and the chart.
+The proofs stop at a chunk or a block that's in memory. Moving those to and from files is tested.
+
+- That a whole file unpacks to the rounded file. The proof leaves out how its blocks are framed and
+  found, and all that isn't floats. Generated files of many layouts are compared with a plain version.
+- That `round` reaches each cell of a variable, and leaves every other byte alone.
+- Reading NetCDF and the command line, finding a variable's cells and the grid, and reading its
+  attributes. That includes the valid range, the default fill, and that no other cell is missing.
+- Cutting a variable into chunks, reading each with its neighbors, and adding up their counts.
+- The information, the allowance for chance, and the text of the chart.
 - That the whole command makes the same cuts and values as a plain version, test/reference.py.
-- That a wrong guess at a width makes no difference to the charts or the output.
-- That a block is packed as a plain version packs it, and that files come out as the first version
-  wrote them.
-- That unpacking gives the rounded file byte for byte. Its checksum is checked on every run.
-- That damaged input doesn't cause a crash, and that a crash leaves no half-written output.
-- That an input which changes while it's read is noticed.
+- That bytes which are taken back after a wrong guess leave no trace in the output.
+- That files come out as the first version wrote them.
+- That damaged input is refused and doesn't cause a crash, and that a crash leaves no half-written
+  output.
+- That each command starts again if its input is replaced before any one of its file operations, and
+  gives up if that keeps happening.
 
 The test files come from two writers in this project. None came from the NetCDF library itself.
