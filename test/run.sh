@@ -33,3 +33,11 @@ chmod 640 piped.kb
 STET_CORES=1 "$PROGRAM" pack sample.nc piped.kb > /dev/null
 cmp sample.kb piped.kb
 ls -l piped.kb | grep -q '^-rw-r-----'
+
+# If the output is standard output, the charts stay out of it.
+"$PROGRAM" pack sample.nc /dev/stdout 2> pack_charts | "$PROGRAM" unpack /dev/stdin unpacked.nc
+cmp rounded.nc unpacked.nc
+grep -q '^Packed ' pack_charts
+"$PROGRAM" round sample.nc /dev/fd/1 > printed.nc 2> round_charts
+cmp rounded.nc printed.nc
+cmp charts round_charts
