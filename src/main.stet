@@ -1,6 +1,7 @@
 // The keepbits command.
 import cli
 import io
+import system { Stdout }
 import ./archive
 import ./chart
 import ./cut { Share }
@@ -18,6 +19,17 @@ claim never uses files except [files.read, output.save, output.Output.add, outpu
 claim before output.save(saved, _, _) {
   any io.open(source) returned _ { io.is_same_file(source, saved) returned false }
 }
+
+// Nothing is printed after a save, unless its file was first found not to be standard output.
+claim never uses Stdout except [print, output.save, cli.read, cli.report]
+
+claim before print(_) {
+  every output.save(saved, _, _) returned _ {
+    io.is_same_file(saved, standard_output) returned false
+  }
+}
+
+const standard_output: Path = "/dev/stdout"
 
 // Finds the bits of a NetCDF file's floats that carry real information, and keeps only those.
 type Command =
@@ -73,18 +85,18 @@ fn run(command: Command) {
 }
 
 fn measure(edit input: Input, options: Options) {
-  claim before print_charts(charted, _) {
+  claim before draw_charts(charted, _) {
     last Survey.make_plans returned plans and identical(plans, charted)
   }
 
   header = load_header(edit input)
   plans = survey_for(header, options).make_plans(input)
   input.check_unchanged()
-  print_charts(plans, options)
+  print(draw_charts(plans, options))
 }
 
 fn round(edit input: Input, to: Path, options: Options) {
-  claim before print_charts(charted, _) {
+  claim before draw_charts(charted, _) {
     last rewriting.round returned plans and identical(plans, charted)
   }
 
@@ -96,11 +108,11 @@ fn round(edit input: Input, to: Path, options: Options) {
     input.check_unchanged()
   })
 
-  print_charts(plans, options)
+  print(draw_charts(plans, options))
 }
 
 fn pack(edit input: Input, to: Path, options: Options) {
-  claim before print_charts(charted, _) {
+  claim before draw_charts(charted, _) {
     last archive.pack returned plans and identical(plans, charted)
   }
 
@@ -113,9 +125,9 @@ fn pack(edit input: Input, to: Path, options: Options) {
     size = out.size
   })
 
-  print_charts(plans, options)
   percent = (100.0 * F64(size) / F64(input.size)).to_fixed(1)
-  Console.print("\nPacked {input.size.with_commas()} bytes into {size.with_commas()} ({percent}%).")
+  summary = "Packed {input.size.with_commas()} bytes into {size.with_commas()} ({percent}%)."
+  print("{draw_charts(plans, options)}\n{summary}\n")
 }
 
 fn unpack(edit input: Input, to: Path) {
@@ -148,7 +160,9 @@ fn survey_for(header: Header, options: Options) -> Survey {
   Survey.new(header, request)
 }
 
-fn print_charts(plans: [Plan], options: Options) {
-  if plans.is_empty() { Console.print("No variable holds floats.") }
-  io.with_stdout(add => add(plans.map(one => chart.draw(one, options.share)).join("\n")))
+fn draw_charts(plans: [Plan], options: Options) -> Text {
+  if plans.is_empty() { return "No variable holds floats.\n" }
+  plans.map(one => chart.draw(one, options.share)).join("\n")
 }
+
+fn print(lines: Str) { io.with_stdout(add => add(lines)) }
