@@ -49,6 +49,7 @@ a file can't be read or written.
 ## Good to know
 
 - It reads classic NetCDF (CDF-1, 2 and 5). Convert NetCDF-4 first, with `nccopy -k cdf5`.
+- If the output is standard output, as with /dev/stdout, the charts go to standard error.
 - Only floats and doubles are rounded. Coordinates and the rest of the grid stay exact.
 - Runs of exact zeros, as in rainfall, make every bit predictable, so such a variable may keep all
   its bits. The chart then has a flat tail, as the sample's `pr` does. Use `--keep` for it.
@@ -100,6 +101,8 @@ calls that return, so they don't rule out a panic. The longer proofs are in src/
   back the cells that were packed, byte for byte, for any cells, either precision and any width.
   That includes its Gray code, its planes and its exceptions.
 - **The input.** A file is only saved after it has been found not to be the input.
+- **The output.** The charts are only printed to standard output if it has been found not to be the
+  file that was saved.
 
 ## What's checked on every run
 

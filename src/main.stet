@@ -108,7 +108,7 @@ fn round(edit input: Input, to: Path, options: Options) {
     input.check_unchanged()
   })
 
-  print(draw_charts(plans, options))
+  print_apart_from(to, draw_charts(plans, options))
 }
 
 fn pack(edit input: Input, to: Path, options: Options) {
@@ -127,7 +127,7 @@ fn pack(edit input: Input, to: Path, options: Options) {
 
   percent = (100.0 * F64(size) / F64(input.size)).to_fixed(1)
   summary = "Packed {input.size.with_commas()} bytes into {size.with_commas()} ({percent}%)."
-  print("{draw_charts(plans, options)}\n{summary}\n")
+  print_apart_from(to, "{draw_charts(plans, options)}\n{summary}\n")
 }
 
 fn unpack(edit input: Input, to: Path) {
@@ -163,6 +163,14 @@ fn survey_for(header: Header, options: Options) -> Survey {
 fn draw_charts(plans: [Plan], options: Options) -> Text {
   if plans.is_empty() { return "No variable holds floats.\n" }
   plans.map(one => chart.draw(one, options.share)).join("\n")
+}
+
+inline fn print_apart_from(saved: Path, lines: Str) {
+  if io.is_same_file(saved, standard_output) {
+    io.print_error(lines.trim_suffix("\n"))
+  } else {
+    print(lines)
+  }
 }
 
 fn print(lines: Str) { io.with_stdout(add => add(lines)) }
