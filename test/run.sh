@@ -41,3 +41,12 @@ grep -q '^Packed ' pack_charts
 "$PROGRAM" round sample.nc /dev/fd/1 > printed.nc 2> round_charts
 cmp rounded.nc printed.nc
 cmp charts round_charts
+
+# The output may be any pipe, as a shell's >(command) is, or a link to standard output.
+mkfifo pipe
+timeout 20 cat pipe > piped.kb &
+"$PROGRAM" pack sample.nc pipe > /dev/null
+wait $!
+cmp sample.kb piped.kb
+ln -s /dev/stdout printed
+"$PROGRAM" pack sample.nc printed 2> /dev/null | cmp sample.kb -
