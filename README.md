@@ -73,7 +73,7 @@ system's cache. slow/ten_years.sh makes that file and times it.
 - `round` and `pack` start writing by the widths that a sample suggests. Every pair is still counted,
   and the count decides. If the sample was wrong, they write that part again, which takes longer.
 - The whole input is held in memory if it's a pipe, or if its records have less than about 1 KB for
-  each variable of floats. The whole output is if it's a symbolic link or a device, such as
+  each variable of floats. The whole output is if it's a symbolic link, a pipe or a device, such as
   /dev/stdout.
 
 ## What's proved

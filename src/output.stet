@@ -27,7 +27,11 @@ const small_bytes = 64 * 1024
 // `size` is roughly how much `write` will add.
 pub fn save<E>(path: Path, size: Size, write: fn(edit Output) fails E | io.Error) {
   drafted = if size > small_bytes { open_draft(path) } else { none }
-  some((_folder, file)) = drafted else return io.save(path, in_memory(write))
+  some((_folder, file)) = drafted else {
+    bytes = in_memory(write)  // A pipe couldn't take back what a failure or a wrong guess left.
+    return io.save_or_print(path, add => add(bytes))
+  }
+
   write_draft(path, file, write) catch e {
     _ = Disk.unlink(file)  // If that fails too, the next save removes it.
     fail e
@@ -43,8 +47,9 @@ pub fn in_memory<E>(write: fn(edit Output) fails E) -> List<u8> {
   bytes
 }
 
-// Returns the draft after its folder, which has to stay open. If the path is a link or a device, or
-// anything goes wrong, this leaves it to `io.save` to do the right thing or to say why it can't.
+// Returns the draft after its folder, which has to stay open. If the path isn't a plain file, or
+// anything goes wrong, this leaves it to `io.save_or_print` to do the right thing or to say why
+// not.
 fn open_draft(path: Path) -> (OpenFile, OpenFile)? {
   name = try path.name()
   existing = io.stat_no_follow(path) catch _ { return none }
