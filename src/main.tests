@@ -1,5 +1,6 @@
 // These tests run the real main on a simulated machine.
 import crc
+import file_details
 import io
 import random
 import sim
@@ -273,15 +274,17 @@ fn input_for(command: Str, file: [u8]) -> List<u8> {
   contents
 }
 
-// Writes over the input in place, as another program would.
-fn overwrite_input(contents: [u8]) {
+// Writes over the input in place, as another program would. Some, like `cp -p`, then set its time.
+fn overwrite_input(contents: [u8], keeps_time: Bool = false) {
   _ = tasks.sleep(1s)
   scenarios.main_host()
     .run_function(
       () => {
         file = io.open_to_write("in")
+        modified = file.stat().modified
         file.write_at(0, contents)
         file.resize(contents.size)
+        if keeps_time { file_details.set_metadata(file, modified: modified) }
       } catch e {
         panic("couldn't change the input: {e}")
       }
@@ -290,7 +293,12 @@ fn overwrite_input(contents: [u8]) {
 
 // Changes the input before each of the command's file operations in turn, and lists the outcomes
 // without repeats.
-fn outcomes_of_change(command: Str, first: [u8], second: [u8]) -> List<Outcome> {
+fn outcomes_of_change(
+  command: Str,
+  first: [u8],
+  second: [u8],
+  keeps_time: Bool = false,
+) -> List<Outcome> {
   var outcomes = List<Outcome>(), operation = 1
   loop {
     scenarios.write_file("in", first)
@@ -298,7 +306,7 @@ fn outcomes_of_change(command: Str, first: [u8], second: [u8]) -> List<Outcome> 
       operation,
       1m,
       () => outcome_of(command),
-      _ => overwrite_input(second),
+      _ => overwrite_input(second, keeps_time),
     )
 
     if change is none { return outcomes }
@@ -307,19 +315,32 @@ fn outcomes_of_change(command: Str, first: [u8], second: [u8]) -> List<Outcome> 
   }
 }
 
+// The command starts again, unless it has finished reading. After that, only `measure` is done with
+// files.
+fn expect_no_mixing(command: Str, first: [u8], second: [u8], keeps_time: Bool = false) {
+  var expected: List<Outcome> = [undisturbed(command, second)]
+  if command != "measure" { expected.push(undisturbed(command, first)) }
+  expect outcomes_of_change(command, first, second, keeps_time) == expected
+}
+
 test "an input that's replaced at any moment is never mixed with the old one" with scenarios {
   command = each("measure", "round", "pack", "unpack")
   records = each(29, 30, 35)  // The last is longer than the first input even when packed.
   with_tool(() => {
     (first, second) =
       (input_for(command, wave_file(30, 1)), input_for(command, wave_file(records, 2)))
-
-    // It starts again, unless it has finished reading. After that, only `measure` is done with
-    // files.
-    var expected: List<Outcome> = [undisturbed(command, second)]
-    if command != "measure" { expected.push(undisturbed(command, first)) }
-    expect outcomes_of_change(command, first, second) == expected
+    expect_no_mixing(command, first, second)
   })
+}
+
+test "a longer rerun that starts the same isn't mixed with the first run" with scenarios {
+  (first, rerun) = (wave_file(30, 1), wave_file(31, 2))
+  second = concat([rerun[..100], first[100..80_000], rerun[80_000..]])
+  with_tool(() => expect_no_mixing("round", first, second))
+}
+
+test "a rerun of the same size and time isn't mixed with the first run" with scenarios {
+  with_tool(() => expect_no_mixing("round", wave_file(30, 1), wave_file(30, 2), keeps_time: true))
 }
 
 test "an input that gains a record is read as it was when it was opened" with scenarios {
