@@ -343,6 +343,17 @@ test "a rerun of the same size and time isn't mixed with the first run" with sce
   with_tool(() => expect_no_mixing("round", wave_file(30, 1), wave_file(30, 2), keeps_time: true))
 }
 
+test "no change to a cell goes unnoticed, whatever the input's new size and time" with scenarios {
+  command = each("measure", "round", "pack", "unpack")
+  (cell, records, keeps_time) = (each(0, 20_000, 29_999), each(30, 31), each(false, true))
+  var changed = wave_file(records, 1)
+  changed[changed.size - 4 * (1000 * records - cell)] ^= 0x80
+  with_tool(() => {
+    (first, second) = (input_for(command, wave_file(30, 1)), input_for(command, changed))
+    expect_no_mixing(command, first, second, keeps_time)
+  })
+}
+
 test "an input that gains a record is read as it was when it was opened" with scenarios {
   command = each("measure", "round", "pack")
   with_tool(() => {
