@@ -12,9 +12,6 @@
   keeping a few bits too many.
 - **Are exact zeros evidence?** They aren't missing, so they count. A field such as rainfall may then
   keep every bit.
-- **Has a longer input only gained records?** A running model mustn't make the command start again
-  for ever. So a NetCDF file that grows while it's read counts as unchanged if its first 64 KB are
-  the same, apart from the count of records. An edit further on at the same time isn't noticed.
 
 ## Rules that must always hold
 1. Each variable keeps the fewest fraction bits that reach the share I asked for.
@@ -45,5 +42,6 @@
 - An existing output is replaced, unless it's the input. A run that's killed may leave a hidden file
   beside it, as large as the output, which the next run with that output removes.
 - If the input changes while it's read, the command starts again, and fails the third time. It isn't
-  called damaged. A NetCDF file that has only gained records is read as it was at the start.
+  called damaged. A NetCDF file that only gains records makes it start again just once, and is read
+  as it was then. An input that's moved or removed meanwhile is still read.
 - Only floats are compressed. A variable of a few cells takes up to 130 bytes more when it's packed.

@@ -108,8 +108,10 @@ calls that return, so they don't rule out a panic. The longer proofs are in src/
 
 - That a variable's count has looked at as many cells as it has.
 - A packed file's checksum, before anything is unpacked.
-- That the input hasn't changed, by its size and time, before anything is saved or printed. NOTES.md
-  says what happens if it has grown. A change that keeps both its size and its time isn't noticed.
+- That the input hasn't changed, before anything is saved or printed. That goes by its size and its
+  times, including the one that `cp -p` can't set back. A file that keeps growing goes by a checksum
+  of its data. A write that moves neither time isn't noticed, as with one through a memory map, or
+  within the same tick of the disk's clock as the one before.
 
 ## What's only tested
 

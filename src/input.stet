@@ -1,8 +1,10 @@
 // The file that's being read. Any core can read any part of it, so it needn't be in memory.
+import crc
+import file_details
 import io
-import system { Disk }
+import system { Disk, FileTime }
 
-// A file of up to this size is read whole. Of a larger one this much is, for its header.
+// This much of a file is held from the start, for its header.
 const first_bytes = 64 * 1024
 
 pub type Input {
@@ -11,27 +13,45 @@ pub type Input {
   rest: Opened?,
 }
 
-type Opened { file: io.File, at_start: io.Stat, growth: Growth }
+type Opened {
+  file: io.File,
+  at_start: Stamp,
+  is_restless: Bool,         // whether it changed during an earlier try
+  settled: Settled? = none,  // none unless it may gain records
+}
 
-// What another program may do to the file without spoiling what's been read.
-pub type Growth = never_grows | may_gain_records
+// A program can set `modified` back, as `cp -p` does, but not `changed`.
+data Stamp { size: Int, modified: FileTime, changed: FileTime }
 
-// Adding a record to a NetCDF file changes nothing that was there but their count, which ends here.
+// The part of a NetCDF file that new records leave alone. It starts after their count.
+data Settled { end: Size, checksum: u32 }
+
 const record_count_end = 12
+
+fn stamp_of(file: io.File) -> Stamp {
+  details = file_details.metadata_of(file)
+  Stamp { size: details.size, modified: details.modified, changed: details.changed }
+}
 
 pub fn Input.of(take bytes: List<u8>) -> Input {
   Input { size: bytes.size, held: bytes, rest: none }
 }
 
-// A pipe is read whole too, since it can only be read once.
-pub fn Input.open(path: Path, growth: Growth = :may_gain_records) -> Input {
+// A pipe is read whole, since it can only be read once.
+pub fn Input.open(path: Path) -> Input {
   file = io.open(path)
-  at_start = file.stat()
-  if at_start.kind is not :file or at_start.size <= first_bytes { return Input.of(file.read_all()) }
+  if file.stat().kind is not :file { return Input.of(file.read_all()) }
+  Input.start(file, is_restless: false)
+}
+
+fn Input.start(take file: io.File, is_restless: Bool) -> Input {
+  at_start = stamp_of(file)
+  var held = List.filled(first_bytes, u8(0))
+  held.truncate(file.read_at(0, edit held))
 
   // A model that's still running adds a record before it counts it, so the size is taken last.
-  held = file.read_exact(0, first_bytes) else fail file.error(:changed)
-  Input { size: max(file.size(), at_start.size), held, rest: Opened { file, at_start, growth } }
+  size = if held.size < first_bytes { held.size } else { max(file.size(), first_bytes) }
+  Input { size, held, rest: Opened { file, at_start, is_restless } }
 }
 
 // Keeps at least the first `size` bytes in memory, or all that there are.
@@ -54,28 +74,55 @@ pub inline fn Input.read(self, at: Size, edit bytes: [u8]) {
 }
 
 fn Input.read_from_file(self, at: Size, edit bytes: [u8]) {
-  some(Opened { file, .. }) = @rest else panic("an input with no file is held whole")
+  some(opened) = @rest else panic("an input with no file is held whole")
   known = @held[min(at, @held.size)..]
   bytes[..known.size].copy_from(known)
-  match Disk.read_at(file.handle, at + known.size, edit bytes[known.size..]) {
-    :ok(found) => if known.size + found < bytes.size { fail file.error(:changed) }
-    :failed(reason) => fail file.error(reason)
+  opened.read(at + known.size, edit bytes[known.size..])
+}
+
+fn Opened.read(self, at: Size, edit bytes: [u8]) {
+  match Disk.read_at(@file.handle, at, edit bytes) {
+    :ok(found) => if found < bytes.size { fail @file.error(:changed) }
+    :failed(reason) => fail @file.error(reason)
   }
 }
 
-// Fails if the parts that were read may not belong together. A file that has grown is taken to have
-// gained records if it still starts as it did, since a longer one may have been copied over it.
+// Lets a running model add records after `end`, which has to be said before the data is read.
+//
+// Only a checksum can tell that from a longer file being written over this one. It takes two more
+// passes, so it's left until the file has changed once.
+pub fn Input.allow_new_records(edit self, end: Size) {
+  require end <= @size
+
+  if @rest?.is_restless != true { return }
+  checksum = checksum_to(end, (at, edit bytes) => @read(at, edit bytes))
+  if edit @rest is some(opened) { opened.settled = Settled { end, checksum } }
+}
+
+fn checksum_to(end: Size, read: fn(Size, edit [u8]) fails io.Error) -> u32 {
+  var buffer = List.filled(first_bytes, u8(0)), checksum = u32(0)
+  for at in record_count_end..end by buffer.size {
+    edit bytes = buffer[..min(first_bytes, end - at)]
+    read(at, edit bytes)
+    checksum = crc.crc32c(checksum, bytes)
+  }
+
+  checksum
+}
+
+// Fails if the parts that were read may not belong together.
 pub fn Input.check_unchanged(self) {
-  some(Opened { file, at_start, growth }) = @rest else return
-  now = file.stat()
-  if now == at_start { return }
-  if growth is :never_grows or now.size <= at_start.size { fail file.error(:changed) }
-  start = file.read_exact(0, first_bytes) else fail file.error(:changed)
-  if start[record_count_end..] != @held[record_count_end..first_bytes] { fail file.error(:changed) }
+  some(opened) = @rest else return
+  now = stamp_of(opened.file)
+  if now == opened.at_start { return }
+  has_only_grown = now.size > opened.at_start.size
+    and opened.settled is some(Settled { end, checksum })
+    and checksum_to(end, (at, edit bytes) => opened.read(at, edit bytes)) == checksum
+  if not has_only_grown { fail opened.file.error(:changed) }
 }
 
 // An input that changes can look damaged, so if `work` fails, a change gets the blame.
-pub inline fn Input.blame_changes<E>(edit self, work: fn(edit Input) fails E | io.Error) {
+inline fn Input.blame_changes<E>(edit self, work: fn(edit Input) fails E | io.Error) {
   work(edit self) catch e {
     @check_unchanged()
     fail e
@@ -84,13 +131,21 @@ pub inline fn Input.blame_changes<E>(edit self, work: fn(edit Input) fails E | i
 
 const most_tries = 3
 
-// Starts `work` again if its input changes under it, as `io.read` would, unless that keeps
-// happening.
-pub inline fn retry_if_changed<E>(work: fn() fails E | io.Error) {
+// Starts `work` again if the input changes under it, as `io.read` would, unless that keeps
+// happening. The file stays open, since being moved or removed changes its stamp too.
+pub inline fn Input.retry_if_changed<E>(edit self, work: fn(edit Input) fails E | io.Error) {
   for _ in 1..most_tries {
-    work() catch io.Error { reason: :changed, .. } { continue }
+    @blame_changes(work) catch io.Error { reason: :changed, .. } {
+      @start_again()
+      continue
+    }
+
     return
   }
 
-  work()
+  @blame_changes(work)
+}
+
+fn Input.start_again(edit self) {
+  if @rest.take() is some(opened) { self = Input.start(take opened.file, is_restless: true) }
 }

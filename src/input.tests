@@ -43,8 +43,16 @@ test "a file that's overwritten is noticed" {
   expect input.check_unchanged() fails io.Error { reason: :changed, .. }
 }
 
-test "a file that grows is read as it was, with the header that it had" {
-  input = Input.open("in")
+// Returns the input as it is for a second try, with all but its last 10 bytes in records.
+fn with_records() -> Input {
+  var input = Input.open("in")
+  input.start_again()
+  input.allow_new_records(size - 10)
+  input
+}
+
+test "a file that gains records is read as it was, with the header that it had" {
+  input = with_records()
   io.open_to_write("in").add("a new record")
   io.open_to_write("in").write_at(4, "count")
 
@@ -52,27 +60,41 @@ test "a file that grows is read as it was, with the header that it had" {
   input.read(0, edit bytes)
   expect bytes == contents()
   input.check_unchanged()
+
+  // A record that hadn't been counted may still be filled in.
+  io.open_to_write("in").write_at(size - 10, "the rest")
+  input.check_unchanged()
 }
 
-test "a file that grows is noticed if it starts differently, or isn't one that grows" {
-  (growth, at): (Growth, Int) = each(
-    (:may_gain_records, record_count_end),
-    (:may_gain_records, first_bytes - 1),
-    (:never_grows, size),
-  )
-
-  input = Input.open("in", growth)
+test "a file that grows is noticed if any of its data changes too" {
+  input = with_records()
   io.open_to_write("in").add("more")
+  at = each(record_count_end, first_bytes - 1, first_bytes, 2 * first_bytes + 20, size - 11)
   io.open_to_write("in").write_at(at, [255])
+  expect input.check_unchanged() fails io.Error { reason: :changed, .. }
+}
+
+test "a header that changes before the checksum is taken is noticed" {
+  var input = Input.open("in")
+  input.start_again()
+  io.open_to_write("in").add("more")
+  io.open_to_write("in").write_at(record_count_end, [255])
+  input.allow_new_records(size)
+  expect input.check_unchanged() fails io.Error { reason: :changed, .. }
+}
+
+test "a file that grows is noticed on a first try, or if it isn't one that has records" {
+  var input = Input.open("in")
+  if each(true, false) { input.allow_new_records(size) } else { input.start_again() }
+  io.open_to_write("in").add("more")
   expect input.check_unchanged() fails io.Error { reason: :changed, .. }
 }
 
 test "work starts again if the file changes, but not for ever" {
   changes = each(0, 2, 3)
-  var runs = 0, last_size = 0
+  var runs = 0, last_size = 0, opened = Input.open("in")
   expected_runs = min(changes + 1, most_tries)
-  retry_if_changed(() => {
-    input = Input.open("in")
+  opened.retry_if_changed((edit input) => {
     runs += 1
     if runs <= changes { io.open_to_write("in").resize(input.size - 1) }
     input.check_unchanged()
@@ -83,4 +105,16 @@ test "work starts again if the file changes, but not for ever" {
 
   expect runs == expected_runs
   expect last_size == if changes < most_tries { size - changes } else { 0 }
+}
+
+test "a file that's moved or removed meanwhile is still read" {
+  var opened = Input.open("in"), bytes = List.filled(size, u8(0))
+  _ = tasks.sleep(5s)
+  if each(true, false) { io.rename("in", "done") } else { io.remove("in") }
+  opened.retry_if_changed((edit input) => {
+    input.read(0, edit bytes)
+    input.check_unchanged()
+  })
+
+  expect bytes == contents()
 }

@@ -6,7 +6,7 @@ import ./archive
 import ./chart
 import ./cut { Share }
 import ./field
-import ./input { Growth, Input, retry_if_changed }
+import ./input { Input }
 import ./netcdf { Header }
 import ./output
 import ./plan { Plan, Request, Survey, Width }
@@ -56,7 +56,7 @@ type SameFile {}
 
 fn main() -> u8 {
   command = cli.read<Command>("keepbits") catch e { return cli.report(e) }
-  retry_if_changed(() => run(command)) catch e {
+  run(command) catch e {
     return match e {
       netcdf.Problem(problem) => io.report(1, "keepbits: can't use the input: {problem.message}")
       unpacking.Problem(problem) => io.report(1, "keepbits: can't use the input: {problem.message}")
@@ -72,11 +72,11 @@ fn main() -> u8 {
 fn run(command: Command) {
   var input = match command {
     :measure(from, _) => Input.open(from.path())
-    :round(from, to, _) | :pack(from, to, _) => open_unless_output(from.path(), to.path())
-    :unpack(from, to) => open_unless_output(from.path(), to.path(), :never_grows)
+    :round(from, to, _) | :pack(from, to, _) | :unpack(from, to) =>
+      open_unless_output(from.path(), to.path())
   }
 
-  input.blame_changes((edit opened) => match command {
+  input.retry_if_changed((edit opened) => match command {
     :measure(_, options) => measure(edit opened, options)
     :round(_, to, options) => round(edit opened, to.path(), options)
     :pack(_, to, options) => pack(edit opened, to.path(), options)
@@ -139,14 +139,15 @@ fn unpack(edit input: Input, to: Path) {
 }
 
 // Rounding can't be undone, so the input is never replaced.
-fn open_unless_output(path: Path, to: Path, growth: Growth = :may_gain_records) -> Input {
+fn open_unless_output(path: Path, to: Path) -> Input {
   if io.is_same_file(path, to) { fail SameFile {} }
-  Input.open(path, growth)
+  Input.open(path)
 }
 
 fn load_header(edit input: Input) -> Header {
   header = netcdf.load_header(edit input, 0, input.size, input.size)
   field.hold_if_scattered(edit input, header.fields())
+  input.allow_new_records(header.data_end)
   header
 }
 

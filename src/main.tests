@@ -354,16 +354,48 @@ test "no change to a cell goes unnoticed, whatever the input's new size and time
   })
 }
 
-test "an input that gains a record is read as it was when it was opened" with scenarios {
+test "an input that gains a record is read whole, with it or without" with scenarios {
+  command = each("measure", "round", "pack")
+  with_tool(() => expect_no_mixing(command, wave_file(30, 1), wave_file(31, 1)))
+}
+
+// Runs the command, and calls `change` before every other one of its file operations.
+fn run_while_changing(command: Str, change: concurrent fn()) -> CommandResult {
+  process = scenarios.start_command(command_line(command))
+  while process.exit_code() is none {
+    _ = sim.pause_at_file_operation(
+      2,
+      1m,
+      () => {
+        scenarios.set_disk_fault(:ok, optional: true)
+        process.wait_for_exit(2s)
+      },
+      _ => {
+        change()
+
+        // This holds the command up until the next pause has been set.
+        scenarios.set_disk_fault(:stalled("in"), optional: true)
+      },
+    )
+  }
+
+  scenarios.set_disk_fault(:ok, optional: true)
+  exit_code = process.exit_code() else panic("it has ended")
+  CommandResult { exit_code, stdout: process.stdout(), stderr: process.stderr() }
+}
+
+fn input_records() -> Size { (read_file_bytes("in") else panic("no input")).load_be32(4) }
+
+test "an input that keeps gaining records is measured as it was at one moment" with scenarios {
   command = each("measure", "round", "pack")
   with_tool(() => {
-    (first, second) = (wave_file(30, 1), wave_file(31, 1))
-
-    // If the record comes just after the header was read, it's kept as bytes that follow the data.
-    uncounted = concat([first, second[first.size..]])
-    var expected = [second[..], uncounted, first].map(contents => undisturbed(command, contents))
-    expected.dedup()
-    expect outcomes_of_change(command, first, second) == expected
+    scenarios.write_file("in", wave_file(30, 1))
+    printed = run_while_changing(command, () => overwrite_input(wave_file(input_records() + 1, 1)))
+    expect printed.exit_code == 0
+    (_, some(shape)) = printed.stdout.cut_text("time ") else panic("no chart")
+    records = shape.cut(' ').0.to_int() else panic("no count of records")
+    expect 30 <= records < input_records()
+    expect printed.stdout.starts_with(undisturbed("measure", wave_file(records, 1)).printed.stdout)
   })
 }
 
@@ -373,26 +405,8 @@ test "an input that keeps changing is given up on, and the old output stays" wit
     contents = input_for(command, wave_file(30, 1))
     scenarios.write_file("in", contents)
     scenarios.write_file("out", "old")
-    process = scenarios.start_command(command_line(command))
-    while process.exit_code() is none {
-      _ = sim.pause_at_file_operation(
-        2,
-        1m,
-        () => {
-          scenarios.set_disk_fault(:ok, optional: true)
-          process.wait_for_exit(2s)
-        },
-        _ => {
-          overwrite_input(contents)
-
-          // This holds the command up until the next pause has been set.
-          scenarios.set_disk_fault(:stalled("in"), optional: true)
-        },
-      )
-    }
-
-    expect process.exit_code() == 3 and process.stdout() == ""
-    expect process.stderr() == "keepbits: \"in\": it has changed since it was read\n"
+    expect run_while_changing(command, () => overwrite_input(contents))
+      == refusal(3, "\"in\": it has changed since it was read")
     expect scenarios.read_file("out") == "old"
   })
 }

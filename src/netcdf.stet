@@ -8,7 +8,13 @@ import ./field { Field }
 import ./floats { Precision }
 import ./input { Input }
 
-pub data Header { dimensions: List<Dimension>, variables: List<Variable>, records: Size }
+pub data Header {
+  dimensions: List<Dimension>,
+  variables: List<Variable>,
+  records: Size,
+  data_end: Size,  // the offset after the last variable's last cell
+}
+
 pub data Dimension { name: Text, length: Size }
 
 pub data Variable {
@@ -140,7 +146,14 @@ fn Reader.header(edit self, file_size: Size) -> Header {
 
   variables =
     entries.map(entry => Variable { ..entry.variable, field: entry.field(records, record_bytes) })
-  Header { dimensions, variables, records }
+  ends = entries.filter_map(entry => entry.end(records, record_bytes))
+  Header { dimensions, variables, records, data_end: ends.max() else @input.position() }
+}
+
+// Returns the offset after its last cell, if it has any.
+fn Entry.end(self, records: Size, record_bytes: Size) -> Size? {
+  if not @variable.has_records { return @start + @slab_bytes }
+  if records == 0 { none } else { @start + (records - 1) * record_bytes + @slab_bytes }
 }
 
 fn Entry.field(self, records: Size, record_bytes: Size) -> Field? {

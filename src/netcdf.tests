@@ -14,6 +14,7 @@ test "the variables of each version are found" {
   header = header_of(file)
   expect header.dimensions
     == [Dimension { name: "time", length: 2 }, Dimension { name: "x", length: 3 }]
+  expect header.data_end == file.size and header_of(concat([file, "more"])).data_end == file.size
   expect header.variables.map(variable => variable.name) == ["a", "x", "flag", "b"]
   expect header.variables[0].attributes.get("units") == Value.text("K")
   expect header.variables[0].attributes.get("_FillValue") == Value.numbers([5.0])
@@ -30,7 +31,7 @@ test "a streamed file's records are counted from its size" {
 
 test "a file may have no records yet" {
   file = netcdf_file([("time", 0)], [Sample { name: "a", dimensions: [0], numbers: [] }])
-  expect header_of(file).variables[0].field?.cells() == 0
+  expect header_of(file).variables[0].field?.cells() == 0 and header_of(file).data_end == file.size
 }
 
 test "a lone record variable isn't padded" {
