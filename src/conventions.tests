@@ -23,10 +23,14 @@ test "each way of marking a missing cell" {
     ([("_FillValue", :numbers([F64.nan()]))], []),
     ([("missing_value", :numbers([-999.0, -1.0]))], [-999.0, -1.0, numbers[5]]),
     ([("missing_value", :text("-999"))], [-999.0, numbers[5]]),
+    ([("missing_value", :text("1.e+20f"))], [1e20, numbers[5]]),
+    ([("missing_value", :text("-999, -1"))], [-999.0, -1.0, numbers[5]]),
     ([("valid_min", :numbers([0.0]))], [-999.0, -1.0, numbers[5]]),
     ([("valid_min", :numbers([F64.nan()]))], [numbers[5]]),
     ([("valid_max", :numbers([100.0]))], [1e20, numbers[5]]),
     ([("valid_range", :numbers([-1.0, 100.0]))], [-999.0, 1e20, numbers[5]]),
+    ([("valid_range", :text("-1, 100"))], [-999.0, 1e20, numbers[5]]),
+    ([("valid_range", :numbers([0.0, F64.nan()]))], [-999.0, -1.0, numbers[5]]),
   )
 
   expect missing_among(numbers, attributes, precision) == expected
