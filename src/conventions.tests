@@ -36,6 +36,54 @@ test "each way of marking a missing cell" {
   expect missing_among(numbers, attributes, precision) == expected
 }
 
+// The ways in which people and programs write a whole number.
+type Spelling = plain | with_point | with_exponent | cdl_float | cdl_double | fortran
+
+fn Spelling.spell(self, number: i16?) -> Text {
+  whole = number else return "NaN"
+  match self {
+    :plain => "{whole}"
+    :with_point => "{whole}."
+    :with_exponent => "{whole}0E-01"
+    :cdl_float => "{whole}.e+00f"
+    :cdl_double => "{whole}.0d"
+    :fortran => "{whole}.0D+00"
+  }
+}
+
+// With no spelling, the attribute holds numbers. None stands for NaN.
+fn attribute_of(numbers: [i16?], spelling: Spelling?, separator: Str) -> Value {
+  if spelling is some(how) {
+    return :text(numbers.map(number => how.spell(number)).join(separator))
+  }
+
+  :numbers(numbers.map(number => number.map(whole => F64(whole)) else F64.nan()))
+}
+
+test "however they're written, the markers and the range say just which cells are missing" (
+  markers: List<i16?>,
+  low: i16?,
+  high: i16?,
+  spelling: Spelling?,
+  precision: Precision,
+) {
+  separator = each(" ", ",", ", ")
+  attributes: List<(Text, Value)> = [
+    ("missing_value", attribute_of(markers, spelling, separator)),
+    ("valid_range", attribute_of([low, high], spelling, separator)),
+  ]
+
+  stated = (markers + [low, high]).filter_map(number => number.map(whole => Int(whole)))
+  cells = stated.flat_map(number => [number - 1, number, number + 1])
+  expected = cells.filter(
+    cell => markers.any(marker => marker is some(m) and m == cell)
+      or (low is some(least) and cell < least)
+      or (high is some(most) and cell > most)
+  )
+  expect missing_among(cells.map(cell => F64(cell)), attributes, precision)
+    == expected.map(cell => F64(cell))
+}
+
 test "coordinates, and the variables that attributes point to, are the grid" {
   attributes: List<(Text, Value)> = [
     ("coordinates", :text("lat  height")),
