@@ -26,6 +26,8 @@
 - A cell is missing if it's NaN or infinite, equals `_FillValue` or a `missing_value`, or is outside
   `valid_min`, `valid_max` or `valid_range`. With no `_FillValue`, NetCDF's default fill is missing.
   A missing cell keeps all of its bits.
+- Those attributes may be text, such as `"-999, 1.e+20f"` or `"1.0D+20"`. A word that isn't a number
+  is passed over. A NaN at one end of `valid_range` leaves that end open.
 - A pair counts only if neither cell is missing. The last cell of a line has no neighbor, even if the
   grid goes around the globe.
 - A bit's information is its mutual information with the neighbor's, less an allowance for chance,

@@ -32,9 +32,9 @@ pub fn missing_cells(variable: Variable, precision: Precision) -> Missing {
     missing.add_above(limit)
   }
 
-  if cells_in(variable, "valid_range", precision) is [low, high] {
-    missing.add_below(low)
-    missing.add_above(high)
+  if numbers_in(variable, "valid_range") is [low, high] {
+    if not low.is_nan() { missing.add_below(precision.cell(low)) }
+    if not high.is_nan() { missing.add_above(precision.cell(high)) }
   }
 
   missing
@@ -43,13 +43,26 @@ pub fn missing_cells(variable: Variable, precision: Precision) -> Missing {
 // Returns an attribute's numbers at the variable's own precision, since real files often give them
 // as another type, or even as text. NaNs are left out, as they're missing anyway and limit nothing.
 fn cells_in(variable: Variable, attribute: Str, precision: Precision) -> List<Cell> {
-  value = variable.attributes.get(attribute) else return []
-  numbers = match value {
-    :numbers(given) => given
-    :text(text) => text.words().filter_map(word => word.to_float())
-  }
+  numbers_in(variable, attribute)
+    .filter(number => not number.is_nan())
+    .map(number => precision.cell(number))
+}
 
-  numbers.filter(number => not number.is_nan()).map(number => precision.cell(number))
+fn numbers_in(variable: Variable, attribute: Str) -> List<F64> {
+  value = variable.attributes.get(attribute) else return []
+  match value {
+    :numbers(given) => given
+    :text(text) => text.split_in(separators).filter_map(item => read_number(item))
+  }
+}
+
+// The conventions ask for spaces between the items of a list, but real files have commas too.
+const separators = ascii_set(", \t\r\n")
+
+// Text often has a number as the model's source did, such as C's 1.e+20f or Fortran's 1.0D+20.
+fn read_number(text: Str) -> F64? {
+  text.bytes.to_inf_or_nan()
+    else text.lower_ascii().trim_suffix("f").trim_suffix("d").replace("d", "e").to_float()
 }
 
 // The attributes that name the variables which say where another one's cells are.
