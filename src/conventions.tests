@@ -101,3 +101,21 @@ test "coordinates, and the variables that attributes point to, are the grid" {
   expect samples.filter(sample => not grid.has(sample.name)).map(sample => sample.name)
     == ["area", "tas"]
 }
+
+// Returns the grid among these variables, if another one or the file itself has the attribute.
+fn grid_among(names: [Text], attribute: Text, text: Text, is_global: Bool) -> List<Text> {
+  given: List<(Text, Value)> = [(attribute, :text(text))]
+  var samples = names.map(name => Sample { name, dimensions: [0], numbers: [1.0] })
+  if not is_global {
+    samples.push(Sample { name: "tas", dimensions: [0], numbers: [1.0], attributes: given })
+  }
+
+  file = netcdf_file([("x", 1)], samples, attributes: if is_global { given } else { [] })
+  grid = grid_names(read_header(file, file.size))
+  names.filter(name => grid.has(name))
+}
+
+test "coordinates may have commas, or be listed by the file itself, as xarray does" {
+  (text, is_global): (Text, Bool) = each(("lon, lat", false), ("lon lat", true))
+  expect grid_among(["lat", "lon", "pr"], "coordinates", text, is_global) == ["lat", "lon"]
+}

@@ -17,8 +17,9 @@ pub fn netcdf_file(
   samples: [Sample],
   records: Int = 0,
   version: u8 = 1,
+  attributes: [(Text, Value)] = [],  // the file's own
 ) -> List<u8> {
-  header_size = header(dimensions, samples, records, version, List.filled(samples.size, 0)).size
+  header_size = header(dimensions, samples, records, version, attributes, List.filled(samples.size, 0)).size
   var body = List<u8>(), starts = List.filled(samples.size, 0)
   in_records =
     samples.map(sample => sample.dimensions.first() is some(id) and dimensions[id].1 == 0)
@@ -39,7 +40,7 @@ pub fn netcdf_file(
     }
   }
 
-  header(dimensions, samples, records, version, starts) + body
+  header(dimensions, samples, records, version, attributes, starts) + body
 }
 
 fn header(
@@ -47,6 +48,7 @@ fn header(
   samples: [Sample],
   records: Int,
   version: u8,
+  attributes: [(Text, Value)],
   starts: [Int],
 ) -> List<u8> {
   var out = Writer { bytes: ['C', 'D', 'F', version], is_wide: version == 5 }
@@ -57,7 +59,8 @@ fn header(
     out.count(length)
   }
 
-  out.attributes([("title", :text("sample"))])
+  title: List<(Text, Value)> = [("title", :text("sample"))]
+  out.attributes(title + attributes)
   out.list(11, samples.size)
   for i, sample in samples {
     out.text(sample.name)
