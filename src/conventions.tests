@@ -119,3 +119,19 @@ test "coordinates may have commas, or be listed by the file itself, as xarray do
   (text, is_global): (Text, Bool) = each(("lon, lat", false), ("lon lat", true))
   expect grid_among(["lat", "lon", "pr"], "coordinates", text, is_global) == ["lat", "lon"]
 }
+
+test "the grid is just what's named, by any attribute, anywhere and in any list" (
+  is_named: [Bool; 4],
+  is_global: Bool,
+) {
+  attribute: Text = each("coordinates", "bounds", "climatology", "formula_terms", "cell_measures")
+  (label, separator) = (each("", "pr: "), each(" ", ",", " , ", "\t", "\n"))
+  names: List<Text> = ["lat", "lat_bnds", "p0", "höhe"]
+  named = names.filter(name => names.find(name) is some(at) and is_named[at])
+  text = named.map(name => "{label}{name}").join(separator)
+  expect grid_among(names + ["pr"], attribute, text, is_global) == named
+}
+
+test "a name may have a comma of its own" {
+  expect grid_among(["a,b", "c"], "coordinates", "a,b", false) == ["a,b"]
+}
