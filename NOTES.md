@@ -37,7 +37,8 @@
 - A share has at most six decimal places, or four as a percentage. A bare `99` is refused.
 - With no fraction bits, a tie goes to the value whose stored exponent is even.
 - The grid is each coordinate variable, and each that's named by a `coordinates`, `bounds`,
-  `climatology`, `formula_terms` or `cell_measures` attribute. `--keep` can still round one.
+  `climatology`, `formula_terms` or `cell_measures` attribute, of a variable or of the file. Commas
+  may come between the names. `--keep` can still round one.
 - If `--keep` names a variable twice, the last one counts. A name that isn't in the file is refused,
   there and in `--along`.
 - The header is copied as it is, so a rounded file doesn't record its widths.

@@ -1,7 +1,7 @@
 // What a variable's attributes mean, by the NetCDF and CF conventions.
 import ./floats { Cell, Precision }
 import ./missing { Missing }
-import ./netcdf { Header, Variable }
+import ./netcdf { Header, Value, Variable }
 
 // NetCDF puts this in cells that were never written, unless the variable has its own _FillValue.
 const default_fill = 9.9692099683868690e36
@@ -72,18 +72,25 @@ const grid_attributes: List<Text> = [
 
 // Returns the names of the variables that describe the grid. Rounding one would move the cells.
 pub fn grid_names(header: Header) -> Set<Text> {
-  var names = Set<Text>()
+  var names = Set.of(named_by(header.attributes))
   for variable in header.variables {
     if variable.dimensions is [id] and header.dimensions[id].name == variable.name {
       names.add(variable.name)
     }
 
-    for attribute in grid_attributes {
-      // A label, as in "area: areacella", matches no variable because of its colon.
-      if variable.attributes.get(attribute) is some(:text(text)) {
-        for word in text.words() { names.add(word) }
-      }
-    }
+    names.extend(named_by(variable.attributes))
+  }
+
+  names
+}
+
+// A label, as in "area: areacella", matches no variable because of its colon. A comma may come
+// between two names or be part of one, so it's tried both ways.
+fn named_by(attributes: Map<Text, Value>) -> List<Text> {
+  var names = List<Text>()
+  for attribute in grid_attributes {
+    some(:text(text)) = attributes.get(attribute) else continue
+    for name in text.words().list() + text.split_in(separators) { names.push(name) }
   }
 
   names

@@ -10,6 +10,7 @@ import ./input { Input }
 
 pub data Header {
   dimensions: List<Dimension>,
+  attributes: Map<Text, Value>,
   variables: List<Variable>,
   records: Size,
   data_end: Size,  // the offset after the last variable's last cell
@@ -136,7 +137,7 @@ fn Reader.header(edit self, file_size: Size) -> Header {
     dimensions.push(Dimension { name: @name(), length: @count() })
   }
 
-  _ = @attributes()
+  attributes = @attributes()
   for _ in 0..@list_size(variables_tag) { entries.push(@entry(dimensions)) }
 
   (record_bytes, records) = check_layout(entries, @input.position(), stated_records, file_size)
@@ -147,7 +148,7 @@ fn Reader.header(edit self, file_size: Size) -> Header {
   variables =
     entries.map(entry => Variable { ..entry.variable, field: entry.field(records, record_bytes) })
   ends = entries.filter_map(entry => entry.end(records, record_bytes))
-  Header { dimensions, variables, records, data_end: ends.max() else @input.position() }
+  Header { dimensions, attributes, variables, records, data_end: ends.max() else @input.position() }
 }
 
 // Returns the offset after its last cell, if it has any.

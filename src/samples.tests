@@ -19,7 +19,8 @@ pub fn netcdf_file(
   version: u8 = 1,
   attributes: [(Text, Value)] = [],  // the file's own
 ) -> List<u8> {
-  header_size = header(dimensions, samples, records, version, attributes, List.filled(samples.size, 0)).size
+  header_size =
+    header(dimensions, samples, records, version, attributes, List.filled(samples.size, 0)).size
   var body = List<u8>(), starts = List.filled(samples.size, 0)
   in_records =
     samples.map(sample => sample.dimensions.first() is some(id) and dimensions[id].1 == 0)
