@@ -7,6 +7,15 @@
   273.15 has no information, so it would keep no fraction bits and become 256. So a variable with no
   information is left exact if it's constant or has fewer than 1,000 pairs. With more pairs it's
   noise, and keeps no fraction bits.
+- **Should a variable that's all noise really keep no bits?** That's the fewest that reach the share,
+  but it loses the mean: 288 ± 1 K becomes 256 K. So does a field of 273.15 with one odd cell. The
+  alternative is to leave it exact, or to keep its leading bits that never change.
+- **Is a latitude that nothing names part of the grid?** It isn't now, so `lat(ncol)` on an
+  unstructured grid is rounded like any field, unless `--keep lat=all` is given. The alternative is
+  to go by its units too, such as `degrees_north`.
+- **Should a marker that doesn't quite apply still count?** A double variable's cells of -999.9
+  don't equal a float `missing_value` of -999.9f, so they're measured and rounded. So are cells that
+  only the file's own `missing_value` marks. The alternative is to take both for missing.
 - **What if the nearest value means "missing"?** That happens if it's a fill value, outside the valid
   range or infinite. Then that one cell is left exact, since losing a measurement is worse than
   keeping a few bits too many.

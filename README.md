@@ -53,6 +53,8 @@ a file can't be read or written.
 - Only floats and doubles are rounded. Coordinates and the rest of the grid stay exact.
 - Runs of exact zeros, as in rainfall, make every bit predictable, so such a variable may keep all
   its bits. The chart then has a flat tail, as the sample's `pr` does. Use `--keep` for it.
+- A variable in which no bit does better than chance keeps no fraction bits, so 288 ± 1 becomes 256.
+  Its chart says so. Use `--keep` for that too.
 - Measuring a rounded file again can give a lower cut, as it's a share of what's left. To repeat a
   rounding, give the same widths with `--keep`.
 - The packed format is described at the top of src/archive.stet, src/blocks.stet,
@@ -79,7 +81,7 @@ system's cache. slow/ten_years.sh makes that file and times it.
 ## What's proved
 
 These are about the code that really runs, vector loops included, for every input. They cover the
-calls that return, so they don't rule out a panic. The longer proofs are in src/proofs.
+calls that succeed, so they don't rule out a panic, or a good file being refused. The longer proofs are in src/proofs.
 
 - **Rounding** (`round_cells`). Each cell that it's given goes to the nearest number of the kept
   width, and a tie goes to the even one. The exceptions are a missing cell, and one whose nearest
@@ -129,7 +131,7 @@ The proofs stop at a chunk or a block that's in memory. Moving those to and from
 - That files come out as the first version wrote them.
 - That damaged input is refused and doesn't cause a crash, and that a crash leaves no half-written
   output.
-- That each command starts again if its input is replaced before any one of its file operations, and
-  gives up if that keeps happening.
+- That each command starts again if its input is replaced or edited before any one of its file
+  operations, and gives up if that keeps happening, unless the input only gains records.
 
 The test files come from two writers in this project. None came from the NetCDF library itself.
