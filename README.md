@@ -81,7 +81,8 @@ system's cache. slow/ten_years.sh makes that file and times it.
 ## What's proved
 
 These are about the code that really runs, vector loops included, for every input. They cover the
-calls that succeed, so they don't rule out a panic, or a good file being refused. The longer proofs are in src/proofs.
+calls that succeed, so they don't rule out a panic, or a good file being refused. The longer proofs
+are in src/proofs.
 
 - **Rounding** (`round_cells`). Each cell that it's given goes to the nearest number of the kept
   width, and a tie goes to the even one. The exceptions are a missing cell, and one whose nearest
