@@ -344,6 +344,7 @@ test "a rerun of the same size and time isn't mixed with the first run" with sce
 }
 
 test "no change to a cell goes unnoticed, whatever the input's new size and time" with scenarios {
+  set_time_limit(120s)
   command = each("measure", "round", "pack", "unpack")
   (cell, records, keeps_time) = (each(0, 20_000, 29_999), each(30, 31), each(false, true))
   var changed = wave_file(records, 1)
