@@ -148,6 +148,66 @@ test "pack and unpack give the same file as round" with scenarios {
   })
 }
 
+// Expects `round`, and `pack` and then `unpack`, to turn in.nc into this file.
+fn expect_written(expected: [u8], options: Str = "") {
+  expect run_command("round in.nc rounded.nc {options}").exit_code == 0
+  expect run_command("pack in.nc packed {options}").exit_code == 0
+  expect run_command("unpack packed unpacked.nc") == CommandResult {}
+  expect read_file_bytes("rounded.nc") == expected and read_file_bytes("unpacked.nc") == expected
+}
+
+test "noise is left exact, and --keep still charts it" with scenarios {
+  var rng = random.new(1)
+  numbers = List.filled_by(1025, _ => {
+    bits = 0x4347_0000 + (rng.below(2) << 16) + (rng.below(128) << 8) + rng.below(128)
+    F64(F32.from_bits(u32(bits)))
+  })
+
+  file = netcdf_file([("station", 1025)], [Sample { name: "tas", dimensions: [0], numbers }])
+  with_tool(() => {
+    scenarios.write_file("in.nc", file)
+    expect run_command("round in.nc out.nc").stdout == """
+      tas: float32, station 1025
+        Cells: 1,025. Missing: 0. Pairs of neighbors along station: 1,024.
+        Left exact, since no bit does better than chance.
+
+      """
+    expect_written(file)
+    expect run_command("measure out.nc --keep tas=7").stdout == """
+      tas: float32, station 1025
+        Cells: 1,025. Missing: 0. Pairs of neighbors along station: 1,024.
+        bit             information, less 0.009153466 for chance       share so far
+        sign            never changes
+        exponent 1-8    never changes
+        fraction 1-3    never changes
+        fraction 4-7    no better than chance
+        ─────────── cut ───────────────────────────────────────────────────────────
+        fraction 8      never changes
+        fraction 9-15   no better than chance
+        fraction 16     never changes
+        fraction 17-23  no better than chance
+        Keeps 7 of 23 fraction bits, as --keep asks.
+
+      """
+  })
+}
+
+test "a constant with one odd cell is left exact, at any share" with scenarios {
+  share = each("0", "99%", "1")
+  numbers = List.filled_by(1025, i => if i == 512 { 201.0 } else { 200.2 })
+  file = netcdf_file([("x", 1025)], [Sample { name: "t", dimensions: [0], numbers }])
+  with_tool(() => {
+    scenarios.write_file("in.nc", file)
+    expect run_command("measure in.nc --share {share}").stdout == """
+      t: float32, x 1025
+        Cells: 1,025. Missing: 0. Pairs of neighbors along x: 1,024.
+        Left exact, since no bit does better than chance.
+
+      """
+    expect_written(file, "--share {share}")
+  })
+}
+
 fn checksum_of(path: Str) -> u32 { crc.crc32(0, read_file_bytes(path) else panic("no {path}")) }
 
 // These checksums are of what the first version wrote, so the files that it packed still open.
