@@ -154,6 +154,13 @@ pub fn Survey.plan(self, number: Size, tally: Tally) -> Plan {
   require tally.cells == @subject(number).field.cells()
   claim @is_plan_of(result, number, tally)
 
+  // Unless the user chose the width, bits are only lost from a variable that has information, and
+  // never from the grid.
+  claim if result.kept != result.field.precision.fraction_bits
+      and not @request.widths.has(result.name) {
+    not @grid.has(result.name) and any bit in result.evidence.profile.bits { bit.real > 0 }
+  }
+
   @plan_by(number, tally)
 }
 
