@@ -3,13 +3,6 @@
 ## Open questions
 - **Which files hold the fields?** SPEC.md names no format. The program reads classic NetCDF, which
   has named variables and missing cells. NetCDF-4 is refused, with advice on converting it.
-- **What does a variable keep when there's nothing to measure?** Read to the letter, a constant
-  273.15 has no information, so it would keep no fraction bits and become 256. So a variable with no
-  information is left exact if it's constant or has fewer than 1,000 pairs. With more pairs it's
-  noise, and keeps no fraction bits.
-- **Should a variable that's all noise really keep no bits?** That's the fewest that reach the share,
-  but it loses the mean: 288 ± 1 K becomes 256 K. So does a field of 273.15 with one odd cell. The
-  alternative is to leave it exact, or to keep its leading bits that never change.
 - **Is a latitude that nothing names part of the grid?** It isn't now, so `lat(ncol)` on an
   unstructured grid is rounded like any field, unless `--keep lat=all` is given. The alternative is
   to go by its units too, such as `degrees_north`.
@@ -23,13 +16,15 @@
   keep every bit.
 
 ## Rules that must always hold
-1. Each variable keeps the fewest fraction bits that reach the share I asked for.
+1. Each variable that has any information keeps the fewest fraction bits that reach the share I asked for.
 2. A value goes to the nearest one of that width, and a tie goes to the even one.
 3. Rounding again at the same width changes nothing.
 4. A missing cell stays missing, and a measurement never turns into a missing cell.
 5. Missing cells never count as evidence, and neither does what chance would give.
 6. Unpacking gives me exactly the rounded file, or tells me that the packed one is damaged.
 7. My input, my grid and everything else that isn't a rounded value stay as they were.
+8. Unless I give `--keep`, my grid and any variable with no information come out exactly as they
+   went in.
 
 ## Other rules
 - A cell is missing if it's NaN or infinite, equals `_FillValue` or a `missing_value`, or is outside
@@ -41,6 +36,9 @@
   grid goes around the globe.
 - A bit's information is its mutual information with the neighbor's, less an allowance for chance,
   and never below 0. Noise stays under that allowance, at all of a variable's bits, 99 times in 100.
+- A variable with no information is left exact at any share, 0 included. Its chart says that it
+  never changes, or else that it has too few pairs, which is under 1,000, or else that no bit does
+  better than chance.
 - The sign and the exponent are measured as they're stored. They're always kept, and their
   information counts toward the share.
 - A share has at most six decimal places, or four as a percentage. A bare `99` is refused.

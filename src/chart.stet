@@ -19,6 +19,8 @@ pub fn draw(plan: Plan, share: Share) -> Text {
       evidence_lines(plan)
         + "  Left exact, since that's too few pairs to tell information from noise.\n"
     )
+    :noise =>
+      out.add(evidence_lines(plan) + "  Left exact, since no bit does better than chance.\n")
     :share => out.add(evidence_lines(plan) + bars(plan) + share_verdict(plan, share))
     :chosen => out.add(evidence_lines(plan) + bars(plan) + "  {keeps(plan)}, as --keep asks.\n")
   }
@@ -34,10 +36,6 @@ fn evidence_lines(plan: Plan) -> Text {
 }
 
 fn share_verdict(plan: Plan, share: Share) -> Text {
-  if cut.total(plan.evidence.information()) == 0 {
-    return "  {keeps(plan)}, since no bit does better than chance.\n"
-  }
-
   "  {keeps(plan)}, the fewest that reach {share} of the information.\n"
 }
 

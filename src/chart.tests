@@ -54,10 +54,8 @@ test "a variable that isn't cut says why" {
     == "tas: float32\n  Left exact, since it describes the grid.\n"
   expect draw(Plan { ..example(), reason: :constant }, share).ends_with("it never changes.\n")
   expect draw(Plan { ..example(), reason: :too_few_pairs }, share).contains("too few pairs")
-
-  var noise = example()
-  for edit bit in noise.evidence.profile.bits { bit.real = 0 }
-  expect draw(noise, share).ends_with("since no bit does better than chance.\n")
+  expect draw(Plan { ..example(), reason: :noise }, share)
+    .ends_with("4,940.\n  Left exact, since no bit does better than chance.\n")
 }
 
 test "the tiny amounts that a huge field can show don't look like zero" {

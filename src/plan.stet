@@ -55,8 +55,8 @@ pub data Plan {
 
 pub data Evidence { missing_cells: Int, pairs: Int, along: Text?, profile: Profile }
 
-// The last three leave a variable exact.
-pub type Reason = share | chosen | grid | constant | too_few_pairs
+// The last four leave a variable exact.
+pub type Reason = share | chosen | grid | constant | too_few_pairs | noise
 
 // With this many pairs, a hundredth of a bit can be told from chance. If fewer show no information,
 // that doesn't mean that the variable is noise.
@@ -122,8 +122,8 @@ pub spec fn Survey.is_plan_of(self, plan: Plan, number: Int, tally: Tally) -> Bo
     and @has_right_width(plan)
 }
 
-// The width is the one that was chosen, or else the cut. All the bits are kept only for the grid,
-// or if there's no information and that doesn't show the variable to be noise.
+// The width is the one that was chosen, or else the cut. The grid keeps all its bits, and so does a
+// variable with no information, since there's no share of nothing.
 spec fn Survey.has_right_width(self, plan: Plan) -> Bool {
   (precision, evidence) = (plan.field.precision, plan.evidence)
   if @request.widths.get(plan.name) is some(width) {
@@ -135,8 +135,7 @@ spec fn Survey.has_right_width(self, plan: Plan) -> Bool {
     return plan.reason is :grid and plan.kept == precision.fraction_bits
   }
 
-  is_noise = evidence.pairs >= 1000 and any bit in evidence.profile.bits { bit.varies }
-  if is_noise or any bit in evidence.profile.bits { bit.real > 0 } {
+  if any bit in evidence.profile.bits { bit.real > 0 } {
     plan.reason is :share
       and cut.is_cut(
         plan.kept,
@@ -145,7 +144,9 @@ spec fn Survey.has_right_width(self, plan: Plan) -> Bool {
         @request.share,
       )
   } else {
-    plan.reason is :constant | :too_few_pairs and plan.kept == precision.fraction_bits
+    is_noise = evidence.pairs >= 1000 and any bit in evidence.profile.bits { bit.varies }
+    plan.kept == precision.fraction_bits
+      and if is_noise { plan.reason is :noise } else { plan.reason is :constant | :too_few_pairs }
   }
 }
 
@@ -249,7 +250,7 @@ fn reason_to_leave_exact(evidence: Evidence, is_grid: Bool) -> Reason? {
   if is_grid { return :grid }
   if evidence.profile.bits.any(bit => bit.real > 0) { return none }
   if evidence.pairs > 0 and not evidence.profile.bits.any(bit => bit.varies) { return :constant }
-  if evidence.pairs < pairs_to_find_noise { :too_few_pairs } else { none }
+  if evidence.pairs < pairs_to_find_noise { :too_few_pairs } else { :noise }
 }
 
 pub fn Plan.dropped(self) -> Dropped {

@@ -25,8 +25,28 @@ fn outcome(
 }
 
 test "the cut falls where the noise starts" {
-  real_bits = each(0, 1, 5, 12)
+  real_bits = each(1, 5, 12)
   expect outcome(signal_and_noise(3000, real_bits), each(Precision.all)) == (:share, real_bits)
+}
+
+test "a variable with any information is cut, even to no bits" {
+  // Only the exponent is predictable.
+  var numbers = signal_and_noise(3000, 0)
+  for edit number in numbers[1500..] { number *= 2.0 }
+  expect outcome(numbers, each(Precision.all)) == (:share, 0)
+
+  nothing = Request { share: Share { millionths: 0 } }
+  expect outcome(signal_and_noise(3000, 5), request: nothing) == (:share, 0)
+}
+
+test "noise is left exact at any share, unless the user chooses a width" (
+  share: Share,
+  precision: Precision,
+) {
+  noise = signal_and_noise(3000, 0)
+  expect outcome(noise, precision, Request { share }) == (:noise, precision.fraction_bits)
+  widths: Map<Text, Width> = Map.of_pairs([("a", Width.bits(0))])
+  expect outcome(noise, precision, Request { share, widths }) == (:chosen, 0)
 }
 
 test "a smaller share keeps fewer bits" {
@@ -37,7 +57,7 @@ test "a smaller share keeps fewer bits" {
 test "a coastline isn't information" {
   var numbers = signal_and_noise(3000, 0)
   numbers[500..1500].fill(each(-999.0, F64.nan()))
-  expect outcome(numbers) == (:share, 0)
+  expect outcome(numbers) == (:noise, 23)
 }
 
 test "a variable with nothing to measure is left exact" {
@@ -45,7 +65,7 @@ test "a variable with nothing to measure is left exact" {
   expect outcome(List.filled(2000, -999.0)) == (:too_few_pairs, 23)
   expect outcome([273.15], :float64) == (:too_few_pairs, 52)
   expect outcome(signal_and_noise(1000, 0)) == (:too_few_pairs, 23)
-  expect outcome(signal_and_noise(1001, 0)) == (:share, 0)
+  expect outcome(signal_and_noise(1001, 0)) == (:noise, 23)
 }
 
 test "cells are paired along the last dimension, or the one that's asked for" {
