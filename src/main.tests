@@ -208,6 +208,69 @@ test "a constant with one odd cell is left exact, at any share" with scenarios {
   })
 }
 
+test "coordinates that only their units give away are left exact" with scenarios {
+  units: List<(Text, Text)> = [
+    ("lat", "degrees_north"),
+    ("lon", " degreeE "),
+    ("when", "days since 1850-01-01"),
+    ("wind", "degrees"),
+    ("age", "days"),
+  ]
+  samples = units.map(((name, text)) => Sample {
+    name,
+    dimensions: [0],
+    numbers: [40.25, 41.25, 42.25, 43.25],
+    attributes: [("units", :text(text))],
+  })
+
+  others = """
+    lon: float32, ncol 4
+      Left exact, since it describes the grid.
+
+    when: float32, ncol 4
+      Left exact, since it describes the grid.
+
+    wind: float32, ncol 4
+      Cells: 4. Missing: 0. Pairs of neighbors along ncol: 3.
+      Left exact, since that's too few pairs to tell information from noise.
+
+    age: float32, ncol 4
+      Cells: 4. Missing: 0. Pairs of neighbors along ncol: 3.
+      Left exact, since that's too few pairs to tell information from noise.
+
+    """
+  with_tool(() => {
+    scenarios.write_file("in.nc", netcdf_file([("ncol", 4)], samples))
+    expect run_command("measure in.nc").stdout
+      == "lat: float32, ncol 4\n  Left exact, since it describes the grid.\n\n{others}"
+    expect run_command("measure in.nc --keep lat=3").stdout == """
+      lat: float32, ncol 4
+        Cells: 4. Missing: 0. Pairs of neighbors along ncol: 3.
+        bit             information, less 1.000000000 for chance       share so far
+        sign            never changes
+        exponent 1-8    never changes
+        fraction 1-3    never changes
+        ─────────── cut ───────────────────────────────────────────────────────────
+        fraction 4-5    no better than chance
+        fraction 6-23   never changes
+        Keeps 3 of 23 fraction bits, as --keep asks.
+
+      {others}
+      """
+  })
+}
+
+test "the columns of an unstructured grid don't move" with scenarios {
+  (units, first): (Text, F64) = each(("degrees_north", -90.0), ("days since 1850-01-01", 60_000.0))
+  numbers = List.filled_by(48_602, i => first + 0.0037 * F64(i))
+  column = Sample { name: "a", dimensions: [0], numbers, attributes: [("units", :text(units))] }
+  file = netcdf_file([("ncol", numbers.size)], [column])
+  with_tool(() => {
+    scenarios.write_file("in.nc", file)
+    expect_written(file)
+  })
+}
+
 fn checksum_of(path: Str) -> u32 { crc.crc32(0, read_file_bytes(path) else panic("no {path}")) }
 
 // These checksums are of what the first version wrote, so the files that it packed still open.
