@@ -135,3 +135,45 @@ test "the grid is just what's named, by any attribute, anywhere and in any list"
 test "a name may have a comma of its own" {
   expect grid_among(["a,b", "c"], "coordinates", "a,b", false) == ["a,b"]
 }
+
+fn is_grid_in(units: Text) -> Bool {
+  attributes: List<(Text, Value)> = [("units", :text(units))]
+  samples = [
+    Sample { name: "a", dimensions: [0], numbers: [1.0], attributes },
+    Sample { name: "no_units", dimensions: [0], numbers: [1.0] },
+  ]
+
+  // The file's own units say nothing about any variable.
+  file = netcdf_file([("x", 1)], samples, attributes: attributes)
+  grid = grid_names(read_header(file, file.size))
+  expect not grid.has("no_units")
+  grid.has("a")
+}
+
+test "just twelve spellings of degrees make a variable part of the grid" {
+  (stem, link) = (each("degrees", "degree", "Degrees", "deg", ""), each("_", "", " "))
+  point = each("north", "east", "N", "E", "North", "n", "e", "south", "W", "K", "")
+  expected = stem is "degrees" | "degree"
+    and (link, point) is ("_", "north" | "east" | "N" | "E") | ("", "N" | "E")
+  expect is_grid_in("{stem}{link}{point}") == expected
+}
+
+table Word | text: Str {
+  north    | "degrees_north"
+  days     | "days"
+  since    | "since"
+  capital  | "Since"
+  joined   | "since,1850"
+  date     | "1850-01-01"
+}
+
+test "units of any words, with any white space, are the grid's just if they're a place or a date" (
+  drawn: [Word; 5],
+  is_padded: Bool,
+) {
+  words = drawn[..each(0..=5)]
+  gap = each(" ", "  ", "\t", "\r\n", "\u{b}", "\u{a0}")
+  padding = if is_padded { gap } else { "" }
+  expect is_grid_in("{padding}{words.map(word => word.text).join(gap)}{padding}")
+    == (words == [:north] or (words.size >= 3 and words[1] == :since))
+}
