@@ -3,9 +3,6 @@
 ## Open questions
 - **Which files hold the fields?** SPEC.md names no format. The program reads classic NetCDF, which
   has named variables and missing cells. NetCDF-4 is refused, with advice on converting it.
-- **Is a latitude that nothing names part of the grid?** It isn't now, so `lat(ncol)` on an
-  unstructured grid is rounded like any field, unless `--keep lat=all` is given. The alternative is
-  to go by its units too, such as `degrees_north`.
 - **Should a marker that doesn't quite apply still count?** A double variable's cells of -999.9
   don't equal a float `missing_value` of -999.9f, so they're measured and rounded. So are cells that
   only the file's own `missing_value` marks. The alternative is to take both for missing.
@@ -46,6 +43,9 @@
 - The grid is each coordinate variable, and each that's named by a `coordinates`, `bounds`,
   `climatology`, `formula_terms` or `cell_measures` attribute, of a variable or of the file. Commas
   may come between the names. `--keep` can still round one.
+- A variable is also part of the grid if its `units`, split at any of Unicode's white space, are
+  three words or more of which the second is `since`, or are one of `degrees_north`, `degree_north`,
+  `degrees_N`, `degree_N`, `degreesN`, `degreeN` and the same six with `east` and `E`. Case matters.
 - If `--keep` names a variable twice, the last one counts. A name that isn't in the file is refused,
   there and in `--along`.
 - The header is copied as it is, so a rounded file doesn't record its widths.

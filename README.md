@@ -50,7 +50,11 @@ a file can't be read or written.
 
 - It reads classic NetCDF (CDF-1, 2 and 5). Convert NetCDF-4 first, with `nccopy -k cdf5`.
 - If the output is standard output, as with /dev/stdout, the charts go to standard error.
-- Only floats and doubles are rounded. Coordinates and the rest of the grid stay exact.
+- Only floats and doubles are rounded. Coordinates and the rest of the grid stay exact. A variable
+  is part of the grid if its dimension or an attribute such as `coordinates` names it, or if its
+  units are a latitude's, a longitude's or a date's, such as `degrees_north` or `days since 1850`.
+- A coordinate in other units, such as `m` or plain `degrees`, that nothing names, is rounded. Use
+  `--keep NAME=all` for it.
 - Runs of exact zeros, as in rainfall, make every bit predictable, so such a variable may keep all
   its bits. The chart then has a flat tail, as the sample's `pr` does. Use `--keep` for it.
 - A variable in which no bit does better than chance is left exact, at any share. Its chart says

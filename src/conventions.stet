@@ -1,4 +1,5 @@
 // What a variable's attributes mean, by the NetCDF and CF conventions.
+import unicode
 import ./floats { Cell, Precision }
 import ./missing { Missing }
 import ./netcdf { Header, Value, Variable }
@@ -78,10 +79,28 @@ pub fn grid_names(header: Header) -> Set<Text> {
       names.add(variable.name)
     }
 
+    if variable.attributes.get("units") is some(:text(units)) and is_place_or_date(units) {
+      names.add(variable.name)
+    }
+
     names.extend(named_by(variable.attributes))
   }
 
   names
+}
+
+// CF's spellings for a latitude and a longitude. Plain degrees may be a wind's direction.
+const place_units: List<Text> = [
+  "degrees_north", "degree_north", "degrees_N", "degree_N", "degreesN", "degreeN",
+  "degrees_east", "degree_east", "degrees_E", "degree_E", "degreesE", "degreeE",
+]
+
+fn is_place_or_date(units: Str) -> Bool {
+  match unicode.words(units) {
+    [word] => place_units.has(word)
+    [_, "since", _, ..] => true
+    else => false
+  }
 }
 
 // A label, as in "area: areacella", matches no variable because of its colon. A comma may come
