@@ -53,6 +53,7 @@ fn numbers_in(variable: Variable, attribute: Str) -> List<F64> {
   value = variable.attributes.get(attribute) else return []
   match value {
     :numbers(given) => given
+    :floats(given) => given.map(float => F64(float))
     :text(text) => text.split_in(separators).filter_map(item => read_number(item))
   }
 }

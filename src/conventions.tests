@@ -22,6 +22,7 @@ test "each way of marking a missing cell" {
     ([("_FillValue", :numbers([1e20]))], [1e20]),
     ([("_FillValue", :numbers([F64.nan()]))], []),
     ([("missing_value", :numbers([-999.0, -1.0]))], [-999.0, -1.0, numbers[5]]),
+    ([("missing_value", :floats([-999.0, -1.0]))], [-999.0, -1.0, numbers[5]]),
     ([("missing_value", :text("-999"))], [-999.0, numbers[5]]),
     ([("missing_value", :text("1.e+20f"))], [1e20, numbers[5]]),
     ([("missing_value", :text("-999, -1"))], [-999.0, -1.0, numbers[5]]),
@@ -29,6 +30,7 @@ test "each way of marking a missing cell" {
     ([("valid_min", :numbers([F64.nan()]))], [numbers[5]]),
     ([("valid_max", :numbers([100.0]))], [1e20, numbers[5]]),
     ([("valid_range", :numbers([-1.0, 100.0]))], [-999.0, 1e20, numbers[5]]),
+    ([("valid_range", :floats([-1.0, 100.0]))], [-999.0, 1e20, numbers[5]]),
     ([("valid_range", :text("-1, 100"))], [-999.0, 1e20, numbers[5]]),
     ([("valid_range", :numbers([0.0, F64.nan()]))], [-999.0, -1.0, numbers[5]]),
   )

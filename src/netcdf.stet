@@ -26,7 +26,8 @@ pub data Variable {
   field: Field?,  // none unless it holds floats
 }
 
-pub type Value = text(Text) | numbers(List<F64>)
+// Floats are kept apart from the other numbers, since a float may stand for a nearby double.
+pub type Value = text(Text) | floats(List<F32>) | numbers(List<F64>)
 
 pub table Problem | message: LogLine {
   not_netcdf      | "it isn't a NetCDF file"
@@ -246,7 +247,8 @@ fn Reader.attributes(edit self) -> Map<Text, Value> {
 
 fn to_value(kind: Kind, bytes: [u8]) -> Value {
   if kind is :char { return :text(bytes.cut(0).0.utf8_lossy()) }  // C programs may add a zero byte.
-  :numbers(bytes.chunks(kind.bytes).map(item => to_number(kind, item)))
+  numbers = bytes.chunks(kind.bytes).map(item => to_number(kind, item))
+  if kind is :float { :floats(numbers.map(number => F32(number))) } else { :numbers(numbers) }
 }
 
 fn to_number(kind: Kind, item: [u8]) -> F64 {

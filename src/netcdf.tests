@@ -48,7 +48,8 @@ test "attributes of each kind are read as numbers" {
     expect to_value(kind, List.filled(kind.bytes - 1, u8(0)) + [200]) == :numbers([200.0])
   }
 
-  expect to_value(:float, [0xbf, 0xc0, 0, 0]) == :numbers([-1.5])
+  expect to_value(:float, [0xbf, 0xc0, 0, 0]) == :floats([-1.5])
+  expect to_value(:double, (-1.5).bits().be_bytes()) == :numbers([-1.5])
   expect to_value(:char, ['l', 'a', 't', 0]) == :text("lat")
 }
 

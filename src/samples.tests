@@ -111,6 +111,11 @@ fn Writer.attributes(edit self, attributes: [(Text, Value)]) {
         @bytes.put_be32(2)
         @text(text)
       }
+      :floats(floats) => {
+        @bytes.put_be32(5)
+        @count(floats.size)
+        for float in floats { @bytes.put_be32(float.bits()) }
+      }
       :numbers(numbers) => {
         @bytes.put_be32(6)
         @count(numbers.size)
