@@ -271,6 +271,52 @@ test "the columns of an unstructured grid don't move" with scenarios {
   })
 }
 
+test "a float marker marks its own value and its decimal, but not the next double" with scenarios {
+  (own, next) = (F64(F32(44.8)), F64.from_bits(0x4046_6666_6666_6667))
+  sst = Sample {
+    name: "sst",
+    dimensions: [0],
+    numbers: [10.0, 11.0, 44.8, 44.8, 12.0, own, 13.0, next, 14.0],
+    precision: :float64,
+    attributes: [("missing_value", :floats([44.8]))],
+  }
+
+  rounded = Sample { ..sst, numbers: [10.0, 12.0, 44.8, 44.8, 12.0, own, 12.0, 48.0, 14.0] }
+  heading = "sst: float64, x 9\n  Cells: 9. Missing: 3. Pairs of neighbors along x: 3.\n"
+  with_tool(() => {
+    scenarios.write_file("in.nc", netcdf_file([("x", 9)], [sst]))
+    chart = run_command("round in.nc out.nc --keep sst=2").stdout
+    expect chart.starts_with(heading)
+    expect chart.ends_with("  Keeps 2 of 52 fraction bits, as --keep asks.\n")
+    expect run_command("measure out.nc").stdout
+      == "{heading}  Left exact, since that's too few pairs to tell information from noise.\n"
+    expect_written(netcdf_file([("x", 9)], [rounded]), "--keep sst=2")
+  })
+}
+
+// Expects a sea with 4 real bits to be cut there, and its 6,000 cells of land to be left alone.
+fn expect_land_left_out(land: F64, precision: Precision, attributes: [(Text, Value)]) {
+  var numbers = signal_and_noise(20_000, 4).map(number => precision.number(precision.cell(number)))
+  numbers[7000..13_000].fill(land)
+  sst = Sample { name: "sst", dimensions: [0], numbers, precision, attributes }
+  rounded = Sample {
+    ..sst,
+    numbers: numbers.map(n => if n == land { n } else { plain_rounded(n, 4) }),
+  }
+
+  with_tool(() => {
+    scenarios.write_file("in.nc", netcdf_file([("x", 20_000)], [sst]))
+    chart = run_command("measure in.nc").stdout
+    expect chart.contains("Missing: 6,000.") and chart.contains("Keeps 4 of")
+    expect_written(netcdf_file([("x", 20_000)], [rounded]))
+  })
+}
+
+test "a double's land of -999.9 is marked by the float -999.9" with scenarios {
+  attribute: Text = each("missing_value", "_FillValue")
+  expect_land_left_out(-999.9, :float64, [(attribute, :floats([-999.9]))])
+}
+
 fn checksum_of(path: Str) -> u32 { crc.crc32(0, read_file_bytes(path) else panic("no {path}")) }
 
 // These checksums are of what the first version wrote, so the files that it packed still open.
