@@ -86,6 +86,58 @@ test "however they're written, the markers and the range say just which cells ar
     == expected.map(cell => F64(cell))
 }
 
+// The float that a decimal is read as, the double that it's read as, and the cells beside each.
+fn cells_around(decimal: Str, precision: Precision) -> (F32, F64, List<F64>) {
+  (some(float), some(double)) = (decimal.to_f32(), decimal.to_float()) else panic("not a number")
+  step = u64(1) << (64 - precision.bits())
+  cells = [precision.cell(F64(float)), precision.cell(double)].flat_map(cell => [
+    cell - step,
+    cell,
+    cell + step,
+  ])
+  (float, double, cells.map(cell => precision.number(cell)).filter(number => number.is_finite()))
+}
+
+// The decimal has to be the shortest for its float.
+fn expect_marks_of(decimal: Str, precision: Precision) {
+  (float, double, cells) = cells_around(decimal, precision)
+  attribute: Text = each("missing_value", "_FillValue")
+  expect missing_among(cells, [(attribute, :floats([F32.nan(), 0.0, float]))], precision)
+    == cells.filter(cell => cell == F64(float) or cell == double or cell == 0.0)
+
+  // Any other kind of marker has just one value, and a limit is the float's own.
+  nearest = precision.number(precision.cell(double))
+  for value in [Value.text("{decimal}f"), :numbers([double])] {
+    expect missing_among(cells, [(attribute, value)], precision)
+      == cells.filter(cell => cell == nearest)
+  }
+
+  expect missing_among(cells, [(attribute, :numbers([F64(float)]))], precision)
+    == cells.filter(cell => cell == F64(float))
+  ends: List<(Text, Value)> = [("valid_min", :floats([float])), ("valid_max", :floats([float]))]
+  for limits in [ends, [("valid_range", :floats([float, float]))]] {
+    expect missing_among(cells, limits, precision) == cells.filter(cell => cell != F64(float))
+  }
+}
+
+// No two decimals of up to six digits have the same float, so each is the shortest for its own.
+type Digits = Int where 1 <= it <= 999_999
+type Exponent = Int where -37 <= it <= 32
+
+test "a float marker marks its own value and its shortest decimal's, and no other" (
+  digits: Digits,
+  exponent: Exponent,
+  is_negative: Bool,
+  precision: Precision,
+) {
+  expect_marks_of("{if is_negative { "-" } else { "" }}{digits}e{exponent}", precision)
+}
+
+test "so does one that has more digits, or is at an end of the floats" {
+  decimal = each("0.33333334", "1.2621775e-29", "-3.4028235e38", "1.1754944e-38", "1e-45")
+  expect_marks_of(decimal, each(Precision.all))
+}
+
 test "coordinates, and the variables that attributes point to, are the grid" {
   attributes: List<(Text, Value)> = [
     ("coordinates", :text("lat  height")),
