@@ -3,9 +3,7 @@
 ## Open questions
 - **Which files hold the fields?** SPEC.md names no format. The program reads classic NetCDF, which
   has named variables and missing cells. NetCDF-4 is refused, with advice on converting it.
-- **Should a marker that doesn't quite apply still count?** A double variable's cells of -999.9
-  don't equal a float `missing_value` of -999.9f, so they're measured and rounded. So are cells that
-  only the file's own `missing_value` marks. The alternative is to take both for missing.
+- **Should the file's own `missing_value` count?** Cells that only it marks are measured and rounded.
 - **What if the nearest value means "missing"?** That happens if it's a fill value, outside the valid
   range or infinite. Then that one cell is left exact, since losing a measurement is worse than
   keeping a few bits too many.
@@ -22,6 +20,8 @@
 7. My input, my grid and everything else that isn't a rounded value stay as they were.
 8. Unless I give `--keep`, my grid and any variable with no information come out exactly as they
    went in.
+9. A cell that a marker names never counts as evidence and keeps every bit, and no measurement is
+   rounded into one.
 
 ## Other rules
 - A cell is missing if it's NaN or infinite, equals `_FillValue` or a `missing_value`, or is outside
@@ -29,6 +29,7 @@
   A missing cell keeps all of its bits.
 - Those attributes may be text, such as `"-999, 1.e+20f"` or `"1.0D+20"`. A word that isn't a number
   is passed over. A NaN at one end of `valid_range` leaves that end open.
+- If a float marker has two shortest decimals, the nearer one counts, or on a tie the even one.
 - A pair counts only if neither cell is missing. The last cell of a line has no neighbor, even if the
   grid goes around the globe.
 - A bit's information is its mutual information with the neighbor's, less an allowance for chance,

@@ -55,6 +55,10 @@ a file can't be read or written.
   units are a latitude's, a longitude's or a date's, such as `degrees_north` or `days since 1850`.
 - A coordinate in other units, such as `m` or plain `degrees`, that nothing names, is rounded. Use
   `--keep NAME=all` for it.
+- In a double variable, a `missing_value` or `_FillValue` that's stored as a float marks two values:
+  the float's own, and the double nearest to the shortest decimal that reads back as that float. So
+  -999.9f marks -999.9000244140625 and -999.9. No other near value is missing. A marker that's given
+  as text marks one value, and a valid range ends at the float's own.
 - Runs of exact zeros, as in rainfall, make every bit predictable, so such a variable may keep all
   its bits. The chart then has a flat tail, as the sample's `pr` does. Use `--keep` for it.
 - A variable in which no bit does better than chance is left exact, at any share. Its chart says

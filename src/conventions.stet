@@ -1,6 +1,6 @@
 // What a variable's attributes mean, by the NetCDF and CF conventions.
 import unicode
-import ./floats { Cell, Precision }
+import ./floats { Cell, Precision, shortest_decimal }
 import ./missing { Missing }
 import ./netcdf { Header, Value, Variable }
 
@@ -12,12 +12,12 @@ pub fn missing_cells(variable: Variable, precision: Precision) -> Missing {
     not precision.is_cell(cell) or precision.is_finite(cell) or result.has(cell)
   }
 
-  claim every cell in cells_in(variable, "_FillValue", precision) { result.has(cell) }
-  claim every cell in cells_in(variable, "missing_value", precision) { result.has(cell) }
+  claim every cell in markers_in(variable, "_FillValue", precision) { result.has(cell) }
+  claim every cell in markers_in(variable, "missing_value", precision) { result.has(cell) }
 
   var missing = Missing.new(precision)
   markers =
-    cells_in(variable, "_FillValue", precision) + cells_in(variable, "missing_value", precision)
+    markers_in(variable, "_FillValue", precision) + markers_in(variable, "missing_value", precision)
   if not variable.attributes.has("_FillValue") { missing.add_marker(precision.cell(default_fill)) }
   for at, marker in markers {
     invariant every done in markers[..at] { missing.has(done) }
@@ -39,6 +39,21 @@ pub fn missing_cells(variable: Variable, precision: Precision) -> Missing {
   }
 
   missing
+}
+
+// A model that gives the float -999.9 as a double variable's marker may have filled the cells with
+// that float, or with the double -999.9. So it marks both.
+fn markers_in(variable: Variable, attribute: Str, precision: Precision) -> List<Cell> {
+  claim every cell in cells_in(variable, attribute, precision) { result.has(cell) }
+
+  var markers = cells_in(variable, attribute, precision)
+  if precision is :float64 and variable.attributes.get(attribute) is some(:floats(given)) {
+    markers += given
+      .filter(float => float.is_finite())
+      .map(float => precision.cell(shortest_decimal(float)))
+  }
+
+  markers
 }
 
 // Returns an attribute's numbers at the variable's own precision, since real files often give them

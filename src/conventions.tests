@@ -133,8 +133,21 @@ test "a float marker marks its own value and its shortest decimal's, and no othe
   expect_marks_of("{if is_negative { "-" } else { "" }}{digits}e{exponent}", precision)
 }
 
-test "so does one that has more digits, or is at an end of the floats" {
-  decimal = each("0.33333334", "1.2621775e-29", "-3.4028235e38", "1.1754944e-38", "1e-45")
+test "so does one whose shortest decimal is hard to find" {
+  decimal = each(
+    // These have eight and nine digits.
+    "0.33333334",
+    "103.217316",
+    "1.7539062",      // This is as near as 1.7539063, and is even.
+    "-9e9",           // This is midway between two floats.
+    "7.038531e-26",   // The double of this one is.
+    "1.2621775e-29",  // This is just above a power of two.
+    // These are at the ends of the floats.
+    "-3.4028235e38",
+    "1.1754944e-38",
+    "1e-45",
+  )
+
   expect_marks_of(decimal, each(Precision.all))
 }
 

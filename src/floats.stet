@@ -3,6 +3,7 @@
 // The rules are written for a Cell, which is a value's bits moved to the top of a 64-bit word. The
 // sign is then the highest bit at either precision. A bit's position counts from the top: 0 is the
 // sign, and the exponent and the fraction follow. The busy loops work on the file's own bytes.
+import printf
 
 pub type Cell = u64
 pub type FractionBits = Int where 0 <= it <= 52
@@ -63,6 +64,30 @@ pub fn Precision.largest(self) -> Cell {
 pub inline fn rank(cell: Cell) -> Int {
   magnitude = Int(cell & ~sign_bit)
   if cell >= sign_bit { -magnitude } else { magnitude }
+}
+
+// Returns the double that's nearest to the shortest decimal that reads back as the float.
+//
+// `F32.shortest_f64` won't do, since it passes over a decimal that's midway between two floats, as
+// 9e9 is.
+pub fn shortest_decimal(float: F32) -> F64 {
+  require float.is_finite()
+
+  for places in 0..9 {
+    (mantissa, exponent) = printf.format_double(F64(float.abs()), 'e', places).cut('e')
+    (some(nearest), some(power)) = (mantissa.replace(".", "").to_int(), exponent?.to_int())
+      else panic("%e writes digits and an exponent")
+
+    // Floats are further apart above a power of two, so there the next decimal up may be the one.
+    for digits in [nearest, nearest + 1] {
+      decimal = "{digits}e{power - places}"
+      if decimal.to_f32() == float.abs() and decimal.to_float() is some(double) {
+        return double.copysign(F64(float))
+      }
+    }
+  }
+
+  panic("nine digits tell any two floats apart")
 }
 
 // A cell's bytes are in the file from its highest down.

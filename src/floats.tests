@@ -10,3 +10,13 @@ test "ranks sort as the numbers do" (precision: Precision, a: F64, b: F64) {
   (first, second) = (precision.cell(a), precision.cell(b))
   expect (rank(first) < rank(second)) == (precision.number(first) < precision.number(second))
 }
+
+test "any float has a shortest decimal, of its own sign and no longer than the library's" (
+  bits: u32,
+) {
+  float = F32.from_bits(bits)
+  if not float.is_finite() { return }
+  decimal = shortest_decimal(float)
+  expect "{decimal}".to_f32()?.bits() == bits
+  expect "{decimal}".size <= "{float.shortest_f64()}".size
+}
