@@ -1,4 +1,5 @@
 import ./floats { Precision }
+import ./netcdf { Value }
 import ./samples { Sample, mixed_file, netcdf_file, signal_and_noise }
 
 const usual = Request { share: Share { millionths: 990_000 } }
@@ -66,6 +67,32 @@ test "a variable with nothing to measure is left exact" {
   expect outcome([273.15], :float64) == (:too_few_pairs, 52)
   expect outcome(signal_and_noise(1000, 0)) == (:too_few_pairs, 23)
   expect outcome(signal_and_noise(1001, 0)) == (:noise, 23)
+}
+
+fn missing_by(own: [(Text, Value)], of_file: [(Text, Value)], precision: Precision) -> Missing {
+  sample = Sample { name: "a", dimensions: [0], numbers: [1.0], precision, attributes: own }
+  plans_for(netcdf_file([("x", 1)], [sample], attributes: of_file))[0].missing
+}
+
+// Gives each of the attributes that can mark cells a value, or leaves it out.
+fn marking(values: [Value?; 5]) -> List<(Text, Value)> {
+  var attributes = List<(Text, Value)>()
+  for at, name in ["missing_value", "_FillValue", "valid_min", "valid_max", "valid_range"] {
+    if values[at] is some(value) { attributes.push((name, value)) }
+  }
+
+  attributes
+}
+
+test "the file's missing_value stands in for a variable's, and nothing else of the file's does" (
+  own: [Value?; 5],
+  of_file: [Value?; 5],
+  precision: Precision,
+) {
+  var as_own = copy own
+  as_own[0] = own[0] else of_file[0]
+  expect missing_by(marking(own), marking(of_file), precision)
+    == missing_by(marking(as_own), [], precision)
 }
 
 test "cells are paired along the last dimension, or the one that's asked for" {
