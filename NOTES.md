@@ -3,7 +3,6 @@
 ## Open questions
 - **Which files hold the fields?** SPEC.md names no format. The program reads classic NetCDF, which
   has named variables and missing cells. NetCDF-4 is refused, with advice on converting it.
-- **Should the file's own `missing_value` count?** Cells that only it marks are measured and rounded.
 - **What if the nearest value means "missing"?** That happens if it's a fill value, outside the valid
   range or infinite. Then that one cell is left exact, since losing a measurement is worse than
   keeping a few bits too many.

@@ -55,6 +55,8 @@ a file can't be read or written.
   units are a latitude's, a longitude's or a date's, such as `degrees_north` or `days since 1850`.
 - A coordinate in other units, such as `m` or plain `degrees`, that nothing names, is rounded. Use
   `--keep NAME=all` for it.
+- A variable with no `missing_value` takes the file's, as if it were its own. One that has its own
+  ignores the file's. No other attribute of the file marks cells.
 - In a double variable, a `missing_value` or `_FillValue` that's stored as a float marks two values:
   the float's own, and the double nearest to the shortest decimal that reads back as that float. So
   -999.9f marks -999.9000244140625 and -999.9. No other near value is missing. A marker that's given

@@ -2,38 +2,45 @@
 import unicode
 import ./floats { Cell, Precision, shortest_decimal }
 import ./missing { Missing }
-import ./netcdf { Header, Value, Variable }
+import ./netcdf { Header, Value }
+
+type Attributes = Map<Text, Value>
 
 // NetCDF puts this in cells that were never written, unless the variable has its own _FillValue.
 const default_fill = 9.9692099683868690e36
 
-pub fn missing_cells(variable: Variable, precision: Precision) -> Missing {
+// Takes a variable's own attributes and the file's, of which only `missing_value` marks cells.
+pub fn missing_cells(own: Attributes, of_file: Attributes, precision: Precision) -> Missing {
   claim every cell: Cell {
     not precision.is_cell(cell) or precision.is_finite(cell) or result.has(cell)
   }
 
-  claim every cell in markers_in(variable, "_FillValue", precision) { result.has(cell) }
-  claim every cell in markers_in(variable, "missing_value", precision) { result.has(cell) }
+  claim every cell in markers_in(own, "_FillValue", precision) { result.has(cell) }
+  claim every cell in markers_in(own, "missing_value", precision) { result.has(cell) }
+  claim if not own.has("missing_value") {
+    every cell in markers_in(of_file, "missing_value", precision) { result.has(cell) }
+  }
 
   var missing = Missing.new(precision)
+  nearest = if own.has("missing_value") { own } else { of_file }
   markers =
-    markers_in(variable, "_FillValue", precision) + markers_in(variable, "missing_value", precision)
-  if not variable.attributes.has("_FillValue") { missing.add_marker(precision.cell(default_fill)) }
+    markers_in(own, "_FillValue", precision) + markers_in(nearest, "missing_value", precision)
+  if not own.has("_FillValue") { missing.add_marker(precision.cell(default_fill)) }
   for at, marker in markers {
     invariant every done in markers[..at] { missing.has(done) }
 
     missing.add_marker(marker)
   }
 
-  for limit in cells_in(variable, "valid_min", precision) { missing.add_below(limit) }
+  for limit in cells_in(own, "valid_min", precision) { missing.add_below(limit) }
 
-  for limit in cells_in(variable, "valid_max", precision) {
+  for limit in cells_in(own, "valid_max", precision) {
     invariant every marker in markers { missing.has(marker) }
 
     missing.add_above(limit)
   }
 
-  if numbers_in(variable, "valid_range") is [low, high] {
+  if numbers_in(own, "valid_range") is [low, high] {
     if not low.is_nan() { missing.add_below(precision.cell(low)) }
     if not high.is_nan() { missing.add_above(precision.cell(high)) }
   }
@@ -43,11 +50,11 @@ pub fn missing_cells(variable: Variable, precision: Precision) -> Missing {
 
 // A model that gives the float -999.9 as a double variable's marker may have filled the cells with
 // that float, or with the double -999.9. So it marks both.
-fn markers_in(variable: Variable, attribute: Str, precision: Precision) -> List<Cell> {
-  claim every cell in cells_in(variable, attribute, precision) { result.has(cell) }
+fn markers_in(attributes: Attributes, attribute: Str, precision: Precision) -> List<Cell> {
+  claim every cell in cells_in(attributes, attribute, precision) { result.has(cell) }
 
-  var markers = cells_in(variable, attribute, precision)
-  if precision is :float64 and variable.attributes.get(attribute) is some(:floats(given)) {
+  var markers = cells_in(attributes, attribute, precision)
+  if precision is :float64 and attributes.get(attribute) is some(:floats(given)) {
     markers += given
       .filter(float => float.is_finite())
       .map(float => precision.cell(shortest_decimal(float)))
@@ -58,14 +65,14 @@ fn markers_in(variable: Variable, attribute: Str, precision: Precision) -> List<
 
 // Returns an attribute's numbers at the variable's own precision, since real files often give them
 // as another type, or even as text. NaNs are left out, as they're missing anyway and limit nothing.
-fn cells_in(variable: Variable, attribute: Str, precision: Precision) -> List<Cell> {
-  numbers_in(variable, attribute)
+fn cells_in(attributes: Attributes, attribute: Str, precision: Precision) -> List<Cell> {
+  numbers_in(attributes, attribute)
     .filter(number => not number.is_nan())
     .map(number => precision.cell(number))
 }
 
-fn numbers_in(variable: Variable, attribute: Str) -> List<F64> {
-  value = variable.attributes.get(attribute) else return []
+fn numbers_in(attributes: Attributes, attribute: Str) -> List<F64> {
+  value = attributes.get(attribute) else return []
   match value {
     :numbers(given) => given
     :floats(given) => given.map(float => F64(float))
@@ -121,7 +128,7 @@ fn is_place_or_date(units: Str) -> Bool {
 
 // A label, as in "area: areacella", matches no variable because of its colon. A comma may come
 // between two names or be part of one, so it's tried both ways.
-fn named_by(attributes: Map<Text, Value>) -> List<Text> {
+fn named_by(attributes: Attributes) -> List<Text> {
   var names = List<Text>()
   for attribute in grid_attributes {
     some(:text(text)) = attributes.get(attribute) else continue

@@ -2,15 +2,7 @@ import ./netcdf { Value, read_header }
 import ./samples { Sample, netcdf_file }
 
 fn missing_among(numbers: [F64], attributes: [(Text, Value)], precision: Precision) -> List<F64> {
-  variable = Variable {
-    name: "a",
-    dimensions: [],
-    attributes: Map.of_pairs(attributes),
-    has_records: false,
-    field: none,
-  }
-
-  missing = missing_cells(variable, precision)
+  missing = missing_cells(Map.of_pairs(attributes), Map(), precision)
   numbers.filter(number => missing.has(precision.cell(number)))
 }
 

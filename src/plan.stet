@@ -222,11 +222,12 @@ fn to_measure(header: Header, variable: Variable, along: Text?) -> Measured? {
     for faster in shape[position + 1..] { axis.stride *= faster.length }
   }
 
+  missing = conventions.missing_cells(variable.attributes, header.attributes, field.precision)
   Measured {
     name: variable.name,
     along: chosen.map(position => shape[position].name),
     shape,
-    subject: Subject { field, missing: conventions.missing_cells(variable, field.precision), axis },
+    subject: Subject { field, missing, axis },
   }
 }
 
