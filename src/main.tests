@@ -1,4 +1,5 @@
 // These tests run the real main on a simulated machine.
+import codec
 import crc
 import file_details
 import io
@@ -376,6 +377,43 @@ test "the charts and both kinds of file are the same as ever" with scenarios {
     expect run_command("unpack packed unpacked.nc") == CommandResult {}
     expect [crc.crc32(0, charts), checksum_of("rounded.nc"), checksum_of("packed")] == expected
     expect read_file_bytes("unpacked.nc") == read_file_bytes("rounded.nc")
+  })
+}
+
+// An earlier version packed this. It rounded a variable with no information, and marked cells.
+const packed_earlier = """
+    6b656570626974019c22800243444601000000000000000a000000020000000178000000000004010000000179000000
+    000000020000000c00000002000000057469746c65000000000000020000000673616d706c6500000000000d6d697373
+    696e675f76616c75650000000000000500000001c61c3c000000000b00000003000000036f6464000000000100000000
+    0000000000000000000000050000000000000100000000037373740000000001000000010000000c000000010000000d
+    6d697373696e675f76616c75650000000000000500000001c479f99a000000060000000000001104000000046c616e64
+    000000010000000100000000000000000000000500000000000011140028000101000000000000000101010100000000
+    000000010100000001010000000000000001010000000218020302020201000000000002030203020202010201020200
+    02140203020202010000020300020102020202020100d9dcd19b
+    """
+
+test "a file that was packed by earlier rules unpacks as it did then" with scenarios {
+  sst = Sample {
+    name: "sst",
+    dimensions: [1],
+    numbers: [-1024.0, 12.0],
+    precision: :float64,
+    attributes: [("missing_value", :floats([-999.9]))],
+  }
+
+  samples = [
+    Sample { name: "odd", dimensions: [0], numbers: List.filled(1025, 256.0) },
+    sst,
+    Sample { name: "land", dimensions: [1], numbers: [-10_240.0, 12.0] },
+  ]
+
+  packed = codec.from_hex(packed_earlier.replace("\n", "")) else panic("not hex")
+  with_tool(() => {
+    scenarios.write_file("packed", packed)
+    expect run_command("unpack packed out.nc") == CommandResult {}
+    expect read_file_bytes("out.nc") == netcdf_file([("x", 1025), ("y", 2)], samples, attributes: [
+      ("missing_value", :floats([-9999.0])),
+    ])
   })
 }
 
