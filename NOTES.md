@@ -1,16 +1,11 @@
 # Notes
 
 ## Open questions
-- **Which files hold the fields?** SPEC.md names no format. The program reads classic NetCDF, which
-  has named variables and missing cells. NetCDF-4 is refused, with advice on converting it.
-- **What if the nearest value means "missing"?** That happens if it's a fill value, outside the valid
-  range or infinite. Then that one cell is left exact, since losing a measurement is worse than
-  keeping a few bits too many.
-- **Are exact zeros evidence?** They aren't missing, so they count. A field such as rainfall may then
-  keep every bit.
+None.
 
 ## Rules that must always hold
-1. Each variable that has any information keeps the fewest fraction bits that reach the share I asked for.
+1. Each variable that has any information keeps the fewest fraction bits that reach the share I
+   asked for.
 2. A value goes to the nearest one of that width, and a tie goes to the even one.
 3. Rounding again at the same width changes nothing.
 4. A missing cell stays missing, and a measurement never turns into a missing cell.
@@ -21,14 +16,19 @@
    went in.
 9. A cell that a marker names never counts as evidence and keeps every bit, and no measurement is
    rounded into one.
+10. Files that I've already packed unpack to the same bytes as before.
 
 ## Other rules
+- Only classic NetCDF is read. NetCDF-4 is refused, with advice on converting it.
 - A cell is missing if it's NaN or infinite, equals `_FillValue` or a `missing_value`, or is outside
   `valid_min`, `valid_max` or `valid_range`. With no `_FillValue`, NetCDF's default fill is missing.
   A missing cell keeps all of its bits.
 - Those attributes may be text, such as `"-999, 1.e+20f"` or `"1.0D+20"`. A word that isn't a number
   is passed over. A NaN at one end of `valid_range` leaves that end open.
 - If a float marker has two shortest decimals, the nearer one counts, or on a tie the even one.
+- A cell whose nearest value would be missing stays exact. That happens if the value is a marker, is
+  outside the valid range or is infinite.
+- Exact zeros aren't missing, so they're evidence. A field such as rainfall may then keep every bit.
 - A pair counts only if neither cell is missing. The last cell of a line has no neighbor, even if the
   grid goes around the globe.
 - A bit's information is its mutual information with the neighbor's, less an allowance for chance,

@@ -64,7 +64,8 @@ a file can't be read or written.
 - Runs of exact zeros, as in rainfall, make every bit predictable, so such a variable may keep all
   its bits. The chart then has a flat tail, as the sample's `pr` does. Use `--keep` for it.
 - A variable in which no bit does better than chance is left exact, at any share. Its chart says
-  so, and `--keep` can still round it.
+  so, and `--keep` can still round it. Up to 1 in 100 variables of pure noise have a bit that beats
+  chance by luck, and those are cut like any other.
 - Measuring a rounded file again can give a lower cut, as it's a share of what's left. To repeat a
   rounding, give the same widths with `--keep`.
 - The packed format is described at the top of src/archive.stet, src/blocks.stet,
@@ -99,8 +100,9 @@ are in src/proofs.
   number would be missing, which keep all their bits. So a cell is missing afterward exactly if it
   was before. Rounding again at the same width changes nothing.
 - **Missing cells** (`missing_cells`, `mark_present`). NaNs, infinities, and the numbers that were
-  read from `_FillValue` and `missing_value` are missing. The loop that marks missing cells for the
-  count marks just those that the variable's markers and limits name.
+  read from `_FillValue` and `missing_value` are missing. So are those from the file's
+  `missing_value`, if the variable has none. The loop that marks missing cells for the count marks
+  just those that the variable's markers and limits name.
 - **Counting** (`chunk_is_counted`). For each chunk of cells that has been read, the word-at-a-time
   count equals a count of one pair and one bit at a time. A pair adds nothing if either cell is
   missing, or if the first ends its line.
@@ -135,12 +137,15 @@ The proofs stop at a chunk or a block that's in memory. Moving those to and from
   found, and all that isn't floats. Generated files of many layouts are compared with a plain version.
 - That `round` reaches each cell of a variable, and leaves every other byte alone.
 - Reading NetCDF and the command line, finding a variable's cells and the grid, and reading its
-  attributes. That includes the valid range, the default fill, and that no other cell is missing.
+  attributes. That includes its units, the valid range, the default fill, the second value of a
+  float marker, and that no other cell is missing.
+- That the grid, and a variable with no information, come out of the whole command unchanged.
 - Cutting a variable into chunks, reading each with its neighbors, and adding up their counts.
 - The information, the allowance for chance, and the text of the chart.
 - That the whole command makes the same cuts and values as a plain version, test/reference.py.
 - That bytes which are taken back after a wrong guess leave no trace in the output.
-- That files come out as the first version wrote them.
+- That files come out as the first version wrote them, and that one which was packed by earlier
+  rules still unpacks to the same bytes.
 - That damaged input is refused and doesn't cause a crash, and that a crash leaves no half-written
   output.
 - That each command starts again if its input is replaced or edited before any one of its file
