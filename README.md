@@ -64,8 +64,8 @@ a file can't be read or written.
 - Runs of exact zeros, as in rainfall, make every bit predictable, so such a variable may keep all
   its bits. The chart then has a flat tail, as the sample's `pr` does. Use `--keep` for it.
 - A variable in which no bit does better than chance is left exact, at any share. Its chart says
-  so, and `--keep` can still round it. Up to 1 in 100 variables of pure noise have a bit that beats
-  chance by luck, and those are cut like any other.
+  so, and `--keep` can still round it. Pure noise may beat chance by luck, about 1 time in 100, and
+  that variable is then cut like any other.
 - Measuring a rounded file again can give a lower cut, as it's a share of what's left. To repeat a
   rounding, give the same widths with `--keep`.
 - The packed format is described at the top of src/archive.stet, src/blocks.stet,
@@ -107,9 +107,9 @@ are in src/proofs.
   count equals a count of one pair and one bit at a time. A pair adds nothing if either cell is
   missing, or if the first ends its line.
 - **The cut** (`Survey.plan`). Given the information that's worked out from a variable's count, its
-  width reaches the share, and no smaller one does. Otherwise it's the width that `--keep` gave.
-  Without that, a variable that was found to be part of the grid, or that has no information, is
-  given all its bits.
+  width reaches the share, and no smaller one does. The exceptions are a width that `--keep` gave,
+  and else a variable that has no information or was found to be part of the grid, which is given
+  all its bits.
 - **The width that's written** (`rewriting.round`, `archive.pack`). The plans that are charted come
   from the count, and never from the sample. Anything that was written at another width is taken
   back, and written again by those plans.
