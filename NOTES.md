@@ -5,7 +5,7 @@ None.
 
 ## Rules that must always hold
 1. Each variable that has any information keeps the fewest fraction bits that reach the share I
-   asked for.
+   asked for and meet the bounds that I gave.
 2. A value goes to the nearest one of that width, and a tie goes to the even one.
 3. Rounding again at the same width changes nothing.
 4. A missing cell stays missing, and a measurement never turns into a missing cell.
@@ -17,6 +17,9 @@ None.
 9. A cell that a marker names never counts as evidence and keeps every bit, and no measurement is
    rounded into one.
 10. Files that I've already packed unpack to the same bytes as before.
+11. No value that `round` or `unpack` gives me is further from my input's than a bound that I gave.
+12. A bound never takes a bit away, and adds only the fewest that meet it.
+13. The errors reported are those of the file that's written, and are never understated.
 
 ## Other rules
 - Only classic NetCDF is read. NetCDF-4 is refused, with advice on converting it.
@@ -47,7 +50,13 @@ None.
   three words or more of which the second is `since`, or are one of `degrees_north`, `degree_north`,
   `degrees_N`, `degree_N`, `degreesN`, `degreeN` and the same six with `east` and `E`. Case matters.
 - If `--keep` names a variable twice, the last one counts. A name that isn't in the file is refused,
-  there and in `--along`.
+  there, in `--along` and in `--max-error`.
+- A bound may have a `+` but no `-`, even as `-0`. One that's too large for a double is refused, as
+  infinite, and one that's too small is 0. A bound's percentage is otherwise written as a share's is.
+- The name in a bound ends at the last `=`.
+- A bound on a variable that's left exact is met, and isn't refused. With `--keep`, the grid and
+  noise are bounded like any other variable.
+- A tiny value that's rounded to zero has a relative error of 100%.
 - The header is copied as it is, so a rounded file doesn't record its widths.
 - An existing output is replaced, unless it's the input. A run that's killed may leave a hidden file
   beside it, as large as the output, which the next run with that output removes.
