@@ -96,7 +96,8 @@ fn Writer.add_measured(edit self, input: Input, survey: Survey, number: Size, gu
   }
 
   (size, checksum) = (@out.size, @checksum)
-  plan = survey.plan(number, @add_variable(input, survey.subject(number), guess))
+  tally = @add_variable(input, survey.subject(number), guess)
+  plan = survey.try_plan(input, number, survey.plan(number, tally))
   if plan.kept != guess.kept {
     @out.truncate(size)
     @checksum = checksum

@@ -1,6 +1,7 @@
 // Draws the chart that explains a variable's cut.
 import printf
 import ./cut { Share }
+import ./errors { Errors }
 import ./floats { Precision }
 import ./information { Bit, Information, one_bit }
 import ./plan { Plan }
@@ -25,6 +26,7 @@ pub fn draw(plan: Plan, share: Share) -> Text {
     :chosen => out.add(evidence_lines(plan) + bars(plan) + "  {keeps(plan)}, as --keep asks.\n")
   }
 
+  if plan.errors is some(errors) { out.add(errors_line(errors, precision)) }
   out
 }
 
@@ -42,6 +44,30 @@ fn share_verdict(plan: Plan, share: Share) -> Text {
 fn keeps(plan: Plan) -> Text {
   "Keeps {plan.kept} of {plan.field.precision.fraction_bits} fraction bits"
 }
+
+fn errors_line(errors: Errors, precision: Precision) -> Text {
+  "  Cells moved: {errors.moved.with_commas()}. "
+    + "Largest error: {rounded_up(precision.number(errors.largest))}. "
+    + "Largest relative error: {percent(errors.relative)}.\n"
+}
+
+// No double has more significant digits than this.
+const most_digits = 767
+
+// Rounds up to three significant digits, as in 6.25e-02.
+fn rounded_up(number: F64) -> Text {
+  (mantissa, exponent) = printf.format_double(number, 'e', most_digits).cut('e')
+  digits = mantissa.replace(".", "")
+  (some(leading), some(power)) =
+    (digits[..3].to_int(), exponent?.to_int()) else panic("%e writes digits and an exponent")
+
+  up = leading + Int(digits[3..].bytes.any(digit => digit != '0'))
+  (hundredths, tens) = if up == 1000 { (100, power + 1) } else { (up, power) }
+  sign = if tens < 0 { "-" } else { "+" }
+  "{hundredths / 100}.{(hundredths % 100).zero_pad(2)}e{sign}{tens.abs().zero_pad(2)}"
+}
+
+fn percent(millionths: Int) -> Text { "{millionths / 10_000}.{(millionths % 10_000).zero_pad(4)}%" }
 
 // Has a row for each bit, but one for a whole run of bits that have no information.
 fn bars(plan: Plan) -> Text {
@@ -100,9 +126,8 @@ fn row(all: [Information], position: Size, bit: Bit) -> Text {
 
   // This rounds down, so that a share which falls just short never looks as if it were enough.
   millionths = cut.total(all[..position + 1]) * cut.whole / cut.total(all)
-  percent = "{millionths / 10_000}.{(millionths % 10_000).zero_pad(4)}%"
   amount = if bit.real < one_bit / 1_000_000 { "< 1e-6  " } else { in_bits(bit.real, 6) }
-  "{amount} {bar(bit.real)} {percent.pad_start(13)}"
+  "{amount} {bar(bit.real)} {percent(millionths).pad_start(13)}"
 }
 
 // Any information at all gets a visible bar.

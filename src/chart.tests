@@ -68,3 +68,29 @@ test "the tiny amounts that a huge field can show don't look like zero" {
 test "a name can't send control codes to the terminal" {
   expect not draw(Plan { ..example(), name: "a\u{1b}[2J" }, share).has(0x1b)
 }
+
+test "the errors follow the line on the width" {
+  errors = Errors { moved: 55_288, largest: Precision.float32.cell(0.0625), relative: 244 }
+  expect draw(Plan { ..example(), errors }, share)
+    == draw(example(), share)
+      + "  Cells moved: 55,288. Largest error: 6.25e-02. Largest relative error: 0.0244%.\n"
+  expect errors_line(Errors {}, :float64)
+    == "  Cells moved: 0. Largest error: 0.00e+00. Largest relative error: 0.0000%.\n"
+}
+
+test "the largest error is rounded up from its exact value" {
+  (number, expected): (F64, Text) = each(
+    (64.0, "6.40e+01"),
+    (64.0.nextafter(65.0), "6.41e+01"),
+    (0.1, "1.01e-01"),  // This double is a little over a tenth,
+    (0.3, "3.00e-01"),  // and this one is a little under three.
+    (999.0, "9.99e+02"),
+    (999.5, "1.00e+03"),
+    (0.9995, "1.00e+00"),
+    (1e22, "1.00e+22"),
+    (F64.from_bits(1), "4.95e-324"),
+    (F64.max_value(), "1.80e+308"),
+  )
+
+  expect rounded_up(number) == expected
+}

@@ -44,6 +44,7 @@ data Options {
   share: Share = Share { millionths: 990_000 },
   along: Text?,               // the dimension to pair cells along, in place of a variable's last
   keep: List<(Text, Width)>,  // give a variable this many fraction bits, or all
+  errors: Bool,               // report how far each variable's values move
 }
 
 Command is cli.Cli
@@ -156,6 +157,7 @@ fn survey_for(header: Header, options: Options) -> Survey {
     share: options.share,
     along: options.along,
     widths: Map.of_pairs(options.keep),
+    wants_errors: options.errors,
   }
 
   Survey.new(header, request)

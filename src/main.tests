@@ -357,6 +357,60 @@ test "a missing_value of a variable's own replaces the file's, and a _FillValue 
   })
 }
 
+const air_file: [u8] = embed "../test/data/air.nc"
+
+// Returns the charts of in.nc, which have to be the same from each command. Leaves it rounded in
+// out.nc, which has to be what unpacking gives.
+fn charts_with(options: Str) -> Text {
+  measured = run_command("measure in.nc {options}")
+  expect measured.exit_code == 0 and run_command("round in.nc out.nc {options}") == measured
+  expect run_command("pack in.nc packed {options}").stdout.starts_with("{measured.stdout}\nPacked ")
+  expect run_command("unpack packed unpacked.nc") == CommandResult {}
+  expect read_file_bytes("unpacked.nc") == read_file_bytes("out.nc")
+  measured.stdout
+}
+
+test "--errors reports how far the values move" with scenarios {
+  with_tool(() => {
+    scenarios.write_file("in.nc", air_file)
+    expect charts_with("--errors") == """
+      tas: float32, x 272
+        Cells: 272. Missing: 0. Pairs of neighbors along x: 271.
+        bit             information, less 0.034587267 for chance       share so far
+        sign            never changes
+        exponent 1-8    never changes
+        fraction 1      never changes
+        fraction 2      0.872889 ███████████████████████████████▌          38.4696%
+        fraction 3      0.737281 ██████████████████████████▋               70.9627%
+        fraction 4      0.423542 ███████████████▎                          89.6289%
+        fraction 5      0.235323 ████████▌                                100.0000%
+        ─────────── cut ───────────────────────────────────────────────────────────
+        fraction 6-7    no better than chance
+        fraction 8      never changes
+        fraction 9-15   no better than chance
+        fraction 16     never changes
+        fraction 17-23  no better than chance
+        Keeps 5 of 23 fraction bits, the fewest that reach 99% of the information.
+        Cells moved: 272. Largest error: 2.00e+00. Largest relative error: 0.9853%.
+
+      """
+  })
+}
+
+test "--errors adds a line to each chart that has a width, and changes no file" with scenarios {
+  with_tool(() => {
+    scenarios.write_file("in.nc", climate_file())
+    plain = charts_with("--keep sea=all")
+    written = [checksum_of("out.nc"), checksum_of("packed")]
+    lines = charts_with("--keep sea=all --errors").split('\n').list()
+    expect [checksum_of("out.nc"), checksum_of("packed")] == written
+    expect lines.filter(line => not line.starts_with("  Cells moved: ")).join("\n") == plain
+    for i in 1..lines.size {
+      expect lines[i].starts_with("  Cells moved: ") == lines[i - 1].starts_with("  Keeps ")
+    }
+  })
+}
+
 fn checksum_of(path: Str) -> u32 { crc.crc32(0, read_file_bytes(path) else panic("no {path}")) }
 
 // These checksums are of what the first version wrote, so the files that it packed still open.

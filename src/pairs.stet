@@ -31,7 +31,7 @@ pub data Tally {
 
 // A chunk is small enough to stay in the cache, and a job is large enough to be worth a thread.
 pub const usual_chunk_bytes = 128 * 1024
-const job_chunks = 16
+pub const job_chunks = 16
 
 // A variable, and how to pair its cells.
 pub data Subject { field: Field, missing: Missing, axis: Axis }

@@ -1,6 +1,7 @@
 // Measures each variable of a file, and decides how many fraction bits it keeps.
 import ./conventions
 import ./cut { Share }
+import ./errors { Errors }
 import ./field { Field }
 import ./floats { FractionBits }
 import ./information { Information, Profile }
@@ -9,11 +10,13 @@ import ./missing { Missing }
 import ./netcdf { Dimension, Header, Variable }
 import ./pairs { Axis, Subject, Tally }
 import ./rounding { Dropped }
+import ./trials
 
 pub data Request {
   share: Share,
   along: Text? = none,               // the dimension to pair cells along, where a variable has it
   widths: Map<Text, Width> = Map(),  // variables whose width the user has chosen
+  wants_errors: Bool = false,
 }
 
 pub type Width = all | bits(FractionBits)
@@ -51,6 +54,7 @@ pub data Plan {
   evidence: Evidence,
   reason: Reason,
   kept: FractionBits,
+  errors: Errors? = none,  // those of all its cells, if they're reported
 }
 
 pub data Evidence { missing_cells: Int, pairs: Int, along: Text?, profile: Profile }
@@ -87,7 +91,9 @@ pub fn Survey.make_plans(self, input: Input) -> List<Plan> {
   }
 
   tallies = pairs.tally(input, @subjects())
-  List.filled_by(@variables.size, number => @plan(number, tallies[number]))
+  List.filled_by(@variables.size, number => {
+    @try_plan(input, number, @plan(number, tallies[number]))
+  })
 }
 
 // Returns the plans that a sample suggests. They let writing start before the counting has ended,
@@ -163,6 +169,12 @@ pub fn Survey.plan(self, number: Size, tally: Tally) -> Plan {
   }
 
   @plan_by(number, tally)
+}
+
+// Returns the plan with its errors, if they're wanted. That takes another pass over the variable.
+pub fn Survey.try_plan(self, input: Input, number: Size, plan: Plan) -> Plan {
+  if not @request.wants_errors or plan.reason is not :share | :chosen { return plan }
+  Plan { ..plan, errors: trials.errors_at(input, @subject(number), plan.kept) }
 }
 
 fn Survey.plan_by(self, number: Size, tally: Tally) -> Plan {
