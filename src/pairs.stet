@@ -66,19 +66,28 @@ pub fn sample(
 ) -> List<Tally> {
   require chunk_bytes >= 8
 
-  // Even steps could land on the same latitude every time.
   var jobs = List<Job>(), rng = random.new(1)
   for number, subject in subjects {
     (cells, chunk_cells) = (subject.field.cells(), chunk_bytes / subject.field.precision.bytes)
-    chunks = cells.ceil_div(chunk_cells)
-    step = (chunks / 32).clamp(1, 64)
-    for first in 0..chunks by step {
-      from = (first + rng.below(min(step, chunks - first))) * chunk_cells
+    for from in sample_starts(subject.field, chunk_cells, edit rng) {
       jobs.push(Job { subject: number, from, to: min(from + chunk_cells, cells) })
     }
   }
 
   run_jobs(input, subjects, jobs, chunk_bytes)
+}
+
+// Returns the first cell of each chunk of a sample. Even steps could land on the same latitude
+// every time.
+pub fn sample_starts(field: Field, chunk_cells: Size, edit rng: random.Rng) -> List<Size> {
+  chunks = field.cells().ceil_div(chunk_cells)
+  step = (chunks / 32).clamp(1, 64)
+  var starts = List<Size>()
+  for first in 0..chunks by step {
+    starts.push((first + rng.below(min(step, chunks - first))) * chunk_cells)
+  }
+
+  starts
 }
 
 fn run_jobs(

@@ -174,7 +174,7 @@ pub fn Survey.plan(self, number: Size, tally: Tally) -> Plan {
 // Returns the plan with its errors, if they're wanted. That takes another pass over the variable.
 pub fn Survey.try_plan(self, input: Input, number: Size, plan: Plan) -> Plan {
   if not @request.wants_errors or plan.reason is not :share | :chosen { return plan }
-  Plan { ..plan, errors: trials.errors_at(input, @subject(number), plan.kept) }
+  Plan { ..plan, errors: trials.fewest_within(input, @subject(number), [], plan.kept).errors }
 }
 
 fn Survey.plan_by(self, number: Size, tally: Tally) -> Plan {

@@ -1,5 +1,10 @@
-// Tries a width on a variable's cells, without writing them, to see how far they'd move.
+// Tries widths on a variable's cells, without writing them, to see how far they'd move.
+//
+// A wider width can have a larger error, so none can be skipped on the strength of its neighbors.
+// But any block that breaks a bound rules its width out, so one pass can rule out many.
 import cores
+import random
+import ./bounds { Bound, are_met }
 import ./buffers
 import ./errors { Errors }
 import ./field { block_cells }
@@ -8,56 +13,98 @@ import ./input { Input }
 import ./pairs { Subject }
 import ./rounding
 
-// Returns the errors of all the cells at a width. Only tests choose the size of a chunk.
-pub fn errors_at(
+// A width, and the errors of the cells that have been tried at it.
+pub data Trial { kept: FractionBits, errors: Errors = Errors {} }
+
+// Returns the first width from `start` on that meets the bounds, with the errors of all the cells.
+// Only tests choose the size of a chunk.
+pub fn fewest_within(
   input: Input,
   subject: Subject,
-  kept: FractionBits,
+  bounds: [Bound],
+  start: FractionBits,
   chunk_bytes: Size = pairs.usual_chunk_bytes,
-) -> Errors {
+) -> Trial {
   field = subject.field
-  if kept == field.precision.fraction_bits { return Errors {} }
-  job_cells = pairs.job_chunks * (chunk_bytes / field.precision.bytes)
+  chunk_cells = chunk_bytes / field.precision.bytes
+  var kept = start
+
+  // A sample usually rules out all that there is to, which saves a pass.
+  if not bounds.is_empty() {
+    var rng = random.new(1)
+    sample = pairs.sample_starts(field, chunk_cells, edit rng)
+    kept = try_jobs(input, subject, bounds, kept, sample, chunk_cells, chunk_cells).kept
+  }
+
+  job_cells = pairs.job_chunks * chunk_cells
+  jobs = buffers.offsets(0, field.cells(), job_cells)
+  loop {
+    trial = try_jobs(input, subject, bounds, kept, jobs, job_cells, chunk_cells)
+    if trial.kept == kept { return trial }
+    kept = trial.kept
+  }
+}
+
+// Each job is the number of its first cell. If the width rises, the errors are of only some cells,
+// and the others may yet rule the new width out.
+fn try_jobs(
+  input: Input,
+  subject: Subject,
+  bounds: [Bound],
+  kept: FractionBits,
+  jobs: [Size],
+  job_cells: Size,
+  chunk_cells: Size,
+) -> Trial {
+  if kept == subject.field.precision.fraction_bits { return Trial { kept } }
   cores.fold(
-    buffers.offsets(0, field.cells(), job_cells),
+    jobs,
     :any_order,
-    Errors {},
-    from => try_cells(
-      input,
-      subject,
-      kept,
-      from,
-      min(from + job_cells, field.cells()),
-      chunk_bytes,
-    ),
+    Trial { kept },
+    from => {
+      to = min(from + job_cells, subject.field.cells())
+      try_cells(input, subject, bounds, kept, from, to, min(chunk_cells, to - from))
+    },
     (edit total, take part) => total.add(part),
   )
+}
+
+fn Trial.add(edit self, other: Trial) {
+  if other.kept > @kept { self = other } else if other.kept == @kept { @errors.add(other.errors) }
 }
 
 fn try_cells(
   input: Input,
   subject: Subject,
+  bounds: [Bound],
   kept: FractionBits,
   from: Size,
   to: Size,
-  chunk_bytes: Size,
-) -> Errors {
-  Subject { field, missing, .. } = subject
-  width = field.precision.bytes
-  chunk_cells = min(chunk_bytes / width, to - from)
-  var bytes = List.filled(chunk_cells * width, u8(0)), errors = Errors {}
+  chunk_cells: Size,
+) -> Trial {
+  width = subject.field.precision.bytes
+  var bytes = List.filled(chunk_cells * width, u8(0)), trial = Trial { kept }
   var room = List.filled(min(block_cells, chunk_cells) * width, u8(0))
   for start in from..to by chunk_cells {
     edit chunk = bytes[..min(chunk_cells, to - start) * width]
-    field.read(input, start, edit chunk)
+    subject.field.read(input, start, edit chunk)
     for cells in chunk.chunks(room.size) {
-      edit rounded = room[..cells.size]
-      rounded.copy_from(cells)
-      dropped = rounding.dropped_bits(field.precision, kept)
-      rounding.round_cells(edit rounded, field.precision, dropped, missing)
-      errors.add_cells(cells, rounded, field.precision)
+      trial.add_block(cells, subject, bounds, edit room[..cells.size])
     }
   }
 
-  errors
+  trial
+}
+
+// Widens the trial until these cells meet the bounds, as they all do with every bit.
+fn Trial.add_block(edit self, cells: [u8], subject: Subject, bounds: [Bound], edit rounded: [u8]) {
+  precision = subject.field.precision
+  while @kept < precision.fraction_bits {
+    rounded.copy_from(cells)
+    dropped = rounding.dropped_bits(precision, @kept)
+    rounding.round_cells(edit rounded, precision, dropped, subject.missing)
+    @errors.add_cells(cells, rounded, precision)
+    if are_met(bounds, @errors, precision) { return }
+    self = Trial { kept: @kept + 1 }
+  }
 }
