@@ -97,7 +97,7 @@ fn Writer.add_measured(edit self, input: Input, survey: Survey, number: Size, gu
 
   (size, checksum) = (@out.size, @checksum)
   tally = @add_variable(input, survey.subject(number), guess)
-  plan = survey.try_plan(input, number, survey.plan(number, tally))
+  plan = survey.bounded(input, number, survey.plan(number, tally), guess)
   if plan.kept != guess.kept {
     @out.truncate(size)
     @checksum = checksum

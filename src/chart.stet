@@ -22,8 +22,8 @@ pub fn draw(plan: Plan, share: Share) -> Text {
     )
     :noise =>
       out.add(evidence_lines(plan) + "  Left exact, since no bit does better than chance.\n")
-    :share => out.add(evidence_lines(plan) + bars(plan) + share_verdict(plan, share))
-    :chosen => out.add(evidence_lines(plan) + bars(plan) + "  {keeps(plan)}, as --keep asks.\n")
+    :share | :chosen =>
+      out.add(evidence_lines(plan) + bars(plan) + "  {keeps(plan)}, {why_kept(plan, share)}.\n")
   }
 
   if plan.errors is some(errors) { out.add(errors_line(errors, precision)) }
@@ -37,8 +37,10 @@ fn evidence_lines(plan: Plan) -> Text {
     + "Pairs of neighbors{along}: {evidence.pairs.with_commas()}.\n"
 }
 
-fn share_verdict(plan: Plan, share: Share) -> Text {
-  "  {keeps(plan)}, the fewest that reach {share} of the information.\n"
+fn why_kept(plan: Plan, share: Share) -> Text {
+  if plan.raised_from is some(start) { return "raised from {start} to stay within --max-error" }
+  if plan.reason is :chosen { return "as --keep asks" }
+  "the fewest that reach {share} of the information"
 }
 
 fn keeps(plan: Plan) -> Text {

@@ -3,6 +3,7 @@ import cli
 import io
 import system { Stdout }
 import ./archive
+import ./bounds { MaxError }
 import ./chart
 import ./cut { Share }
 import ./field
@@ -44,13 +45,17 @@ data Options {
   share: Share = Share { millionths: 990_000 },
   along: Text?,               // the dimension to pair cells along, in place of a variable's last
   keep: List<(Text, Width)>,  // give a variable this many fraction bits, or all
+  max_error: List<MaxError>,  // add bits to stay within tas=0.05, tas=0.5%, or 0.5% everywhere
   errors: Bool,               // report how far each variable's values move
 }
 
 Command is cli.Cli
 
 Options is cli.Cli {
-  share as "-s --share SHARE", along as "--along DIMENSION", keep as "--keep VARIABLE=BITS"
+  share as "-s --share SHARE",
+  along as "--along DIMENSION",
+  keep as "--keep VARIABLE=BITS",
+  max_error as "--max-error BOUND"
 }
 
 type SameFile {}
@@ -157,6 +162,7 @@ fn survey_for(header: Header, options: Options) -> Survey {
     share: options.share,
     along: options.along,
     widths: Map.of_pairs(options.keep),
+    max_errors: options.max_error,
     wants_errors: options.errors,
   }
 

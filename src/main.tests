@@ -358,6 +358,7 @@ test "a missing_value of a variable's own replaces the file's, and a _FillValue 
 }
 
 const air_file: [u8] = embed "../test/data/air.nc"
+const sea_file: [u8] = embed "../test/data/sea.nc"
 
 // Returns the charts of in.nc, which have to be the same from each command. Leaves it rounded in
 // out.nc, which has to be what unpacking gives.
@@ -408,6 +409,192 @@ test "--errors adds a line to each chart that has a width, and changes no file" 
     for i in 1..lines.size {
       expect lines[i].starts_with("  Cells moved: ") == lines[i - 1].starts_with("  Keeps ")
     }
+  })
+}
+
+test "every bound is met, and the rounded file needs just those bits" with scenarios {
+  with_tool(() => {
+    scenarios.write_file("in.nc", air_file)
+    expect charts_with("--max-error tas=0.1 --max-error tas=1%") == """
+      tas: float32, x 272
+        Cells: 272. Missing: 0. Pairs of neighbors along x: 271.
+        bit             information, less 0.034587267 for chance       share so far
+        sign            never changes
+        exponent 1-8    never changes
+        fraction 1      never changes
+        fraction 2      0.872889 ███████████████████████████████▌          38.4696%
+        fraction 3      0.737281 ██████████████████████████▋               70.9627%
+        fraction 4      0.423542 ███████████████▎                          89.6289%
+        fraction 5      0.235323 ████████▌                                100.0000%
+        fraction 6-7    no better than chance
+        fraction 8      never changes
+        fraction 9-10   no better than chance
+        ─────────── cut ───────────────────────────────────────────────────────────
+        fraction 11-15  no better than chance
+        fraction 16     never changes
+        fraction 17-23  no better than chance
+        Keeps 10 of 23 fraction bits, raised from 5 to stay within --max-error.
+        Cells moved: 272. Largest error: 6.23e-02. Largest relative error: 0.0311%.
+
+      """
+    expect run_command("measure out.nc --keep tas=0 --max-error tas=0").stdout == """
+      tas: float32, x 272
+        Cells: 272. Missing: 0. Pairs of neighbors along x: 271.
+        bit             information, less 0.034587267 for chance       share so far
+        sign            never changes
+        exponent 1-8    never changes
+        fraction 1      never changes
+        fraction 2      0.872889 ███████████████████████████████▌          38.4696%
+        fraction 3      0.737281 ██████████████████████████▋               70.9627%
+        fraction 4      0.423542 ███████████████▎                          89.6289%
+        fraction 5      0.235323 ████████▌                                100.0000%
+        fraction 6-10   no better than chance
+        ─────────── cut ───────────────────────────────────────────────────────────
+        fraction 11-23  never changes
+        Keeps 10 of 23 fraction bits, raised from 0 to stay within --max-error.
+        Cells moved: 0. Largest error: 0.00e+00. Largest relative error: 0.0000%.
+
+      """
+  })
+}
+
+test "a bound on every variable leaves the exact ones as they are" with scenarios {
+  with_tool(() => {
+    scenarios.write_file("in.nc", sea_file)
+    expect charts_with("--max-error 2% --max-error sal=1e-2") == """
+      x: float32, x 256
+        Left exact, since it describes the grid.
+
+      sal: float64, x 256
+        Cells: 256. Missing: 0. Pairs of neighbors along x: 255.
+        bit             information, less 0.040438898 for chance       share so far
+        sign            never changes
+        exponent 1-11   never changes
+        fraction 1      0.828398 █████████████████████████████▉            37.0572%
+        fraction 2      0.719589 ██████████████████████████                69.2469%
+        fraction 3      0.417162 ███████████████▏                          87.9081%
+        fraction 4      0.270308 █████████▊                               100.0000%
+        fraction 5      never changes
+        fraction 6-9    no better than chance
+        ─────────── cut ───────────────────────────────────────────────────────────
+        fraction 10-12  no better than chance
+        fraction 13     never changes
+        fraction 14-20  no better than chance
+        fraction 21     never changes
+        fraction 22-28  no better than chance
+        fraction 29     never changes
+        fraction 30-36  no better than chance
+        fraction 37     never changes
+        fraction 38-44  no better than chance
+        fraction 45     never changes
+        fraction 46-52  no better than chance
+        Keeps 9 of 52 fraction bits, raised from 4 to stay within --max-error.
+        Cells moved: 256. Largest error: 7.81e-03. Largest relative error: 0.0846%.
+
+      ice: float32, x 256
+        Cells: 256. Missing: 40. Pairs of neighbors along x: 214.
+        bit             information, less 0.043799763 for chance       share so far
+        sign            never changes
+        exponent 1-8    never changes
+        fraction 1      0.811701 █████████████████████████████▎            42.3964%
+        fraction 2      0.663423 ████████████████████████                  77.0480%
+        fraction 3      0.312500 ███████████▍                              93.3704%
+        fraction 4      0.126926 ████▋                                    100.0000%
+        fraction 5      no better than chance
+        ─────────── cut ───────────────────────────────────────────────────────────
+        fraction 6-7    no better than chance
+        fraction 8      never changes
+        fraction 9-15   no better than chance
+        fraction 16     never changes
+        fraction 17-23  no better than chance
+        Keeps 5 of 23 fraction bits, raised from 4 to stay within --max-error.
+        Cells moved: 216. Largest error: 4.95e-01. Largest relative error: 1.3474%.
+
+      flat: float32, x 256
+        Cells: 256. Missing: 0. Pairs of neighbors along x: 255.
+        Left exact, since it never changes.
+
+      """
+  })
+}
+
+fn file_with_fill(name: Str, numbers: [F64], fill: F32) -> List<u8> {
+  sample = Sample { name, dimensions: [0], numbers, attributes: [("_FillValue", :floats([fill]))] }
+  netcdf_file([("x", numbers.size)], [sample])
+}
+
+test "a cell in no pair counts, and an error may equal its bound" with scenarios {
+  numbers = List.filled(10, 40.25) + List.filled(11, 48.25) + [1000.0, 600.25, 1000.0]
+  rounded = List.filled(10, 40.0) + List.filled(11, 48.0) + [1000.0, 608.0, 1000.0]
+  with_tool(() => {
+    scenarios.write_file("in.nc", file_with_fill("h", numbers, 1000.0))
+    expect charts_with("--keep h=2 --max-error h=7.75") == """
+      h: float32, x 24
+        Cells: 24. Missing: 2. Pairs of neighbors along x: 20.
+        bit             information, less 0.468657464 for chance       share so far
+        sign            never changes
+        exponent 1-8    never changes
+        fraction 1      0.289619 ██████████▌                               50.0000%
+        fraction 2      0.289619 ██████████▌                              100.0000%
+        fraction 3-4    never changes
+        ─────────── cut ───────────────────────────────────────────────────────────
+        fraction 5-23   never changes
+        Keeps 4 of 23 fraction bits, raised from 2 to stay within --max-error.
+        Cells moved: 22. Largest error: 7.75e+00. Largest relative error: 1.2912%.
+
+      """
+    expect read_file_bytes("out.nc") == file_with_fill("h", rounded, 1000.0)
+  })
+}
+
+test "a width meets a bound if its cells stay exact, though a wider one wouldn't" with scenarios {
+  file = file_with_fill("w", List.filled(12, 32.0) + List.filled(12, 45.0), 48.0)
+  with_tool(() => {
+    scenarios.write_file("in.nc", file)
+    expect charts_with("--keep w=0 --max-error w=0.5") == """
+      w: float32, x 24
+        Cells: 24. Missing: 0. Pairs of neighbors along x: 23.
+        bit             information, less 0.407528230 for chance       share so far
+        sign            never changes
+        exponent 1-8    never changes
+        fraction 1      never changes
+        ─────────── cut ───────────────────────────────────────────────────────────
+        fraction 2      0.375203 █████████████▋                            33.3333%
+        fraction 3      0.375203 █████████████▋                            66.6666%
+        fraction 4      never changes
+        fraction 5      0.375203 █████████████▋                           100.0000%
+        fraction 6-23   never changes
+        Keeps 1 of 23 fraction bits, raised from 0 to stay within --max-error.
+        Cells moved: 0. Largest error: 0.00e+00. Largest relative error: 0.0000%.
+
+      """
+    expect read_file_bytes("out.nc") == file
+  })
+}
+
+test "a bound that's already met only turns on the errors, for the whole file" with scenarios {
+  bound = each("100%", "air=1", "time=0")
+  with_tool(() => {
+    scenarios.write_file("in.nc", climate_file())
+    expect charts_with("--keep rain=9 --max-error {bound}") == charts_with("--keep rain=9 --errors")
+  })
+}
+
+test "a wrong bound is refused, and nothing is written" with scenarios {
+  command = each("measure mixed.nc", "round mixed.nc out", "pack mixed.nc out")
+  with_tool(() => {
+    for bound in ["0.5", "a=-1", "a=inf", "a=101%"] {
+      refused = run_command("{command} --max-error {bound}")
+      expect refused.exit_code == 2 and refused.stdout == ""
+      expect refused.stderr.contains("--max-error")
+    }
+
+    for name in ["tas", "flag"] {
+      expect run_command("{command} --max-error {name}=1%")
+        == refusal(2, "--max-error: the file has no float variable {name}")
+    }
+
+    expect read_file_bytes("out") is none
   })
 }
 

@@ -1,4 +1,5 @@
 // Measures each variable of a file, and decides how many fraction bits it keeps.
+import ./bounds { Bound, MaxError }
 import ./conventions
 import ./cut { Share }
 import ./errors { Errors }
@@ -10,13 +11,20 @@ import ./missing { Missing }
 import ./netcdf { Dimension, Header, Variable }
 import ./pairs { Axis, Subject, Tally }
 import ./rounding { Dropped }
-import ./trials
+import ./trials { Trial }
 
 pub data Request {
   share: Share,
   along: Text? = none,               // the dimension to pair cells along, where a variable has it
   widths: Map<Text, Width> = Map(),  // variables whose width the user has chosen
+  max_errors: List<MaxError> = [],
   wants_errors: Bool = false,
+}
+
+fn Request.reports_errors(self) -> Bool { @wants_errors or not @max_errors.is_empty() }
+
+fn Request.bounds_on(self, name: Str) -> List<Bound> {
+  @max_errors.filter(given => given.applies_to(name)).map(given => given.bound)
 }
 
 pub type Width = all | bits(FractionBits)
@@ -33,7 +41,7 @@ Width is Shown {
   }
 }
 
-pub type Mistake = no_dimension(Text) | no_variable(Text) | too_wide(Text)
+pub type Mistake = no_dimension(Text) | no_variable(Text) | too_wide(Text) | nothing_to_bound(Text)
 
 Mistake is Shown {
   fn text(self) -> LogLine {
@@ -41,6 +49,7 @@ Mistake is Shown {
       :no_dimension(name) => "--along: the file has no dimension {name}"
       :no_variable(name) => "--keep: the file has no float variable {name}"
       :too_wide(name) => "--keep: {name} doesn't have that many fraction bits"
+      :nothing_to_bound(name) => "--max-error: the file has no float variable {name}"
     }
   }
 }
@@ -54,7 +63,8 @@ pub data Plan {
   evidence: Evidence,
   reason: Reason,
   kept: FractionBits,
-  errors: Errors? = none,  // those of all its cells, if they're reported
+  raised_from: FractionBits? = none,  // the width that the reason gave, if a bound added to it
+  errors: Errors? = none,             // those of all its cells, if they're reported
 }
 
 pub data Evidence { missing_cells: Int, pairs: Int, along: Text?, profile: Profile }
@@ -80,7 +90,7 @@ pub fn Survey.new(header: Header, request: Request) -> Survey {
 
 pub fn Survey.subject(self, number: Size) -> read Subject { @variables[number].subject }
 
-pub fn Survey.make_plans(self, input: Input) -> List<Plan> {
+pub fn Survey.make_plans(self, input: Input, guesses: [Plan] = []) -> List<Plan> {
   claim if succeeds {
     @fits(result) and any pairs.tally(counted, subjects, _) returned tallies {
       identical(counted, input)
@@ -92,17 +102,20 @@ pub fn Survey.make_plans(self, input: Input) -> List<Plan> {
 
   tallies = pairs.tally(input, @subjects())
   List.filled_by(@variables.size, number => {
-    @try_plan(input, number, @plan(number, tallies[number]))
+    @bounded(input, number, @plan(number, tallies[number]), guesses.get(number))
   })
 }
 
 // Returns the plans that a sample suggests. They let writing start before the counting has ended,
-// and only ever decide how long it takes.
+// and only ever decide how long it takes. Their bounds are tried on all the cells, since a sample
+// easily misses the one that moves furthest.
 pub fn Survey.guess_plans(self, input: Input) -> List<Plan> {
   claim if succeeds { @fits(result) }
 
   tallies = pairs.sample(input, @subjects())
-  List.filled_by(@variables.size, number => @plan_by(number, tallies[number]))
+  List.filled_by(@variables.size, number => {
+    @bounded(input, number, @plan_by(number, tallies[number]))
+  })
 }
 
 fn Survey.subjects(self) -> List<Subject> { @variables.map(variable => variable.subject) }
@@ -171,11 +184,22 @@ pub fn Survey.plan(self, number: Size, tally: Tally) -> Plan {
   @plan_by(number, tally)
 }
 
-// Returns the plan with its errors, if they're wanted. That takes another pass over the variable.
-pub fn Survey.try_plan(self, input: Input, number: Size, plan: Plan) -> Plan {
-  if not @request.wants_errors or plan.reason is not :share | :chosen { return plan }
-  Plan { ..plan, errors: trials.fewest_within(input, @subject(number), [], plan.kept).errors }
+// Widens a plan to meet its bounds, and adds its errors if they're wanted. That takes a pass over
+// the variable, unless it was already made from the same width for the guess.
+pub fn Survey.bounded(self, input: Input, number: Size, plan: Plan, guess: Plan? = none) -> Plan {
+  if not @request.reports_errors() or plan.reason is not :share | :chosen { return plan }
+  trial = guess?.trial_from(plan.kept)
+    else trials.fewest_within(input, @subject(number), @request.bounds_on(plan.name), plan.kept)
+  raised_from: FractionBits? = if trial.kept > plan.kept { plan.kept } else { none }
+  Plan { ..plan, kept: trial.kept, raised_from, errors: trial.errors }
 }
+
+fn Plan.trial_from(self, start: FractionBits) -> Trial? {
+  if @start() == start { Trial { kept: @kept, errors: try @errors } } else { none }
+}
+
+// The width that the reason gives, before any bound.
+fn Plan.start(self) -> FractionBits { @raised_from else @kept }
 
 fn Survey.plan_by(self, number: Size, tally: Tally) -> Plan {
   claim @is_for(result, number) and @has_right_width(result)
@@ -210,6 +234,13 @@ fn check(header: Header, request: Request) {
     if fields.is_empty() { fail Mistake.no_variable(name) }
     if fields.any(field => width.fraction_bits(field) > field.precision.fraction_bits) {
       fail Mistake.too_wide(name)
+    }
+  }
+
+  for given in request.max_errors {
+    some(name) = given.variable else continue
+    if not header.variables.any(variable => variable.name == name and variable.field is not none) {
+      fail Mistake.nothing_to_bound(name)
     }
   }
 }

@@ -1,6 +1,6 @@
 import ./floats { Precision }
 import ./netcdf { Value }
-import ./samples { Sample, mixed_file, netcdf_file, signal_and_noise }
+import ./samples { Sample, climate_file, mixed_file, netcdf_file, signal_and_noise }
 
 const usual = Request { share: Share { millionths: 990_000 } }
 
@@ -117,6 +117,20 @@ test "the grid is left exact, unless the user chooses a width" {
   widths: Map<Text, Width> = Map.of_pairs([("a", Width.bits(3)), ("x", :bits(40)), ("b", :all)])
   expect plans_for(mixed_file(), Request { ..usual, widths }).map(plan => (plan.reason, plan.kept))
     == [(:chosen, 3), (:chosen, 40), (:chosen, 52)]
+}
+
+test "a guess from any width makes no difference to a bounded plan" {
+  file = climate_file()
+  (input, header) = (Input.of(copy file), netcdf.read_header(file, file.size))
+  bound = Bound.absolute(each(1.0, 0.001, 0.0))
+  request = Request { ..usual, max_errors: [MaxError { variable: none, bound }] }
+  other = Request {
+    ..request,
+    widths: Map.of_pairs([("air", each(Width.all, :bits(0), :bits(4)))]),
+  }
+
+  guesses = Survey.new(header, other).guess_plans(input)
+  expect Survey.new(header, request).make_plans(input, guesses) == plans_for(file, request)
 }
 
 test "a request that doesn't fit the file is refused" {

@@ -12,7 +12,7 @@ pub fn round(input: Input, survey: Survey, guesses: [Plan], edit out: Output) ->
   require out.size == 0
   proved require survey.fits(guesses)
   claim if succeeds {
-    last Survey.make_plans(asked, counted) returned plans
+    last Survey.make_plans(asked, counted, _) returned plans
       and identical((asked, counted, plans), (survey, input, result))
   }
 
@@ -29,7 +29,7 @@ pub fn round(input: Input, survey: Survey, guesses: [Plan], edit out: Output) ->
 
   head_start = if out.is_on_disk() { input.size / 3 / write_bytes * write_bytes } else { 0 }
   add_rounded(input, guesses, head_start, edit out)
-  plans = survey.make_plans(input)
+  plans = survey.make_plans(input, guesses)
   if plans.map(plan => plan.kept) != guesses.map(guess => guess.kept) { out.truncate(0) }
   add_rounded(input, plans, input.size - out.size, edit out)
   plans
