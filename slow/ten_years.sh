@@ -17,4 +17,15 @@ cmp measure.txt round.txt
 timed pack big.nc big.kb
 timed unpack big.kb unpacked.nc
 cmp rounded.nc unpacked.nc
+
+echo 'With a bound on every variable:'
+rm big.kb rounded.nc unpacked.nc
+bounds='--keep pr=0 --max-error 0.01%'
+timed measure big.nc $bounds
+test "$(grep -c 'raised from' measure.txt)" = 4
+timed round big.nc rounded.nc $bounds
+cmp measure.txt round.txt
+timed pack big.nc big.kb $bounds
+timed unpack big.kb unpacked.nc
+cmp rounded.nc unpacked.nc
 rm big.nc big.kb rounded.nc unpacked.nc measure.txt round.txt pack.txt unpack.txt

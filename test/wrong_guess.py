@@ -1,6 +1,7 @@
 #!/usr/bin/env python3
 """Has the built program guess a width wrongly, and checks that its files still match its chart."""
 import filecmp
+import itertools
 import os
 import re
 import struct
@@ -34,15 +35,17 @@ def write_field(path, varied_chunk):
 
 
 # The sample has only one of the first four chunks. If it misses the slope, it guesses all 23 bits.
-for chunk in 0, 1:
+for chunk, bound in itertools.product([0, 1], [[], ["--max-error", "v=0.001"]]):
     write_field("in.nc", chunk)
-    chart = run("measure", "in.nc", "--share", "50%")
+    options = ["--share", "50%", *bound]
+    chart = run("measure", "in.nc", *options)
+    assert ("raised from" in chart) == bool(bound), chart
     kept = int(re.search(r"Keeps (\d+) of", chart)[1])
     assert kept < 23, chart
     run("round", "in.nc", "expected.nc", "--keep", f"v={kept}")
 
-    assert run("round", "in.nc", "rounded.nc", "--share", "50%") == chart
-    assert run("pack", "in.nc", "packed", "--share", "50%").startswith(chart)
+    assert run("round", "in.nc", "rounded.nc", *options) == chart
+    assert run("pack", "in.nc", "packed", *options).startswith(chart)
     run("unpack", "packed", "unpacked.nc")
     assert filecmp.cmp("expected.nc", "rounded.nc", shallow=False)
     assert filecmp.cmp("expected.nc", "unpacked.nc", shallow=False)
