@@ -79,7 +79,8 @@ pub fn pack(
 
 // Adds a variable at the width that its count gives, and returns that plan.
 fn Writer.add_measured(edit self, input: Input, survey: Survey, number: Size, guess: Plan) -> Plan {
-  proved require survey.is_for(guess, number)
+  proved require survey.is_for(guess, number), survey.is_bounded(guess)
+  claim if succeeds { survey.is_bounded(result) }
   claim if succeeds {
     any Writer.add_variable(_, _, subject, _) returned tally {
       subject == survey.subject(number) and survey.is_plan_of(result, number, tally)

@@ -24,6 +24,10 @@ pub data Request {
 fn Request.reports_errors(self) -> Bool { @wants_errors or not @max_errors.is_empty() }
 
 fn Request.bounds_on(self, name: Str) -> List<Bound> {
+  claim every given in @max_errors {
+    if given.variable is none or given.variable == name { result.has(given.bound) }
+  }
+
   @max_errors.filter(given => given.applies_to(name)).map(given => given.bound)
 }
 
@@ -91,6 +95,7 @@ pub fn Survey.new(header: Header, request: Request) -> Survey {
 pub fn Survey.subject(self, number: Size) -> read Subject { @variables[number].subject }
 
 pub fn Survey.make_plans(self, input: Input, guesses: [Plan] = []) -> List<Plan> {
+  proved require guesses.size == 0 or @fits(guesses)
   claim if succeeds {
     @fits(result) and any pairs.tally(counted, subjects, _) returned tallies {
       identical(counted, input)
@@ -122,7 +127,8 @@ fn Survey.subjects(self) -> List<Subject> { @variables.map(variable => variable.
 
 // Whether there's a plan for each variable, at any width.
 pub spec fn Survey.fits(self, plans: [Plan]) -> Bool {
-  plans.size == @variables.size and every number, plan in plans { @is_for(plan, number) }
+  plans.size == @variables.size
+    and every number, plan in plans { @is_for(plan, number) and @is_bounded(plan) }
 }
 
 pub spec fn Survey.is_for(self, plan: Plan, number: Int) -> Bool {
@@ -141,38 +147,55 @@ pub spec fn Survey.is_plan_of(self, plan: Plan, number: Int, tally: Tally) -> Bo
     and @has_right_width(plan)
 }
 
-// The width is the one that was chosen, or else the cut. The grid keeps all its bits, and so does a
-// variable with no information, since there's no share of nothing.
+// The width starts as the one that was chosen, or else the cut. The grid keeps all its bits, and so
+// does a variable with no information, since there's no share of nothing.
 spec fn Survey.has_right_width(self, plan: Plan) -> Bool {
   (precision, evidence) = (plan.field.precision, plan.evidence)
   if @request.widths.get(plan.name) is some(width) {
     return plan.reason is :chosen
-      and plan.kept == if width is :bits(count) { count } else { precision.fraction_bits }
+      and plan.start() == if width is :bits(count) { count } else { precision.fraction_bits }
   }
 
   if @grid.has(plan.name) {
-    return plan.reason is :grid and plan.kept == precision.fraction_bits
+    return plan.reason is :grid and plan.start() == precision.fraction_bits
   }
 
   if any bit in evidence.profile.bits { bit.real > 0 } {
     plan.reason is :share
       and cut.is_cut(
-        plan.kept,
+        plan.start(),
         evidence.profile.bits.map(bit => bit.real),
         precision.fraction_start(),
         @request.share,
       )
   } else {
     is_noise = evidence.pairs >= 1000 and any bit in evidence.profile.bits { bit.varies }
-    plan.kept == precision.fraction_bits
+    plan.start() == precision.fraction_bits
       and if is_noise { plan.reason is :noise } else { plan.reason is :constant | :too_few_pairs }
   }
+}
+
+// The width is no less than the one that it started from, and is only more if there's a bound. If
+// errors are reported, a variable has them unless it's left exact, and they meet its every bound.
+pub spec fn Survey.is_bounded(self, plan: Plan) -> Bool {
+  opaque
+  if not @request.reports_errors() or plan.reason is not :share | :chosen {
+    return plan.raised_from is none and plan.errors is none
+  }
+
+  plan.raised_from != plan.kept
+    and plan.errors is some(errors)
+    and Trial { kept: plan.kept, errors }.follows(
+      plan.start(),
+      @request.bounds_on(plan.name),
+      plan.field.precision,
+    )
 }
 
 // The tally has to be of all the variable's cells, so that a sample can't decide.
 pub fn Survey.plan(self, number: Size, tally: Tally) -> Plan {
   require tally.cells == @subject(number).field.cells()
-  claim @is_plan_of(result, number, tally)
+  claim @is_plan_of(result, number, tally) and result.raised_from is none and result.errors is none
 
   // Unless the user chose the width, bits are only lost from a variable that has information, and
   // never from the grid.
@@ -187,6 +210,13 @@ pub fn Survey.plan(self, number: Size, tally: Tally) -> Plan {
 // Widens a plan to meet its bounds, and adds its errors if they're wanted. That takes a pass over
 // the variable, unless it was already made from the same width for the guess.
 pub fn Survey.bounded(self, input: Input, number: Size, plan: Plan, guess: Plan? = none) -> Plan {
+  proved require @is_for(plan, number), plan.raised_from is none, plan.errors is none
+  proved require if guess is some(tried) { @is_for(tried, number) and @is_bounded(tried) }
+  claim if succeeds {
+    @is_bounded(result)
+      and Plan { ..result, kept: result.start(), raised_from: none, errors: none } == plan
+  }
+
   if not @request.reports_errors() or plan.reason is not :share | :chosen { return plan }
   trial = guess?.trial_from(plan.kept)
     else trials.fewest_within(input, @subject(number), @request.bounds_on(plan.name), plan.kept)
@@ -205,6 +235,8 @@ fn Survey.plan_by(self, number: Size, tally: Tally) -> Plan {
   claim @is_for(result, number) and @has_right_width(result)
   claim result.evidence.profile == information.profile(tally, result.field.precision)
   claim result.evidence.pairs == tally.pairs
+    and result.raised_from is none
+    and result.errors is none
 
   variable = @variables[number]
   Subject { field, missing, .. } = variable.subject

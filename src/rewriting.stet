@@ -30,6 +30,7 @@ pub fn round(input: Input, survey: Survey, guesses: [Plan], edit out: Output) ->
   head_start = if out.is_on_disk() { input.size / 3 / write_bytes * write_bytes } else { 0 }
   add_rounded(input, guesses, head_start, edit out)
   plans = survey.make_plans(input, guesses)
+  proof differ_only_in_width(survey, guesses, plans)
   if plans.map(plan => plan.kept) != guesses.map(guess => guess.kept) { out.truncate(0) }
   add_rounded(input, plans, input.size - out.size, edit out)
   plans
@@ -37,6 +38,15 @@ pub fn round(input: Input, survey: Survey, guesses: [Plan], edit out: Output) ->
 
 spec fn round_alike(a: [Plan], b: [Plan]) -> Bool {
   a.size == b.size and every number, plan in a { plan.rounds_as(b[number]) }
+}
+
+proof fn differ_only_in_width(survey: Survey, a: [Plan], b: [Plan]) {
+  require survey.fits(a), survey.fits(b)
+  claim if a.map(plan => plan.kept) == b.map(plan => plan.kept) { round_alike(a, b) }
+
+  prove every number in 0..a.size {
+    survey.is_for(a[number], number) and survey.is_for(b[number], number)
+  }
 }
 
 fn add_rounded(input: Input, plans: [Plan], size: Size, edit out: Output) {

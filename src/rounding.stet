@@ -28,12 +28,12 @@ spec fn nearest_multiple(bits: Int, step: Int) -> Int {
 }
 
 // The number that a cell stands for, by IEEE 754, in units so small that it's a whole number.
-spec fn exact_value(cell: Cell, precision: Precision) -> Int {
+pub spec fn exact_value(cell: Cell, precision: Precision) -> Int {
   size = magnitude(Int(cell & ~sign_bit), precision)
   if cell >= sign_bit { -size } else { size }
 }
 
-spec fn magnitude(bits: Int, precision: Precision) -> Int {
+pub spec fn magnitude(bits: Int, precision: Precision) -> Int {
   opaque
   unit = exponent_unit(precision)
   (exponent, fraction) = (bits / unit, bits % unit)
@@ -41,20 +41,24 @@ spec fn magnitude(bits: Int, precision: Precision) -> Int {
 }
 
 // The lowest bit of a cell's exponent.
-spec fn exponent_unit(precision: Precision) -> Int {
+pub spec fn exponent_unit(precision: Precision) -> Int {
   match precision {
     :float32 => 1 << 55
     :float64 => 1 << 52
   }
 }
 
-spec fn is_rounding_of(rounded: Cell, cell: Cell, dropped: Dropped, missing: Missing) -> Bool {
+pub spec fn rounding_of(cell: Cell, dropped: Dropped, missing: Missing) -> Cell {
   near = nearest(cell, dropped)
-  rounded == if missing.has(cell) or missing.has(near) { cell } else { near }
+  if missing.has(cell) or missing.has(near) { cell } else { near }
+}
+
+spec fn is_rounding_of(rounded: Cell, cell: Cell, dropped: Dropped, missing: Missing) -> Bool {
+  rounded == rounding_of(cell, dropped, missing)
 }
 
 // Adds just under half a step, or exactly half if the last kept bit is odd, and then truncates.
-inline fn nearest(cell: Cell, dropped: Dropped) -> Cell {
+pub inline fn nearest(cell: Cell, dropped: Dropped) -> Cell {
   low_bits = (u64(1) << dropped) - 1
   odd = (cell >> dropped) & (low_bits & 1)      // There are no ties if nothing is dropped.
   (cell +% (low_bits >> 1) +% odd) & ~low_bits  // Only a NaN can wrap, and its result isn't used.

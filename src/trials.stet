@@ -8,13 +8,24 @@ import ./bounds { Bound, are_met }
 import ./buffers
 import ./errors { Errors }
 import ./field { block_cells }
-import ./floats { FractionBits }
+import ./floats { FractionBits, Precision }
 import ./input { Input }
 import ./pairs { Subject }
 import ./rounding
 
 // A width, and the errors of the cells that have been tried at it.
 pub data Trial { kept: FractionBits, errors: Errors = Errors {} }
+
+// No bit is lost, none is added without a bound, and the errors meet every bound.
+pub spec fn Trial.follows(
+  self,
+  start: FractionBits,
+  bounds: [Bound],
+  precision: Precision,
+) -> Bool {
+  (@kept == start or start < @kept <= precision.fraction_bits and bounds.size > 0)
+    and are_met(bounds, @errors, precision)
+}
 
 // Returns the first width from `start` on that meets the bounds, with the errors of all the cells.
 // Only tests choose the size of a chunk.
@@ -25,6 +36,8 @@ pub fn fewest_within(
   start: FractionBits,
   chunk_bytes: Size = pairs.usual_chunk_bytes,
 ) -> Trial {
+  claim if succeeds { result.follows(start, bounds, subject.field.precision) }
+
   field = subject.field
   chunk_cells = chunk_bytes / field.precision.bytes
   var kept = start
@@ -39,6 +52,8 @@ pub fn fewest_within(
   job_cells = pairs.job_chunks * chunk_cells
   jobs = buffers.offsets(0, field.cells(), job_cells)
   loop {
+    invariant Trial { kept }.follows(start, bounds, field.precision)
+
     trial = try_jobs(input, subject, bounds, kept, jobs, job_cells, chunk_cells)
     if trial.kept == kept { return trial }
     kept = trial.kept
@@ -56,17 +71,22 @@ fn try_jobs(
   job_cells: Size,
   chunk_cells: Size,
 ) -> Trial {
+  claim if succeeds { result.follows(kept, bounds, subject.field.precision) }
+
   if kept == subject.field.precision.fraction_bits { return Trial { kept } }
-  cores.fold(
-    jobs,
-    :any_order,
-    Trial { kept },
-    from => {
-      to = min(from + job_cells, subject.field.cells())
-      try_cells(input, subject, bounds, kept, from, to, min(chunk_cells, to - from))
-    },
-    (edit total, take part) => total.add(part),
-  )
+  parts = cores.map(jobs, from => {
+    to = min(from + job_cells, subject.field.cells())
+    try_cells(input, subject, bounds, kept, from, to, min(chunk_cells, to - from))
+  })
+
+  var total = Trial { kept }
+  for part in parts {
+    invariant total.follows(kept, bounds, subject.field.precision)
+
+    total.add(part)
+  }
+
+  total
 }
 
 fn Trial.add(edit self, other: Trial) {
@@ -82,13 +102,19 @@ fn try_cells(
   to: Size,
   chunk_cells: Size,
 ) -> Trial {
+  claim if succeeds { result.follows(kept, bounds, subject.field.precision) }
+
   width = subject.field.precision.bytes
   var bytes = List.filled(chunk_cells * width, u8(0)), trial = Trial { kept }
   var room = List.filled(min(block_cells, chunk_cells) * width, u8(0))
   for start in from..to by chunk_cells {
+    invariant trial.follows(kept, bounds, subject.field.precision)
+
     edit chunk = bytes[..min(chunk_cells, to - start) * width]
     subject.field.read(input, start, edit chunk)
     for cells in chunk.chunks(room.size) {
+      invariant trial.follows(kept, bounds, subject.field.precision)
+
       trial.add_block(cells, subject, bounds, edit room[..cells.size])
     }
   }
@@ -98,11 +124,42 @@ fn try_cells(
 
 // Widens the trial until these cells meet the bounds, as they all do with every bit.
 fn Trial.add_block(edit self, cells: [u8], subject: Subject, bounds: [Bound], edit rounded: [u8]) {
+  require rounded.size == cells.size
+  proved require are_met(bounds, @errors, subject.field.precision)
+  claim @follows(old @kept, bounds, subject.field.precision)
+
+  // The errors are of the same rounding that's written.
+  claim if @kept < subject.field.precision.fraction_bits {
+    rounding.are_rounded(
+      rounded,
+      cells,
+      subject.field.precision,
+      rounding.dropped_bits(subject.field.precision, @kept),
+      subject.missing,
+    )
+      and @errors.are_largest(
+        if @kept == old @kept { old @errors } else { Errors {} },
+        cells,
+        rounded,
+        subject.field.precision,
+        cells.size / subject.field.precision.bytes,
+      )
+  }
+
   precision = subject.field.precision
   while @kept < precision.fraction_bits {
+    invariant @follows(old @kept, bounds, precision)
+    invariant @errors == if @kept == old @kept { old @errors } else { Errors {} }
+
     rounded.copy_from(cells)
     dropped = rounding.dropped_bits(precision, @kept)
     rounding.round_cells(edit rounded, precision, dropped, subject.missing)
+    prove every i in 0..cells.size / precision.bytes {
+      errors.is_near(precision.load(cells, i), precision.load(rounded, i), precision)
+    } by {
+      errors.rounding_is_near(precision.load(cells, i), precision, dropped, subject.missing)
+    }
+
     @errors.add_cells(cells, rounded, precision)
     if are_met(bounds, @errors, precision) { return }
     self = Trial { kept: @kept + 1 }

@@ -5,13 +5,13 @@ proof fn nearest_is_its_own(cell: Cell, dropped: Dropped) {
 }
 
 // The distance from one bit pattern's number to the next one's.
-spec fn spacing(bits: Int, precision: Precision) -> Int {
+pub spec fn spacing(bits: Int, precision: Precision) -> Int {
   claim result > 0
 
   2.power(max(bits / exponent_unit(precision) - 1, 0))
 }
 
-proof fn is_evenly_spaced(from: Int, to: Int, precision: Precision) {
+pub proof fn is_evenly_spaced(from: Int, to: Int, precision: Precision) {
   require 0 <= from <= to <= (from / exponent_unit(precision) + 1) * exponent_unit(precision)
   claim magnitude(to, precision)
       == magnitude(from, precision) + (to - from) * spacing(from, precision) by {
@@ -21,7 +21,7 @@ proof fn is_evenly_spaced(from: Int, to: Int, precision: Precision) {
   }
 }
 
-proof fn magnitudes_rise(from: Int, to: Int, precision: Precision) {
+pub proof fn magnitudes_rise(from: Int, to: Int, precision: Precision) {
   require 0 <= from <= to
   decreases to - from
   claim magnitude(from, precision) <= magnitude(to, precision)
