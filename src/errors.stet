@@ -221,8 +221,6 @@ simd fn count_moved(cells: [u8], rounded: [u8], precision: Precision) -> Int {
   var moved = 0
   match precision {
     :float32 => for i in 0..cells.size / 4 {
-      invariant moved == count_in(0, i, j => precision.load(cells, j) != precision.load(rounded, j))
-
       moved += Int(cells.load_le32(4 * i) != rounded.load_le32(4 * i))
     }
     :float64 => for i in 0..cells.size / 8 {

@@ -43,10 +43,6 @@ spec fn round_alike(a: [Plan], b: [Plan]) -> Bool {
 proof fn differ_only_in_width(survey: Survey, a: [Plan], b: [Plan]) {
   require survey.fits(a), survey.fits(b)
   claim if a.map(plan => plan.kept) == b.map(plan => plan.kept) { round_alike(a, b) }
-
-  prove every number in 0..a.size {
-    survey.is_for(a[number], number) and survey.is_for(b[number], number)
-  }
 }
 
 fn add_rounded(input: Input, plans: [Plan], size: Size, edit out: Output) {

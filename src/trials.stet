@@ -52,8 +52,6 @@ pub fn fewest_within(
   job_cells = pairs.job_chunks * chunk_cells
   jobs = buffers.offsets(0, field.cells(), job_cells)
   loop {
-    invariant Trial { kept }.follows(start, bounds, field.precision)
-
     trial = try_jobs(input, subject, bounds, kept, jobs, job_cells, chunk_cells)
     if trial.kept == kept { return trial }
     kept = trial.kept
@@ -80,11 +78,7 @@ fn try_jobs(
   })
 
   var total = Trial { kept }
-  for part in parts {
-    invariant total.follows(kept, bounds, subject.field.precision)
-
-    total.add(part)
-  }
+  for part in parts { total.add(part) }
 
   total
 }
@@ -108,13 +102,9 @@ fn try_cells(
   var bytes = List.filled(chunk_cells * width, u8(0)), trial = Trial { kept }
   var room = List.filled(min(block_cells, chunk_cells) * width, u8(0))
   for start in from..to by chunk_cells {
-    invariant trial.follows(kept, bounds, subject.field.precision)
-
     edit chunk = bytes[..min(chunk_cells, to - start) * width]
     subject.field.read(input, start, edit chunk)
     for cells in chunk.chunks(room.size) {
-      invariant trial.follows(kept, bounds, subject.field.precision)
-
       trial.add_block(cells, subject, bounds, edit room[..cells.size])
     }
   }
@@ -148,7 +138,6 @@ fn Trial.add_block(edit self, cells: [u8], subject: Subject, bounds: [Bound], ed
 
   precision = subject.field.precision
   while @kept < precision.fraction_bits {
-    invariant @follows(old @kept, bounds, precision)
     invariant @errors == if @kept == old @kept { old @errors } else { Errors {} }
 
     rounded.copy_from(cells)

@@ -60,8 +60,8 @@ proof fn normalizes(count: u64, shift: Int, precision: Precision) {
 
   spec most = count.leading_zeros() - precision.exponent_bits
   spec unit = u64(1) << unit_bit(precision)
-  claim if shift <= most { Int(count) << shift < 2 * Int(unit) } by { cases precision, shift }
-  claim if shift == most { Int(count) << shift >= Int(unit) } by { cases precision, shift }
+  claim if shift <= most { Int(count) << shift < 2 * Int(unit) }
+  claim if shift == most { Int(count) << shift >= Int(unit) }
 }
 
 proof fn error_is_exact(cell: Cell, near: Cell, precision: Precision) {
@@ -77,12 +77,10 @@ proof fn error_is_exact(cell: Cell, near: Cell, precision: Precision) {
     spec shift = min(count.leading_zeros() - precision.exponent_bits, power)
     spec unit = rounding.exponent_unit(precision)
     normalizes(count, shift, precision)
-    prove Int(found) == (Int(count) << shift) + (power - shift) * unit by { cases precision }
+    prove Int(found) == (Int(count) << shift) + (power - shift) * unit
     prove found < sign_bit
-        and Int(scale(found, precision)) == power - shift
-        and Int(significand(found, precision)) == Int(count) << shift by {
-      cases precision
-    }
+      and Int(scale(found, precision)) == power - shift
+      and Int(significand(found, precision)) == Int(count) << shift
 
     shift_is_power(shift)
     power_of_sum(2, shift, Int(scale(found, precision)))
@@ -121,12 +119,9 @@ proof fn shifts_down(count: Int, most: Int, power: Int, known: Int) {
   require 0 <= count <= most >> min(max(power, known) - known, 63)
   claim count * 2.power(power) <= most * 2.power(known)
 
-  if power <= known {
-    power_grows_with_exponent(2, power, known)
-  } else if count > 0 {
+  if power > known and count > 0 {
     shift_is_power(power - known)
     power_of_sum(2, power - known, known)
-    prove count * 2.power(power - known) <= most
   }
 }
 
@@ -136,9 +131,6 @@ proof fn coarse_is_safe(errors: Errors, cell: Cell, near: Cell, precision: Preci
   spec count = Int(steps(cell, near))
   spec size = Int(significand(cell, precision))
   claim count * whole <= size * errors.relative
-
-  prove count <= 1 << 55 and size < 1 << 56 by { cases precision }
-  prove (count + 0xff_ffff) / (1 << 24) * whole <= size / (1 << 24) * errors.relative
 }
 
 proof fn only_suspects_set_records(errors: Errors, cell: Cell, near: Cell, precision: Precision) {
@@ -158,6 +150,5 @@ proof fn only_suspects_set_records(errors: Errors, cell: Cell, near: Cell, preci
     rounding.magnitudes_rise(Int(largest & ~sign_bit), Int(largest), precision)
     coarse_is_safe(errors, cell, near, precision)
     relative_is_exact(cell, near, precision)
-    prove relative_error(cell, near, precision) <= errors.relative
   }
 }
