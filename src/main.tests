@@ -820,6 +820,12 @@ test "an input that's replaced at any moment is never mixed with the old one" wi
   })
 }
 
+test "the errors are those of the file that's written, whenever the input is replaced"
+    with scenarios {
+  command = "{each("round", "pack")} --max-error 0.1%"
+  with_tool(() => expect_no_mixing(command, wave_file(30, 1), wave_file(30, 2)))
+}
+
 test "a longer rerun that starts the same isn't mixed with the first run" with scenarios {
   (first, rerun) = (wave_file(30, 1), wave_file(31, 2))
   second = concat([rerun[..100], first[100..80_000], rerun[80_000..]])
