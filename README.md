@@ -42,9 +42,42 @@ The first three print a chart like this for each variable:
 | `-s`, `--share SHARE` | How much of the information to keep, as `0.99` or `99%`, which is the default |
 | `--along DIMENSION` | Pair cells along this dimension, in each variable that has it. Otherwise it's the last one that's longer than 1 |
 | `--keep VARIABLE=BITS` | Give a variable this many fraction bits, or `all`. It can be repeated |
+| `--max-error BOUND` | Add bits until no value moves further than this. It can be repeated, and every bound is met |
+| `--errors` | Report how far the values move. Any `--max-error` does so too, for the whole file |
 
 The exit code is 1 for input that's damaged or of another kind, 2 for a wrong command line, and 3 if
 a file can't be read or written.
+
+## How far values move
+
+A cell's error is the exact distance from its value in the input to the one that's written, in stored
+units. Its relative error is that over the size of the input's value. `--errors` adds a line to each
+chart that has a width, with both figures rounded up:
+
+    ./keepbits measure sample.nc --errors
+
+      Keeps 7 of 23 fraction bits, the fewest that reach 99% of the information.
+      Cells moved: 221,179. Largest error: 1.00e+00. Largest relative error: 0.3889%.
+
+`--max-error` starts from the width that the share or `--keep` gives, and keeps the fewest bits from
+there up that meet all the variable's bounds. An error that equals a bound meets it.
+
+    ./keepbits pack sample.nc sample.kb --max-error tas=0.05
+
+      Keeps 12 of 23 fraction bits, raised from 7 to stay within --max-error.
+      Cells moved: 221,088. Largest error: 3.13e-02. Largest relative error: 0.0122%.
+
+| Bound | What it limits |
+|-|-|
+| `tas=0.05`, `tas=1e-7` | Each error in that variable. It may be 0 |
+| `tas=0.5%` | Each relative error in it. It's from 0 to 100%, with at most four decimal places |
+| `0.5%` | Each relative error in every variable |
+
+- **Errors are against this run's input, so rounding twice can add to them.**
+- To round by a bound alone, as for rainfall or noise, write `--keep pr=0 --max-error pr=1%`.
+- A variable that's left exact, such as the grid, stays so.
+- More bits can give a larger error, since a cell stays exact if its nearest value would be missing.
+  So a bound that's met at one width may not be at the next.
 
 ## Good to know
 
@@ -85,6 +118,9 @@ system's cache. slow/ten_years.sh makes that file and times it.
 
 - `round` and `pack` start writing by the widths that a sample suggests. Every pair is still counted,
   and the count decides. If the sample was wrong, they write that part again, which takes longer.
+- `--errors` and `--max-error` take one more pass over each variable that's rounded, in the same
+  memory, and another if a cell that the sample missed needs more bits. With a bound on every
+  variable, `pack` took 1.5 to 2.5 times as long, which includes packing the added bits.
 - The whole input is held in memory if it's a pipe, or if its records have less than about 1 KB for
   each variable of floats. The whole output is if it's a symbolic link, a pipe or a device, such as
   /dev/stdout.
@@ -107,9 +143,14 @@ are in src/proofs.
   count equals a count of one pair and one bit at a time. A pair adds nothing if either cell is
   missing, or if the first ends its line.
 - **The cut** (`Survey.plan`). Given the information that's worked out from a variable's count, its
-  width reaches the share, and no smaller one does. The exceptions are a width that `--keep` gave,
+  width before any bound reaches the share, and no smaller one does. The exceptions are a width that `--keep` gave,
   and else a variable that has no information or was found to be part of the grid, which is given
   all its bits.
+- **Errors** (`Trial.add_block`, `Errors.add_cells`). For each block of cells that has been read, the
+  errors are measured on the same rounding that's written. The count of cells that moved and the
+  largest error are exact, and the largest relative error is the exact one rounded up.
+- **Bounds** (`Survey.bounded`). A bound never takes a bit away, and only a bound adds one. The
+  errors in a variable's plan pass the comparison with every bound that was given for it.
 - **The width that's written** (`rewriting.round`, `archive.pack`). The plans that are charted come
   from the count, and never from the sample. Anything that was written at another width is taken
   back, and written again by those plans.
@@ -141,6 +182,9 @@ The proofs stop at a chunk or a block that's in memory. Moving those to and from
   float marker, and that no other cell is missing.
 - That the grid, and a variable with no information, come out of the whole command unchanged.
 - Cutting a variable into chunks, reading each with its neighbors, and adding up their counts.
+- That no value in a whole file is further off than a bound, and that the fewest bits are added.
+  That includes trying every block, adding up their errors, comparing those with a bound and printing
+  them. test/bounds.py checks the widths, the values and the figures against exact fractions.
 - The information, the allowance for chance, and the text of the chart.
 - That the whole command makes the same cuts and values as a plain version, test/reference.py.
 - That bytes which are taken back after a wrong guess leave no trace in the output.
