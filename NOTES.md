@@ -1,11 +1,14 @@
 # Notes
 
 ## Open questions
-None.
+- Should `--max-bits` lower the grid, or a variable with no information? Its ticket makes only
+  `--keep` an exception, but doesn't name rule 8. So rule 8 holds, and they stay exact.
+- Should `--max-bits` win over `--max-error`? Its ticket doesn't name bounds or rule 11. So rule 11
+  holds, and a variable goes over the ceiling by the fewest bits that meet its bounds.
 
 ## Rules that must always hold
 1. Each variable that has any information keeps the fewest fraction bits that reach the share I
-   asked for and meet the bounds that I gave.
+   asked for, or my ceiling if that's lower, and meet the bounds that I gave.
 2. A value goes to the nearest one of that width, and a tie goes to the even one.
 3. Rounding again at the same width changes nothing.
 4. A missing cell stays missing, and a measurement never turns into a missing cell.
@@ -20,6 +23,8 @@ None.
 11. No value that `round` or `unpack` gives me is further from my input's than a bound that I gave.
 12. A bound never takes a bit away, and adds only the fewest that meet it.
 13. The errors reported are those of the file that's written, and are never understated.
+14. The ceiling never adds a bit to any variable, and doesn't lower one that `--keep` names.
+15. The width that a chart shows is the one that's written.
 
 ## Other rules
 - Only classic NetCDF is read. NetCDF-4 is refused, with advice on converting it.
@@ -56,6 +61,9 @@ None.
 - The name in a bound ends at the last `=`.
 - A bound on a variable that's left exact is met, and isn't refused. With `--keep`, the grid and
   noise are bounded like any other variable.
+- The ceiling is applied to the share's width, and bounds are tried from there up. So "lowered from"
+  gives the share's width, and if a bound then adds bits, the chart says "raised from" the ceiling.
+- A ceiling may have leading zeros.
 - A tiny value that's rounded to zero has a relative error of 100%.
 - The header is copied as it is, so a rounded file doesn't record its widths.
 - An existing output is replaced, unless it's the input. A run that's killed may leave a hidden file
