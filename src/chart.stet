@@ -39,6 +39,7 @@ fn evidence_lines(plan: Plan) -> Text {
 
 fn why_kept(plan: Plan, share: Share) -> Text {
   if plan.raised_from is some(start) { return "raised from {start} to stay within --max-error" }
+  if plan.lowered_from is some(width) { return "lowered from {width} by --max-bits" }
   if plan.reason is :chosen { return "as --keep asks" }
   "the fewest that reach {share} of the information"
 }

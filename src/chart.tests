@@ -49,6 +49,15 @@ test "the cut splits a run of noise, and is drawn at either end" {
   expect draw(Plan { ..example(), reason: :chosen, kept: each(0, 23) }, share).count(" cut ") == 1
 }
 
+test "a lowered chart is cut where --keep would cut it, and says what decided last" {
+  lowered = Plan { ..example(), kept: 1, lowered_from: 3 }
+  expect draw(lowered, share)
+    == draw(Plan { ..example(), reason: :chosen, kept: 1 }, share)
+      .replace("as --keep asks", "lowered from 3 by --max-bits")
+  expect draw(Plan { ..lowered, kept: 2, raised_from: 1 }, share)
+    .ends_with("  Keeps 2 of 23 fraction bits, raised from 1 to stay within --max-error.\n")
+}
+
 test "a variable that isn't cut says why" {
   expect draw(Plan { ..example(), reason: :grid, shape: [] }, share)
     == "tas: float32\n  Left exact, since it describes the grid.\n"

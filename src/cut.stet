@@ -29,7 +29,7 @@ type Fraction = Decimal(6)
 type Percent = Decimal(4)
 
 // Whether the leading bits hold the share of all the bits' information.
-spec fn reaches(bits: [Information], leading: Int, share: Share) -> Bool {
+pub spec fn reaches(bits: [Information], leading: Int, share: Share) -> Bool {
   0 <= leading <= bits.size and bits[..leading].sum() * whole >= bits.sum() * share.millionths
 }
 

@@ -17,6 +17,7 @@ pub data Request {
   share: Share,
   along: Text? = none,               // the dimension to pair cells along, where a variable has it
   widths: Map<Text, Width> = Map(),  // variables whose width the user has chosen
+  ceiling: FractionBits? = none,     // the most bits that the share may keep
   max_errors: List<MaxError> = [],
   wants_errors: Bool = false,
 }
@@ -67,8 +68,9 @@ pub data Plan {
   evidence: Evidence,
   reason: Reason,
   kept: FractionBits,
-  raised_from: FractionBits? = none,  // the width that the reason gave, if a bound added to it
-  errors: Errors? = none,             // those of all its cells, if they're reported
+  lowered_from: FractionBits? = none,  // the share's width, if the ceiling is under it
+  raised_from: FractionBits? = none,   // the width before any bound, if one added to it
+  errors: Errors? = none,              // those of all its cells, if they're reported
 }
 
 pub data Evidence { missing_cells: Int, pairs: Int, along: Text?, profile: Profile }
@@ -147,10 +149,12 @@ pub spec fn Survey.is_plan_of(self, plan: Plan, number: Int, tally: Tally) -> Bo
     and @has_right_width(plan)
 }
 
-// The width starts as the one that was chosen, or else the cut. The grid keeps all its bits, and so
-// does a variable with no information, since there's no share of nothing.
+// The width starts as the one that was chosen, or else the cut, or the ceiling if that's lower. The
+// grid keeps all its bits, and so does a variable with no information, since there's no share of
+// nothing.
 spec fn Survey.has_right_width(self, plan: Plan) -> Bool {
   (precision, evidence) = (plan.field.precision, plan.evidence)
+  if plan.lowered_from is not none and plan.reason is not :share { return false }
   if @request.widths.get(plan.name) is some(width) {
     return plan.reason is :chosen
       and plan.start() == if width is :bits(count) { count } else { precision.fraction_bits }
@@ -161,9 +165,12 @@ spec fn Survey.has_right_width(self, plan: Plan) -> Bool {
   }
 
   if any bit in evidence.profile.bits { bit.real > 0 } {
+    by_share = plan.lowered_from else plan.start()
     plan.reason is :share
+      and plan.start() == min(by_share, @request.ceiling else by_share)
+      and plan.lowered_from != plan.start()
       and cut.is_cut(
-        plan.start(),
+        by_share,
         evidence.profile.bits.map(bit => bit.real),
         precision.fraction_start(),
         @request.share,
@@ -204,6 +211,17 @@ pub fn Survey.plan(self, number: Size, tally: Tally) -> Plan {
     not @grid.has(result.name) and any bit in result.evidence.profile.bits { bit.real > 0 }
   }
 
+  // With or without a ceiling, no bit is kept that the share could do without.
+  claim if result.reason is :share {
+    every fewer in 0..result.kept {
+      not cut.reaches(
+        result.evidence.profile.bits.map(bit => bit.real),
+        result.field.precision.fraction_start() + fewer,
+        @request.share,
+      )
+    }
+  }
+
   @plan_by(number, tally)
 }
 
@@ -228,7 +246,7 @@ fn Plan.trial_from(self, start: FractionBits) -> Trial? {
   if @start() == start { Trial { kept: @kept, errors: try @errors } } else { none }
 }
 
-// The width that the reason gives, before any bound.
+// The width that the reason and the ceiling give, before any bound.
 fn Plan.start(self) -> FractionBits { @raised_from else @kept }
 
 fn Survey.plan_by(self, number: Size, tally: Tally) -> Plan {
@@ -250,7 +268,12 @@ fn Survey.plan_by(self, number: Size, tally: Tally) -> Plan {
     (Reason.share, cut.fewest_fraction_bits(evidence.information(), start, @request.share))
   }
 
-  Plan { name: variable.name, shape: variable.shape, field, missing, evidence, reason, kept }
+  plan = Plan { name: variable.name, shape: variable.shape, field, missing, evidence, reason, kept }
+  if reason is :share and @request.ceiling is some(ceiling) and ceiling < kept {
+    return Plan { ..plan, kept: ceiling, lowered_from: kept }
+  }
+
+  plan
 }
 
 fn check(header: Header, request: Request) {

@@ -133,6 +133,56 @@ test "a guess from any width makes no difference to a bounded plan" {
   expect Survey.new(header, request).make_plans(input, guesses) == plans_for(file, request)
 }
 
+test "a ceiling lowers a cut that's over it, and no other" {
+  (ceiling, kept): (FractionBits, Int) = each((0, 0), (11, 11), (12, 12), (13, 12), (52, 12))
+  expect outcome(signal_and_noise(3000, 12), each(Precision.all), Request { ..usual, ceiling })
+    == (:share, kept)
+}
+
+test "a ceiling leaves the grid, a chosen width and a variable with no information alone" {
+  request = Request { ..usual, ceiling: 2 }
+  expect outcome(signal_and_noise(3000, 0), request: request) == (:noise, 23)
+  expect outcome(List.filled(2000, 273.15), request: request) == (:constant, 23)
+  expect plans_for(mixed_file(), request) == plans_for(mixed_file())
+
+  (width, kept): (Width, Int) = each((:bits(1), 1), (:bits(9), 9), (:all, 23))
+  chosen = Request { ..request, widths: Map.of_pairs([("a", width)]) }
+  expect outcome(signal_and_noise(3000, 12), request: chosen) == (:chosen, kept)
+}
+
+test "a ceiling never adds a bit, and only a bound takes a cut over it" (
+  ceiling: FractionBits,
+  share: Share,
+  bound: Share?,
+) {
+  file = climate_file()
+  var request = Request { share }
+  if bound is some(most) {
+    request.max_errors = [MaxError { variable: none, bound: :relative(most) }]
+  }
+
+  free = plans_for(file, request)
+  for number, plan in plans_for(file, Request { ..request, ceiling }) {
+    expect plan.kept <= free[number].kept
+    if free[number].kept <= ceiling or plan.reason is not :share {
+      expect plan == free[number]
+    } else if bound is none {
+      expect plan == Plan { ..free[number], kept: ceiling, lowered_from: free[number].kept }
+    } else {
+      widths: Map<Text, Width> = Map.of_pairs([(plan.name, Width.bits(ceiling))])
+      chosen = plans_for(file, Request { ..request, widths })[number]
+      expect (plan.kept, plan.errors) == (chosen.kept, chosen.errors)
+    }
+  }
+}
+
+// Otherwise whatever was written by the guess would be written again.
+test "a guess is under the ceiling too" {
+  file = climate_file()
+  survey = Survey.new(netcdf.read_header(file, file.size), Request { ..usual, ceiling: 2 })
+  expect survey.guess_plans(Input.of(copy file)).map(plan => plan.kept) == [52, 2, 2, 2, 2]
+}
+
 test "a request that doesn't fit the file is refused" {
   file = mixed_file()
   expect plans_for(file, Request { ..usual, along: "z" }) fails Mistake.no_dimension("z")
