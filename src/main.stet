@@ -10,7 +10,7 @@ import ./field
 import ./input { Input }
 import ./netcdf { Header }
 import ./output
-import ./plan { Plan, Request, Survey, Width }
+import ./plan { Ceiling, Plan, Request, Survey, Width }
 import ./rewriting
 import ./unpacking
 
@@ -45,6 +45,7 @@ data Options {
   share: Share = Share { millionths: 990_000 },
   along: Text?,               // the dimension to pair cells along, in place of a variable's last
   keep: List<(Text, Width)>,  // give a variable this many fraction bits, or all
+  max_bits: Ceiling?,         // lower any wider cut to this many fraction bits, from 0 to 52
   max_error: List<MaxError>,  // add bits to stay within tas=0.05, tas=0.5%, or 0.5% everywhere
   errors: Bool,               // report how far each variable's values move
 }
@@ -55,6 +56,7 @@ Options is cli.Cli {
   share as "-s --share SHARE",
   along as "--along DIMENSION",
   keep as "--keep VARIABLE=BITS",
+  max_bits as "--max-bits BITS",
   max_error as "--max-error BOUND"
 }
 
@@ -162,6 +164,7 @@ fn survey_for(header: Header, options: Options) -> Survey {
     share: options.share,
     along: options.along,
     widths: Map.of_pairs(options.keep),
+    ceiling: options.max_bits?.bits,
     max_errors: options.max_error,
     wants_errors: options.errors,
   }

@@ -36,7 +36,7 @@ pub type Width = all | bits(FractionBits)
 
 pub Width is FromText {
   fn read(text: Str) -> Width? {
-    if text == "all" { :all } else { :bits(try FractionBits.of(try text.parse_digits(10))) }
+    if text == "all" { :all } else { :bits(try read_bits(text)) }
   }
 }
 
@@ -45,6 +45,20 @@ Width is Shown {
     if self is :bits(count) { "{count}" } else { "all" }
   }
 }
+
+pub data Ceiling { bits: FractionBits }
+
+pub Ceiling is FromText {
+  misfit = "must be a whole number from 0 to 52"
+
+  fn read(text: Str) -> Ceiling? { Ceiling { bits: try read_bits(text) } }
+}
+
+Ceiling is Shown {
+  fn text(self) -> Text { "{@bits}" }
+}
+
+fn read_bits(text: Str) -> FractionBits? { FractionBits.of(try text.parse_digits(10)) }
 
 pub type Mistake = no_dimension(Text) | no_variable(Text) | too_wide(Text) | nothing_to_bound(Text)
 

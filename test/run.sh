@@ -9,6 +9,9 @@ test "$(grep -c 'the fewest that reach 99%' charts)" = 4
 test "$(grep -c 'describes the grid' charts)" = 3
 
 "$PROGRAM" --help | grep -q usage
+for command in measure round pack; do
+  "$PROGRAM" $command --help | grep -q -e '--max-bits BITS'
+done
 
 "$PROGRAM" round sample.nc rounded.nc > round_charts
 cmp charts round_charts
