@@ -18,6 +18,19 @@ timed pack big.nc big.kb
 timed unpack big.kb unpacked.nc
 cmp rounded.nc unpacked.nc
 
+echo 'With a ceiling, and then with the same width from --keep:'
+rm big.kb rounded.nc unpacked.nc
+timed measure big.nc --max-bits 10
+test "$(grep -c 'lowered from' measure.txt)" = 1
+timed round big.nc rounded.nc --max-bits 10
+cmp measure.txt round.txt
+timed pack big.nc big.kb --max-bits 10
+timed pack big.nc chosen.kb --keep pr=10
+cmp big.kb chosen.kb
+rm chosen.kb
+timed unpack big.kb unpacked.nc
+cmp rounded.nc unpacked.nc
+
 echo 'With a bound on every variable:'
 rm big.kb rounded.nc unpacked.nc
 bounds='--keep pr=0 --max-error 0.01%'

@@ -16,8 +16,13 @@ done
 cmp small.txt large.txt
 test "$(grep -c 'raised from' large.txt)" = 4
 
+"$PROGRAM" pack large.nc large.kb --max-bits 4 > charts
+test "$(grep -c 'lowered from' charts)" = 4
+"$PROGRAM" pack large.nc chosen.kb --keep tas=4 --keep tos=4 --keep pr=4 --keep psl=4 > /dev/null
+cmp large.kb chosen.kb
+
 "$PROGRAM" round large.nc rounded.nc > /dev/null
 "$PROGRAM" pack large.nc large.kb > /dev/null
 "$PROGRAM" unpack large.kb large.nc
 cmp rounded.nc large.nc
-rm large.nc large.kb rounded.nc
+rm large.nc large.kb chosen.kb rounded.nc

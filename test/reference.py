@@ -49,24 +49,30 @@ def rounded(value, kept):
     return math.ldexp(round(math.ldexp(fraction, kept + 1)), exponent - kept - 1)
 
 
-def check(along, share, pairs):
+def check(along, share, pairs, ceiling=None):
     command = [os.environ["PROGRAM"], "round", "in.nc", "out.nc", "--along", along, "--share", str(share)]
+    if ceiling is not None:
+        command += ["--max-bits", str(ceiling)]
     charts = subprocess.run(command, check=True, capture_output=True, encoding="utf-8").stdout
-    cuts = [int(kept) for kept in re.findall(r"Keeps (\d+) of", charts)]
+    cuts = [(int(kept), why) for kept, why in re.findall(r"Keeps (\d+) of \d+ fraction bits, (.*)", charts)]
     assert len(cuts) == len(make_sample.FIELDS), charts
 
     (start, before), (new_start, after) = read_fields("in.nc"), read_fields("out.nc")
     assert new_start == start
-    for (name, code, _), kept in zip(make_sample.FIELDS, cuts):
+    for (name, code, _), (kept, why) in zip(make_sample.FIELDS, cuts):
         values = before[name]
         (fill,) = struct.unpack(code, struct.pack(code, make_sample.FILL))
         bits = information(values, code, [(i, j) for i, j in pairs if fill not in (values[i], values[j])])
         leading = 9 if code == "f" else 12
         fewest = next(n for n in range(53) if sum(bits[: leading + n]) >= share * sum(bits))
-        assert kept == fewest, (name, along, kept, fewest)
+        if ceiling is not None and fewest > ceiling:
+            assert (kept, why) == (ceiling, f"lowered from {fewest} by --max-bits."), (name, kept, why)
+        else:
+            assert kept == fewest and why.startswith("the fewest"), (name, along, kept, fewest)
         assert list(after[name]) == [v if v == fill else rounded(v, kept) for v in values], (name, along)
 
 
 make_sample.write("in.nc", 1)
 check("lon", 0.99, [(i, i + 1) for i in range(CELLS) if (i + 1) % WIDTH])
+check("lon", 0.99, [(i, i + 1) for i in range(CELLS) if (i + 1) % WIDTH], ceiling=7)
 check("lat", 0.999, [(i, i + WIDTH) for i in range(CELLS - WIDTH)])

@@ -35,11 +35,12 @@ def write_field(path, varied_chunk):
 
 
 # The sample has only one of the first four chunks. If it misses the slope, it guesses all 23 bits.
-for chunk, bound in itertools.product([0, 1], [[], ["--max-error", "v=0.001"]]):
+for chunk, bound, ceiling in itertools.product([0, 1], [[], ["--max-error", "v=0.001"]], [[], ["--max-bits", "2"]]):
     write_field("in.nc", chunk)
-    options = ["--share", "50%", *bound]
+    options = ["--share", "50%", *bound, *ceiling]
     chart = run("measure", "in.nc", *options)
     assert ("raised from" in chart) == bool(bound), chart
+    assert ("Keeps 2 of 23 fraction bits, lowered from" in chart) == bool(ceiling and not bound), chart
     kept = int(re.search(r"Keeps (\d+) of", chart)[1])
     assert kept < 23, chart
     run("round", "in.nc", "expected.nc", "--keep", f"v={kept}")
