@@ -63,7 +63,7 @@
   noise are bounded like any other variable.
 - The ceiling is applied to the share's width, and bounds are tried from there up. So "lowered from"
   gives the share's width, and if a bound then adds bits, the chart says "raised from" the ceiling.
-- A ceiling may have leading zeros.
+- A ceiling may have leading zeros. If it's given twice, only the last is checked, as with `--share`.
 - A tiny value that's rounded to zero has a relative error of 100%.
 - The header is copied as it is, so a rounded file doesn't record its widths.
 - An existing output is replaced, unless it's the input. A run that's killed may leave a hidden file

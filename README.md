@@ -42,11 +42,28 @@ The first three print a chart like this for each variable:
 | `-s`, `--share SHARE` | How much of the information to keep, as `0.99` or `99%`, which is the default |
 | `--along DIMENSION` | Pair cells along this dimension, in each variable that has it. Otherwise it's the last one that's longer than 1 |
 | `--keep VARIABLE=BITS` | Give a variable this many fraction bits, or `all`. It can be repeated |
+| `--max-bits BITS` | Lower any cut that's wider than this, from 0 to 52, unless `--keep` names the variable |
 | `--max-error BOUND` | Add bits until no value moves further than this. It can be repeated, and every bound is met |
 | `--errors` | Report how far the values move. Any `--max-error` does so too, for the whole file |
 
 The exit code is 1 for input that's damaged or of another kind, 2 for a wrong command line, and 3 if
 a file can't be read or written.
+
+## One ceiling for the whole file
+
+`--max-bits` lowers each cut that's over it, for floats and doubles alike, even though that falls
+short of the share. This takes the packed sample from 698,277 bytes to 445,285, by lowering `pr`:
+
+    ./keepbits pack sample.nc sample.kb --max-bits 10
+
+      Keeps 10 of 23 fraction bits, lowered from 23 by --max-bits.
+
+Three kinds of variable can still be wider than the ceiling:
+
+- One that `--keep` names, with a number or `all`.
+- One that's left exact, which is the grid and any with no information. `--keep` can round it.
+- One that would break a bound of `--max-error`. It gets the fewest added bits that meet its bounds,
+  and its chart says that it was raised.
 
 ## How far values move
 
@@ -59,8 +76,8 @@ chart that has a width, with both figures rounded up:
       Keeps 7 of 23 fraction bits, the fewest that reach 99% of the information.
       Cells moved: 221,179. Largest error: 1.00e+00. Largest relative error: 0.3889%.
 
-`--max-error` starts from the width that the share or `--keep` gives, and keeps the fewest bits from
-there up that meet all the variable's bounds. An error that equals a bound meets it.
+`--max-error` starts from the width that the share, `--max-bits` or `--keep` gives, and keeps the
+fewest bits from there up that meet all the variable's bounds. An error that equals a bound meets it.
 
     ./keepbits pack sample.nc sample.kb --max-error tas=0.05
 
@@ -95,7 +112,8 @@ there up that meet all the variable's bounds. An error that equals a bound meets
   -999.9f marks -999.9000244140625 and -999.9. No other near value is missing. A marker that's given
   as text marks one value, and a valid range ends at the float's own.
 - Runs of exact zeros, as in rainfall, make every bit predictable, so such a variable may keep all
-  its bits. The chart then has a flat tail, as the sample's `pr` does. Use `--keep` for it.
+  its bits. The chart then has a flat tail, as the sample's `pr` does. Use `--max-bits` to lower
+  all such variables at once, or `--keep` for one.
 - A variable in which no bit does better than chance is left exact, at any share. Its chart says
   so, and `--keep` can still round it. Pure noise may beat chance by luck, about 1 time in 100, and
   that variable is then cut like any other.
@@ -118,6 +136,8 @@ system's cache. slow/ten_years.sh makes that file and times it.
 
 - `round` and `pack` start writing by the widths that a sample suggests. Every pair is still counted,
   and the count decides. If the sample was wrong, they write that part again, which takes longer.
+- `--max-bits` takes the same time as giving its widths with `--keep`, unless the sample is wrong
+  about them. For a field so sparse that the sample saw only zeros, `pack` took twice as long.
 - `--errors` and `--max-error` take one more pass over each variable that's rounded, in the same
   memory, and another if a cell that the sample missed needs more bits. With a bound on every
   variable, `pack` took 1.5 to 2.5 times as long, which includes packing the added bits.
@@ -143,9 +163,10 @@ are in src/proofs.
   count equals a count of one pair and one bit at a time. A pair adds nothing if either cell is
   missing, or if the first ends its line.
 - **The cut** (`Survey.plan`). Given the information that's worked out from a variable's count, its
-  width before any bound reaches the share, and no smaller one does. The exceptions are a width that `--keep` gave,
-  and else a variable that has no information or was found to be part of the grid, which is given
-  all its bits.
+  width before any bound is the fewest bits that reach the share, or the ceiling if that's lower.
+  So the ceiling never adds to that width. The exceptions, whatever the ceiling, are a width that
+  `--keep` gave, and else a variable that has no information or was found to be part of the grid,
+  which is given all its bits.
 - **Errors** (`Trial.add_block`, `Errors.add_cells`). For each block of cells that has been read, the
   errors are measured on the same rounding that's written. The count of cells that moved and the
   largest error are exact, and the largest relative error is the exact one rounded up.
@@ -185,6 +206,7 @@ The proofs stop at a chunk or a block that's in memory. Moving those to and from
 - That no value in a whole file is further off than a bound, and that the fewest bits are added.
   That includes trying every block, adding up their errors, comparing those with a bound and printing
   them. test/bounds.py checks the widths, the values and the figures against exact fractions.
+- That the ceiling adds no bit to a variable that a bound then widens.
 - The information, the allowance for chance, and the text of the chart.
 - That the whole command makes the same cuts and values as a plain version, test/reference.py.
 - That bytes which are taken back after a wrong guess leave no trace in the output.
