@@ -162,25 +162,25 @@ are in src/proofs.
 - **Counting** (`chunk_is_counted`). For each chunk of cells that has been read, the word-at-a-time
   count equals a count of one pair and one bit at a time. A pair adds nothing if either cell is
   missing, or if the first ends its line.
-- **The cut** (`Survey.plan`). Given the information that's worked out from a variable's count, its
-  width before any bound is the fewest bits that reach the share, or the ceiling if that's lower.
-  So the ceiling never adds to that width. The exceptions, whatever the ceiling, are a width that
-  `--keep` gave, and else a variable that has no information or was found to be part of the grid,
-  which is given all its bits.
+- **The cut** (`Survey.plan`). Before any bound, a variable keeps the fewest bits that reach the
+  share of its measured information, or the ceiling if that's lower. There are two exceptions, which
+  the ceiling doesn't lower. A variable that `--keep` names gets that width. Otherwise, one that has
+  no information, or was found to be part of the grid, keeps all its bits.
 - **Errors** (`Trial.add_block`, `Errors.add_cells`). For each block of cells that has been read, the
-  errors are measured on the same rounding that's written. The count of cells that moved and the
-  largest error are exact, and the largest relative error is the exact one rounded up.
-- **Bounds** (`Survey.bounded`). A bound never takes a bit away, and only a bound adds one. The
-  errors in a variable's plan pass the comparison with every bound that was given for it.
-- **The width that's written** (`rewriting.round`, `archive.pack`). The plans that are charted come
-  from the count, and never from the sample. Anything that was written at another width is taken
-  back, and written again by those plans.
+  errors are measured on the same rounding that's written. The largest error is exact, and the
+  largest relative error is the exact one rounded up. The loop that counts moved cells is exact too.
+- **Bounds** (`Survey.bounded`). A bound never takes a bit away, and with no bound none is added. A
+  width is only accepted if the errors that were found pass a check against each of the variable's
+  bounds. That check is only tested, so it isn't proved that every value stays within a bound.
+- **The width that's written** (`rewriting.round`, `archive.pack`). The width that's handed to the
+  chart comes from counting the whole variable, and never from the sample. Anything that was written
+  at another width is taken back, and written again at that one.
 - **Packing** (`block_reads_back`, `plane_reads_back`, `changes_read_back`). Unpacking a block gives
   back the cells that were packed, byte for byte, for any cells, either precision and any width.
   That includes its Gray code, its planes and its exceptions.
-- **The input.** A file is only saved after it has been found not to be the input.
-- **The output.** The charts are only printed to standard output if it has been found not to be the
-  file that was saved.
+- **The input.** Nothing is saved until a check has found that the output isn't the input.
+- **The output.** The charts only go to standard output if a check has found that it isn't the file
+  that was saved.
 
 ## What's checked on every run
 
@@ -204,8 +204,9 @@ The proofs stop at a chunk or a block that's in memory. Moving those to and from
 - That the grid, and a variable with no information, come out of the whole command unchanged.
 - Cutting a variable into chunks, reading each with its neighbors, and adding up their counts.
 - That no value in a whole file is further off than a bound, and that the fewest bits are added.
-  That includes trying every block, adding up their errors, comparing those with a bound and printing
-  them. test/bounds.py checks the widths, the values and the figures against exact fractions.
+  That includes trying every block, adding up their errors and moved cells, and printing those. It
+  also includes that a bound on one variable widens no other. test/bounds.py checks the widths, the
+  values and the figures against exact fractions.
 - That the ceiling adds no bit to a variable that a bound then widens.
 - The information, the allowance for chance, and the text of the chart.
 - That the whole command makes the same cuts and values as a plain version, test/reference.py.
