@@ -62,3 +62,55 @@ These follow README.md and NOTES.md, but could hurt. Each was seen.
   one patch that the sample missed, `pack` took 0.09 s against 0.05 s.
 - **The grid, noise and a bounded variable can be wider than the ceiling.** These are NOTES.md's
   two open questions.
+
+## 2027-01-07, a second review, at 0c26da5
+
+This looked where the first didn't. It found two more bugs, and again no wrongly rounded value or
+broken bound. The code hasn't changed, so the first review's findings still stand.
+
+### What was tried
+- 3,268 generated files with variables of up to 5 million cells, on 1 to 16 threads, with long
+  strides, ceilings, bounds, and patches that a sample can miss. The charts matched the first
+  version's. The raised widths, the error figures and every byte matched a rounding written in C.
+  Each was also packed by one of four earlier versions, and unpacked to the right bytes by today's.
+- Errors injected into reading, writing, reserving, syncing and renaming, a limit on file size,
+  signals, and pipes that stall for two minutes. No output was left half written.
+- Files of over 30 GB, which didn't fit in memory, cold caches, and 3,000 variables in each record.
+- Damage to a large file, repeated records, fields with few values, and rounding again and again.
+- Writing through a memory map during a run. It mixed old and new cells with exit 0, which is the
+  limit in README.md that the owner has accepted.
+
+### Bugs, worst first
+1. **Noise that's repeated in each record is taken for information, and can lose every fraction
+   bit.** That's how a fixed field is stored if it's written at every time step.
+   - Input: `measure` on 1,000 float variables of time 2 × station 5,000. Each has 5,000 values from
+     Python's `random.Random(1).gauss(0, 1)`, and the same ones again in its second step.
+   - Right: about 10 are cut, and the rest are left exact. README.md says that pure noise beats
+     chance about 1 time in 100, and rule 5 that what chance gives is never evidence. A second copy
+     says nothing new about a cell's neighbor along `station`.
+   - Seen: 268 are cut, 46 of them to no fraction bits. With four steps it's 888 and 69. With one
+     step it's 14 and none.
+2. **One flipped bit in a large file's header can take half a minute and 10 GB to refuse, or crash.**
+   - Input: `make_sample.py t.nc 3650`, which is 4 GB. Change the byte at offset 12 from 0 to 0x80,
+     and run `measure`.
+   - Right: exit 1, quickly and in little memory. The sound file is measured in 0.1 s. README.md
+     says that damaged input doesn't cause a crash, and that only a pipe or a file of small records
+     is held whole.
+   - Seen: exit 1 after 28 s, having used over 10 GB. Single bits at offsets 13, 16 and 64 took 15
+     to 33 s, and 7 to 10 GB. Under `prlimit --data=2000000000`, where the sound file packs, it
+     stops with exit 102, `stopped: Memory` and a stack trace.
+
+### For the owner to decide
+These follow README.md and NOTES.md, but could hurt. Each was seen, and none needs a ceiling.
+- **Two odd cells side by side bring back the ruin of noise that an earlier ticket mended.** 5,000
+  station temperatures of 288 ± 1 K are left exact. With two neighbors set to 0, all the others
+  became 256, for 198 seeds of 200. Two of an unmarked -9999 did the same, and two real readings
+  near 245 K left only 256 and 320. Should one pair be enough to decide a cut?
+- **A field with no noise can move by a third, even at `--share 100%`.** Fraction bits that never
+  change hold no information, so they're dropped. A 192 × 288 grid with 12 in one half and 24 in the
+  other became 8 and 32. At the default share, a map of 0.05 and 0.8 became 0.0625 and 1. More
+  evidence wouldn't help, as these had 55,104 pairs. Should such bits be kept, as a constant's are?
+- **Packing a rounded file rounds it further.** README.md says that the cut can fall, but not how
+  far. With no options, `round` and then `pack` took the sample's `tos` from 5 bits to 4, which moved
+  78,526 cells again. At `--share 95%`, eight rounds took `pr` from 20 bits to none. Should a
+  variable whose low bits are all zero already keep its width?
