@@ -1097,6 +1097,133 @@ test "a ceiling is in digits up to 52, and any other is refused with nothing wri
   })
 }
 
+const odd_cells_file: [u8] = embed "../test/data/odd_cells.nc"
+const repeated_file: [u8] = embed "../test/data/repeated.nc"
+const hundred_pairs_file: [u8] = embed "../test/data/hundred_pairs.nc"
+const faint_file: [u8] = embed "../test/data/faint.nc"
+const levels_file: [u8] = embed "../test/data/levels.nc"
+
+test "two odd cells don't decide a cut, and --keep still charts them" with scenarios {
+  with_tool(() => {
+    scenarios.write_file("in.nc", odd_cells_file)
+    expect charts_with(each("", "--share 0 --max-bits 4 --errors")) == """
+      p: float32, station 5120
+        Cells: 5,120. Missing: 0. Pairs of neighbors along station: 5,119.
+        Left exact, since no bit holds enough information.
+
+      """
+    expect read_file_bytes("out.nc") == odd_cells_file
+    expect charts_with("--keep p=7 --errors") == """
+      p: float32, station 5120
+        Cells: 5,120. Missing: 0. Pairs of neighbors along station: 5,119.
+        bit             information, less 0.001831051 for chance       share so far
+        sign            never changes
+        exponent 1      0.000076 ▏                                         25.0000%
+        exponent 2-4    never changes
+        exponent 5      0.000076 ▏                                         50.0000%
+        exponent 6-8    never changes
+        fraction 1      never changes
+        fraction 2      0.000076 ▏                                         75.0000%
+        fraction 3      0.000076 ▏                                        100.0000%
+        fraction 4      never changes
+        fraction 5-7    no better than chance
+        ─────────── cut ───────────────────────────────────────────────────────────
+        fraction 8      never changes
+        fraction 9-15   no better than chance
+        fraction 16     never changes
+        fraction 17-23  no better than chance
+        Keeps 7 of 23 fraction bits, as --keep asks.
+        Cells moved: 5,118. Largest error: 2.00e+00. Largest relative error: 0.2775%.
+
+      """
+  })
+}
+
+test "noise that's repeated in each step is left exact" with scenarios {
+  with_tool(() => {
+    scenarios.write_file("in.nc", repeated_file)
+    expect charts_with("") == """
+      height: float32, time 4 × station 1024
+        Cells: 4,096. Missing: 0. Pairs of neighbors along station: 4,092.
+        Left exact, since no bit holds enough information.
+
+      """
+    expect read_file_bytes("out.nc") == repeated_file
+  })
+}
+
+test "a short variable has too few pairs, even if they're smooth or equal" with scenarios {
+  with_tool(() => {
+    scenarios.write_file("in.nc", levels_file)
+    expect charts_with("") == """
+      dz: float32, level 24
+        Cells: 24. Missing: 0. Pairs of neighbors along level: 23.
+        Left exact, since that's too few pairs to tell information from noise.
+
+      gauge: float32, level 24
+        Cells: 24. Missing: 11. Pairs of neighbors along level: 1.
+        Left exact, since that's too few pairs to tell information from noise.
+
+      """
+    expect read_file_bytes("out.nc") == levels_file
+  })
+}
+
+test "a cut takes 100 pairs" with scenarios {
+  with_tool(() => {
+    scenarios.write_file("in.nc", hundred_pairs_file)
+    expect charts_with("") == """
+      under: float32, x 256
+        Cells: 256. Missing: 156. Pairs of neighbors along x: 99.
+        Left exact, since that's too few pairs to tell information from noise.
+
+      enough: float32, x 256
+        Cells: 256. Missing: 155. Pairs of neighbors along x: 100.
+        bit             information, less 0.093731493 for chance       share so far
+        sign            never changes
+        exponent 1-8    never changes
+        fraction 1      0.764545 ███████████████████████████▋              44.5780%
+        fraction 2      0.577743 ████████████████████▉                     78.2642%
+        fraction 3      0.302409 ███████████                               95.8967%
+        fraction 4      0.070374 ██▋                                      100.0000%
+        ─────────── cut ───────────────────────────────────────────────────────────
+        fraction 5-7    no better than chance
+        fraction 8      never changes
+        fraction 9-15   no better than chance
+        fraction 16     never changes
+        fraction 17-23  no better than chance
+        Keeps 4 of 23 fraction bits, the fewest that reach 99% of the information.
+
+      """
+  })
+}
+
+test "a cut takes a bit with 0.05 of information" with scenarios {
+  with_tool(() => {
+    scenarios.write_file("in.nc", faint_file)
+    expect charts_with("") == """
+      under: float32, x 256
+        Cells: 256. Missing: 0. Pairs of neighbors along x: 255.
+        Left exact, since no bit holds enough information.
+
+      enough: float32, x 256
+        Cells: 256. Missing: 0. Pairs of neighbors along x: 255.
+        bit             information, less 0.036757448 for chance       share so far
+        sign            never changes
+        exponent 1-8    never changes
+        fraction 1      0.050377 █▉                                       100.0000%
+        ─────────── cut ───────────────────────────────────────────────────────────
+        fraction 2-7    no better than chance
+        fraction 8      never changes
+        fraction 9-15   no better than chance
+        fraction 16     never changes
+        fraction 17-23  no better than chance
+        Keeps 1 of 23 fraction bits, the fewest that reach 99% of the information.
+
+      """
+  })
+}
+
 fn checksum_of(path: Str) -> u32 { crc.crc32(0, read_file_bytes(path) else panic("no {path}")) }
 
 // These checksums are of what the first version wrote, so the files that it packed still open.
