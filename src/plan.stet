@@ -164,8 +164,7 @@ pub spec fn Survey.is_plan_of(self, plan: Plan, number: Int, tally: Tally) -> Bo
 }
 
 // The width starts as the one that was chosen, or else the cut, or the ceiling if that's lower. The
-// grid keeps all its bits, and so does a variable with no information, since there's no share of
-// nothing.
+// grid keeps all its bits, and so does a variable with too little evidence.
 spec fn Survey.has_right_width(self, plan: Plan) -> Bool {
   (precision, evidence) = (plan.field.precision, plan.evidence)
   if plan.lowered_from is not none and plan.reason is not :share { return false }
@@ -178,7 +177,7 @@ spec fn Survey.has_right_width(self, plan: Plan) -> Bool {
     return plan.reason is :grid and plan.start() == precision.fraction_bits
   }
 
-  if any bit in evidence.profile.bits { bit.real > 0 } {
+  if evidence.is_enough() {
     by_share = plan.lowered_from else plan.start()
     plan.reason is :share
       and plan.start() == min(by_share, @request.ceiling else by_share)
@@ -194,6 +193,10 @@ spec fn Survey.has_right_width(self, plan: Plan) -> Bool {
     plan.start() == precision.fraction_bits
       and if is_noise { plan.reason is :noise } else { plan.reason is :constant | :too_few_pairs }
   }
+}
+
+spec fn Evidence.is_enough(self) -> Bool {
+  @pairs >= 100 and any bit in @profile.bits { 100 * bit.real >= 5 * information.one_bit }
 }
 
 // The width is no less than the one that it started from, and is only more if there's a bound. If
@@ -218,11 +221,11 @@ pub fn Survey.plan(self, number: Size, tally: Tally) -> Plan {
   require tally.cells == @subject(number).field.cells()
   claim @is_plan_of(result, number, tally) and result.raised_from is none and result.errors is none
 
-  // Unless the user chose the width, bits are only lost from a variable that has information, and
-  // never from the grid.
+  // Unless the user chose the width, bits are only lost from a variable that has enough evidence,
+  // and never from the grid.
   claim if result.kept != result.field.precision.fraction_bits
       and not @request.widths.has(result.name) {
-    not @grid.has(result.name) and any bit in result.evidence.profile.bits { bit.real > 0 }
+    not @grid.has(result.name) and result.evidence.is_enough()
   }
 
   // With or without a ceiling, no bit is kept that the share could do without.

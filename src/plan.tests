@@ -1,3 +1,4 @@
+import random
 import ./floats { Precision }
 import ./netcdf { Value }
 import ./samples { Sample, climate_file, mixed_file, netcdf_file, signal_and_noise }
@@ -48,6 +49,40 @@ test "noise is left exact at any share, unless the user chooses a width" (
   expect outcome(noise, precision, Request { share }) == (:noise, precision.fraction_bits)
   widths: Map<Text, Width> = Map.of_pairs([("a", Width.bits(0))])
   expect outcome(noise, precision, Request { share, widths }) == (:chosen, 0)
+}
+
+type FewCells = Int where 0 <= it <= 5
+type FewSteps = Int where 1 <= it <= 4
+
+test "noise stays exact, however it's repeated and whatever a few of its cells hold" (
+  seed: u32,
+  steps: FewSteps,
+  odd_cells: FewCells,
+  odd: F32,
+  precision: Precision,
+  share: Share,
+  ceiling: FractionBits?,
+) {
+  var rng = random.new(seed)
+  mean = [0.0, 288.0][rng.below(2)]
+  var stations = List.filled_by(5000, _ => mean + rng.normal())
+  stations[rng.below(5000 - odd_cells)..][..odd_cells].fill(F64(odd))
+  numbers = List.filled_by(steps * 5000, i => stations[i % 5000])
+  expect outcome(numbers, precision, Request { share, ceiling }).1 == precision.fraction_bits
+}
+
+type Short = Int where 1 <= it <= 100
+
+test "a short variable stays exact, however smooth it is" (
+  cells: Short,
+  percent_growth: u8,
+  precision: Precision,
+  share: Share,
+  ceiling: FractionBits?,
+) {
+  numbers = List.filled_by(cells, i => 10.0 * (1.0 + F64(percent_growth % 20) / 100.0).powi(i))
+  expect outcome(numbers, precision, Request { share, ceiling })
+    == (:too_few_pairs, precision.fraction_bits)
 }
 
 test "a smaller share keeps fewer bits" {
