@@ -7,16 +7,17 @@
   holds, and a variable goes over the ceiling by the fewest bits that meet its bounds.
 
 ## Rules that must always hold
-1. Each variable that has any information keeps the fewest fraction bits that reach the share I
-   asked for, or my ceiling if that's lower, and meet the bounds that I gave.
+1. Each variable that has enough evidence keeps the fewest fraction bits that reach the share I
+   asked for, or my ceiling if that's lower, and meet the bounds that I gave. Enough is 100 pairs,
+   and a bit with 0.05 of information after the allowance for chance.
 2. A value goes to the nearest one of that width, and a tie goes to the even one.
 3. Rounding again at the same width changes nothing.
 4. A missing cell stays missing, and a measurement never turns into a missing cell.
 5. Missing cells never count as evidence, and neither does what chance would give.
 6. Unpacking gives me exactly the rounded file, or tells me that the packed one is damaged.
 7. My input, my grid and everything else that isn't a rounded value stay as they were.
-8. Unless I give `--keep`, my grid and any variable with no information come out exactly as they
-   went in.
+8. Unless I give `--keep`, my grid and any variable with too little evidence come out exactly as
+   they went in.
 9. A cell that a marker names never counts as evidence and keeps every bit, and no measurement is
    rounded into one.
 10. Files that I've already packed unpack to the same bytes as before.
@@ -40,10 +41,11 @@
 - A pair counts only if neither cell is missing. The last cell of a line has no neighbor, even if the
   grid goes around the globe.
 - A bit's information is its mutual information with the neighbor's, less an allowance for chance,
-  and never below 0. Noise stays under that allowance, at all of a variable's bits, 99 times in 100.
-- A variable with no information is left exact at any share, 0 included. Its chart says that it
-  never changes, or else that it has too few pairs, which is under 1,000, or else that no bit does
-  better than chance.
+  and never below 0. With 100 pairs or more, independent noise stays under that allowance, at all
+  of a variable's bits, about 99 times in 100.
+- A variable with too little evidence is left exact at any share, 0 included. Its chart gives the
+  first reason that fits: it has too few pairs (under 100), no bit holds enough information (but one
+  has some), it never changes, it has too few pairs (under 1,000), or no bit does better than chance.
 - The sign and the exponent are measured as they're stored. They're always kept, and their
   information counts toward the share.
 - A share has at most six decimal places, or four as a percentage. A bare `99` is refused.

@@ -49,6 +49,23 @@ The first three print a chart like this for each variable:
 The exit code is 1 for input that's damaged or of another kind, 2 for a wrong command line, and 3 if
 a file can't be read or written.
 
+## How much evidence a cut needs
+
+The share cuts a variable only if it has at least 100 pairs, and at least one bit has information of
+0.05 or more, after the allowance for chance. The sign and the exponent count too. Any other variable
+is left exact, at any share and under any ceiling, and its chart says why. `--keep` can still round it.
+
+      Left exact, since no bit holds enough information.
+
+The rule has limits:
+
+- A long run of odd cells that aren't marked as missing can still decide a cut. Among 5,000 noisy
+  temperatures, 35 zeros in a row do. Mark them with `missing_value`, or use `--keep NAME=all`.
+- So can short noise that's repeated in each step, as for 100 stations. Noise with barely 100 pairs
+  can also pass by luck, about 1 time in 5,000.
+- A very sparse field, such as rain in a few cells among zeros, stays exact even under a ceiling.
+  Use `--keep` to round it.
+
 ## One ceiling for the whole file
 
 `--max-bits` lowers each cut that's over it, for floats and doubles alike, even though that falls
@@ -61,7 +78,7 @@ short of the share. This takes the packed sample from 698,277 bytes to 445,285, 
 Three kinds of variable can still be wider than the ceiling:
 
 - One that `--keep` names, with a number or `all`.
-- One that's left exact, which is the grid and any with no information. `--keep` can round it.
+- One that's left exact, which is the grid and any with too little evidence. `--keep` can round it.
 - One that would break a bound of `--max-error`. It gets the fewest added bits that meet its bounds,
   and its chart says that it was raised.
 
@@ -114,9 +131,6 @@ fewest bits from there up that meet all the variable's bounds. An error that equ
 - Runs of exact zeros, as in rainfall, make every bit predictable, so such a variable may keep all
   its bits. The chart then has a flat tail, as the sample's `pr` does. Use `--max-bits` to lower
   all such variables at once, or `--keep` for one.
-- A variable in which no bit does better than chance is left exact, at any share. Its chart says
-  so, and `--keep` can still round it. Pure noise may beat chance by luck, about 1 time in 100, and
-  that variable is then cut like any other.
 - Measuring a rounded file again can give a lower cut, as it's a share of what's left. To repeat a
   rounding, give the same widths with `--keep`.
 - The packed format is described at the top of src/archive.stet, src/blocks.stet,
@@ -165,7 +179,8 @@ are in src/proofs.
 - **The cut** (`Survey.plan`). Before any bound, a variable keeps the fewest bits that reach the
   share of its measured information, or the ceiling if that's lower. There are two exceptions, which
   the ceiling doesn't lower. A variable that `--keep` names gets that width. Otherwise, one that has
-  no information, or was found to be part of the grid, keeps all its bits.
+  under 100 pairs or no bit with 0.05 of measured information, or was found to be part of the grid,
+  keeps all its bits.
 - **Errors** (`Trial.add_block`, `Errors.add_cells`). For each block of cells that has been read, the
   errors are measured on the same rounding that's written. The largest error is exact, and the
   largest relative error is the exact one rounded up. The loop that counts moved cells is exact too.
@@ -201,7 +216,7 @@ The proofs stop at a chunk or a block that's in memory. Moving those to and from
 - Reading NetCDF and the command line, finding a variable's cells and the grid, and reading its
   attributes. That includes its units, the valid range, the default fill, the second value of a
   float marker, and that no other cell is missing.
-- That the grid, and a variable with no information, come out of the whole command unchanged.
+- That the grid, and a variable with too little evidence, come out of the whole command unchanged.
 - Cutting a variable into chunks, reading each with its neighbors, and adding up their counts.
 - That no value in a whole file is further off than a bound, and that the fewest bits are added.
   That includes trying every block, adding up their errors and moved cells, and printing those. It

@@ -22,6 +22,8 @@ pub fn draw(plan: Plan, share: Share) -> Text {
     )
     :noise =>
       out.add(evidence_lines(plan) + "  Left exact, since no bit does better than chance.\n")
+    :faint =>
+      out.add(evidence_lines(plan) + "  Left exact, since no bit holds enough information.\n")
     :share | :chosen =>
       out.add(evidence_lines(plan) + bars(plan) + "  {keeps(plan)}, {why_kept(plan, share)}.\n")
   }

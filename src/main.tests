@@ -1230,7 +1230,10 @@ fn checksum_of(path: Str) -> u32 { crc.crc32(0, read_file_bytes(path) else panic
 test "the charts and both kinds of file are the same as ever" with scenarios {
   (options, expected): (Text, [u32; 3]) = each(
     ("", [692858358, 163941683, 1677429839]),
-    ("--along lat --keep deep=52 --keep rain=0", [507114067, 2552698546, 902018493]),
+    (
+      "--along lat --keep air=4 --keep sea=6 --keep deep=52 --keep rain=0",
+      [295963514, 2552698546, 902018493],
+    ),
     (
       "--along time --keep air=22 --keep sea=23 --keep deep=40",
       [3948121295, 4074424564, 1133484218],

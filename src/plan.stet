@@ -89,8 +89,13 @@ pub data Plan {
 
 pub data Evidence { missing_cells: Int, pairs: Int, along: Text?, profile: Profile }
 
-// The last four leave a variable exact.
-pub type Reason = share | chosen | grid | constant | too_few_pairs | noise
+// The last five leave a variable exact.
+pub type Reason = share | chosen | grid | constant | too_few_pairs | noise | faint
+
+// The share only cuts a variable with this many pairs, and a bit that has this much information.
+// Less can come from a few odd cells, from noise that's repeated, or from luck.
+const pairs_to_cut = 100
+const information_to_cut = information.one_bit / 20
 
 // With this many pairs, a hundredth of a bit can be told from chance. If fewer show no information,
 // that doesn't mean that the variable is noise.
@@ -191,7 +196,15 @@ spec fn Survey.has_right_width(self, plan: Plan) -> Bool {
   } else {
     is_noise = evidence.pairs >= 1000 and any bit in evidence.profile.bits { bit.varies }
     plan.start() == precision.fraction_bits
-      and if is_noise { plan.reason is :noise } else { plan.reason is :constant | :too_few_pairs }
+      and if evidence.pairs < 100 {
+        plan.reason is :too_few_pairs
+      } else if any bit in evidence.profile.bits { bit.real > 0 } {
+        plan.reason is :faint
+      } else if is_noise {
+        plan.reason is :noise
+      } else {
+        plan.reason is :constant | :too_few_pairs
+      }
   }
 }
 
@@ -364,8 +377,10 @@ pub fn Evidence.information(self) -> List<Information> { @profile.bits.map(bit =
 
 fn reason_to_leave_exact(evidence: Evidence, is_grid: Bool) -> Reason? {
   if is_grid { return :grid }
-  if evidence.profile.bits.any(bit => bit.real > 0) { return none }
-  if evidence.pairs > 0 and not evidence.profile.bits.any(bit => bit.varies) { return :constant }
+  if evidence.pairs < pairs_to_cut { return :too_few_pairs }
+  if evidence.profile.bits.any(bit => bit.real >= information_to_cut) { return none }
+  if evidence.profile.bits.any(bit => bit.real > 0) { return :faint }
+  if not evidence.profile.bits.any(bit => bit.varies) { return :constant }
   if evidence.pairs < pairs_to_find_noise { :too_few_pairs } else { :noise }
 }
 

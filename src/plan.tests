@@ -31,7 +31,7 @@ test "the cut falls where the noise starts" {
   expect outcome(signal_and_noise(3000, real_bits), each(Precision.all)) == (:share, real_bits)
 }
 
-test "a variable with any information is cut, even to no bits" {
+test "a variable with enough information is cut, even to no bits" {
   // Only the exponent is predictable.
   var numbers = signal_and_noise(3000, 0)
   for edit number in numbers[1500..] { number *= 2.0 }
@@ -49,6 +49,18 @@ test "noise is left exact at any share, unless the user chooses a width" (
   expect outcome(noise, precision, Request { share }) == (:noise, precision.fraction_bits)
   widths: Map<Text, Width> = Map.of_pairs([("a", Width.bits(0))])
   expect outcome(noise, precision, Request { share, widths }) == (:chosen, 0)
+}
+
+test "exactly 0.05 in any one bit is enough, even in the sign" {
+  var profile = Profile {
+    chance: 0,
+    bits: List.filled(32, information.Bit { real: 49_999_999, varies: true }),
+  }
+
+  faint = Evidence { missing_cells: 0, pairs: 100, along: none, profile }
+  expect reason_to_leave_exact(faint, false) == :faint
+  profile.bits[each(0, 8, 31)].real += 1
+  expect reason_to_leave_exact(Evidence { ..faint, profile }, false) is none
 }
 
 type FewCells = Int where 0 <= it <= 5
@@ -100,6 +112,8 @@ test "a variable with nothing to measure is left exact" {
   expect outcome(List.filled(2000, 273.15)) == (:constant, 23)
   expect outcome(List.filled(2000, -999.0)) == (:too_few_pairs, 23)
   expect outcome([273.15], :float64) == (:too_few_pairs, 52)
+  expect outcome(List.filled(100, 273.15)) == (:too_few_pairs, 23)
+  expect outcome(List.filled(101, 273.15)) == (:constant, 23)
   expect outcome(signal_and_noise(1000, 0)) == (:too_few_pairs, 23)
   expect outcome(signal_and_noise(1001, 0)) == (:noise, 23)
 }

@@ -62,7 +62,9 @@ def check(along, share, pairs, ceiling=None):
     for (name, code, _), (kept, why) in zip(make_sample.FIELDS, cuts):
         values = before[name]
         (fill,) = struct.unpack(code, struct.pack(code, make_sample.FILL))
-        bits = information(values, code, [(i, j) for i, j in pairs if fill not in (values[i], values[j])])
+        counted = [(i, j) for i, j in pairs if fill not in (values[i], values[j])]
+        bits = information(values, code, counted)
+        assert len(counted) >= 100 and max(bits) >= 0.05, (name, "has too little evidence to be cut")
         leading = 9 if code == "f" else 12
         fewest = next(n for n in range(53) if sum(bits[: leading + n]) >= share * sum(bits))
         if ceiling is not None and fewest > ceiling:

@@ -13,7 +13,6 @@ sys.path.insert(0, os.path.join(os.path.dirname(__file__), "..", "examples"))
 from make_sample import name
 
 CHUNK_CELLS = 32 * 1024
-CHUNKS = 128
 
 
 def run(*arguments):
@@ -21,9 +20,9 @@ def run(*arguments):
     return subprocess.run(command, check=True, capture_output=True, encoding="utf-8").stdout
 
 
-def write_field(path, varied_chunk):
+def write_field(path, chunks, varied_chunk):
     """Writes a field that's constant, apart from a slope in the middle of one chunk."""
-    cells = CHUNKS * CHUNK_CELLS
+    cells = chunks * CHUNK_CELLS
     header = b"CDF\x01" + struct.pack(">III", 0, 10, 1) + name("x") + struct.pack(">5I", cells, 0, 0, 11, 1)
     header += name("v") + struct.pack(">6I", 1, 0, 0, 0, 5, 4 * cells)
     data = bytearray(struct.pack(">f", 1.1) * cells)
@@ -34,9 +33,9 @@ def write_field(path, varied_chunk):
         file.write(header + struct.pack(">I", len(header) + 4) + data)
 
 
-# The sample has only one of the first four chunks. If it misses the slope, it guesses all 23 bits.
+# The sample has only one of the first two chunks. If it misses the slope, it guesses all 23 bits.
 for chunk, bound, ceiling in itertools.product([0, 1], [[], ["--max-error", "v=0.001"]], [[], ["--max-bits", "2"]]):
-    write_field("in.nc", chunk)
+    write_field("in.nc", 64, chunk)
     options = ["--share", "50%", *bound, *ceiling]
     chart = run("measure", "in.nc", *options)
     assert ("raised from" in chart) == bool(bound), chart
@@ -50,3 +49,12 @@ for chunk, bound, ceiling in itertools.product([0, 1], [[], ["--max-error", "v=0
     run("unpack", "packed", "unpacked.nc")
     assert filecmp.cmp("expected.nc", "rounded.nc", shallow=False)
     assert filecmp.cmp("expected.nc", "unpacked.nc", shallow=False)
+
+# In twice the cells, the slope is too little evidence. A sample that has it still guesses a cut.
+for chunk in range(4):
+    write_field("in.nc", 128, chunk)
+    assert run("round", "in.nc", "rounded.nc", "--max-bits", "2").endswith("no bit holds enough information.\n")
+    run("pack", "in.nc", "packed", "--max-bits", "2")
+    run("unpack", "packed", "unpacked.nc")
+    assert filecmp.cmp("in.nc", "rounded.nc", shallow=False)
+    assert filecmp.cmp("in.nc", "unpacked.nc", shallow=False)
