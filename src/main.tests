@@ -1338,6 +1338,18 @@ test "a long header is read to its end" with scenarios {
   })
 }
 
+test "a header with a flipped bit is refused, and nothing is written" with scenarios {
+  command = each("measure in.nc", "round in.nc out", "pack in.nc out")
+  var damaged = copy levels_file
+  damaged[12] ^= 0x40
+  with_tool(() => {
+    scenarios.write_file("in.nc", damaged)
+    expect run_command(command)
+      == refusal(1, "can't use the input: it's shorter than its header says")
+    expect read_file_bytes("out") is none
+  })
+}
+
 test "each kind of failure has its exit code" with scenarios {
   with_tool(() => {
     expect run_command("measure notes.txt")
