@@ -1,4 +1,7 @@
+import system { Disk, FakeDisk }
 import ./samples { Sample, damage, mixed_file, netcdf_file }
+
+with Fs, Disk, FileInfo, FileControl = FakeDisk.new()
 
 fn header_of(file: [u8]) -> Header { read_header(file, file.size) }
 
@@ -70,4 +73,26 @@ test "whatever a damaged header lists can be loaded" (position: u16, new_byte: u
   file = damage(mixed_file(if is_wide { 5 } else { 1 }), position, new_byte)
   header = header_of(file) catch _ { return }
   for variable in header.variables { _ = numbers_of(file, variable) }
+}
+
+test "whichever bit of a header is flipped, the data after it isn't loaded or searched" {
+  set_time_limit(120s)
+
+  // Zeros and small integers can pass for a header's lists, and a float for a huge size.
+  word = each(u32(0), 1, F32(288.0).bits())
+  attributes: List<(Text, Value)> = [("range", :numbers([1.0, 2.0]))]
+  numbers = List.filled(350_000, F64(F32.from_bits(word)))
+  sample = Sample { name: "a", dimensions: [0, 1], numbers, attributes }
+  Fs.files["in"] = netcdf_file([("time", 0), ("x", 350_000)], [sample], 1, each(1, 2, 5))
+
+  for at in 0..Fs.files["in"].size - 4 * numbers.size {
+    for bit in 0..8 {
+      Fs.files["in"][at] ^= u8(1) << bit
+      var input = Input.open("in")
+      (held, reads) = (input.held.size, Disk.read_at.calls.size)
+      _ = load_header(edit input, 0, input.size, input.size) catch Problem(_) {}
+      expect input.held.size == held and Disk.read_at.calls.size - reads <= 3
+      Fs.files["in"][at] ^= u8(1) << bit
+    }
+  }
 }

@@ -1,8 +1,11 @@
+import system { FakeDisk }
 import ./cut { Share }
 import ./floats { FractionBits }
 import ./plan { Request, Survey, Width }
 import ./rewriting
 import ./samples { Sample, climate_file, damage, mixed_file, netcdf_file, signal_and_noise }
+
+with Fs, Disk, FileInfo, FileControl = FakeDisk.new()
 
 fn survey_at(header: Header, width: FractionBits) -> Survey {
   var widths = Map<Text, Width>()
@@ -105,4 +108,20 @@ test "each refusal has its reason" {
   expect unpack(mixed_file()) fails Problem.not_packed
   expect unpack("keepbit2 and more") fails Problem.other_version
   expect unpack("keepbit") fails Problem.damaged
+}
+
+test "whichever bit of a packed file's header is flipped, the rest of it isn't loaded" {
+  set_time_limit(120s)
+  zeros = Sample { name: "a", dimensions: [0], numbers: List.filled(100_000, 0.0), precision: none }
+  Fs.files["in"] = packed_at(netcdf_file([("x", 100_000)], [zeros]), 0)
+  for at in 0..Fs.files["in"].size - 2 * zeros.numbers.size {
+    for bit in 0..8 {
+      Fs.files["in"][at] ^= u8(1) << bit
+      var input = Input.open("in")
+      held = input.held.size
+      expect read_index(edit input) fails Problem(_)
+      expect input.held.size == held
+      Fs.files["in"][at] ^= u8(1) << bit
+    }
+  }
 }
