@@ -26,9 +26,13 @@
 13. The errors reported are those of the file that's written, and are never understated.
 14. The ceiling never adds a bit to any variable, and doesn't lower one that `--keep` names.
 15. The width that a chart shows is the one that's written.
+16. Damaged input is refused, and never causes a crash.
 
 ## Other rules
 - Only classic NetCDF is read. NetCDF-4 is refused, with advice on converting it.
+- A header may be any length. One over 64 KB is called damaged if a name that ends past that point
+  is empty or starts with a zero byte, or if it lists no variables and over 64 KB follows it. A
+  packed file with such a header still unpacks.
 - A cell is missing if it's NaN or infinite, equals `_FillValue` or a `missing_value`, or is outside
   `valid_min`, `valid_max` or `valid_range`. With no `_FillValue`, NetCDF's default fill is missing.
   A missing cell keeps all of its bits.

@@ -155,6 +155,8 @@ system's cache. slow/ten_years.sh makes that file and times it.
 - `--errors` and `--max-error` take one more pass over each variable that's rounded, in the same
   memory, and another if a cell that the sample missed needs more bits. With a bound on every
   variable, `pack` took 1.5 to 2.5 times as long, which includes packing the added bits.
+- A header is checked before it's loaded. Any flipped bit that gets this file's header refused takes
+  a few milliseconds.
 - The whole input is held in memory if it's a pipe, or if its records have less than about 1 KB for
   each variable of floats. The whole output is if it's a symbolic link, a pipe or a device, such as
   /dev/stdout.
@@ -229,7 +231,8 @@ The proofs stop at a chunk or a block that's in memory. Moving those to and from
 - That files come out as the first version wrote them, and that one which was packed by earlier
   rules still unpacks to the same bytes.
 - That damaged input is refused and doesn't cause a crash, and that a crash leaves no half-written
-  output.
+  output. A NetCDF file has no checksum, so damage that leaves it well formed isn't noticed.
+- That a flipped bit in a header doesn't make a command load the data after it.
 - That each command starts again if its input is replaced or edited before any one of its file
   operations, and gives up if that keeps happening, unless the input only gains records.
 

@@ -1,5 +1,5 @@
-import ./netcdf { Value, read_header }
-import ./samples { Sample, netcdf_file }
+import ./netcdf { Value }
+import ./samples { Sample, header_of, netcdf_file }
 
 fn missing_among(numbers: [F64], attributes: [(Text, Value)], precision: Precision) -> List<F64> {
   missing = missing_cells(Map.of_pairs(attributes), Map(), precision)
@@ -156,7 +156,7 @@ test "coordinates, and the variables that attributes point to, are the grid" {
   })
 
   file = netcdf_file([("x", 1)], samples)
-  grid = grid_names(read_header(file, file.size))
+  grid = grid_names(header_of(file))
   expect samples.filter(sample => not grid.has(sample.name)).map(sample => sample.name)
     == ["area", "tas"]
 }
@@ -170,7 +170,7 @@ fn grid_among(names: [Text], attribute: Text, text: Text, is_global: Bool) -> Li
   }
 
   file = netcdf_file([("x", 1)], samples, attributes: if is_global { given } else { [] })
-  grid = grid_names(read_header(file, file.size))
+  grid = grid_names(header_of(file))
   names.filter(name => grid.has(name))
 }
 
@@ -204,7 +204,7 @@ fn is_grid_in(units: Text) -> Bool {
 
   // The file's own units say nothing about any variable.
   file = netcdf_file([("x", 1)], samples, attributes: attributes)
-  grid = grid_names(read_header(file, file.size))
+  grid = grid_names(header_of(file))
   expect not grid.has("no_units")
   grid.has("a")
 }

@@ -3,7 +3,8 @@
 // The header lists dimensions, attributes and variables. The data of the fixed variables follows in
 // that order, and then come the records. Each of those has one slab of every variable whose first
 // dimension is the unlimited one.
-import cursor { Cursor }
+import io
+import ./buffers
 import ./field { Field }
 import ./floats { Precision }
 import ./input { Input }
@@ -55,32 +56,27 @@ const dimensions_tag = 10
 const variables_tag = 11
 const attributes_tag = 12
 
-// Returns none if the header goes on past `start`, which has at least four bytes if the file does.
-// Every variable of the result lies inside the file, after the header, and apart from the others.
-fn header_in(start: [u8], file_size: Size) -> Header? {
-  if start.starts_with([0x89, 'H', 'D', 'F']) { fail Problem.netcdf4 }
-  ['C', 'D', 'F', version, ..] = start else fail Problem.not_netcdf
-  if version is not (1 | 2 | 5) { fail Problem.not_netcdf }
-
-  var reader = Reader { input: cursor.new(start), version }
-  header = reader.header(file_size) catch cursor.Error(_) { return none }
-  header
-}
-
-pub fn read_header(file: [u8], file_size: Size) -> Header {
-  header_in(file, file_size) else fail Problem.cut_short
-}
-
 // Reads a header from a range of the input, and holds as much of the input as that takes.
+//
+// A damaged count can make a header seem to go on for gigabytes. So it's skimmed first, which
+// checks it without loading its names and values.
 pub fn load_header(edit input: Input, from: Size, to: Size, file_size: Size) -> Header {
-  require from <= input.held.size, from <= to <= input.size
+  require from <= to <= input.size
 
-  while input.held.size < to {
-    if header_in(input.held[from..], file_size) is some(header) { return header }
-    input.hold(4 * input.held.size + 1)
-  }
+  var skimmer = Reader { input, from, at: from, to, is_skimming: true }
+  _ = skimmer.header(file_size)
+  end = skimmer.at
+  if end > input.held.size { input.hold(end) }
+  read_header(input, from, end, file_size)
+}
 
-  read_header(input.held[from..to], file_size)
+// Every variable of the result lies inside the file, after the header, and apart from the others.
+// With no skim, a damaged header can take a lot of memory.
+pub fn read_header(input: Input, from: Size, to: Size, file_size: Size) -> Header {
+  require from <= to <= input.size
+
+  var reader = Reader { input, from, at: from, to, is_skimming: false }
+  reader.header(file_size)
 }
 
 pub fn Header.fields(self) -> List<Field> { @variables.filter_map(variable => variable.field) }
@@ -124,13 +120,34 @@ pub fn Header.floats_before(self, offset: Size) -> Size {
   @variables.sum(variable => Int(variable.field?.bytes_before(offset) else 0))
 }
 
-type Reader { input: Cursor, version: u8 }
+type Reader {
+  input: read Input,
+  from: Size,
+  at: Size,
+  to: Size,
+  is_skimming: Bool,  // if so, it only reads the first byte of each name and value
+  version: u8 = 0,
+  window: List<u8> = [],  // the part of the input that was read last
+  window_at: Size = 0,
+}
+
+const window_bytes = 64 * 1024
+
+// Zeros read as nameless dimensions and empty lists, and small integers as names that start with a
+// zero byte. A skim puts up with those in a header of this size, which costs little to load.
+const short_header = 64 * 1024
+
+fn Reader.position(self) -> Size { @at - @from }
+
+fn Reader.refuse_if_astray(self, looks_like_data: Bool) {
+  if @is_skimming and looks_like_data and @position() > short_header { fail Problem.bad_header }
+}
 
 // A variable as the header lists it, before the number and the size of the records are known.
 data Entry { variable: Variable, kind: Kind, start: Size, slab_bytes: Size }
 
 fn Reader.header(edit self, file_size: Size) -> Header {
-  _ = @input.bytes(4)
+  @version = version_in(@bytes(min(4, @to - @at)))
   stated_records = @record_count()
 
   var dimensions = List<Dimension>(), entries = List<Entry>()
@@ -140,8 +157,9 @@ fn Reader.header(edit self, file_size: Size) -> Header {
 
   attributes = @attributes()
   for _ in 0..@list_size(variables_tag) { entries.push(@entry(dimensions)) }
+  @refuse_if_astray(entries.is_empty() and file_size - @position() > short_header)
 
-  (record_bytes, records) = check_layout(entries, @input.position(), stated_records, file_size)
+  (record_bytes, records) = check_layout(entries, @position(), stated_records, file_size)
   for edit dimension in dimensions {
     if dimension.length == 0 { dimension.length = records }
   }
@@ -149,7 +167,14 @@ fn Reader.header(edit self, file_size: Size) -> Header {
   variables =
     entries.map(entry => Variable { ..entry.variable, field: entry.field(records, record_bytes) })
   ends = entries.filter_map(entry => entry.end(records, record_bytes))
-  Header { dimensions, attributes, variables, records, data_end: ends.max() else @input.position() }
+  Header { dimensions, attributes, variables, records, data_end: ends.max() else @position() }
+}
+
+fn version_in(start: [u8]) -> u8 {
+  if start == [0x89, 'H', 'D', 'F'] { fail Problem.netcdf4 }
+  ['C', 'D', 'F', version] = start else fail Problem.not_netcdf
+  if version is not (1 | 2 | 5) { fail Problem.not_netcdf }
+  version
 }
 
 // Returns the offset after its last cell, if it has any.
@@ -239,7 +264,8 @@ fn Reader.attributes(edit self) -> Map<Text, Value> {
   for _ in 0..@list_size(attributes_tag) {
     name = @name()
     kind = @kind()
-    attributes[name] = to_value(kind, @padded(@count() * kind.bytes))
+    bytes = @padded(@count() * kind.bytes)
+    if not @is_skimming { attributes[name] = to_value(kind, bytes) }
   }
 
   attributes
@@ -274,21 +300,47 @@ fn Reader.record_count(edit self) -> Size? {
 }
 
 fn Reader.list_size(edit self, tag: u32) -> Size {
-  found = @input.be32()
+  found = @word()
   size = @count()
   if found != tag and (found != 0 or size != 0) { fail Problem.bad_header }
   size
 }
 
-fn Reader.kind(edit self) -> Kind {
-  Kind.all.get(Int(@input.be32()) - 1) else fail Problem.bad_header
+fn Reader.kind(edit self) -> Kind { Kind.all.get(Int(@word()) - 1) else fail Problem.bad_header }
+
+fn Reader.name(edit self) -> Text {
+  bytes = @padded(@count())
+  if not @is_skimming { return bytes.utf8_lossy() }
+  @refuse_if_astray(bytes.is_empty() or bytes[0] == 0)
+  ""
 }
 
-fn Reader.name(edit self) -> Text { @padded(@count()).utf8_lossy() }
 fn Reader.count(edit self) -> Size { checked_size(Int.of(@number(wide: @version == 5))) }
 
 fn Reader.number(edit self, wide: Bool) -> u64 {
-  if wide { @input.be64() } else { @input.be32() }
+  if wide { @bytes(8).load_be64(0) } else { @word() }
 }
 
-fn Reader.padded(edit self, size: Int) -> [u8] { @input.bytes(size.round_up(4))[..size] }
+fn Reader.word(edit self) -> u32 { @bytes(4).load_be32(0) }
+
+fn Reader.bytes(edit self, size: Size) -> edit [u8] fails Problem | io.Error {
+  @first_of(size, size)
+}
+
+fn Reader.padded(edit self, size: Int) -> edit [u8] fails Problem | io.Error {
+  @first_of(size.round_up(4), if @is_skimming { min(size, 1) } else { size })
+}
+
+// Moves past `size` bytes, and returns the first `wanted` of them.
+fn Reader.first_of(edit self, size: Int, wanted: Int) -> edit [u8] fails Problem | io.Error {
+  if size > @to - @at { fail Problem.cut_short }
+  start = @at
+  @at += size
+  if start + wanted > @window_at + @window.size {
+    buffers.resize(edit @window, min(max(wanted, window_bytes), @to - start))
+    @input.read(start, edit @window)
+    @window_at = start
+  }
+
+  @window[start - @window_at..][..wanted]
+}

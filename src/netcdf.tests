@@ -1,9 +1,7 @@
 import system { Disk, FakeDisk }
-import ./samples { Sample, damage, mixed_file, netcdf_file }
+import ./samples { Sample, damage, header_of, mixed_file, netcdf_file }
 
 with Fs, Disk, FileInfo, FileControl = FakeDisk.new()
-
-fn header_of(file: [u8]) -> Header { read_header(file, file.size) }
 
 fn numbers_of(file: [u8], variable: Variable) -> List<F64> {
   field = variable.field else return []
@@ -95,4 +93,34 @@ test "whichever bit of a header is flipped, the data after it isn't loaded or se
       Fs.files["in"][at] ^= u8(1) << bit
     }
   }
+}
+
+test "a long header is read whole, whether it has many items or one large one" {
+  long = "x".repeat(200_001)
+  var dimensions: List<(Text, Int)> = [("x", 1)], attributes = List<(Text, Value)>()
+  var samples: List<Sample> = [Sample { name: "a", dimensions: [0], numbers: [1.0] }]
+  match each(0..6) {
+    0 => dimensions += List.filled_by(9000, i => ("d{i}", 1 + i))
+    1 => attributes = List.filled_by(9000, i => ("a{i}", Value.numbers([F64(i), 1.0])))
+    2 => samples = List.filled_by(9000, i => Sample { ..samples[0], name: "v{i}" })
+    3 => dimensions.push((long, 1))
+    4 => attributes.push(("weights", :numbers(List.filled(30_000, 0.0))))
+    else => (samples, attributes) = ([], [("history", :text(long))])
+  }
+
+  Fs.files["in"] = netcdf_file(dimensions, samples, version: each(1, 2, 5), attributes: attributes)
+  var input = Input.open("in")
+  header = load_header(edit input, 0, input.size, input.size)
+  expect header.dimensions.map(one => (one.name, Int(one.length))) == dimensions
+  expect header.variables.map(variable => variable.name) == samples.map(sample => sample.name)
+  expect attributes.all(((name, value)) => header.attributes.get(name) == value)
+  expect header.data_end == input.size
+}
+
+test "a blank name is only refused in a long header" {
+  blank: Text = each("", "\u{0}")
+  expect header_of(netcdf_file([(blank, 1)], [])).dimensions[0].name == blank
+  expect header_of(
+    netcdf_file([("x".repeat(short_header), 1), (blank, 1)], [])
+  ) fails Problem.bad_header
 }

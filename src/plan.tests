@@ -1,12 +1,12 @@
 import random
 import ./floats { Precision }
 import ./netcdf { Value }
-import ./samples { Sample, climate_file, mixed_file, netcdf_file, signal_and_noise }
+import ./samples { Sample, climate_file, header_of, mixed_file, netcdf_file, signal_and_noise }
 
 const usual = Request { share: Share { millionths: 990_000 } }
 
 fn plans_for(file: [u8], request: Request = usual) -> List<Plan> {
-  Survey.new(netcdf.read_header(file, file.size), request).make_plans(Input.of(copy file))
+  Survey.new(header_of(file), request).make_plans(Input.of(copy file))
 }
 
 fn outcome(
@@ -170,7 +170,7 @@ test "the grid is left exact, unless the user chooses a width" {
 
 test "a guess from any width makes no difference to a bounded plan" {
   file = climate_file()
-  (input, header) = (Input.of(copy file), netcdf.read_header(file, file.size))
+  (input, header) = (Input.of(copy file), header_of(file))
   bound = Bound.absolute(each(1.0, 0.001, 0.0))
   request = Request { ..usual, max_errors: [MaxError { variable: none, bound }] }
   other = Request {
@@ -228,7 +228,7 @@ test "a ceiling never adds a bit, and only a bound takes a cut over it" (
 // Otherwise whatever was written by the guess would be written again.
 test "a guess is under the ceiling too" {
   file = climate_file()
-  survey = Survey.new(netcdf.read_header(file, file.size), Request { ..usual, ceiling: 2 })
+  survey = Survey.new(header_of(file), Request { ..usual, ceiling: 2 })
   expect survey.guess_plans(Input.of(copy file)).map(plan => plan.kept) == [52, 2, 2, 2, 2]
 }
 

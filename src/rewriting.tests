@@ -1,16 +1,15 @@
 import io
 import system { FakeDisk }
 import ./cut { Share }
-import ./netcdf
 import ./plan { Request }
-import ./samples { climate_file }
+import ./samples { climate_file, header_of }
 
 with Fs, Disk, FileInfo, FileControl = FakeDisk.new()
 
 test "a wrong guess makes no difference to the plans or the rounded file" {
   // The bytes after its data make the file long enough for a head start.
   input = Input.of(climate_file() + List.filled(3 * write_bytes, u8(7)))
-  header = netcdf.read_header(input.held, input.size)
+  header = header_of(input.held)
   survey = Survey.new(header, Request { share: Share { millionths: 990_000 } })
   plans = survey.make_plans(input)
   var expected = List.filled(input.size, u8(0)), guesses = copy plans

@@ -1,7 +1,8 @@
-// Writes small NetCDF files for the tests. It shares no code with the reader.
+// Writes small NetCDF files for the tests. The writer shares no code with the reader.
 import random
 import ./floats { Precision }
-import ./netcdf { Value }
+import ./input { Input }
+import ./netcdf { Header, Value }
 
 pub data Sample {
   name: Text,
@@ -155,6 +156,11 @@ pub fn mixed_file(version: u8 = 1) -> List<u8> {
     records: 2,
     version: version,
   )
+}
+
+pub fn header_of(file: [u8]) -> Header {
+  var input = Input.of(copy file)
+  netcdf.load_header(edit input, 0, file.size, file.size)
 }
 
 // Returns the bytes with one of them replaced, or cut off at that one.

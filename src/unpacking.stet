@@ -35,9 +35,10 @@ pub type Index {
 type PackedField { field: Field, dropped: Dropped, marks: List<Size> }
 
 const marked_blocks = 8
+const usual_chunk_bytes = 128 * 1024
 
 // Only tests choose how much is read at a time.
-pub fn read_index(edit input: Input, chunk_bytes: Size = 128 * 1024) -> Index
+pub fn read_index(edit input: Input, chunk_bytes: Size = usual_chunk_bytes) -> Index
     fails Problem | io.Error {
   require chunk_bytes > 0
 
@@ -58,7 +59,7 @@ fn find_blocks(edit input: Input, chunk_bytes: Size) -> Index {
   rest_size = start.varint_size()
   rest_at = start.position()
   if rest_size > end - rest_at { fail Damaged {} }
-  header = netcdf.load_header(edit input, rest_at, rest_at + rest_size, file_size)
+  header = load_header(edit input, rest_at, rest_at + rest_size, file_size)
   if rest_size + header.floats_before(file_size) != file_size { fail Damaged {} }
 
   // Each chunk has a little of the next, so that the size of any block that starts in it is whole.
@@ -73,10 +74,33 @@ fn find_blocks(edit input: Input, chunk_bytes: Size) -> Index {
     (edit so_far, at, chunk) => so_far.add(at, chunk, min(chunk_bytes, end - at)),
   )
 
-  var stated = [u8(0); 4]
-  input.read(end, edit stated)
-  if scan.checksum != stated.load_le32(0) or not scan.is_complete() { fail Damaged {} }
+  if scan.checksum != stated_checksum(input) or not scan.is_complete() { fail Damaged {} }
   Index { file_size, header, rest_at, fields: scan.found }
+}
+
+// Earlier versions packed some odd headers that a skim refuses, so the checksum has the last word.
+fn load_header(edit input: Input, from: Size, to: Size, file_size: Size) -> Header {
+  netcdf.load_header(edit input, from, to, file_size) catch netcdf.Problem(_) {
+    if checksum_of(input) != stated_checksum(input) { fail Damaged {} }
+    netcdf.read_header(input, from, to, file_size)
+  }
+}
+
+fn checksum_of(input: Input) -> u32 {
+  var buffer = List.filled(usual_chunk_bytes, u8(0)), checksum = u32(0)
+  for at in 0..input.size - 4 by buffer.size {
+    edit chunk = buffer[..min(usual_chunk_bytes, input.size - 4 - at)]
+    input.read(at, edit chunk)
+    checksum = crc.crc32c(checksum, chunk)
+  }
+
+  checksum
+}
+
+fn stated_checksum(input: Input) -> u32 {
+  var stated = [u8(0); 4]
+  input.read(input.size - 4, edit stated)
+  stated.load_le32(0)
 }
 
 // Follows the blocks' sizes through the packed file, and works out its checksum.

@@ -3,7 +3,9 @@ import ./cut { Share }
 import ./floats { FractionBits }
 import ./plan { Request, Survey, Width }
 import ./rewriting
-import ./samples { Sample, climate_file, damage, mixed_file, netcdf_file, signal_and_noise }
+import ./samples {
+  Sample, climate_file, damage, header_of, mixed_file, netcdf_file, signal_and_noise,
+}
 
 with Fs, Disk, FileInfo, FileControl = FakeDisk.new()
 
@@ -18,7 +20,7 @@ fn survey_at(header: Header, width: FractionBits) -> Survey {
 }
 
 fn packed_at(file: [u8], width: FractionBits) -> List<u8> {
-  (input, header) = (Input.of(copy file), netcdf.read_header(file, file.size))
+  (input, header) = (Input.of(copy file), header_of(file))
   survey = survey_at(header, width)
   output.in_memory((edit out) => {
     _ = archive.pack(input, header, survey, survey.guess_plans(input), edit out)
@@ -26,7 +28,7 @@ fn packed_at(file: [u8], width: FractionBits) -> List<u8> {
 }
 
 fn rounded_at(file: [u8], width: FractionBits) -> List<u8> {
-  (input, header) = (Input.of(copy file), netcdf.read_header(file, file.size))
+  (input, header) = (Input.of(copy file), header_of(file))
   var rounded = List.filled(file.size, u8(0))
   rewriting.read_rounded(input, survey_at(header, width).make_plans(input), 0, edit rounded)
   rounded
@@ -85,6 +87,19 @@ test "any file whose header is accepted reads back" (position: u16, new_byte: u8
   file = damage(mixed_file(), position, new_byte)
   packed = packed_at(file, 3) catch _ { return }
   expect unpack(packed) == rounded_at(file, 3)
+}
+
+test "a long header with a blank name, which earlier versions packed, still reads back" {
+  file = netcdf_file([("x".repeat(200_000), 1), ("", 1)], [])
+  input = Input.of(copy file)
+  header = netcdf.read_header(input, 0, file.size, file.size)
+  packed = output.in_memory((edit out) => {
+    survey = survey_at(header, 0)
+    _ = archive.pack(input, header, survey, survey.guess_plans(input), edit out)
+  })
+
+  expect header_of(file) fails netcdf.Problem.bad_header
+  expect unpack(packed) == file
 }
 
 test "any flipped bit or missing end is noticed" {
