@@ -1534,6 +1534,32 @@ test "an input that keeps gaining records is measured as it was at one moment" w
   })
 }
 
+test "a record that's being filled in doesn't disturb those that are counted" with scenarios {
+  command = each("measure", "round", "pack")
+  counted = wave_file(30, 1)
+  with_tool(() => {
+    charts = undisturbed("round", counted).printed.stdout
+    rounded = read_file_bytes("out") else panic("round wrote nothing")
+    scenarios.remove_file("out")
+
+    scenarios.write_file("in", counted + List.filled(4000, u8(0)))
+    printed = run_while_changing(command, () => {
+      var contents = read_file_bytes("in") else panic("no input")
+      contents[counted.size + (contents[counted.size..].find(0) else panic("it's full"))] = 0x3f
+      overwrite_input(contents)
+    })
+
+    expect printed.exit_code == 0 and printed.stdout.starts_with(charts)
+    if command == "measure" { return }
+    if command == "pack" {
+      expect run_command("unpack out unpacked") == CommandResult {}
+    }
+
+    written = read_file_bytes(if command == "pack" { "unpacked" } else { "out" })
+    expect written?.starts_with(rounded) == true
+  })
+}
+
 test "an input that keeps changing is given up on, and the old output stays" with scenarios {
   command = each("measure", "round", "pack", "unpack")
   with_tool(() => {
