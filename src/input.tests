@@ -66,6 +66,63 @@ test "a file that gains records is read as it was, with the header that it had" 
   input.check_unchanged()
 }
 
+// What a model may do to the part of its file that wasn't counted.
+type Write = append(u8) | fill(from_end: u8, byte: u8) | count
+
+fn write_past_records(writes: [Write]) {
+  file = io.open_to_write("in")
+  for number, write in writes {
+    _ = tasks.sleep(20ms)
+    match write {
+      :append(bytes) => file.add(List.filled(bytes, u8(0)))
+      :fill(from_end, byte) => file.write_at(max(file.size() - 1 - from_end, size - 10), [byte])
+      :count => file.write_at(4, u32(0x0500_0000 + number).be_bytes())
+    }
+  }
+}
+
+fn read_records(input: Input, from: Size = 0) -> List<u8> {
+  var bytes = List.filled(size - 10 - from, u8(0))
+  input.read(from, edit bytes)
+  bytes
+}
+
+test "whatever is written past the counted records, they're read as they were" (
+  before: List<Write>,
+  after: List<Write>,
+  from: u16,
+) {
+  input = with_records()
+  write_past_records(before)
+  expect read_records(input, 2 * Int(from)) == contents()[2 * Int(from)..size - 10]
+  write_past_records(after)
+  input.check_unchanged()
+}
+
+type Counted = Int where record_count_end <= it < size - 10
+
+test "a change to the counted records is noticed, or was undone without being read" (
+  writes: List<Write>,
+  at: Counted,
+  is_undone: Bool,
+) {
+  input = with_records()
+  write_past_records(writes)
+  _ = tasks.sleep(20ms)
+  io.open_to_write("in").write_at(at, [255])
+  found = read_records(input) catch io.Error { reason: :changed, .. } { return }
+  if is_undone { io.open_to_write("in").write_at(at, [contents()[at]]) }
+  input.check_unchanged() catch io.Error { reason: :changed, .. } { return }
+  expect is_undone and found == contents()[..size - 10]
+}
+
+test "a count of records that falls is noticed" {
+  input = with_records()
+  _ = tasks.sleep(20ms)
+  io.open_to_write("in").write_at(4, [0])
+  expect input.check_unchanged() fails io.Error { reason: :changed, .. }
+}
+
 test "a file that grows is noticed if any of its data changes too" {
   input = with_records()
   io.open_to_write("in").add("more")
