@@ -75,6 +75,8 @@
 - An existing output is replaced, unless it's the input. A run that's killed may leave a hidden file
   beside it, as large as the output, which the next run with that output removes.
 - If the input changes while it's read, the command starts again, and fails the third time. It isn't
-  called damaged. A NetCDF file that only gains records makes it start again just once, and is read
-  as it was then. An input that's moved or removed meanwhile is still read.
+  called damaged. An input that's moved or removed meanwhile is still read.
+- A NetCDF file that only gains records makes it start again just once, and the records that were
+  counted then are read. What follows them may be written meanwhile, and is copied as it's found,
+  unrounded and uncounted. A count of records that falls is a change.
 - Only floats are compressed. A variable of a few cells takes up to 130 bytes more when it's packed.

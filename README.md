@@ -157,6 +157,8 @@ system's cache. slow/ten_years.sh makes that file and times it.
   variable, `pack` took 1.5 to 2.5 times as long, which includes packing the added bits.
 - A header is checked before it's loaded. Any flipped bit that gets this file's header refused takes
   a few milliseconds.
+- A file that gains records while it's read takes a second try and two passes for checksums, which
+  need 1 MB of memory for each GB.
 - The whole input is held in memory if it's a pipe, or if its records have less than about 1 KB for
   each variable of floats. The whole output is if it's a symbolic link, a pipe or a device, such as
   /dev/stdout.
@@ -204,9 +206,10 @@ are in src/proofs.
 - That a variable's count has looked at as many cells as it has.
 - A packed file's checksum, before anything is unpacked.
 - That the input hasn't changed, before anything is saved or printed. That goes by its size and its
-  times, including the one that `cp -p` can't set back. A file that keeps growing goes by a checksum
-  of its data. A write that moves neither time isn't noticed, as with one through a memory map, or
-  within the same tick of the disk's clock as the one before.
+  times, including the one that `cp -p` can't set back. A file that's gaining records goes by
+  checksums of the counted ones, as they're read and again at the end. A write that moves neither
+  time isn't noticed, as with one through a memory map, or within the same tick of the disk's clock
+  as the one before.
 
 ## What's only tested
 
@@ -234,6 +237,7 @@ The proofs stop at a chunk or a block that's in memory. Moving those to and from
   output. A NetCDF file has no checksum, so damage that leaves it well formed isn't noticed.
 - That a flipped bit in a header doesn't make a command load the data after it.
 - That each command starts again if its input is replaced or edited before any one of its file
-  operations, and gives up if that keeps happening, unless the input only gains records.
+  operations, and gives up if that keeps happening, unless the input only gains records. Those
+  may be appended, or filled in after room was made for them.
 
 The test files come from two writers in this project. None came from the NetCDF library itself.

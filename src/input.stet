@@ -1,8 +1,10 @@
 // The file that's being read. Any core can read any part of it, so it needn't be in memory.
+import cores
 import crc
 import file_details
 import io
 import system { Disk, FileTime }
+import ./buffers
 
 // This much of a file is held from the start, for its header.
 const first_bytes = 64 * 1024
@@ -23,10 +25,12 @@ type Opened {
 // A program can set `modified` back, as `cp -p` does, but not `changed`.
 data Stamp { size: Int, modified: FileTime, changed: FileTime }
 
-// The part of a NetCDF file that new records leave alone. It starts after their count.
-data Settled { end: Size, checksum: u32 }
+// The part of a NetCDF file that new records leave alone. It starts after their count, and has a
+// checksum for each page.
+data Settled { end: Size, checksums: List<u32> }
 
 const record_count_end = 12
+const page_bytes = 4096
 
 fn stamp_of(file: io.File) -> Stamp {
   details = file_details.metadata_of(file)
@@ -77,7 +81,24 @@ fn Input.read_from_file(self, at: Size, edit bytes: [u8]) {
   some(opened) = @rest else panic("an input with no file is held whole")
   known = @held[min(at, @held.size)..]
   bytes[..known.size].copy_from(known)
-  opened.read(at + known.size, edit bytes[known.size..])
+  from = at + known.size
+  if opened.settled is some(settled) and from < settled.end {
+    opened.read_checked(settled, from, edit bytes[known.size..])
+  } else {
+    opened.read(from, edit bytes[known.size..])
+  }
+}
+
+// Checks the pages that it reads, since a change that's undone wouldn't show at the end.
+fn Opened.read_checked(self, settled: Settled, at: Size, edit bytes: [u8]) {
+  first = (at - record_count_end) / page_bytes
+  from = record_count_end + first * page_bytes
+  to = min(from + (at + bytes.size - from).round_up(page_bytes), settled.end)
+  var pages = List.filled(max(to, at + bytes.size) - from, u8(0))
+  @read(from, edit pages)
+  found = checksums_of(pages[..to - from])
+  if settled.checksums[first..][..found.size] != found { fail @file.error(:changed) }
+  bytes.copy_from(pages[at - from..][..bytes.size])
 }
 
 fn Opened.read(self, at: Size, edit bytes: [u8]) {
@@ -89,25 +110,29 @@ fn Opened.read(self, at: Size, edit bytes: [u8]) {
 
 // Lets a running model add records after `end`, which has to be said before the data is read.
 //
-// Only a checksum can tell that from a longer file being written over this one. It takes two more
-// passes, so it's left until the file has changed once.
+// Only checksums can tell that from another file being written over this one. They take two more
+// passes, so they're left until the file has changed once.
 pub fn Input.allow_new_records(edit self, end: Size) {
   require end <= @size
 
   if @rest?.is_restless != true { return }
-  checksum = checksum_to(end, (at, edit bytes) => @read(at, edit bytes))
-  if edit @rest is some(opened) { opened.settled = Settled { end, checksum } }
+  checksums = checksums_to(end, (at, edit bytes) => @read(at, edit bytes))
+  if edit @rest is some(opened) { opened.settled = Settled { end, checksums } }
 }
 
-fn checksum_to(end: Size, read: fn(Size, edit [u8]) fails io.Error) -> u32 {
-  var buffer = List.filled(first_bytes, u8(0)), checksum = u32(0)
-  for at in record_count_end..end by buffer.size {
-    edit bytes = buffer[..min(first_bytes, end - at)]
+fn checksums_to(end: Size, read: concurrent fn(Size, edit [u8]) fails io.Error) -> List<u32> {
+  job_bytes = 64 * page_bytes
+  jobs = cores.map(buffers.offsets(record_count_end, end, job_bytes), at => {
+    var bytes = List.filled(min(job_bytes, end - at), u8(0))
     read(at, edit bytes)
-    checksum = crc.crc32c(checksum, bytes)
-  }
+    checksums_of(bytes)
+  })
 
-  checksum
+  jobs.flat_map(checksums => checksums)
+}
+
+fn checksums_of(pages: [u8]) -> List<u32> {
+  pages.chunks(page_bytes).map(page => crc.crc32c(0, page))
 }
 
 // Fails if the parts that were read may not belong together.
@@ -115,10 +140,21 @@ pub fn Input.check_unchanged(self) {
   some(opened) = @rest else return
   now = stamp_of(opened.file)
   if now == opened.at_start { return }
-  has_only_grown = now.size > opened.at_start.size
-    and opened.settled is some(Settled { end, checksum })
-    and checksum_to(end, (at, edit bytes) => opened.read(at, edit bytes)) == checksum
-  if not has_only_grown { fail opened.file.error(:changed) }
+
+  // A model may make room for a record and then fill it in, so the file needn't have grown.
+  has_only_gained = opened.settled is some(Settled { end, checksums })
+    and now.size > min(opened.at_start.size, end)
+    and opened.counts_no_fewer(@held)
+    and checksums_to(end, (at, edit bytes) => opened.read(at, edit bytes)) == checksums
+  if not has_only_gained { fail opened.file.error(:changed) }
+}
+
+// Whether the file has the same format as when it started with `held`, and at least as many
+// records. Their count is in the top four of the next eight bytes, or in all of them.
+fn Opened.counts_no_fewer(self, held: [u8]) -> Bool {
+  var start = [u8(0); record_count_end]
+  @read(0, edit start)
+  start[..4] == held[..4] and start.load_be64(4) >= held.load_be64(4)
 }
 
 // An input that changes can look damaged, so if `work` fails, a change gets the blame.
