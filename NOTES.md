@@ -1,11 +1,5 @@
 # Notes
 
-## Open questions
-- Should `--max-bits` lower the grid, or a variable with no information? Its ticket makes only
-  `--keep` an exception, but doesn't name rule 8. So rule 8 holds, and they stay exact.
-- Should `--max-bits` win over `--max-error`? Its ticket doesn't name bounds or rule 11. So rule 11
-  holds, and a variable goes over the ceiling by the fewest bits that meet its bounds.
-
 ## Rules that must always hold
 1. Each variable that has enough evidence keeps the fewest fraction bits that reach the share I
    asked for, or my ceiling if that's lower, and meet the bounds that I gave. Enough is 100 pairs,
@@ -24,7 +18,8 @@
 11. No value that `round` or `unpack` gives me is further from my input's than a bound that I gave.
 12. A bound never takes a bit away, and adds only the fewest that meet it.
 13. The errors reported are those of the file that's written, and are never understated.
-14. The ceiling never adds a bit to any variable, and doesn't lower one that `--keep` names.
+14. The ceiling never adds a bit to any variable, and doesn't lower one that `--keep` names or that's
+    left exact. A bound wins over it.
 15. The width that a chart shows is the one that's written.
 16. Damaged input is refused, and never causes a crash.
 

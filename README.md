@@ -113,6 +113,18 @@ fewest bits from there up that meet all the variable's bounds. An error that equ
 - More bits can give a larger error, since a cell stays exact if its nearest value would be missing.
   So a bound that's met at one width may not be at the next.
 
+## What can go wrong
+
+- **A ceiling also rounds codes, and coordinates and fill values that aren't recognized.** With
+  `--max-bits 7`, the region numbers 1000 to 1099 merge, and an unmarked -999.9 becomes -1000.
+  `--keep NAME=all` prevents that.
+- **Fraction bits that never change can be dropped,** since they hold no information. So a field of
+  12 and 24 becomes 8 and 32, even at `--share 100%`. `--keep NAME=all` prevents that, and so does
+  `--max-error NAME=0`.
+- **Packing a rounded file can round it further,** and so can rounding it again, since the cut is a
+  share of what's left. `--max-error 0%` prevents that, and so does giving the same widths with
+  `--keep`.
+
 ## Good to know
 
 - It reads classic NetCDF (CDF-1, 2 and 5). Convert NetCDF-4 first, with `nccopy -k cdf5`.
@@ -131,8 +143,6 @@ fewest bits from there up that meet all the variable's bounds. An error that equ
 - Runs of exact zeros, as in rainfall, make every bit predictable, so such a variable may keep all
   its bits. The chart then has a flat tail, as the sample's `pr` does. Use `--max-bits` to lower
   all such variables at once, or `--keep` for one.
-- Measuring a rounded file again can give a lower cut, as it's a share of what's left. To repeat a
-  rounding, give the same widths with `--keep`.
 - The packed format is described at the top of src/archive.stet, src/blocks.stet,
   src/bitplanes.stet and src/planes.stet. src/block_format.stet defines a block's bytes exactly.
 

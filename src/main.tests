@@ -1224,6 +1224,39 @@ test "a cut takes a bit with 0.05 of information" with scenarios {
   })
 }
 
+fn file_of(numbers: [F64]) -> List<u8> {
+  netcdf_file([("x", numbers.size)], [Sample { name: "a", dimensions: [0], numbers }])
+}
+
+test "a ceiling rounds codes and an unmarked fill, unless --keep spares them" with scenarios {
+  var numbers = List.filled_by(2000, i => F64(1000 + i / 20))
+  numbers[..500].fill(-999.9)
+  with_tool(() => {
+    scenarios.write_file("in.nc", file_of(numbers))
+    expect_written(file_of(numbers.map(n => plain_rounded(F64(F32(n)), 7))), "--max-bits 7")
+    expect_written(file_of(numbers), "--max-bits 7 --keep a=all")
+  })
+}
+
+test "fraction bits that never change are dropped, unless an option keeps them" with scenarios {
+  file = file_of(List.filled(500, 12.0) + List.filled(500, 24.0))
+  with_tool(() => {
+    scenarios.write_file("in.nc", file)
+    expect_written(file_of(List.filled(500, 8.0) + List.filled(500, 32.0)), "--share 100%")
+    expect_written(file, each("--keep a=all", "--max-error a=0"))
+  })
+}
+
+test "a rounded file can be rounded further, unless a bound stops that" with scenarios {
+  with_tool(() => {
+    expect run_command("round wave.nc in.nc --share 50%").exit_code == 0
+    rounded = read_file_bytes("in.nc") else panic("round wrote nothing")
+    _ = charts_with("--share 50%")
+    expect read_file_bytes("out.nc") != rounded
+    expect_written(rounded, "--share 50% --max-error 0%")
+  })
+}
+
 fn checksum_of(path: Str) -> u32 { crc.crc32(0, read_file_bytes(path) else panic("no {path}")) }
 
 // These checksums are of what the first version wrote, so the files that it packed still open.
