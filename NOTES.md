@@ -1,27 +1,23 @@
 # Notes
 
 ## Rules that must always hold
-1. Each variable that has enough evidence keeps the fewest fraction bits that reach the share I
-   asked for, or my ceiling if that's lower, and meet the bounds that I gave. Enough is 100 pairs,
-   and a bit with 0.05 of information after the allowance for chance.
-2. A value goes to the nearest one of that width, and a tie goes to the even one.
-3. Rounding again at the same width changes nothing.
-4. A missing cell stays missing, and a measurement never turns into a missing cell.
-5. Missing cells never count as evidence, and neither does what chance would give.
-6. Unpacking gives me exactly the rounded file, or tells me that the packed one is damaged.
-7. My input, my grid and everything else that isn't a rounded value stay as they were.
-8. Unless I give `--keep`, my grid and any variable with too little evidence come out exactly as
-   they went in.
-9. A cell that a marker names never counts as evidence and keeps every bit, and no measurement is
-   rounded into one.
-10. Files that I've already packed unpack to the same bytes as before.
-11. No value that `round` or `unpack` gives me is further from my input's than a bound that I gave.
-12. A bound never takes a bit away, and adds only the fewest that meet it.
-13. The errors reported are those of the file that's written, and are never understated.
-14. The ceiling never adds a bit to any variable, and doesn't lower one that `--keep` names or that's
-    left exact. A bound wins over it.
-15. The width that a chart shows is the one that's written.
-16. Damaged input is refused, and never causes a crash.
+1. A variable with enough evidence keeps the fewest fraction bits that reach the share I asked for,
+   or my ceiling if that's lower, and then meet the bounds that I gave. Enough is 100 pairs, and a
+   bit with 0.05 of information. What chance would give never counts as evidence.
+2. The ceiling never adds a bit, and doesn't lower a variable that `--keep` names or that's left
+   exact.
+3. No value that `round` or `unpack` gives me is further from my input's than a bound that I gave,
+   even under a ceiling. A bound never takes a bit away, and adds only the fewest that meet it.
+4. A value goes to the nearest one of its width, and a tie goes to the even one. Rounding again at
+   the same width changes nothing.
+5. A missing cell, such as one that a marker names, keeps every bit and never counts as evidence. No
+   measurement is rounded into one.
+6. My input stays as it was, and all that isn't a rounded value comes out exactly as it went in.
+   Unless I give `--keep`, that includes my grid and any variable with too little evidence.
+7. Unpacking gives me exactly the file that was rounded, even if an earlier version packed it, or
+   tells me that the packed one is damaged.
+8. A chart's width and errors are those of the file that's written, and no error is understated.
+9. Damaged input is refused, and never causes a crash.
 
 ## Other rules
 - Only classic NetCDF is read. NetCDF-4 is refused, with advice on converting it.
