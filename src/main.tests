@@ -11,15 +11,49 @@ import ./floats { Precision }
 import ./netcdf { Value }
 import ./samples { Sample, climate_file, mixed_file, netcdf_file, signal_and_noise }
 
-fn with_tool(scene: fn()) {
-  wave = Sample { name: "wave", dimensions: [0], numbers: signal_and_noise(2000, 5) }
-  flag = Sample { name: "flag", dimensions: [0], numbers: [1.0], precision: none }
-  scenarios.run(main, autostart: false, files: [("notes.txt", "hello")], () => {
-    scenarios.write_file("wave.nc", netcdf_file([("x", 2000)], [wave]))
-    scenarios.write_file("flag.nc", netcdf_file([("x", 1)], [flag]))
-    scenarios.write_file("mixed.nc", mixed_file())
+// Runs `scene` on a machine that has the command, and no files.
+fn with_tool(scene: fn()) { scenarios.run(main, autostart: false, scene) }
+
+// The same, with this file as in.nc.
+fn with_input(file: [u8], scene: fn()) {
+  with_tool(() => {
+    scenarios.write_file("in.nc", file)
     scene()
   })
+}
+
+// Returns the charts of in.nc, which have to be the same from each command. Leaves it rounded in
+// out.nc, which has to be what unpacking gives.
+fn charts_with(options: Str) -> Text {
+  measured = run_command("measure in.nc {options}")
+  expect measured.exit_code == 0 and run_command("round in.nc out.nc {options}") == measured
+  expect run_command("pack in.nc packed {options}").stdout.starts_with("{measured.stdout}\nPacked ")
+  expect run_command("unpack packed unpacked.nc") == CommandResult {}
+  expect read_file_bytes("unpacked.nc") == read_file_bytes("out.nc")
+  measured.stdout
+}
+
+// Expects `round`, and `pack` and then `unpack`, to turn in.nc into this file.
+fn expect_written(expected: [u8], options: Str = "") {
+  _ = charts_with(options)
+  expect read_file_bytes("out.nc") == expected
+}
+
+fn checksum_of(path: Str) -> u32 { crc.crc32(0, read_file_bytes(path) else panic("no {path}")) }
+
+// A file with one variable of floats, along x.
+fn file_of(name: Str, numbers: [F64], attributes: [(Text, Value)] = []) -> List<u8> {
+  netcdf_file([("x", numbers.size)], [Sample { name, dimensions: [0], numbers, attributes }])
+}
+
+// The variable `wave`, which has 5 real fraction bits.
+fn wave_file() -> List<u8> { file_of("wave", signal_and_noise(2000, 5)) }
+
+fn file_with_no_floats() -> List<u8> {
+  netcdf_file(
+    [("x", 1)],
+    [Sample { name: "flag", dimensions: [0], numbers: [1.0], precision: none }],
+  )
 }
 
 fn refusal(exit_code: u8, message: Str) -> CommandResult {
@@ -27,12 +61,15 @@ fn refusal(exit_code: u8, message: Str) -> CommandResult {
 }
 
 test "measure charts each variable's cut" with scenarios {
-  with_tool(() => {
-    expect run_command("measure wave.nc").stdout
+  with_input(wave_file(), () => {
+    expect run_command("measure in.nc").stdout
       .ends_with("Keeps 5 of 23 fraction bits, the fewest that reach 99% of the information.\n")
-    expect run_command("measure wave.nc --share 0.5").stdout.contains("Keeps 3 of 23")
-    expect run_command("measure wave.nc --keep wave=9").stdout.contains("Keeps 9 of 23")
-    expect run_command("measure wave.nc --keep wave=all").stdout.contains("Keeps 23 of 23")
+    expect run_command("measure in.nc --share 0.5").stdout.contains("Keeps 3 of 23")
+    expect run_command("measure in.nc --keep wave=9").stdout.contains("Keeps 9 of 23")
+    expect run_command("measure in.nc --keep wave=all").stdout.contains("Keeps 23 of 23")
+
+    scenarios.write_file("mixed.nc", mixed_file())
+    scenarios.write_file("flag.nc", file_with_no_floats())
     expect run_command("measure mixed.nc").stdout.count("Left exact") == 3
     expect run_command("measure flag.nc") == CommandResult { stdout: "No variable holds floats.\n" }
   })
@@ -57,9 +94,8 @@ const three_bits = "--keep fixed=3 --keep moving=3"
 
 test "round changes the values, and nothing else in the file" with scenarios {
   precision = each(Precision.all)
-  with_tool(() => {
-    original = small_file([8.5, -999.9, -9.5, 12.3], precision)
-    scenarios.write_file("in.nc", original)
+  original = small_file([8.5, -999.9, -9.5, 12.3], precision)
+  with_input(original, () => {
     expect run_command("round in.nc out.nc {three_bits}")
       == run_command("measure in.nc {three_bits}")
     expect read_file_bytes("out.nc") == small_file([8.0, -999.9, -10.0, 12.0], precision)
@@ -120,8 +156,7 @@ test "in any layout, round and unpack write what a plain version does" (
   for length in lengths { dimensions.push(("x{length}", length)) }
   version = u8([1, 2, 5][rng.below(3)])
   expected = crc.crc32(0, netcdf_file(dimensions, after, records, version))
-  with_tool(() => {
-    scenarios.write_file("in.nc", netcdf_file(dimensions, before, records, version))
+  with_input(netcdf_file(dimensions, before, records, version), () => {
     expect run_command("round in.nc rounded.nc{options}").exit_code == 0
     expect run_command("pack in.nc packed{options}").exit_code == 0
     expect run_command("unpack packed unpacked.nc") == CommandResult {}
@@ -130,31 +165,23 @@ test "in any layout, round and unpack write what a plain version does" (
 }
 
 test "rounding again at the width that was measured changes nothing" with scenarios {
-  with_tool(() => {
-    expect run_command("round wave.nc once.nc").exit_code == 0
+  with_input(wave_file(), () => {
+    expect run_command("round in.nc once.nc").exit_code == 0
     expect run_command("round once.nc twice.nc --keep wave=5").exit_code == 0
-    expect read_file_bytes("once.nc") != read_file_bytes("wave.nc")
+    expect read_file_bytes("once.nc") != read_file_bytes("in.nc")
     expect read_file_bytes("twice.nc") == read_file_bytes("once.nc")
   })
 }
 
 test "pack and unpack give the same file as round" with scenarios {
-  arguments =
-    each("wave.nc out", "wave.nc out --share 50%", "mixed.nc out --keep a=0", "flag.nc out")
-  with_tool(() => {
-    expect run_command("pack {arguments}").stdout.contains("\nPacked ")
-    expect run_command("unpack out unpacked.nc") == CommandResult {}
-    expect run_command("round {arguments}").exit_code == 0
-    expect read_file_bytes("unpacked.nc") == read_file_bytes("out")
-  })
-}
+  (file, options): (List<u8>, Text) = each(
+    (wave_file(), ""),
+    (wave_file(), "--share 50%"),
+    (mixed_file(), "--keep a=0"),
+    (file_with_no_floats(), ""),
+  )
 
-// Expects `round`, and `pack` and then `unpack`, to turn in.nc into this file.
-fn expect_written(expected: [u8], options: Str = "") {
-  expect run_command("round in.nc rounded.nc {options}").exit_code == 0
-  expect run_command("pack in.nc packed {options}").exit_code == 0
-  expect run_command("unpack packed unpacked.nc") == CommandResult {}
-  expect read_file_bytes("rounded.nc") == expected and read_file_bytes("unpacked.nc") == expected
+  with_input(file, () => { _ = charts_with(options) })
 }
 
 test "noise is left exact, and --keep still charts it" with scenarios {
@@ -165,8 +192,7 @@ test "noise is left exact, and --keep still charts it" with scenarios {
   })
 
   file = netcdf_file([("station", 1025)], [Sample { name: "tas", dimensions: [0], numbers }])
-  with_tool(() => {
-    scenarios.write_file("in.nc", file)
+  with_input(file, () => {
     expect run_command("round in.nc out.nc").stdout == """
       tas: float32, station 1025
         Cells: 1,025. Missing: 0. Pairs of neighbors along station: 1,024.
@@ -196,9 +222,8 @@ test "noise is left exact, and --keep still charts it" with scenarios {
 test "a constant with one odd cell is left exact, at any share" with scenarios {
   share = each("0", "99%", "1")
   numbers = List.filled_by(1025, i => if i == 512 { 201.0 } else { 200.2 })
-  file = netcdf_file([("x", 1025)], [Sample { name: "t", dimensions: [0], numbers }])
-  with_tool(() => {
-    scenarios.write_file("in.nc", file)
+  file = file_of("t", numbers)
+  with_input(file, () => {
     expect run_command("measure in.nc --share {share}").stdout == """
       t: float32, x 1025
         Cells: 1,025. Missing: 0. Pairs of neighbors along x: 1,024.
@@ -240,8 +265,7 @@ test "coordinates that only their units give away are left exact" with scenarios
       Left exact, since that's too few pairs to tell information from noise.
 
     """
-  with_tool(() => {
-    scenarios.write_file("in.nc", netcdf_file([("ncol", 4)], samples))
+  with_input(netcdf_file([("ncol", 4)], samples), () => {
     expect run_command("measure in.nc").stdout
       == "lat: float32, ncol 4\n  Left exact, since it describes the grid.\n\n{others}"
     expect run_command("measure in.nc --keep lat=3").stdout == """
@@ -266,10 +290,7 @@ test "the columns of an unstructured grid don't move" with scenarios {
   numbers = List.filled_by(48_602, i => first + 0.0037 * F64(i))
   column = Sample { name: "a", dimensions: [0], numbers, attributes: [("units", :text(units))] }
   file = netcdf_file([("ncol", numbers.size)], [column])
-  with_tool(() => {
-    scenarios.write_file("in.nc", file)
-    expect_written(file)
-  })
+  with_input(file, () => { expect_written(file) })
 }
 
 test "a float marker marks its own value and its decimal, but not the next double" with scenarios {
@@ -284,8 +305,7 @@ test "a float marker marks its own value and its decimal, but not the next doubl
 
   rounded = Sample { ..sst, numbers: [10.0, 12.0, 44.8, 44.8, 12.0, own, 12.0, 48.0, 14.0] }
   heading = "sst: float64, x 9\n  Cells: 9. Missing: 3. Pairs of neighbors along x: 3.\n"
-  with_tool(() => {
-    scenarios.write_file("in.nc", netcdf_file([("x", 9)], [sst]))
+  with_input(netcdf_file([("x", 9)], [sst]), () => {
     chart = run_command("round in.nc out.nc --keep sst=2").stdout
     expect chart.starts_with(heading)
     expect chart.ends_with("  Keeps 2 of 52 fraction bits, as --keep asks.\n")
@@ -310,8 +330,7 @@ fn expect_land_left_out(
     numbers: numbers.map(n => if n == land { n } else { plain_rounded(n, 4) }),
   }
 
-  with_tool(() => {
-    scenarios.write_file("in.nc", netcdf_file([("x", 20_000)], [sst], attributes: of_file))
+  with_input(netcdf_file([("x", 20_000)], [sst], attributes: of_file), () => {
     chart = run_command("measure in.nc").stdout
     expect chart.contains("Missing: 6,000.") and chart.contains("Keeps 4 of")
     expect_written(netcdf_file([("x", 20_000)], [rounded], attributes: of_file))
@@ -338,8 +357,7 @@ test "a missing_value of a variable's own replaces the file's, and a _FillValue 
   ]
 
   file = netcdf_file([("x", 6)], samples, attributes: [("missing_value", :floats([1000.0]))])
-  with_tool(() => {
-    scenarios.write_file("in.nc", file)
+  with_input(file, () => {
     expect run_command("measure in.nc").stdout == """
       bare: float32, x 6
         Cells: 6. Missing: 1. Pairs of neighbors along x: 3.
@@ -360,20 +378,8 @@ test "a missing_value of a variable's own replaces the file's, and a _FillValue 
 const air_file: [u8] = embed "../test/data/air.nc"
 const sea_file: [u8] = embed "../test/data/sea.nc"
 
-// Returns the charts of in.nc, which have to be the same from each command. Leaves it rounded in
-// out.nc, which has to be what unpacking gives.
-fn charts_with(options: Str) -> Text {
-  measured = run_command("measure in.nc {options}")
-  expect measured.exit_code == 0 and run_command("round in.nc out.nc {options}") == measured
-  expect run_command("pack in.nc packed {options}").stdout.starts_with("{measured.stdout}\nPacked ")
-  expect run_command("unpack packed unpacked.nc") == CommandResult {}
-  expect read_file_bytes("unpacked.nc") == read_file_bytes("out.nc")
-  measured.stdout
-}
-
 test "--errors reports how far the values move" with scenarios {
-  with_tool(() => {
-    scenarios.write_file("in.nc", air_file)
+  with_input(air_file, () => {
     expect charts_with("--errors") == """
       tas: float32, x 272
         Cells: 272. Missing: 0. Pairs of neighbors along x: 271.
@@ -399,8 +405,7 @@ test "--errors reports how far the values move" with scenarios {
 }
 
 test "--errors adds a line to each chart that has a width, and changes no file" with scenarios {
-  with_tool(() => {
-    scenarios.write_file("in.nc", climate_file())
+  with_input(climate_file(), () => {
     plain = charts_with("--keep sea=all")
     written = [checksum_of("out.nc"), checksum_of("packed")]
     lines = charts_with("--keep sea=all --errors").split('\n').list()
@@ -413,8 +418,7 @@ test "--errors adds a line to each chart that has a width, and changes no file" 
 }
 
 test "every bound is met, and the rounded file needs just those bits" with scenarios {
-  with_tool(() => {
-    scenarios.write_file("in.nc", air_file)
+  with_input(air_file, () => {
     expect charts_with("--max-error tas=0.1 --max-error tas=1%") == """
       tas: float32, x 272
         Cells: 272. Missing: 0. Pairs of neighbors along x: 271.
@@ -459,8 +463,7 @@ test "every bound is met, and the rounded file needs just those bits" with scena
 }
 
 test "a bound on every variable leaves the exact ones as they are" with scenarios {
-  with_tool(() => {
-    scenarios.write_file("in.nc", sea_file)
+  with_input(sea_file, () => {
     expect charts_with("--max-error 2% --max-error sal=1e-2") == """
       x: float32, x 256
         Left exact, since it describes the grid.
@@ -518,16 +521,11 @@ test "a bound on every variable leaves the exact ones as they are" with scenario
   })
 }
 
-fn file_with_fill(name: Str, numbers: [F64], fill: F32) -> List<u8> {
-  sample = Sample { name, dimensions: [0], numbers, attributes: [("_FillValue", :floats([fill]))] }
-  netcdf_file([("x", numbers.size)], [sample])
-}
-
 test "a cell in no pair counts, and an error may equal its bound" with scenarios {
+  fill: List<(Text, Value)> = [("_FillValue", :floats([1000.0]))]
   numbers = List.filled(10, 40.25) + List.filled(11, 48.25) + [1000.0, 600.25, 1000.0]
   rounded = List.filled(10, 40.0) + List.filled(11, 48.0) + [1000.0, 608.0, 1000.0]
-  with_tool(() => {
-    scenarios.write_file("in.nc", file_with_fill("h", numbers, 1000.0))
+  with_input(file_of("h", numbers, fill), () => {
     expect charts_with("--keep h=2 --max-error h=7.75") == """
       h: float32, x 24
         Cells: 24. Missing: 2. Pairs of neighbors along x: 20.
@@ -543,14 +541,14 @@ test "a cell in no pair counts, and an error may equal its bound" with scenarios
         Cells moved: 22. Largest error: 7.75e+00. Largest relative error: 1.2912%.
 
       """
-    expect read_file_bytes("out.nc") == file_with_fill("h", rounded, 1000.0)
+    expect read_file_bytes("out.nc") == file_of("h", rounded, fill)
   })
 }
 
 test "a width meets a bound if its cells stay exact, though a wider one wouldn't" with scenarios {
-  file = file_with_fill("w", List.filled(12, 32.0) + List.filled(12, 45.0), 48.0)
-  with_tool(() => {
-    scenarios.write_file("in.nc", file)
+  file =
+    file_of("w", List.filled(12, 32.0) + List.filled(12, 45.0), [("_FillValue", :floats([48.0]))])
+  with_input(file, () => {
     expect charts_with("--keep w=0 --max-error w=0.5") == """
       w: float32, x 24
         Cells: 24. Missing: 0. Pairs of neighbors along x: 23.
@@ -574,15 +572,14 @@ test "a width meets a bound if its cells stay exact, though a wider one wouldn't
 
 test "a bound that's already met only turns on the errors, for the whole file" with scenarios {
   bound = each("100%", "air=1", "time=0")
-  with_tool(() => {
-    scenarios.write_file("in.nc", climate_file())
+  with_input(climate_file(), () => {
     expect charts_with("--keep rain=9 --max-error {bound}") == charts_with("--keep rain=9 --errors")
   })
 }
 
 test "a wrong bound is refused, and nothing is written" with scenarios {
-  command = each("measure mixed.nc", "round mixed.nc out", "pack mixed.nc out")
-  with_tool(() => {
+  command = each("measure in.nc", "round in.nc out", "pack in.nc out")
+  with_input(mixed_file(), () => {
     for bound in ["0.5", "a=-1", "a=inf", "a=101%"] {
       refused = run_command("{command} --max-error {bound}")
       expect refused.exit_code == 2 and refused.stdout == ""
@@ -602,8 +599,7 @@ const rain_file: [u8] = embed "../test/data/rain.nc"
 const ice_file: [u8] = embed "../test/data/ice.nc"
 
 test "--max-bits lowers the variable that's over it" with scenarios {
-  with_tool(() => {
-    scenarios.write_file("in.nc", rain_file)
+  with_input(rain_file, () => {
     expect charts_with("--max-bits 10") == """
       tas: float32, x 256
         Cells: 256. Missing: 0. Pairs of neighbors along x: 255.
@@ -664,8 +660,7 @@ test "--max-bits lowers the variable that's over it" with scenarios {
 }
 
 test "the last ceiling counts, and the errors are of what's written under it" with scenarios {
-  with_tool(() => {
-    scenarios.write_file("in.nc", rain_file)
+  with_input(rain_file, () => {
     expect charts_with("--max-bits 2 --max-bits 4 --errors") == """
       tas: float32, x 256
         Cells: 256. Missing: 0. Pairs of neighbors along x: 255.
@@ -763,8 +758,7 @@ test "the last ceiling counts, and the errors are of what's written under it" wi
 
 test "--keep makes an exception to the ceiling, in either order" with scenarios {
   options = each("--keep pr=12 --max-bits 0", "--max-bits 0 --keep pr=12")
-  with_tool(() => {
-    scenarios.write_file("in.nc", rain_file)
+  with_input(rain_file, () => {
     expect charts_with(options) == """
       tas: float32, x 256
         Cells: 256. Missing: 0. Pairs of neighbors along x: 255.
@@ -825,8 +819,7 @@ test "--keep makes an exception to the ceiling, in either order" with scenarios 
 }
 
 test "a ceiling that's too high for a float still lowers a double" with scenarios {
-  with_tool(() => {
-    scenarios.write_file("in.nc", ice_file)
+  with_input(ice_file, () => {
     expect charts_with("--share 1 --max-bits 30") == """
       pr: float32, x 256
         Cells: 256. Missing: 0. Pairs of neighbors along x: 255.
@@ -929,8 +922,7 @@ test "a ceiling that's too high for a float still lowers a double" with scenario
 }
 
 test "--keep can give a variable all its bits under a ceiling" with scenarios {
-  with_tool(() => {
-    scenarios.write_file("in.nc", ice_file)
+  with_input(ice_file, () => {
     expect charts_with("--max-bits 8 --keep ice=all") == """
       pr: float32, x 256
         Cells: 256. Missing: 0. Pairs of neighbors along x: 255.
@@ -1034,8 +1026,7 @@ test "--keep can give a variable all its bits under a ceiling" with scenarios {
 
 test "a lowered variable is written as --keep would write it" with scenarios {
   bits = each(0, 2)
-  with_tool(() => {
-    scenarios.write_file("in.nc", climate_file())
+  with_input(climate_file(), () => {
     expect charts_with("--max-bits {bits}").count("by --max-bits.") == 4
     written = [checksum_of("out.nc"), checksum_of("packed")]
     _ = charts_with("--keep air={bits} --keep sea={bits} --keep rain={bits} --keep deep={bits}")
@@ -1055,8 +1046,7 @@ test "the grid, a constant and noise stay exact under a ceiling" with scenarios 
     ],
   )
 
-  with_tool(() => {
-    scenarios.write_file("in.nc", file)
+  with_input(file, () => {
     expect charts_with("") == charts_with("--max-bits 0")
     expect read_file_bytes("out.nc") == file
   })
@@ -1070,8 +1060,7 @@ test "a bound is met even if that takes a variable over the ceiling" with scenar
     (7, "tas=0.1", "10 of 23 fraction bits, raised from 5 to stay within --max-error"),
   )
 
-  with_tool(() => {
-    scenarios.write_file("in.nc", air_file)
+  with_input(air_file, () => {
     expect charts_with("--max-bits {ceiling} --max-error {bound}").contains("  Keeps {why}.\n")
     written = checksum_of("out.nc")
     _ = charts_with("--keep tas={why.cut(' ').0}")
@@ -1081,8 +1070,8 @@ test "a bound is met even if that takes a variable over the ceiling" with scenar
 
 test "a ceiling is in digits up to 52, and any other is refused with nothing written"
     with scenarios {
-  command = each("measure wave.nc", "round wave.nc out", "pack wave.nc out")
-  with_tool(() => {
+  command = each("measure in.nc", "round in.nc out", "pack in.nc out")
+  with_input(wave_file(), () => {
     for bits in [
       "53", "all", "pr=4", "-1", "-0", "+4", "4.0", "1e1", "1_0", "0x4", "18446744073709551620",
     ] {
@@ -1104,8 +1093,7 @@ const faint_file: [u8] = embed "../test/data/faint.nc"
 const levels_file: [u8] = embed "../test/data/levels.nc"
 
 test "two odd cells don't decide a cut, and --keep still charts them" with scenarios {
-  with_tool(() => {
-    scenarios.write_file("in.nc", odd_cells_file)
+  with_input(odd_cells_file, () => {
     expect charts_with(each("", "--share 0 --max-bits 4 --errors")) == """
       p: float32, station 5120
         Cells: 5,120. Missing: 0. Pairs of neighbors along station: 5,119.
@@ -1140,8 +1128,7 @@ test "two odd cells don't decide a cut, and --keep still charts them" with scena
 }
 
 test "noise that's repeated in each step is left exact" with scenarios {
-  with_tool(() => {
-    scenarios.write_file("in.nc", repeated_file)
+  with_input(repeated_file, () => {
     expect charts_with("") == """
       height: float32, time 4 × station 1024
         Cells: 4,096. Missing: 0. Pairs of neighbors along station: 4,092.
@@ -1153,8 +1140,7 @@ test "noise that's repeated in each step is left exact" with scenarios {
 }
 
 test "a short variable has too few pairs, even if they're smooth or equal" with scenarios {
-  with_tool(() => {
-    scenarios.write_file("in.nc", levels_file)
+  with_input(levels_file, () => {
     expect charts_with("") == """
       dz: float32, level 24
         Cells: 24. Missing: 0. Pairs of neighbors along level: 23.
@@ -1170,8 +1156,7 @@ test "a short variable has too few pairs, even if they're smooth or equal" with 
 }
 
 test "a cut takes 100 pairs" with scenarios {
-  with_tool(() => {
-    scenarios.write_file("in.nc", hundred_pairs_file)
+  with_input(hundred_pairs_file, () => {
     expect charts_with("") == """
       under: float32, x 256
         Cells: 256. Missing: 156. Pairs of neighbors along x: 99.
@@ -1199,8 +1184,7 @@ test "a cut takes 100 pairs" with scenarios {
 }
 
 test "a cut takes a bit with 0.05 of information" with scenarios {
-  with_tool(() => {
-    scenarios.write_file("in.nc", faint_file)
+  with_input(faint_file, () => {
     expect charts_with("") == """
       under: float32, x 256
         Cells: 256. Missing: 0. Pairs of neighbors along x: 255.
@@ -1224,31 +1208,26 @@ test "a cut takes a bit with 0.05 of information" with scenarios {
   })
 }
 
-fn file_of(numbers: [F64]) -> List<u8> {
-  netcdf_file([("x", numbers.size)], [Sample { name: "a", dimensions: [0], numbers }])
-}
-
 test "a ceiling rounds codes and an unmarked fill, unless --keep spares them" with scenarios {
   var numbers = List.filled_by(2000, i => F64(1000 + i / 20))
   numbers[..500].fill(-999.9)
-  with_tool(() => {
-    scenarios.write_file("in.nc", file_of(numbers))
-    expect_written(file_of(numbers.map(n => plain_rounded(F64(F32(n)), 7))), "--max-bits 7")
-    expect_written(file_of(numbers), "--max-bits 7 --keep a=all")
+  with_input(file_of("a", numbers), () => {
+    expect_written(file_of("a", numbers.map(n => plain_rounded(F64(F32(n)), 7))), "--max-bits 7")
+    expect_written(file_of("a", numbers), "--max-bits 7 --keep a=all")
   })
 }
 
 test "fraction bits that never change are dropped, unless an option keeps them" with scenarios {
-  file = file_of(List.filled(500, 12.0) + List.filled(500, 24.0))
-  with_tool(() => {
-    scenarios.write_file("in.nc", file)
-    expect_written(file_of(List.filled(500, 8.0) + List.filled(500, 32.0)), "--share 100%")
+  file = file_of("a", List.filled(500, 12.0) + List.filled(500, 24.0))
+  with_input(file, () => {
+    expect_written(file_of("a", List.filled(500, 8.0) + List.filled(500, 32.0)), "--share 100%")
     expect_written(file, each("--keep a=all", "--max-error a=0"))
   })
 }
 
 test "a rounded file can be rounded further, unless a bound stops that" with scenarios {
   with_tool(() => {
+    scenarios.write_file("wave.nc", wave_file())
     expect run_command("round wave.nc in.nc --share 50%").exit_code == 0
     rounded = read_file_bytes("in.nc") else panic("round wrote nothing")
     _ = charts_with("--share 50%")
@@ -1256,8 +1235,6 @@ test "a rounded file can be rounded further, unless a bound stops that" with sce
     expect_written(rounded, "--share 50% --max-error 0%")
   })
 }
-
-fn checksum_of(path: Str) -> u32 { crc.crc32(0, read_file_bytes(path) else panic("no {path}")) }
 
 // These checksums are of what the first version wrote, so the files that it packed still open.
 test "the charts and both kinds of file are the same as ever" with scenarios {
@@ -1273,13 +1250,9 @@ test "the charts and both kinds of file are the same as ever" with scenarios {
     ),
   )
 
-  with_tool(() => {
-    scenarios.write_file("in.nc", climate_file())
-    charts = run_command("round in.nc rounded.nc {options}").stdout
-    expect run_command("pack in.nc packed {options}").stdout.starts_with(charts)
-    expect run_command("unpack packed unpacked.nc") == CommandResult {}
-    expect [crc.crc32(0, charts), checksum_of("rounded.nc"), checksum_of("packed")] == expected
-    expect read_file_bytes("unpacked.nc") == read_file_bytes("rounded.nc")
+  with_input(climate_file(), () => {
+    charts = charts_with(options)
+    expect [crc.crc32(0, charts), checksum_of("out.nc"), checksum_of("packed")] == expected
   })
 }
 
@@ -1321,8 +1294,8 @@ test "a file that was packed by earlier rules unpacks as it did then" with scena
 }
 
 test "a damaged packed file is refused, and nothing is written" with scenarios {
-  with_tool(() => {
-    expect run_command("pack wave.nc packed").exit_code == 0
+  with_input(wave_file(), () => {
+    expect run_command("pack in.nc packed").exit_code == 0
     packed = read_file_bytes("packed") else panic("pack wrote nothing")
     scenarios.write_file("packed", packed[..packed.size - 1])
     expect run_command("unpack packed out.nc")
@@ -1333,34 +1306,31 @@ test "a damaged packed file is refused, and nothing is written" with scenarios {
 
 test "the input is never replaced" with scenarios {
   command = each("round", "pack", "unpack")
-  with_tool(() => {
-    expect run_command("{command} wave.nc ./wave.nc")
+  with_input(wave_file(), () => {
+    expect run_command("{command} in.nc ./in.nc")
       == refusal(2, "the output would replace the input")
   })
 }
 
 test "whatever fails, the output is whole or isn't there" with scenarios {
   command = each("round", "pack")
-  with_tool(() => check_all_or_nothing("{command} mixed.nc out.nc --keep a=1"))
+  with_input(mixed_file(), () => check_all_or_nothing("{command} in.nc out.nc --keep a=1"))
 }
 
 test "whatever fails, an output that's written in parts is whole or isn't there" with scenarios {
   set_time_limit(120s)
   command = each("round in.nc", "pack in.nc", "unpack packed")
-  with_tool(() => {
-    scenarios.write_file("in.nc", climate_file())
+  with_input(climate_file(), () => {
     expect run_command("pack in.nc packed").exit_code == 0
     check_all_or_nothing("{command} out.nc")
   })
 }
 
 test "a long header is read to its end" with scenarios {
-  attributes: List<(Text, Value)> = [("history", :text("x".repeat(300_000)))]
-  wave = Sample { name: "wave", dimensions: [0], numbers: signal_and_noise(2000, 5), attributes }
-  file = netcdf_file([("x", 2000)], [wave])
-  with_tool(() => {
+  file = file_of("wave", signal_and_noise(2000, 5), [("history", :text("x".repeat(300_000)))])
+  with_input(wave_file(), () => {
     scenarios.write_file("long.nc", file)
-    expect run_command("measure long.nc") == run_command("measure wave.nc")
+    expect run_command("measure long.nc") == run_command("measure in.nc")
     expect run_command("pack long.nc packed --keep wave=all").exit_code == 0
     expect run_command("unpack packed unpacked.nc") == CommandResult {}
     expect read_file_bytes("unpacked.nc") == file
@@ -1375,8 +1345,7 @@ test "a header with a flipped bit is refused, and nothing is written" with scena
   command = each("measure in.nc", "round in.nc out", "pack in.nc out")
   var damaged = copy levels_file
   damaged[12] ^= 0x40
-  with_tool(() => {
-    scenarios.write_file("in.nc", damaged)
+  with_input(damaged, () => {
     expect run_command(command)
       == refusal(1, "can't use the input: it's shorter than its header says")
     expect read_file_bytes("out") is none
@@ -1384,19 +1353,20 @@ test "a header with a flipped bit is refused, and nothing is written" with scena
 }
 
 test "each kind of failure has its exit code" with scenarios {
-  with_tool(() => {
+  with_input(wave_file(), () => {
+    scenarios.write_file("notes.txt", "hello")
     expect run_command("measure notes.txt")
       == refusal(1, "can't use the input: it isn't a NetCDF file")
-    expect run_command("measure wave.nc --along y")
+    expect run_command("measure in.nc --along y")
       == refusal(2, "--along: the file has no dimension y")
-    expect run_command("measure wave.nc --share 99").exit_code == 2
-    expect run_command("measure wave.nc --keep wave=-1").exit_code == 2
+    expect run_command("measure in.nc --share 99").exit_code == 2
+    expect run_command("measure in.nc --keep wave=-1").exit_code == 2
     expect run_command("measure absent.nc") == refusal(3, "\"absent.nc\": no such file or folder")
   })
 }
 
 // With a record for each 1,000 cells. Each seed gives another cut.
-fn wave_file(records: Size, seed: Int) -> List<u8> {
+fn records_file(records: Size, seed: Int) -> List<u8> {
   numbers = signal_and_noise(1000 * records, 2 + seed, seed)
   wave = Sample { name: "wave", dimensions: [0, 1], numbers }
   netcdf_file([("time", 0), ("x", 1000)], [wave], records)
@@ -1489,7 +1459,7 @@ test "an input that's replaced at any moment is never mixed with the old one" wi
   records = each(29, 30, 35)  // The last is longer than the first input even when packed.
   with_tool(() => {
     (first, second) =
-      (input_for(command, wave_file(30, 1)), input_for(command, wave_file(records, 2)))
+      (input_for(command, records_file(30, 1)), input_for(command, records_file(records, 2)))
     expect_no_mixing(command, first, second)
   })
 }
@@ -1497,34 +1467,36 @@ test "an input that's replaced at any moment is never mixed with the old one" wi
 test "the errors are those of the file that's written, whenever the input is replaced"
     with scenarios {
   command = "{each("round", "pack")} --max-error 0.1%"
-  with_tool(() => expect_no_mixing(command, wave_file(30, 1), wave_file(30, 2)))
+  with_tool(() => expect_no_mixing(command, records_file(30, 1), records_file(30, 2)))
 }
 
 test "a longer rerun that starts the same isn't mixed with the first run" with scenarios {
-  (first, rerun) = (wave_file(30, 1), wave_file(31, 2))
+  (first, rerun) = (records_file(30, 1), records_file(31, 2))
   second = concat([rerun[..100], first[100..80_000], rerun[80_000..]])
   with_tool(() => expect_no_mixing("round", first, second))
 }
 
 test "a rerun of the same size and time isn't mixed with the first run" with scenarios {
-  with_tool(() => expect_no_mixing("round", wave_file(30, 1), wave_file(30, 2), keeps_time: true))
+  with_tool(
+    () => expect_no_mixing("round", records_file(30, 1), records_file(30, 2), keeps_time: true)
+  )
 }
 
 test "no change to a cell goes unnoticed, whatever the input's new size and time" with scenarios {
   set_time_limit(120s)
   command = each("measure", "round", "pack", "unpack")
   (cell, records, keeps_time) = (each(0, 20_000, 29_999), each(30, 31), each(false, true))
-  var changed = wave_file(records, 1)
+  var changed = records_file(records, 1)
   changed[changed.size - 4 * (1000 * records - cell)] ^= 0x80
   with_tool(() => {
-    (first, second) = (input_for(command, wave_file(30, 1)), input_for(command, changed))
+    (first, second) = (input_for(command, records_file(30, 1)), input_for(command, changed))
     expect_no_mixing(command, first, second, keeps_time)
   })
 }
 
 test "an input that gains a record is read whole, with it or without" with scenarios {
   command = each("measure", "round", "pack")
-  with_tool(() => expect_no_mixing(command, wave_file(30, 1), wave_file(31, 1)))
+  with_tool(() => expect_no_mixing(command, records_file(30, 1), records_file(31, 1)))
 }
 
 // Runs the command, and calls `change` before every other one of its file operations.
@@ -1557,19 +1529,22 @@ fn input_records() -> Size { (read_file_bytes("in") else panic("no input")).load
 test "an input that keeps gaining records is measured as it was at one moment" with scenarios {
   command = each("measure", "round", "pack")
   with_tool(() => {
-    scenarios.write_file("in", wave_file(30, 1))
-    printed = run_while_changing(command, () => overwrite_input(wave_file(input_records() + 1, 1)))
+    scenarios.write_file("in", records_file(30, 1))
+    printed =
+      run_while_changing(command, () => overwrite_input(records_file(input_records() + 1, 1)))
     expect printed.exit_code == 0
     (_, some(shape)) = printed.stdout.cut_text("time ") else panic("no chart")
     records = shape.cut(' ').0.to_int() else panic("no count of records")
     expect 30 <= records < input_records()
-    expect printed.stdout.starts_with(undisturbed("measure", wave_file(records, 1)).printed.stdout)
+    expect printed.stdout.starts_with(
+      undisturbed("measure", records_file(records, 1)).printed.stdout
+    )
   })
 }
 
 test "a record that's being filled in doesn't disturb those that are counted" with scenarios {
   command = each("measure", "round", "pack")
-  counted = wave_file(30, 1)
+  counted = records_file(30, 1)
   with_tool(() => {
     charts = undisturbed("round", counted).printed.stdout
     rounded = read_file_bytes("out") else panic("round wrote nothing")
@@ -1596,7 +1571,7 @@ test "a record that's being filled in doesn't disturb those that are counted" wi
 test "an input that keeps changing is given up on, and the old output stays" with scenarios {
   command = each("measure", "round", "pack", "unpack")
   with_tool(() => {
-    contents = input_for(command, wave_file(30, 1))
+    contents = input_for(command, records_file(30, 1))
     scenarios.write_file("in", contents)
     scenarios.write_file("out", "old")
     expect run_while_changing(command, () => overwrite_input(contents))
