@@ -7,6 +7,7 @@ import random
 import sim
 import tasks
 import server/scenarios { CommandResult, check_all_or_nothing, read_file_bytes, run_command }
+import ./end_to_end/rows { cut_after }
 import ./floats { Precision }
 import ./netcdf { Value }
 import ./samples { Sample, climate_file, mixed_file, netcdf_file, signal_and_noise }
@@ -381,22 +382,7 @@ const sea_file: [u8] = embed "../test/data/sea.nc"
 test "--errors reports how far the values move" with scenarios {
   with_input(air_file, () => {
     expect charts_with("--errors") == """
-      tas: float32, x 272
-        Cells: 272. Missing: 0. Pairs of neighbors along x: 271.
-        bit             information, less 0.034587267 for chance       share so far
-        sign            never changes
-        exponent 1-8    never changes
-        fraction 1      never changes
-        fraction 2      0.872889 ███████████████████████████████▌          38.4696%
-        fraction 3      0.737281 ██████████████████████████▋               70.9627%
-        fraction 4      0.423542 ███████████████▎                          89.6289%
-        fraction 5      0.235323 ████████▌                                100.0000%
-        ─────────── cut ───────────────────────────────────────────────────────────
-        fraction 6-7    no better than chance
-        fraction 8      never changes
-        fraction 9-15   no better than chance
-        fraction 16     never changes
-        fraction 17-23  no better than chance
+      {cut_after(5, rows.air)}
         Keeps 5 of 23 fraction bits, the fewest that reach 99% of the information.
         Cells moved: 272. Largest error: 2.00e+00. Largest relative error: 0.9853%.
 
@@ -420,41 +406,13 @@ test "--errors adds a line to each chart that has a width, and changes no file" 
 test "every bound is met, and the rounded file needs just those bits" with scenarios {
   with_input(air_file, () => {
     expect charts_with("--max-error tas=0.1 --max-error tas=1%") == """
-      tas: float32, x 272
-        Cells: 272. Missing: 0. Pairs of neighbors along x: 271.
-        bit             information, less 0.034587267 for chance       share so far
-        sign            never changes
-        exponent 1-8    never changes
-        fraction 1      never changes
-        fraction 2      0.872889 ███████████████████████████████▌          38.4696%
-        fraction 3      0.737281 ██████████████████████████▋               70.9627%
-        fraction 4      0.423542 ███████████████▎                          89.6289%
-        fraction 5      0.235323 ████████▌                                100.0000%
-        fraction 6-7    no better than chance
-        fraction 8      never changes
-        fraction 9-10   no better than chance
-        ─────────── cut ───────────────────────────────────────────────────────────
-        fraction 11-15  no better than chance
-        fraction 16     never changes
-        fraction 17-23  no better than chance
+      {cut_after(10, rows.air)}
         Keeps 10 of 23 fraction bits, raised from 5 to stay within --max-error.
         Cells moved: 272. Largest error: 6.23e-02. Largest relative error: 0.0311%.
 
       """
     expect run_command("measure out.nc --keep tas=0 --max-error tas=0").stdout == """
-      tas: float32, x 272
-        Cells: 272. Missing: 0. Pairs of neighbors along x: 271.
-        bit             information, less 0.034587267 for chance       share so far
-        sign            never changes
-        exponent 1-8    never changes
-        fraction 1      never changes
-        fraction 2      0.872889 ███████████████████████████████▌          38.4696%
-        fraction 3      0.737281 ██████████████████████████▋               70.9627%
-        fraction 4      0.423542 ███████████████▎                          89.6289%
-        fraction 5      0.235323 ████████▌                                100.0000%
-        fraction 6-10   no better than chance
-        ─────────── cut ───────────────────────────────────────────────────────────
-        fraction 11-23  never changes
+      {cut_after(10, rows.rounded_air)}
         Keeps 10 of 23 fraction bits, raised from 0 to stay within --max-error.
         Cells moved: 0. Largest error: 0.00e+00. Largest relative error: 0.0000%.
 
@@ -468,48 +426,11 @@ test "a bound on every variable leaves the exact ones as they are" with scenario
       x: float32, x 256
         Left exact, since it describes the grid.
 
-      sal: float64, x 256
-        Cells: 256. Missing: 0. Pairs of neighbors along x: 255.
-        bit             information, less 0.040438898 for chance       share so far
-        sign            never changes
-        exponent 1-11   never changes
-        fraction 1      0.828398 █████████████████████████████▉            37.0572%
-        fraction 2      0.719589 ██████████████████████████                69.2469%
-        fraction 3      0.417162 ███████████████▏                          87.9081%
-        fraction 4      0.270308 █████████▊                               100.0000%
-        fraction 5      never changes
-        fraction 6-9    no better than chance
-        ─────────── cut ───────────────────────────────────────────────────────────
-        fraction 10-12  no better than chance
-        fraction 13     never changes
-        fraction 14-20  no better than chance
-        fraction 21     never changes
-        fraction 22-28  no better than chance
-        fraction 29     never changes
-        fraction 30-36  no better than chance
-        fraction 37     never changes
-        fraction 38-44  no better than chance
-        fraction 45     never changes
-        fraction 46-52  no better than chance
+      {cut_after(9, rows.salinity)}
         Keeps 9 of 52 fraction bits, raised from 4 to stay within --max-error.
         Cells moved: 256. Largest error: 7.81e-03. Largest relative error: 0.0846%.
 
-      ice: float32, x 256
-        Cells: 256. Missing: 40. Pairs of neighbors along x: 214.
-        bit             information, less 0.043799763 for chance       share so far
-        sign            never changes
-        exponent 1-8    never changes
-        fraction 1      0.811701 █████████████████████████████▎            42.3964%
-        fraction 2      0.663423 ████████████████████████                  77.0480%
-        fraction 3      0.312500 ███████████▍                              93.3704%
-        fraction 4      0.126926 ████▋                                    100.0000%
-        fraction 5      no better than chance
-        ─────────── cut ───────────────────────────────────────────────────────────
-        fraction 6-7    no better than chance
-        fraction 8      never changes
-        fraction 9-15   no better than chance
-        fraction 16     never changes
-        fraction 17-23  no better than chance
+      {cut_after(5, rows.sea_ice)}
         Keeps 5 of 23 fraction bits, raised from 4 to stay within --max-error.
         Cells moved: 216. Largest error: 4.95e-01. Largest relative error: 1.3474%.
 
@@ -601,58 +522,10 @@ const ice_file: [u8] = embed "../test/data/ice.nc"
 test "--max-bits lowers the variable that's over it" with scenarios {
   with_input(rain_file, () => {
     expect charts_with("--max-bits 10") == """
-      tas: float32, x 256
-        Cells: 256. Missing: 0. Pairs of neighbors along x: 255.
-        bit             information, less 0.036757448 for chance       share so far
-        sign            never changes
-        exponent 1-8    never changes
-        fraction 1      0.824383 █████████████████████████████▊            39.5789%
-        fraction 2      0.671379 ████████████████████████▎                 71.8120%
-        fraction 3      0.385650 ██████████████                            90.3271%
-        fraction 4      0.184081 ██████▊                                   99.1649%
-        ─────────── cut ───────────────────────────────────────────────────────────
-        fraction 5      no better than chance
-        fraction 6      0.017392 ▊                                        100.0000%
-        fraction 7      no better than chance
-        fraction 8      never changes
-        fraction 9-15   no better than chance
-        fraction 16     never changes
-        fraction 17-23  no better than chance
+      {cut_after(4, rows.tas)}
         Keeps 4 of 23 fraction bits, the fewest that reach 99% of the information.
 
-      pr: float32, x 256
-        Cells: 256. Missing: 0. Pairs of neighbors along x: 255.
-        bit             information, less 0.036757448 for chance       share so far
-        sign            never changes
-        exponent 1      0.501374 ██████████████████▏                        6.5319%
-        exponent 2-5    never changes
-        exponent 6      0.156679 █████▊                                     8.5732%
-        exponent 7      0.191325 ███████                                   11.0658%
-        exponent 8      never changes
-        fraction 1      0.369625 █████████████▍                            15.8813%
-        fraction 2      0.373284 █████████████▌                            20.7445%
-        fraction 3      0.216420 ███████▉                                  23.5641%
-        fraction 4      0.107942 ████                                      24.9703%
-        fraction 5      0.225920 ████████▎                                 27.9137%
-        fraction 6      0.343846 ████████████▌                             32.3933%
-        fraction 7      0.430116 ███████████████▌                          37.9969%
-        fraction 8      never changes
-        fraction 9      0.252328 █████████▏                                41.2843%
-        fraction 10     0.336792 ████████████▏                             45.6721%
-        ─────────── cut ───────────────────────────────────────────────────────────
-        fraction 11     0.359558 █████████████                             50.3565%
-        fraction 12     0.382543 █████████████▉                            55.3403%
-        fraction 13     0.404793 ██████████████▋                           60.6140%
-        fraction 14     0.303196 ███████████                               64.5641%
-        fraction 15     0.425886 ███████████████▍                          70.1126%
-        fraction 16     never changes
-        fraction 17     0.384829 █████████████▉                            75.1262%
-        fraction 18     0.364168 █████████████▏                            79.8706%
-        fraction 19     0.465746 ████████████████▉                         85.9384%
-        fraction 20     0.305211 ███████████                               89.9148%
-        fraction 21     0.404793 ██████████████▋                           95.1885%
-        fraction 22     0.188631 ██████▉                                   97.6460%
-        fraction 23     0.180683 ██████▋                                  100.0000%
+      {cut_after(10, rows.pr)}
         Keeps 10 of 23 fraction bits, lowered from 23 by --max-bits.
 
       """
@@ -662,93 +535,21 @@ test "--max-bits lowers the variable that's over it" with scenarios {
 test "the last ceiling counts, and the errors are of what's written under it" with scenarios {
   with_input(rain_file, () => {
     expect charts_with("--max-bits 2 --max-bits 4 --errors") == """
-      tas: float32, x 256
-        Cells: 256. Missing: 0. Pairs of neighbors along x: 255.
-        bit             information, less 0.036757448 for chance       share so far
-        sign            never changes
-        exponent 1-8    never changes
-        fraction 1      0.824383 █████████████████████████████▊            39.5789%
-        fraction 2      0.671379 ████████████████████████▎                 71.8120%
-        fraction 3      0.385650 ██████████████                            90.3271%
-        fraction 4      0.184081 ██████▊                                   99.1649%
-        ─────────── cut ───────────────────────────────────────────────────────────
-        fraction 5      no better than chance
-        fraction 6      0.017392 ▊                                        100.0000%
-        fraction 7      no better than chance
-        fraction 8      never changes
-        fraction 9-15   no better than chance
-        fraction 16     never changes
-        fraction 17-23  no better than chance
+      {cut_after(4, rows.tas)}
         Keeps 4 of 23 fraction bits, the fewest that reach 99% of the information.
         Cells moved: 256. Largest error: 3.98e+00. Largest relative error: 2.8283%.
 
-      pr: float32, x 256
-        Cells: 256. Missing: 0. Pairs of neighbors along x: 255.
-        bit             information, less 0.036757448 for chance       share so far
-        sign            never changes
-        exponent 1      0.501374 ██████████████████▏                        6.5319%
-        exponent 2-5    never changes
-        exponent 6      0.156679 █████▊                                     8.5732%
-        exponent 7      0.191325 ███████                                   11.0658%
-        exponent 8      never changes
-        fraction 1      0.369625 █████████████▍                            15.8813%
-        fraction 2      0.373284 █████████████▌                            20.7445%
-        fraction 3      0.216420 ███████▉                                  23.5641%
-        fraction 4      0.107942 ████                                      24.9703%
-        ─────────── cut ───────────────────────────────────────────────────────────
-        fraction 5      0.225920 ████████▎                                 27.9137%
-        fraction 6      0.343846 ████████████▌                             32.3933%
-        fraction 7      0.430116 ███████████████▌                          37.9969%
-        fraction 8      never changes
-        fraction 9      0.252328 █████████▏                                41.2843%
-        fraction 10     0.336792 ████████████▏                             45.6721%
-        fraction 11     0.359558 █████████████                             50.3565%
-        fraction 12     0.382543 █████████████▉                            55.3403%
-        fraction 13     0.404793 ██████████████▋                           60.6140%
-        fraction 14     0.303196 ███████████                               64.5641%
-        fraction 15     0.425886 ███████████████▍                          70.1126%
-        fraction 16     never changes
-        fraction 17     0.384829 █████████████▉                            75.1262%
-        fraction 18     0.364168 █████████████▏                            79.8706%
-        fraction 19     0.465746 ████████████████▉                         85.9384%
-        fraction 20     0.305211 ███████████                               89.9148%
-        fraction 21     0.404793 ██████████████▋                           95.1885%
-        fraction 22     0.188631 ██████▉                                   97.6460%
-        fraction 23     0.180683 ██████▋                                  100.0000%
+      {cut_after(4, rows.pr)}
         Keeps 4 of 23 fraction bits, lowered from 23 by --max-bits.
         Cells moved: 71. Largest error: 8.65e-01. Largest relative error: 2.0051%.
 
       """
     expect run_command("measure out.nc --keep tas=4 --keep pr=4 --errors").stdout == """
-      tas: float32, x 256
-        Cells: 256. Missing: 0. Pairs of neighbors along x: 255.
-        bit             information, less 0.036757448 for chance       share so far
-        sign            never changes
-        exponent 1-8    never changes
-        fraction 1      0.846226 ██████████████████████████████▌           41.8370%
-        fraction 2      0.688957 ████████████████████████▉                 75.8988%
-        fraction 3      0.340449 ████████████▍                             92.7304%
-        fraction 4      0.147039 █████▍                                   100.0000%
-        ─────────── cut ───────────────────────────────────────────────────────────
-        fraction 5-23   never changes
+      {cut_after(4, rows.rounded_tas)}
         Keeps 4 of 23 fraction bits, as --keep asks.
         Cells moved: 0. Largest error: 0.00e+00. Largest relative error: 0.0000%.
 
-      pr: float32, x 256
-        Cells: 256. Missing: 0. Pairs of neighbors along x: 255.
-        bit             information, less 0.036757448 for chance       share so far
-        sign            never changes
-        exponent 1      0.501374 ██████████████████▏                       24.1499%
-        exponent 2-5    never changes
-        exponent 6      0.156679 █████▊                                    31.6968%
-        exponent 7      0.191325 ███████                                   40.9124%
-        exponent 8      never changes
-        fraction 1      0.369625 █████████████▍                            58.7163%
-        fraction 2      0.373284 █████████████▌                            76.6965%
-        fraction 3      0.234123 ████████▌                                 87.9736%
-        fraction 4      0.249678 █████████                                100.0000%
-        ─────────── cut ───────────────────────────────────────────────────────────
-        fraction 5-23   never changes
+      {cut_after(4, rows.rounded_pr)}
         Keeps 4 of 23 fraction bits, as --keep asks.
         Cells moved: 0. Largest error: 0.00e+00. Largest relative error: 0.0000%.
 
@@ -760,58 +561,10 @@ test "--keep makes an exception to the ceiling, in either order" with scenarios 
   options = each("--keep pr=12 --max-bits 0", "--max-bits 0 --keep pr=12")
   with_input(rain_file, () => {
     expect charts_with(options) == """
-      tas: float32, x 256
-        Cells: 256. Missing: 0. Pairs of neighbors along x: 255.
-        bit             information, less 0.036757448 for chance       share so far
-        sign            never changes
-        exponent 1-8    never changes
-        ─────────── cut ───────────────────────────────────────────────────────────
-        fraction 1      0.824383 █████████████████████████████▊            39.5789%
-        fraction 2      0.671379 ████████████████████████▎                 71.8120%
-        fraction 3      0.385650 ██████████████                            90.3271%
-        fraction 4      0.184081 ██████▊                                   99.1649%
-        fraction 5      no better than chance
-        fraction 6      0.017392 ▊                                        100.0000%
-        fraction 7      no better than chance
-        fraction 8      never changes
-        fraction 9-15   no better than chance
-        fraction 16     never changes
-        fraction 17-23  no better than chance
+      {cut_after(0, rows.tas)}
         Keeps 0 of 23 fraction bits, lowered from 4 by --max-bits.
 
-      pr: float32, x 256
-        Cells: 256. Missing: 0. Pairs of neighbors along x: 255.
-        bit             information, less 0.036757448 for chance       share so far
-        sign            never changes
-        exponent 1      0.501374 ██████████████████▏                        6.5319%
-        exponent 2-5    never changes
-        exponent 6      0.156679 █████▊                                     8.5732%
-        exponent 7      0.191325 ███████                                   11.0658%
-        exponent 8      never changes
-        fraction 1      0.369625 █████████████▍                            15.8813%
-        fraction 2      0.373284 █████████████▌                            20.7445%
-        fraction 3      0.216420 ███████▉                                  23.5641%
-        fraction 4      0.107942 ████                                      24.9703%
-        fraction 5      0.225920 ████████▎                                 27.9137%
-        fraction 6      0.343846 ████████████▌                             32.3933%
-        fraction 7      0.430116 ███████████████▌                          37.9969%
-        fraction 8      never changes
-        fraction 9      0.252328 █████████▏                                41.2843%
-        fraction 10     0.336792 ████████████▏                             45.6721%
-        fraction 11     0.359558 █████████████                             50.3565%
-        fraction 12     0.382543 █████████████▉                            55.3403%
-        ─────────── cut ───────────────────────────────────────────────────────────
-        fraction 13     0.404793 ██████████████▋                           60.6140%
-        fraction 14     0.303196 ███████████                               64.5641%
-        fraction 15     0.425886 ███████████████▍                          70.1126%
-        fraction 16     never changes
-        fraction 17     0.384829 █████████████▉                            75.1262%
-        fraction 18     0.364168 █████████████▏                            79.8706%
-        fraction 19     0.465746 ████████████████▉                         85.9384%
-        fraction 20     0.305211 ███████████                               89.9148%
-        fraction 21     0.404793 ██████████████▋                           95.1885%
-        fraction 22     0.188631 ██████▉                                   97.6460%
-        fraction 23     0.180683 ██████▋                                  100.0000%
+      {cut_after(12, rows.pr)}
         Keeps 12 of 23 fraction bits, as --keep asks.
 
       """
@@ -821,100 +574,10 @@ test "--keep makes an exception to the ceiling, in either order" with scenarios 
 test "a ceiling that's too high for a float still lowers a double" with scenarios {
   with_input(ice_file, () => {
     expect charts_with("--share 1 --max-bits 30") == """
-      pr: float32, x 256
-        Cells: 256. Missing: 0. Pairs of neighbors along x: 255.
-        bit             information, less 0.036757448 for chance       share so far
-        sign            never changes
-        exponent 1      0.501374 ██████████████████▏                        6.5319%
-        exponent 2-5    never changes
-        exponent 6      0.156679 █████▊                                     8.5732%
-        exponent 7      0.191325 ███████                                   11.0658%
-        exponent 8      never changes
-        fraction 1      0.369625 █████████████▍                            15.8813%
-        fraction 2      0.373284 █████████████▌                            20.7445%
-        fraction 3      0.216420 ███████▉                                  23.5641%
-        fraction 4      0.107942 ████                                      24.9703%
-        fraction 5      0.225920 ████████▎                                 27.9137%
-        fraction 6      0.343846 ████████████▌                             32.3933%
-        fraction 7      0.430116 ███████████████▌                          37.9969%
-        fraction 8      never changes
-        fraction 9      0.252328 █████████▏                                41.2843%
-        fraction 10     0.336792 ████████████▏                             45.6721%
-        fraction 11     0.359558 █████████████                             50.3565%
-        fraction 12     0.382543 █████████████▉                            55.3403%
-        fraction 13     0.404793 ██████████████▋                           60.6140%
-        fraction 14     0.303196 ███████████                               64.5641%
-        fraction 15     0.425886 ███████████████▍                          70.1126%
-        fraction 16     never changes
-        fraction 17     0.384829 █████████████▉                            75.1262%
-        fraction 18     0.364168 █████████████▏                            79.8706%
-        fraction 19     0.465746 ████████████████▉                         85.9384%
-        fraction 20     0.305211 ███████████                               89.9148%
-        fraction 21     0.404793 ██████████████▋                           95.1885%
-        fraction 22     0.188631 ██████▉                                   97.6460%
-        fraction 23     0.180683 ██████▋                                  100.0000%
-        ─────────── cut ───────────────────────────────────────────────────────────
+      {cut_after(23, rows.pr)}
         Keeps 23 of 23 fraction bits, the fewest that reach 100% of the information.
 
-      ice: float64, x 256
-        Cells: 256. Missing: 0. Pairs of neighbors along x: 255.
-        bit             information, less 0.040438898 for chance       share so far
-        sign            never changes
-        exponent 1      0.343181 ████████████▍                              4.0421%
-        exponent 2-11   never changes
-        fraction 1      0.152998 █████▋                                     5.8442%
-        fraction 2      0.152998 █████▋                                     7.6463%
-        fraction 3      0.118993 ████▍                                      9.0479%
-        fraction 4      0.118993 ████▍                                     10.4495%
-        fraction 5      never changes
-        fraction 6      0.125289 ████▋                                     11.9252%
-        fraction 7      0.243159 ████████▉                                 14.7892%
-        fraction 8      0.267460 █████████▊                                17.9396%
-        fraction 9      0.069572 ██▋                                       18.7590%
-        fraction 10     0.267460 █████████▊                                21.9093%
-        fraction 11     0.279897 ██████████▏                               25.2061%
-        fraction 12     0.267460 █████████▊                                28.3564%
-        fraction 13     never changes
-        fraction 14     0.162953 █████▉                                    30.2758%
-        fraction 15     0.279897 ██████████▏                               33.5725%
-        fraction 16     0.243159 ████████▉                                 36.4366%
-        fraction 17     0.245996 ████████▉                                 39.3341%
-        fraction 18     0.152998 █████▋                                    41.1362%
-        fraction 19     0.106921 ███▉                                      42.3956%
-        fraction 20     0.230442 ████████▍                                 45.1098%
-        fraction 21     never changes
-        fraction 22     0.329944 ████████████                              48.9961%
-        fraction 23     0.230442 ████████▍                                 51.7104%
-        fraction 24     0.106921 ███▉                                      52.9698%
-        fraction 25     0.230442 ████████▍                                 55.6840%
-        fraction 26     0.279897 ██████████▏                               58.9808%
-        fraction 27     0.087152 ███▎                                      60.0073%
-        fraction 28     0.026409 █                                         60.3184%
-        fraction 29     never changes
-        fraction 30     0.168456 ██████▏                                   62.3026%
-        ─────────── cut ───────────────────────────────────────────────────────────
-        fraction 31     0.026409 █                                         62.6136%
-        fraction 32     0.162953 █████▉                                    64.5330%
-        fraction 33     0.257562 █████████▍                                67.5667%
-        fraction 34     0.329944 ████████████                              71.4530%
-        fraction 35     0.026409 █                                         71.7640%
-        fraction 36     0.152998 █████▋                                    73.5661%
-        fraction 37     never changes
-        fraction 38     0.177002 ██████▍                                   75.6510%
-        fraction 39     0.069572 ██▋                                       76.4704%
-        fraction 40     0.267460 █████████▊                                79.6207%
-        fraction 41     0.336805 ████████████▏                             83.5878%
-        fraction 42     0.210034 ███████▋                                  86.0617%
-        fraction 43     0.177002 ██████▍                                   88.1465%
-        fraction 44     0.162953 █████▉                                    90.0659%
-        fraction 45     never changes
-        fraction 46     0.106921 ███▉                                      91.3253%
-        fraction 47     0.329944 ████████████                              95.2115%
-        fraction 48     0.190765 ██████▉                                   97.4585%
-        fraction 49     0.026409 █                                         97.7695%
-        fraction 50     0.026409 █                                         98.0806%
-        fraction 51     0.162953 █████▉                                   100.0000%
-        fraction 52     never changes
+      {cut_after(30, rows.ice)}
         Keeps 30 of 52 fraction bits, lowered from 51 by --max-bits.
 
       """
@@ -924,100 +587,10 @@ test "a ceiling that's too high for a float still lowers a double" with scenario
 test "--keep can give a variable all its bits under a ceiling" with scenarios {
   with_input(ice_file, () => {
     expect charts_with("--max-bits 8 --keep ice=all") == """
-      pr: float32, x 256
-        Cells: 256. Missing: 0. Pairs of neighbors along x: 255.
-        bit             information, less 0.036757448 for chance       share so far
-        sign            never changes
-        exponent 1      0.501374 ██████████████████▏                        6.5319%
-        exponent 2-5    never changes
-        exponent 6      0.156679 █████▊                                     8.5732%
-        exponent 7      0.191325 ███████                                   11.0658%
-        exponent 8      never changes
-        fraction 1      0.369625 █████████████▍                            15.8813%
-        fraction 2      0.373284 █████████████▌                            20.7445%
-        fraction 3      0.216420 ███████▉                                  23.5641%
-        fraction 4      0.107942 ████                                      24.9703%
-        fraction 5      0.225920 ████████▎                                 27.9137%
-        fraction 6      0.343846 ████████████▌                             32.3933%
-        fraction 7      0.430116 ███████████████▌                          37.9969%
-        fraction 8      never changes
-        ─────────── cut ───────────────────────────────────────────────────────────
-        fraction 9      0.252328 █████████▏                                41.2843%
-        fraction 10     0.336792 ████████████▏                             45.6721%
-        fraction 11     0.359558 █████████████                             50.3565%
-        fraction 12     0.382543 █████████████▉                            55.3403%
-        fraction 13     0.404793 ██████████████▋                           60.6140%
-        fraction 14     0.303196 ███████████                               64.5641%
-        fraction 15     0.425886 ███████████████▍                          70.1126%
-        fraction 16     never changes
-        fraction 17     0.384829 █████████████▉                            75.1262%
-        fraction 18     0.364168 █████████████▏                            79.8706%
-        fraction 19     0.465746 ████████████████▉                         85.9384%
-        fraction 20     0.305211 ███████████                               89.9148%
-        fraction 21     0.404793 ██████████████▋                           95.1885%
-        fraction 22     0.188631 ██████▉                                   97.6460%
-        fraction 23     0.180683 ██████▋                                  100.0000%
+      {cut_after(8, rows.pr)}
         Keeps 8 of 23 fraction bits, lowered from 23 by --max-bits.
 
-      ice: float64, x 256
-        Cells: 256. Missing: 0. Pairs of neighbors along x: 255.
-        bit             information, less 0.040438898 for chance       share so far
-        sign            never changes
-        exponent 1      0.343181 ████████████▍                              4.0421%
-        exponent 2-11   never changes
-        fraction 1      0.152998 █████▋                                     5.8442%
-        fraction 2      0.152998 █████▋                                     7.6463%
-        fraction 3      0.118993 ████▍                                      9.0479%
-        fraction 4      0.118993 ████▍                                     10.4495%
-        fraction 5      never changes
-        fraction 6      0.125289 ████▋                                     11.9252%
-        fraction 7      0.243159 ████████▉                                 14.7892%
-        fraction 8      0.267460 █████████▊                                17.9396%
-        fraction 9      0.069572 ██▋                                       18.7590%
-        fraction 10     0.267460 █████████▊                                21.9093%
-        fraction 11     0.279897 ██████████▏                               25.2061%
-        fraction 12     0.267460 █████████▊                                28.3564%
-        fraction 13     never changes
-        fraction 14     0.162953 █████▉                                    30.2758%
-        fraction 15     0.279897 ██████████▏                               33.5725%
-        fraction 16     0.243159 ████████▉                                 36.4366%
-        fraction 17     0.245996 ████████▉                                 39.3341%
-        fraction 18     0.152998 █████▋                                    41.1362%
-        fraction 19     0.106921 ███▉                                      42.3956%
-        fraction 20     0.230442 ████████▍                                 45.1098%
-        fraction 21     never changes
-        fraction 22     0.329944 ████████████                              48.9961%
-        fraction 23     0.230442 ████████▍                                 51.7104%
-        fraction 24     0.106921 ███▉                                      52.9698%
-        fraction 25     0.230442 ████████▍                                 55.6840%
-        fraction 26     0.279897 ██████████▏                               58.9808%
-        fraction 27     0.087152 ███▎                                      60.0073%
-        fraction 28     0.026409 █                                         60.3184%
-        fraction 29     never changes
-        fraction 30     0.168456 ██████▏                                   62.3026%
-        fraction 31     0.026409 █                                         62.6136%
-        fraction 32     0.162953 █████▉                                    64.5330%
-        fraction 33     0.257562 █████████▍                                67.5667%
-        fraction 34     0.329944 ████████████                              71.4530%
-        fraction 35     0.026409 █                                         71.7640%
-        fraction 36     0.152998 █████▋                                    73.5661%
-        fraction 37     never changes
-        fraction 38     0.177002 ██████▍                                   75.6510%
-        fraction 39     0.069572 ██▋                                       76.4704%
-        fraction 40     0.267460 █████████▊                                79.6207%
-        fraction 41     0.336805 ████████████▏                             83.5878%
-        fraction 42     0.210034 ███████▋                                  86.0617%
-        fraction 43     0.177002 ██████▍                                   88.1465%
-        fraction 44     0.162953 █████▉                                    90.0659%
-        fraction 45     never changes
-        fraction 46     0.106921 ███▉                                      91.3253%
-        fraction 47     0.329944 ████████████                              95.2115%
-        fraction 48     0.190765 ██████▉                                   97.4585%
-        fraction 49     0.026409 █                                         97.7695%
-        fraction 50     0.026409 █                                         98.0806%
-        fraction 51     0.162953 █████▉                                   100.0000%
-        fraction 52     never changes
-        ─────────── cut ───────────────────────────────────────────────────────────
+      {cut_after(52, rows.ice)}
         Keeps 52 of 52 fraction bits, as --keep asks.
 
       """
@@ -1102,24 +675,7 @@ test "two odd cells don't decide a cut, and --keep still charts them" with scena
       """
     expect read_file_bytes("out.nc") == odd_cells_file
     expect charts_with("--keep p=7 --errors") == """
-      p: float32, station 5120
-        Cells: 5,120. Missing: 0. Pairs of neighbors along station: 5,119.
-        bit             information, less 0.001831051 for chance       share so far
-        sign            never changes
-        exponent 1      0.000076 ▏                                         25.0000%
-        exponent 2-4    never changes
-        exponent 5      0.000076 ▏                                         50.0000%
-        exponent 6-8    never changes
-        fraction 1      never changes
-        fraction 2      0.000076 ▏                                         75.0000%
-        fraction 3      0.000076 ▏                                        100.0000%
-        fraction 4      never changes
-        fraction 5-7    no better than chance
-        ─────────── cut ───────────────────────────────────────────────────────────
-        fraction 8      never changes
-        fraction 9-15   no better than chance
-        fraction 16     never changes
-        fraction 17-23  no better than chance
+      {cut_after(7, rows.odd_cells)}
         Keeps 7 of 23 fraction bits, as --keep asks.
         Cells moved: 5,118. Largest error: 2.00e+00. Largest relative error: 0.2775%.
 
@@ -1162,21 +718,7 @@ test "a cut takes 100 pairs" with scenarios {
         Cells: 256. Missing: 156. Pairs of neighbors along x: 99.
         Left exact, since that's too few pairs to tell information from noise.
 
-      enough: float32, x 256
-        Cells: 256. Missing: 155. Pairs of neighbors along x: 100.
-        bit             information, less 0.093731493 for chance       share so far
-        sign            never changes
-        exponent 1-8    never changes
-        fraction 1      0.764545 ███████████████████████████▋              44.5780%
-        fraction 2      0.577743 ████████████████████▉                     78.2642%
-        fraction 3      0.302409 ███████████                               95.8967%
-        fraction 4      0.070374 ██▋                                      100.0000%
-        ─────────── cut ───────────────────────────────────────────────────────────
-        fraction 5-7    no better than chance
-        fraction 8      never changes
-        fraction 9-15   no better than chance
-        fraction 16     never changes
-        fraction 17-23  no better than chance
+      {cut_after(4, rows.hundred_pairs)}
         Keeps 4 of 23 fraction bits, the fewest that reach 99% of the information.
 
       """
