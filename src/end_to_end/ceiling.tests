@@ -2,7 +2,7 @@
 import server/scenarios { read_file_bytes, run_command }
 import ../main { charts_with, checksum_of, expect_written, plain_rounded, with_input }
 import ../samples { Sample, climate_file, netcdf_file, signal_and_noise }
-import ./inputs { air_file, file_of, ice_file, rain_file, wave_file }
+import ./inputs { air_file, file_of, ice_file, rain_file, stations_file, wave_file }
 import ./rows { cut_after }
 
 test "--max-bits lowers the variable that's over it" with scenarios {
@@ -124,6 +124,20 @@ test "a bound is met even if that takes a variable over the ceiling" with scenar
     written = checksum_of("out.nc")
     _ = charts_with("--keep tas={why.cut(' ').0}")
     expect checksum_of("out.nc") == written
+  })
+}
+
+test "a chart that a bound takes over the ceiling is raised from the ceiling" with scenarios {
+  with_input(stations_file, () => {
+    expect charts_with("--along time --max-bits 2 --max-error t=0.3") == """
+      station: float32, station 4
+        Left exact, since it describes the grid.
+
+      {cut_after(8, rows.stations)}
+        Keeps 8 of 23 fraction bits, raised from 2 to stay within --max-error.
+        Cells moved: 253. Largest error: 2.50e-01. Largest relative error: 0.1716%.
+
+      """
   })
 }
 

@@ -2,7 +2,7 @@
 import server/scenarios { check_all_or_nothing, read_file_bytes, run_command }
 import ../main { refusal, with_input }
 import ../samples { climate_file, mixed_file }
-import ./inputs { levels_file, wave_file }
+import ./inputs { levels_file, stations_file, wave_file }
 
 test "each kind of failure has its exit code" with scenarios {
   with_input(wave_file(), () => {
@@ -22,6 +22,7 @@ test "the input is never replaced" with scenarios {
   with_input(wave_file(), () => {
     expect run_command("{command} in.nc ./in.nc")
       == refusal(2, "the output would replace the input")
+    expect read_file_bytes("in.nc") == wave_file()
   })
 }
 
@@ -33,6 +34,14 @@ test "a header with a flipped bit is refused, and nothing is written" with scena
     expect run_command(command)
       == refusal(1, "can't use the input: it's shorter than its header says")
     expect read_file_bytes("out") is none
+  })
+}
+
+test "a file that isn't packed is refused by unpack, and nothing is written" with scenarios {
+  with_input(stations_file, () => {
+    expect run_command("unpack in.nc out.nc")
+      == refusal(1, "can't use the input: it isn't a packed file")
+    expect read_file_bytes("out.nc") is none
   })
 }
 

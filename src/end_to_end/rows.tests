@@ -302,3 +302,35 @@ pub const hundred_pairs = """
     fraction 16     never changes
     fraction 17-23  no better than chance
   """
+
+// `t` in stations.nc, along time.
+pub const stations = """
+  t: float32, time 64 × station 4
+    Cells: 256. Missing: 3. Pairs of neighbors along time: 248.
+    bit             information, less 0.037794957 for chance       share so far
+    sign            never changes
+    exponent 1-8    never changes
+    fraction 1      0.797414 ████████████████████████████▊             38.9550%
+    fraction 2      0.609146 ██████████████████████                    68.7129%
+    fraction 3      0.472085 █████████████████                         91.7751%
+    fraction 4      0.168364 ██████▏                                  100.0000%
+    fraction 5-7    no better than chance
+    fraction 8      never changes
+    fraction 9-15   no better than chance
+    fraction 16     never changes
+    fraction 17-23  no better than chance
+  """
+
+// The same, once it's rounded to 4 bits.
+pub const rounded_stations = """
+  t: float32, time 64 × station 4
+    Cells: 256. Missing: 3. Pairs of neighbors along time: 248.
+    bit             information, less 0.037794957 for chance       share so far
+    sign            never changes
+    exponent 1-8    never changes
+    fraction 1      0.819032 █████████████████████████████▌            38.9799%
+    fraction 2      0.632475 ██████████████████████▉                   69.0812%
+    fraction 3      0.490986 █████████████████▊                        92.4486%
+    fraction 4      0.158666 █████▊                                   100.0000%
+    fraction 5-23   never changes
+  """

@@ -7,7 +7,8 @@ import ../floats { Precision }
 import ../main { charts_with, checksum_of, plain_rounded, refusal, with_input, with_tool }
 import ../netcdf { Value }
 import ../samples { Sample, climate_file, mixed_file, netcdf_file, signal_and_noise }
-import ./inputs { file_of, file_with_no_floats, wave_file }
+import ./inputs { file_of, file_with_no_floats, flags_file, stations_file, wave_file }
+import ./rows { cut_after }
 
 // Has a fixed variable and a record variable to round, among others that have to stay as they are.
 fn small_file(numbers: [F64], precision: Precision) -> List<u8> {
@@ -46,6 +47,51 @@ test "pack and unpack give the same file as round" with scenarios {
   )
 
   with_input(file, () => { _ = charts_with(options) })
+}
+
+test "records are rounded along time, apart from the cells outside the valid range" with scenarios {
+  // The records come last, and each has its time and then four cells of `t`.
+  var rounded = copy stations_file
+  for record in rounded.size - 64 * 20..rounded.size by 20 {
+    for at in record + 4..record + 20 by 4 {
+      cell = F64(F32.from_bits(rounded.load_be32(at)))
+      if 130.0 <= cell <= 250.0 { rounded.store_be32(at, F32(plain_rounded(cell, 4)).bits()) }
+    }
+  }
+
+  with_input(stations_file, () => {
+    expect run_command("pack in.nc out.kb --along time") == CommandResult {
+      stdout: """
+        station: float32, station 4
+          Left exact, since it describes the grid.
+
+        {cut_after(4, rows.stations)}
+          Keeps 4 of 23 fraction bits, the fewest that reach 99% of the information.
+
+        Packed 1,552 bytes into 769 (49.5%).
+
+        """,
+    }
+
+    expect run_command("unpack out.kb back.nc") == CommandResult {}
+    expect read_file_bytes("back.nc") == rounded
+    expect run_command("measure back.nc --along time --keep t=4 --errors").stdout == """
+      station: float32, station 4
+        Left exact, since it describes the grid.
+
+      {cut_after(4, rows.rounded_stations)}
+        Keeps 4 of 23 fraction bits, as --keep asks.
+        Cells moved: 0. Largest error: 0.00e+00. Largest relative error: 0.0000%.
+
+      """
+  })
+}
+
+test "a file with no floats is copied as it is" with scenarios {
+  with_input(flags_file, () => {
+    expect charts_with("") == "No variable holds floats.\n"
+    expect read_file_bytes("out.nc") == flags_file
+  })
 }
 
 test "a long header is read to its end" with scenarios {
