@@ -1,15 +1,13 @@
 import io
 import system { FakeDisk }
-import ./cut { Share }
-import ./plan { Request }
-import ./samples { climate_file, header_of }
+import ./samples { climate_file, header_of, usual }
 
 with Fs, Disk, FileInfo, FileControl = FakeDisk.new()
 
 test "a wrong guess makes no difference to the plans or the packed file" {
   (input, wrong_width) = (Input.of(climate_file()), each(0, 23))
   header = header_of(input.held)
-  survey = Survey.new(header, Request { share: Share { millionths: 990_000 } })
+  survey = Survey.new(header, usual)
   plans = survey.make_plans(input)
   expected = output.in_memory((edit out) => { _ = pack(input, header, survey, plans, edit out) })
 

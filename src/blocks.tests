@@ -1,12 +1,11 @@
 import leb128
 import random
 import ./rounding { dropped_bits }
-import ./samples { damage }
+import ./samples { bytes_of, damage }
 
 fn packed(cells: [Cell], precision: Precision, dropped: Dropped) -> List<u8> {
-  var bytes = List<u8>(), out = List.filled(block_room, u8(9))
-  for cell in cells { bytes.extend(cell.be_bytes()[..precision.bytes]) }
-  out.truncate(pack(bytes, precision, dropped, edit out))
+  var out = List.filled(block_room, u8(9))
+  out.truncate(pack(bytes_of(cells, precision), precision, dropped, edit out))
   out
 }
 
@@ -35,7 +34,7 @@ fn plain_packed(cells: [Cell], precision: Precision, dropped: Dropped) -> List<u
 
   for (value, count) in runs {
     leb128.put(edit out, count)
-    out.extend(value.be_bytes()[..precision.bytes])
+    out.extend(bytes_of([value], precision))
   }
 
   out

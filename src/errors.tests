@@ -3,10 +3,7 @@ import random
 import ./floats { FractionBits }
 import ./missing { Missing }
 import ./rounding
-
-fn bytes_of(numbers: [F64], precision: Precision) -> List<u8> {
-  numbers.flat_map(number => copy precision.cell(number).be_bytes()[..precision.bytes])
-}
+import ./samples { bytes_of_numbers }
 
 fn rounded_at(kept: FractionBits, cells: [u8], precision: Precision) -> List<u8> {
   var rounded = copy cells
@@ -23,25 +20,27 @@ fn figures(cells: [u8], precision: Precision, kept: FractionBits) -> (Int, F64, 
 
 test "the largest errors of each kind may come from different cells" {
   precision = each(Precision.all)
-  expect figures(bytes_of([-1.25, 1000.0, 8.0], precision), precision, 0) == (2, 24.0, 200_000)
+  expect figures(bytes_of_numbers([-1.25, 1000.0, 8.0], precision), precision, 0)
+    == (2, 24.0, 200_000)
 }
 
 test "a relative error is rounded up, however little it's over" {
-  expect figures(bytes_of([1.25.nextafter(2.0)], :float64), :float64, 0).2 == 200_001
-  expect figures(bytes_of([1.0.nextafter(2.0)], :float64), :float64, 51) == (1, F64.epsilon(), 1)
+  expect figures(bytes_of_numbers([1.25.nextafter(2.0)], :float64), :float64, 0).2 == 200_001
+  expect figures(bytes_of_numbers([1.0.nextafter(2.0)], :float64), :float64, 51)
+    == (1, F64.epsilon(), 1)
 }
 
 test "cells that stay have no error" {
   precision = each(Precision.all)
   numbers = [0.0, -0.0, F64.nan(), -F64.infinity(), precision.number(precision.largest()), 2.0]
-  cells = bytes_of(List.filled_by(200, i => numbers[i % numbers.size]), precision)
+  cells = bytes_of_numbers(List.filled_by(200, i => numbers[i % numbers.size]), precision)
   expect figures(cells, precision, 0) == (0, 0.0, 0)
 }
 
 test "the smallest number goes to zero, which is all of it" {
   precision = each(Precision.all)
   smallest = precision.number(u64(1) << (64 - precision.bits()))
-  expect figures(bytes_of([-smallest], precision), precision, 3) == (1, smallest, whole)
+  expect figures(bytes_of_numbers([-smallest], precision), precision, 3) == (1, smallest, whole)
 }
 
 // Every double is a whole number of these units.
@@ -62,7 +61,7 @@ test "agrees with arithmetic on big integers" (precision: Precision, width: u8, 
     (2.0 * rng.float() - 1.0).ldexp(digits).round().ldexp(exponent - digits + rng.below(spread))
   })
 
-  cells = bytes_of(numbers, precision)
+  cells = bytes_of_numbers(numbers, precision)
   rounded = rounded_at(kept, cells, precision)
   var moved = 0, largest = in_units(0.0), relative = 0
   for i in 0..numbers.size {

@@ -1,4 +1,5 @@
 import random
+import ./samples { bytes_of }
 
 test "NaNs and infinities are always missing, and nothing else is" (
   precision: Precision,
@@ -41,7 +42,7 @@ test "rows are marked as their cells are, with any number of markers" (
   var bytes = List<u8>(), marks = [u8(5); 6]
   while bytes.size < 32 * marks.size {
     cell = if rng.chance(0.2) { rng.next() } else { precision.cell(numbers[rng.below(11)]) }
-    bytes.extend(cell.be_bytes()[..precision.bytes])
+    bytes.extend(bytes_of([cell], precision))
   }
 
   missing.mark_present(precision, bytes, edit marks)

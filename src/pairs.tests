@@ -1,4 +1,5 @@
 import random
+import ./samples { bytes_of }
 
 fn tally_of(
   cells: [Cell],
@@ -7,8 +8,7 @@ fn tally_of(
   axis: Axis,
   chunk_bytes: Size = usual_chunk_bytes,
 ) -> Tally {
-  var file = List<u8>()
-  for cell in cells { file.extend(cell.be_bytes()[..precision.bytes]) }
+  file = bytes_of(cells, precision)
   field = Field { precision, start: 0, slab_cells: cells.size, slabs: 1, slab_stride: file.size }
   tally(Input.of(file), [Subject { field, missing, axis }], chunk_bytes)[0]
 }

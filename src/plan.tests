@@ -1,9 +1,9 @@
 import random
 import ./floats { Precision }
 import ./netcdf { Value }
-import ./samples { Sample, climate_file, header_of, mixed_file, netcdf_file, signal_and_noise }
-
-const usual = Request { share: Share { millionths: 990_000 } }
+import ./samples {
+  Sample, climate_file, header_of, mixed_file, netcdf_file, signal_and_noise, usual,
+}
 
 fn plans_for(file: [u8], request: Request = usual) -> List<Plan> {
   Survey.new(header_of(file), request).make_plans(Input.of(copy file))

@@ -1,8 +1,6 @@
 import io
 import system { FakeDisk }
-import ./cut { Share }
-import ./plan { Request }
-import ./samples { climate_file, header_of }
+import ./samples { climate_file, header_of, usual }
 
 with Fs, Disk, FileInfo, FileControl = FakeDisk.new()
 
@@ -10,7 +8,7 @@ test "a wrong guess makes no difference to the plans or the rounded file" {
   // The bytes after its data make the file long enough for a head start.
   input = Input.of(climate_file() + List.filled(3 * write_bytes, u8(7)))
   header = header_of(input.held)
-  survey = Survey.new(header, Request { share: Share { millionths: 990_000 } })
+  survey = Survey.new(header, usual)
   plans = survey.make_plans(input)
   var expected = List.filled(input.size, u8(0)), guesses = copy plans
   read_rounded(input, plans, 0, edit expected)

@@ -1,7 +1,8 @@
 import random
+import ./samples { bytes_of }
 
 fn rounded(cells: [Cell], precision: Precision, dropped: Dropped, missing: Missing) -> List<Cell> {
-  var bytes = cells.flat_map(cell => copy cell.be_bytes()[..precision.bytes])
+  var bytes = bytes_of(cells, precision)
   round_cells(edit bytes, precision, dropped, missing)
   List.filled_by(cells.size, i => precision.load(bytes, i))
 }

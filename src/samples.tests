@@ -1,8 +1,22 @@
-// Writes small NetCDF files for the tests. The writer shares no code with the reader.
+// Makes inputs for the tests. Its writer of NetCDF files shares no code with the reader.
 import random
-import ./floats { Precision }
+import ./cut { Share }
+import ./floats { Cell, Precision }
 import ./input { Input }
 import ./netcdf { Header, Value }
+import ./plan { Request }
+
+// What's asked for when no option is given.
+pub const usual = Request { share: Share { millionths: 990_000 } }
+
+// Returns the cells as a file has them.
+pub fn bytes_of(cells: [Cell], precision: Precision) -> List<u8> {
+  cells.flat_map(cell => copy cell.be_bytes()[..precision.bytes])
+}
+
+pub fn bytes_of_numbers(numbers: [F64], precision: Precision) -> List<u8> {
+  bytes_of(numbers.map(number => precision.cell(number)), precision)
+}
 
 pub data Sample {
   name: Text,

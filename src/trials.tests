@@ -3,9 +3,10 @@ import ./field { Field }
 import ./floats { Precision }
 import ./missing { Missing }
 import ./pairs { Axis }
+import ./samples { bytes_of_numbers }
 
 fn laid_out(numbers: [F64], precision: Precision, markers: [F64]) -> (Input, Subject) {
-  bytes = numbers.flat_map(number => copy precision.cell(number).be_bytes()[..precision.bytes])
+  bytes = bytes_of_numbers(numbers, precision)
   field = Field { precision, start: 0, slab_cells: numbers.size, slabs: 1, slab_stride: bytes.size }
   var missing = Missing.new(precision)
   for marker in markers { missing.add_marker(precision.cell(marker)) }

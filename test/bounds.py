@@ -2,32 +2,20 @@
 """Compares the built program's bounded widths, values and errors with exact fractions."""
 import decimal
 import math
-import os
 import random
 import struct
-import subprocess
 import sys
 from fractions import Fraction
 
 sys.dont_write_bytecode = True
-sys.path.insert(0, os.path.join(os.path.dirname(__file__), "..", "examples"))
-from make_sample import name
+from helpers import netcdf, run
 
 # For each struct code: its fraction bits, and its lowest and highest exponents.
 FORMATS = {"f": (23, -126, 127), "d": (52, -1022, 1023)}
 
 
-def run(*arguments):
-    command = [os.environ["PROGRAM"], *arguments]
-    return subprocess.run(command, check=True, capture_output=True, encoding="utf-8").stdout
-
-
-def netcdf(code, values, fill):
-    kind, data = 5 if code == "f" else 6, struct.pack(f">{len(values)}{code}", *values)
-    header = b"CDF\x01" + struct.pack(">III", 0, 10, 1) + name("x") + struct.pack(">5I", len(values), 0, 0, 11, 1)
-    header += name("v") + struct.pack(">4I", 1, 0, 12, 1) + name("_FillValue")
-    header += struct.pack(f">II{code}II", kind, 1, fill, kind, len(data))
-    return header + struct.pack(">I", len(header) + 4) + data
+def file_of(code, values, fill):
+    return netcdf(code, struct.pack(f">{len(values)}{code}", *values), fill)
 
 
 def written(value, code, kept, fill):
@@ -77,14 +65,14 @@ def check(code, values, fill, start, distance, millionths):
     ending += f"Largest error: {rounded_up(largest)}. Largest relative error: {percent(math.ceil(relative * 10**6))}.\n"
 
     with open("in.nc", "wb") as file:
-        file.write(netcdf(code, values, fill))
+        file.write(file_of(code, values, fill))
     options = ["--keep", f"v={start}", "--max-error", f"v={distance!r}", "--max-error", percent(millionths)]
     chart = run("measure", "in.nc", *options)
     assert chart.endswith(ending), (options, chart, ending)
     assert run("round", "in.nc", "rounded.nc", *options) == chart
     assert run("pack", "in.nc", "packed", *options).startswith(chart)
     run("unpack", "packed", "unpacked.nc")
-    expected = netcdf(code, [near[value] or math.copysign(0, value) for value in values], fill)
+    expected = file_of(code, [near[value] or math.copysign(0, value) for value in values], fill)
     for path in "rounded.nc", "unpacked.nc":
         with open(path, "rb") as file:
             assert file.read() == expected, (options, path)

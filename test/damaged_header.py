@@ -5,8 +5,7 @@ import subprocess
 import sys
 
 sys.dont_write_bytecode = True
-sys.path.insert(0, os.path.join(os.path.dirname(__file__), "..", "examples"))
-import make_sample
+from helpers import make_sample
 
 RECORDS = 3650
 HEADER = make_sample.header(RECORDS, len(make_sample.header(RECORDS, 0)))

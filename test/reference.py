@@ -1,17 +1,14 @@
 #!/usr/bin/env python3
 """Compares the built program's cuts and rounded values with a plain version of the spec."""
 import math
-import os
 import re
 import statistics
 import struct
-import subprocess
 import sys
 from collections import Counter
 
 sys.dont_write_bytecode = True
-sys.path.insert(0, os.path.join(os.path.dirname(__file__), "..", "examples"))
-import make_sample
+from helpers import make_sample, run
 
 WIDTH = len(make_sample.LONS)
 CELLS = WIDTH * len(make_sample.LATS)
@@ -50,10 +47,10 @@ def rounded(value, kept):
 
 
 def check(along, share, pairs, ceiling=None):
-    command = [os.environ["PROGRAM"], "round", "in.nc", "out.nc", "--along", along, "--share", str(share)]
+    options = ["--along", along, "--share", str(share)]
     if ceiling is not None:
-        command += ["--max-bits", str(ceiling)]
-    charts = subprocess.run(command, check=True, capture_output=True, encoding="utf-8").stdout
+        options += ["--max-bits", str(ceiling)]
+    charts = run("round", "in.nc", "out.nc", *options)
     cuts = [(int(kept), why) for kept, why in re.findall(r"Keeps (\d+) of \d+ fraction bits, (.*)", charts)]
     assert len(cuts) == len(make_sample.FIELDS), charts
 

@@ -2,35 +2,24 @@
 """Has the built program guess a width wrongly, and checks that its files still match its chart."""
 import filecmp
 import itertools
-import os
 import re
 import struct
-import subprocess
 import sys
 
 sys.dont_write_bytecode = True
-sys.path.insert(0, os.path.join(os.path.dirname(__file__), "..", "examples"))
-from make_sample import name
+from helpers import netcdf, run
 
 CHUNK_CELLS = 32 * 1024
 
 
-def run(*arguments):
-    command = [os.environ["PROGRAM"], *arguments]
-    return subprocess.run(command, check=True, capture_output=True, encoding="utf-8").stdout
-
-
 def write_field(path, chunks, varied_chunk):
     """Writes a field that's constant, apart from a slope in the middle of one chunk."""
-    cells = chunks * CHUNK_CELLS
-    header = b"CDF\x01" + struct.pack(">III", 0, 10, 1) + name("x") + struct.pack(">5I", cells, 0, 0, 11, 1)
-    header += name("v") + struct.pack(">6I", 1, 0, 0, 0, 5, 4 * cells)
-    data = bytearray(struct.pack(">f", 1.1) * cells)
+    data = bytearray(struct.pack(">f", 1.1) * chunks * CHUNK_CELLS)
     slope = struct.pack(">30000f", *(1.1 + i / 40000 for i in range(30000)))
     start = 4 * (varied_chunk * CHUNK_CELLS + 1000)
     data[start : start + len(slope)] = slope
     with open(path, "wb") as file:
-        file.write(header + struct.pack(">I", len(header) + 4) + data)
+        file.write(netcdf("f", data))
 
 
 # The sample has only one of the first two chunks. If it misses the slope, it guesses all 23 bits.
