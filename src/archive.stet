@@ -12,13 +12,15 @@ import cursor
 import leb128
 import ./blocks
 import ./buffers
+import ./chunks
 import ./field { block_cells }
 import ./input { Input }
 import ./netcdf { Header }
 import ./output { Output }
-import ./pairs { Subject, Tally }
+import ./pairs { Tally }
 import ./plan { Plan, Survey }
 import ./rounding
+import ./subject { Subject }
 
 pub const signature = "keepbit"
 pub const version = 1
@@ -30,10 +32,6 @@ fn Writer.add(edit self, bytes: [u8]) {
   @checksum = crc.crc32c(@checksum, bytes)
   @out.add(bytes)
 }
-
-// The input is read this much at a time, which stays in the cache and is a whole number of blocks.
-const chunk_bytes = pairs.usual_chunk_bytes
-const job_chunks = 4
 
 // Measures, rounds and packs each variable, and returns their plans.
 //
@@ -58,10 +56,10 @@ pub fn pack(
   leb128.put(edit start, u64(input.size - header.floats_before(input.size)))
   writer.add(start)
 
-  var buffer = List.filled(min(chunk_bytes, input.size), u8(0))
+  var buffer = List.filled(min(chunks.usual_bytes, input.size), u8(0))
   header.each_gap(0, input.size, (from, to) => {
-    for at in from..to by chunk_bytes {
-      edit chunk = buffer[..min(chunk_bytes, to - at)]
+    for at in from..to by chunks.usual_bytes {
+      edit chunk = buffer[..min(chunks.usual_bytes, to - at)]
       input.read(at, edit chunk)
       writer.add(chunk)
     }
@@ -113,7 +111,8 @@ fn Writer.add_variable(edit self, input: Input, subject: Subject, plan: Plan) ->
   claim before pack_cells(_, counted, used, _, _, _) { counted == subject and used == plan }
 
   @add([u8(plan.kept)])
-  (cells, job_cells) = (plan.field.cells(), job_chunks * chunk_bytes / plan.field.precision.bytes)
+  cells = plan.field.cells()
+  job_cells = chunks.per_packing_job * chunks.usual_bytes / plan.field.precision.bytes
   (writer, tally) = buffers.fold(
     buffers.offsets(0, cells, job_cells),
     (Writer { out: @out.take(), checksum: @checksum }, Tally {}),
@@ -149,7 +148,7 @@ fn pack_cells(
   block_bytes = block_cells * precision.bytes
   var room = List.filled(blocks.block_room, u8(0))
   packed.clear()
-  pairs.tally_cells(input, subject, from, to, chunk_bytes, (edit chunk) => {
+  pairs.tally_cells(input, subject, from, to, chunks.usual_bytes, (edit chunk) => {
     for at in 0..chunk.size by block_bytes {
       edit cells = chunk[at..min(at + block_bytes, chunk.size)]
       pack_block(plan, edit cells, edit room, edit packed)

@@ -2,18 +2,15 @@
 import cores
 import masks { Lane32, Lane64 }
 import random
+import ./chunks
 import ./columns { Counter, Probe, Rows, Series, group_bytes, row_bytes, row_words }
-import ./field { Field }
 import ./floats { Cell, Precision }
 import ./input { Input }
 import ./marks { count_in, is_marked }
 import ./missing { Missing }
+import ./subject { Axis, Subject }
 
 part proofs/pairs
-
-// The dimension along which cells are paired. A cell's neighbor is `stride` cells later, unless
-// it's the last of its line of `length` cells.
-pub data Axis { stride: Size, length: Size } where stride > 0 and length > 0
 
 // A count for each bit position.
 pub type Counts = [Int; 64]
@@ -29,27 +26,20 @@ pub data Tally {
   both: Counts = [0; 64],
 }
 
-// A chunk is small enough to stay in the cache, and a job is large enough to be worth a thread.
-pub const usual_chunk_bytes = 128 * 1024
-pub const job_chunks = 16
-
-// A variable, and how to pair its cells.
-pub data Subject { field: Field, missing: Missing, axis: Axis }
-
 type Job { subject: Size, from: Size, to: Size }
 
 // Returns a tally for each subject. Only tests choose the size of a chunk.
 pub fn tally(
   input: Input,
   subjects: [Subject],
-  chunk_bytes: Size = usual_chunk_bytes,
+  chunk_bytes: Size = chunks.usual_bytes,
 ) -> List<Tally> {
   require chunk_bytes >= 8
 
   var jobs = List<Job>()
   for number, subject in subjects {
     cells = subject.field.cells()
-    job_cells = job_chunks * (chunk_bytes / subject.field.precision.bytes)
+    job_cells = chunks.per_job * (chunk_bytes / subject.field.precision.bytes)
     for from in 0..cells by job_cells {
       jobs.push(Job { subject: number, from, to: min(from + job_cells, cells) })
     }
@@ -62,32 +52,19 @@ pub fn tally(
 pub fn sample(
   input: Input,
   subjects: [Subject],
-  chunk_bytes: Size = usual_chunk_bytes,
+  chunk_bytes: Size = chunks.usual_bytes,
 ) -> List<Tally> {
   require chunk_bytes >= 8
 
   var jobs = List<Job>(), rng = random.new(1)
   for number, subject in subjects {
     (cells, chunk_cells) = (subject.field.cells(), chunk_bytes / subject.field.precision.bytes)
-    for from in sample_starts(subject.field, chunk_cells, edit rng) {
+    for from in chunks.sample_starts(subject.field, chunk_cells, edit rng) {
       jobs.push(Job { subject: number, from, to: min(from + chunk_cells, cells) })
     }
   }
 
   run_jobs(input, subjects, jobs, chunk_bytes)
-}
-
-// Returns the first cell of each chunk of a sample. Even steps could land on the same latitude
-// every time.
-pub fn sample_starts(field: Field, chunk_cells: Size, edit rng: random.Rng) -> List<Size> {
-  chunks = field.cells().ceil_div(chunk_cells)
-  step = (chunks / 32).clamp(1, 64)
-  var starts = List<Size>()
-  for first in 0..chunks by step {
-    starts.push((first + rng.below(min(step, chunks - first))) * chunk_cells)
-  }
-
-  starts
 }
 
 fn run_jobs(
@@ -217,11 +194,6 @@ spec fn Chunk.is_pair(self, i: Int) -> Bool {
     and not @axis.is_line_end(@start + i)
     and not @missing.has(@cell(i))
     and not @missing.has(@neighbor(i))
-}
-
-spec fn Axis.is_line_end(self, cell: Int) -> Bool {
-  opaque
-  cell / @stride % @length == @length - 1
 }
 
 // The series are those of a Tally: the first cell, the second, and both.

@@ -1,4 +1,5 @@
 import random
+import ./field { Field }
 import ./samples { bytes_of }
 
 fn tally_of(
@@ -6,7 +7,7 @@ fn tally_of(
   precision: Precision,
   missing: Missing,
   axis: Axis,
-  chunk_bytes: Size = usual_chunk_bytes,
+  chunk_bytes: Size = chunks.usual_bytes,
 ) -> Tally {
   file = bytes_of(cells, precision)
   field = Field { precision, start: 0, slab_cells: cells.size, slabs: 1, slab_stride: file.size }
@@ -95,7 +96,7 @@ test "agrees with a plain tally across jobs" {
     70,
     Axis { stride: 1, length: 1000 },
     2,
-    each(8192, usual_chunk_bytes),
+    each(8192, chunks.usual_bytes),
   )
 }
 

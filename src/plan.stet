@@ -9,8 +9,9 @@ import ./information { Information, Profile }
 import ./input { Input }
 import ./missing { Missing }
 import ./netcdf { Dimension, Header, Variable }
-import ./pairs { Axis, Subject, Tally }
+import ./pairs { Tally }
 import ./rounding { Dropped }
+import ./subject { Axis, Subject, choose_dimension }
 import ./trials { Trial }
 
 pub data Request {
@@ -344,18 +345,12 @@ fn to_measure(header: Header, variable: Variable, along: Text?) -> Measured? {
   field = try variable.field
   shape = variable.dimensions.map(id => header.dimensions[id])
   chosen = if field.cells() == 0 { none } else { choose_dimension(shape, along) }
-  var axis = Axis { stride: 1, length: 1 }  // With no dimension, no cell has a neighbor.
-  if chosen is some(position) {
-    axis.length = shape[position].length
-    for faster in shape[position + 1..] { axis.stride *= faster.length }
-  }
-
   missing = conventions.missing_cells(variable.attributes, header.attributes, field.precision)
   Measured {
     name: variable.name,
     along: chosen.map(position => shape[position].name),
     shape,
-    subject: Subject { field, missing, axis },
+    subject: Subject { field, missing, axis: Axis.along(shape, chosen) },
   }
 }
 
@@ -366,11 +361,6 @@ fn Measured.evidence(self, tally: Tally) -> Evidence {
     along: @along,
     profile: information.profile(tally, @subject.field.precision),
   }
-}
-
-fn choose_dimension(shape: [Dimension], along: Text?) -> Int? {
-  shape.find_last_where(dimension => along == dimension.name)
-    else shape.find_last_where(dimension => dimension.length > 1)
 }
 
 pub fn Evidence.information(self) -> List<Information> { @profile.bits.map(bit => bit.real) }

@@ -6,12 +6,13 @@ import cores
 import random
 import ./bounds { Bound, are_met }
 import ./buffers
+import ./chunks
 import ./errors { Errors }
 import ./field { block_cells }
 import ./floats { FractionBits, Precision }
 import ./input { Input }
-import ./pairs { Subject }
 import ./rounding
+import ./subject { Subject }
 
 // A width, and the errors of the cells that have been tried at it.
 pub data Trial { kept: FractionBits, errors: Errors = Errors {} }
@@ -34,7 +35,7 @@ pub fn fewest_within(
   subject: Subject,
   bounds: [Bound],
   start: FractionBits,
-  chunk_bytes: Size = pairs.usual_chunk_bytes,
+  chunk_bytes: Size = chunks.usual_bytes,
 ) -> Trial {
   claim if succeeds { result.follows(start, bounds, subject.field.precision) }
 
@@ -45,11 +46,11 @@ pub fn fewest_within(
   // A sample usually rules out all that there is to, which saves a pass.
   if not bounds.is_empty() {
     var rng = random.new(1)
-    sample = pairs.sample_starts(field, chunk_cells, edit rng)
+    sample = chunks.sample_starts(field, chunk_cells, edit rng)
     kept = try_jobs(input, subject, bounds, kept, sample, chunk_cells, chunk_cells).kept
   }
 
-  job_cells = pairs.job_chunks * chunk_cells
+  job_cells = chunks.per_job * chunk_cells
   jobs = buffers.offsets(0, field.cells(), job_cells)
   loop {
     trial = try_jobs(input, subject, bounds, kept, jobs, job_cells, chunk_cells)

@@ -2,8 +2,8 @@ import ./cut { Share }
 import ./field { Field }
 import ./floats { Precision }
 import ./missing { Missing }
-import ./pairs { Axis }
 import ./samples { bytes_of_numbers }
+import ./subject { Axis }
 
 fn laid_out(numbers: [F64], precision: Precision, markers: [F64]) -> (Input, Subject) {
   bytes = bytes_of_numbers(numbers, precision)

@@ -10,6 +10,7 @@ import leb128
 import ./archive { signature, version }
 import ./blocks
 import ./buffers
+import ./chunks
 import ./field { Field, block_cells }
 import ./input { Input }
 import ./netcdf { Header }
@@ -35,10 +36,9 @@ pub type Index {
 type PackedField { field: Field, dropped: Dropped, marks: List<Size> }
 
 const marked_blocks = 8
-const usual_chunk_bytes = 128 * 1024
 
 // Only tests choose how much is read at a time.
-pub fn read_index(edit input: Input, chunk_bytes: Size = usual_chunk_bytes) -> Index
+pub fn read_index(edit input: Input, chunk_bytes: Size = chunks.usual_bytes) -> Index
     fails Problem | io.Error {
   require chunk_bytes > 0
 
@@ -87,9 +87,9 @@ fn load_header(edit input: Input, from: Size, to: Size, file_size: Size) -> Head
 }
 
 fn checksum_of(input: Input) -> u32 {
-  var buffer = List.filled(usual_chunk_bytes, u8(0)), checksum = u32(0)
+  var buffer = List.filled(chunks.usual_bytes, u8(0)), checksum = u32(0)
   for at in 0..input.size - 4 by buffer.size {
-    edit chunk = buffer[..min(usual_chunk_bytes, input.size - 4 - at)]
+    edit chunk = buffer[..min(chunks.usual_bytes, input.size - 4 - at)]
     input.read(at, edit chunk)
     checksum = crc.crc32c(checksum, chunk)
   }
