@@ -10,7 +10,8 @@ import ./field
 import ./input { Input }
 import ./netcdf { Header }
 import ./output
-import ./plan { Ceiling, Plan, Request, Survey, Width }
+import ./plan { Plan, Survey }
+import ./request { Ceiling, Request, Width }
 import ./rewriting
 import ./unpacking
 
@@ -68,7 +69,7 @@ fn main() -> u8 {
     return match e {
       netcdf.Problem(problem) => io.report(1, "keepbits: can't use the input: {problem.message}")
       unpacking.Problem(problem) => io.report(1, "keepbits: can't use the input: {problem.message}")
-      plan.Mistake(mistake) => io.report(2, "keepbits: {mistake}")
+      request.Mistake(mistake) => io.report(2, "keepbits: {mistake}")
       SameFile(_) => io.report(2, "keepbits: the output would replace the input")
       io.Error(error) => io.report(3, "keepbits: {error}")
     }

@@ -1,6 +1,9 @@
 import random
+import ./bounds { Bound, MaxError }
+import ./cut { Share }
 import ./floats { Precision }
 import ./netcdf { Value }
+import ./request { Mistake, Width }
 import ./samples {
   Sample, climate_file, header_of, mixed_file, netcdf_file, signal_and_noise, usual,
 }

@@ -4,7 +4,7 @@ import ./cut { Share }
 import ./floats { Cell, Precision }
 import ./input { Input }
 import ./netcdf { Header, Value }
-import ./plan { Request }
+import ./request { Request }
 
 // What's asked for when no option is given.
 pub const usual = Request { share: Share { millionths: 990_000 } }

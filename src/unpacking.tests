@@ -1,7 +1,8 @@
 import system { FakeDisk }
 import ./cut { Share }
 import ./floats { FractionBits }
-import ./plan { Request, Survey, Width }
+import ./plan { Survey }
+import ./request { Request, Width }
 import ./rewriting
 import ./samples {
   Sample, climate_file, damage, header_of, mixed_file, netcdf_file, signal_and_noise,
