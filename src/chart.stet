@@ -2,6 +2,7 @@
 import printf
 import ./cut { Share }
 import ./errors { Errors }
+import ./evidence { WhyExact }
 import ./floats { Precision }
 import ./information { Bit, Information, one_bit }
 import ./plan { Plan }
@@ -13,23 +14,22 @@ pub fn draw(plan: Plan, share: Share) -> Text {
   precision = plan.field.precision
   shape = plan.shape.map(dimension => "{safe(dimension.name)} {dimension.length}").join(" × ")
   var out = "{safe(plan.name)}: {precision.name}{if shape.is_empty() { "" } else { ", {shape}" }}\n"
+  if plan.reason is not :exact(:grid) { out.add(evidence_lines(plan)) }
   match plan.reason {
-    :grid => out.add("  Left exact, since it describes the grid.\n")
-    :constant => out.add(evidence_lines(plan) + "  Left exact, since it never changes.\n")
-    :too_few_pairs => out.add(
-      evidence_lines(plan)
-        + "  Left exact, since that's too few pairs to tell information from noise.\n"
-    )
-    :noise =>
-      out.add(evidence_lines(plan) + "  Left exact, since no bit does better than chance.\n")
-    :faint =>
-      out.add(evidence_lines(plan) + "  Left exact, since no bit holds enough information.\n")
-    :share | :chosen =>
-      out.add(evidence_lines(plan) + bars(plan) + "  {keeps(plan)}, {why_kept(plan, share)}.\n")
+    :exact(why) => out.add("  Left exact, since {explain(why)}.\n")
+    :share | :chosen => out.add(bars(plan) + "  {keeps(plan)}, {why_kept(plan, share)}.\n")
   }
 
   if plan.errors is some(errors) { out.add(errors_line(errors, precision)) }
   out
+}
+
+table explain(why: WhyExact) -> Str {
+  :grid          => "it describes the grid"
+  :constant      => "it never changes"
+  :too_few_pairs => "that's too few pairs to tell information from noise"
+  :noise         => "no bit does better than chance"
+  :faint         => "no bit holds enough information"
 }
 
 fn evidence_lines(plan: Plan) -> Text {

@@ -1,8 +1,8 @@
+import ./evidence { Evidence }
 import ./field { Field }
 import ./information { Profile }
 import ./missing { Missing }
 import ./netcdf { Dimension }
-import ./plan { Evidence }
 
 const share = Share { millionths: 990_000 }
 
@@ -59,11 +59,12 @@ test "a lowered chart is cut where --keep would cut it, and says what decided la
 }
 
 test "a variable that isn't cut says why" {
-  expect draw(Plan { ..example(), reason: :grid, shape: [] }, share)
+  expect draw(Plan { ..example(), reason: :exact(:grid), shape: [] }, share)
     == "tas: float32\n  Left exact, since it describes the grid.\n"
-  expect draw(Plan { ..example(), reason: :constant }, share).ends_with("it never changes.\n")
-  expect draw(Plan { ..example(), reason: :too_few_pairs }, share).contains("too few pairs")
-  expect draw(Plan { ..example(), reason: :noise }, share)
+  expect draw(Plan { ..example(), reason: :exact(:constant) }, share)
+    .ends_with("it never changes.\n")
+  expect draw(Plan { ..example(), reason: :exact(:too_few_pairs) }, share).contains("too few pairs")
+  expect draw(Plan { ..example(), reason: :exact(:noise) }, share)
     .ends_with("4,940.\n  Left exact, since no bit does better than chance.\n")
 }
 

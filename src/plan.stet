@@ -2,9 +2,10 @@
 import ./conventions
 import ./cut
 import ./errors { Errors }
+import ./evidence { Evidence, WhyExact }
 import ./field { Field }
 import ./floats { FractionBits }
-import ./information { Information, Profile }
+import ./information
 import ./input { Input }
 import ./missing { Missing }
 import ./netcdf { Dimension, Header, Variable }
@@ -28,19 +29,9 @@ pub data Plan {
   errors: Errors? = none,              // those of all its cells, if they're reported
 }
 
-pub data Evidence { missing_cells: Int, pairs: Int, along: Text?, profile: Profile }
-
-// The last five leave a variable exact.
-pub type Reason = share | chosen | grid | constant | too_few_pairs | noise | faint
-
-// The share only cuts a variable with this many pairs, and a bit that has this much information.
-// Less can come from a few odd cells, from noise that's repeated, or from luck.
-const pairs_to_cut = 100
-const information_to_cut = information.one_bit / 20
-
-// With this many pairs, a hundredth of a bit can be told from chance. If fewer show no information,
-// that doesn't mean that the variable is noise.
-const pairs_to_find_noise = 1000
+// What decided the width. A variable that's left exact keeps every bit, and no option but --keep
+// changes that.
+pub type Reason = share | chosen | exact(WhyExact)
 
 // The variables that hold floats, in the header's order, and what's asked for them.
 pub type Survey { variables: List<Measured>, grid: Set<Text>, request: Request }
@@ -120,7 +111,7 @@ spec fn Survey.has_right_width(self, plan: Plan) -> Bool {
   }
 
   if @grid.has(plan.name) {
-    return plan.reason is :grid and plan.start() == precision.fraction_bits
+    return plan.reason is :exact(:grid) and plan.start() == precision.fraction_bits
   }
 
   if evidence.is_enough() {
@@ -135,29 +126,17 @@ spec fn Survey.has_right_width(self, plan: Plan) -> Bool {
         @request.share,
       )
   } else {
-    is_noise = evidence.pairs >= 1000 and any bit in evidence.profile.bits { bit.varies }
     plan.start() == precision.fraction_bits
-      and if evidence.pairs < 100 {
-        plan.reason is :too_few_pairs
-      } else if any bit in evidence.profile.bits { bit.real > 0 } {
-        plan.reason is :faint
-      } else if is_noise {
-        plan.reason is :noise
-      } else {
-        plan.reason is :constant | :too_few_pairs
-      }
+      and plan.reason is :exact(why)
+      and evidence.falls_short_by(why)
   }
-}
-
-spec fn Evidence.is_enough(self) -> Bool {
-  @pairs >= 100 and any bit in @profile.bits { 100 * bit.real >= 5 * information.one_bit }
 }
 
 // The width is no less than the one that it started from, and is only more if there's a bound. If
 // errors are reported, a variable has them unless it's left exact, and they meet its every bound.
 pub spec fn Survey.is_bounded(self, plan: Plan) -> Bool {
   opaque
-  if not @request.reports_errors() or plan.reason is not :share | :chosen {
+  if not @request.reports_errors() or plan.reason is :exact(_) {
     return plan.raised_from is none and plan.errors is none
   }
 
@@ -206,7 +185,7 @@ pub fn Survey.bounded(self, input: Input, number: Size, plan: Plan, guess: Plan?
       and Plan { ..result, kept: result.start(), raised_from: none, errors: none } == plan
   }
 
-  if not @request.reports_errors() or plan.reason is not :share | :chosen { return plan }
+  if not @request.reports_errors() or plan.reason is :exact(_) { return plan }
   trial = guess?.trial_from(plan.kept)
     else trials.fewest_within(input, @subject(number), @request.bounds_on(plan.name), plan.kept)
   raised_from: FractionBits? = if trial.kept > plan.kept { plan.kept } else { none }
@@ -232,8 +211,10 @@ fn Survey.plan_by(self, number: Size, tally: Tally) -> Plan {
   evidence = variable.evidence(tally)
   (reason, kept) = if @request.widths.get(variable.name) is some(width) {
     (Reason.chosen, width.fraction_bits(field))
-  } else if reason_to_leave_exact(evidence, @grid.has(variable.name)) is some(why) {
-    (why, field.precision.fraction_bits)
+  } else if @grid.has(variable.name) {
+    (Reason.exact(:grid), field.precision.fraction_bits)
+  } else if evidence.why_too_little() is some(why) {
+    (Reason.exact(why), field.precision.fraction_bits)
   } else {
     start = field.precision.fraction_start()
     (Reason.share, cut.fewest_fraction_bits(evidence.information(), start, @request.share))
@@ -270,17 +251,6 @@ fn Measured.evidence(self, tally: Tally) -> Evidence {
     along: @along,
     profile: information.profile(tally, @subject.field.precision),
   }
-}
-
-pub fn Evidence.information(self) -> List<Information> { @profile.bits.map(bit => bit.real) }
-
-fn reason_to_leave_exact(evidence: Evidence, is_grid: Bool) -> Reason? {
-  if is_grid { return :grid }
-  if evidence.pairs < pairs_to_cut { return :too_few_pairs }
-  if evidence.profile.bits.any(bit => bit.real >= information_to_cut) { return none }
-  if evidence.profile.bits.any(bit => bit.real > 0) { return :faint }
-  if not evidence.profile.bits.any(bit => bit.varies) { return :constant }
-  if evidence.pairs < pairs_to_find_noise { :too_few_pairs } else { :noise }
 }
 
 pub fn Plan.dropped(self) -> Dropped {

@@ -49,21 +49,9 @@ test "noise is left exact at any share, unless the user chooses a width" (
   precision: Precision,
 ) {
   noise = signal_and_noise(3000, 0)
-  expect outcome(noise, precision, Request { share }) == (:noise, precision.fraction_bits)
+  expect outcome(noise, precision, Request { share }) == (:exact(:noise), precision.fraction_bits)
   widths: Map<Text, Width> = Map.of_pairs([("a", Width.bits(0))])
   expect outcome(noise, precision, Request { share, widths }) == (:chosen, 0)
-}
-
-test "exactly 0.05 in any one bit is enough, even in the sign" {
-  var profile = Profile {
-    chance: 0,
-    bits: List.filled(32, information.Bit { real: 49_999_999, varies: true }),
-  }
-
-  faint = Evidence { missing_cells: 0, pairs: 100, along: none, profile }
-  expect reason_to_leave_exact(faint, false) == :faint
-  profile.bits[each(0, 8, 31)].real += 1
-  expect reason_to_leave_exact(Evidence { ..faint, profile }, false) is none
 }
 
 type FewCells = Int where 0 <= it <= 5
@@ -97,7 +85,7 @@ test "a short variable stays exact, however smooth it is" (
 ) {
   numbers = List.filled_by(cells, i => 10.0 * (1.0 + F64(percent_growth % 20) / 100.0).powi(i))
   expect outcome(numbers, precision, Request { share, ceiling })
-    == (:too_few_pairs, precision.fraction_bits)
+    == (:exact(:too_few_pairs), precision.fraction_bits)
 }
 
 test "a smaller share keeps fewer bits" {
@@ -108,17 +96,17 @@ test "a smaller share keeps fewer bits" {
 test "a coastline isn't information" {
   var numbers = signal_and_noise(3000, 0)
   numbers[500..1500].fill(each(-999.0, F64.nan()))
-  expect outcome(numbers) == (:noise, 23)
+  expect outcome(numbers) == (:exact(:noise), 23)
 }
 
 test "a variable with nothing to measure is left exact" {
-  expect outcome(List.filled(2000, 273.15)) == (:constant, 23)
-  expect outcome(List.filled(2000, -999.0)) == (:too_few_pairs, 23)
-  expect outcome([273.15], :float64) == (:too_few_pairs, 52)
-  expect outcome(List.filled(100, 273.15)) == (:too_few_pairs, 23)
-  expect outcome(List.filled(101, 273.15)) == (:constant, 23)
-  expect outcome(signal_and_noise(1000, 0)) == (:too_few_pairs, 23)
-  expect outcome(signal_and_noise(1001, 0)) == (:noise, 23)
+  expect outcome(List.filled(2000, 273.15)) == (:exact(:constant), 23)
+  expect outcome(List.filled(2000, -999.0)) == (:exact(:too_few_pairs), 23)
+  expect outcome([273.15], :float64) == (:exact(:too_few_pairs), 52)
+  expect outcome(List.filled(100, 273.15)) == (:exact(:too_few_pairs), 23)
+  expect outcome(List.filled(101, 273.15)) == (:exact(:constant), 23)
+  expect outcome(signal_and_noise(1000, 0)) == (:exact(:too_few_pairs), 23)
+  expect outcome(signal_and_noise(1001, 0)) == (:exact(:noise), 23)
 }
 
 fn missing_by(own: [(Text, Value)], of_file: [(Text, Value)], precision: Precision) -> Missing {
@@ -165,7 +153,7 @@ test "cells are paired along the last dimension, or the one that's asked for" {
 
 test "the grid is left exact, unless the user chooses a width" {
   expect plans_for(mixed_file()).map(plan => (plan.reason, plan.kept))
-    == [(:too_few_pairs, 23), (:grid, 52), (:too_few_pairs, 52)]
+    == [(:exact(:too_few_pairs), 23), (:exact(:grid), 52), (:exact(:too_few_pairs), 52)]
   widths: Map<Text, Width> = Map.of_pairs([("a", Width.bits(3)), ("x", :bits(40)), ("b", :all)])
   expect plans_for(mixed_file(), Request { ..usual, widths }).map(plan => (plan.reason, plan.kept))
     == [(:chosen, 3), (:chosen, 40), (:chosen, 52)]
@@ -193,8 +181,8 @@ test "a ceiling lowers a cut that's over it, and no other" {
 
 test "a ceiling leaves the grid, a chosen width and a variable with no information alone" {
   request = Request { ..usual, ceiling: 2 }
-  expect outcome(signal_and_noise(3000, 0), request: request) == (:noise, 23)
-  expect outcome(List.filled(2000, 273.15), request: request) == (:constant, 23)
+  expect outcome(signal_and_noise(3000, 0), request: request) == (:exact(:noise), 23)
+  expect outcome(List.filled(2000, 273.15), request: request) == (:exact(:constant), 23)
   expect plans_for(mixed_file(), request) == plans_for(mixed_file())
 
   (width, kept): (Width, Int) = each((:bits(1), 1), (:bits(9), 9), (:all, 23))
