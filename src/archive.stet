@@ -18,9 +18,10 @@ import ./input { Input }
 import ./netcdf { Header }
 import ./output { Output }
 import ./pairs { Tally }
-import ./plan { Plan, Survey }
+import ./plan { Plan }
 import ./rounding
 import ./subject { Subject }
+import ./survey { Survey }
 
 pub const signature = "keepbit"
 pub const version = 1
@@ -96,7 +97,7 @@ fn Writer.add_measured(edit self, input: Input, survey: Survey, number: Size, gu
 
   (size, checksum) = (@out.size, @checksum)
   tally = @add_variable(input, survey.subject(number), guess)
-  plan = survey.bounded(input, number, survey.plan(number, tally), guess)
+  plan = survey.bounded(input, number, survey.plan_from_full_tally(number, tally), guess)
   if plan.kept != guess.kept {
     @out.truncate(size)
     @checksum = checksum

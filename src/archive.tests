@@ -8,7 +8,7 @@ test "a wrong guess makes no difference to the plans or the packed file" {
   (input, wrong_width) = (Input.of(climate_file()), each(0, 23))
   header = header_of(input.held)
   survey = Survey.new(header, usual)
-  plans = survey.make_plans(input)
+  plans = survey.plans_from_full_count(input)
   expected = output.in_memory((edit out) => { _ = pack(input, header, survey, plans, edit out) })
 
   var guesses = copy plans

@@ -10,9 +10,10 @@ import ./field
 import ./input { Input }
 import ./netcdf { Header }
 import ./output
-import ./plan { Plan, Survey }
+import ./plan { Plan }
 import ./request { Ceiling, Request, Width }
 import ./rewriting
+import ./survey { Survey }
 import ./unpacking
 
 // Nothing is written but by a save, and only once its file has been found not to be the input.
@@ -95,11 +96,11 @@ fn run(command: Command) {
 
 fn measure(edit input: Input, options: Options) {
   claim before draw_charts(charted, _) {
-    last Survey.make_plans returned plans and identical(plans, charted)
+    last Survey.plans_from_full_count returned plans and identical(plans, charted)
   }
 
   header = load_header(edit input)
-  plans = survey_for(header, options).make_plans(input)
+  plans = survey_for(header, options).plans_from_full_count(input)
   input.check_unchanged()
   print(draw_charts(plans, options))
 }
@@ -113,7 +114,7 @@ fn round(edit input: Input, to: Path, options: Options) {
   survey = survey_for(header, options)
   var plans = List<Plan>()
   output.save(to, input.size, (edit out) => {
-    plans = rewriting.round(input, survey, survey.guess_plans(input), edit out)
+    plans = rewriting.round(input, survey, survey.plans_from_sample(input), edit out)
     input.check_unchanged()
   })
 
@@ -129,7 +130,7 @@ fn pack(edit input: Input, to: Path, options: Options) {
   survey = survey_for(header, options)
   var plans = List<Plan>(), size = 0
   output.save(to, input.size, (edit out) => {
-    plans = archive.pack(input, header, survey, survey.guess_plans(input), edit out)
+    plans = archive.pack(input, header, survey, survey.plans_from_sample(input), edit out)
     input.check_unchanged()
     size = out.size
   })

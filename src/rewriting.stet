@@ -2,7 +2,8 @@
 import ./field { Field }
 import ./input { Input }
 import ./output { Output, write_bytes }
-import ./plan { Plan, Survey }
+import ./plan { Plan }
+import ./survey { Survey }
 
 // Measures and rounds each variable, and returns their plans.
 //
@@ -12,7 +13,7 @@ pub fn round(input: Input, survey: Survey, guesses: [Plan], edit out: Output) ->
   require out.size == 0
   proved require survey.fits(guesses)
   claim if succeeds {
-    last Survey.make_plans(asked, counted, _) returned plans
+    last Survey.plans_from_full_count(asked, counted, _) returned plans
       and identical((asked, counted, plans), (survey, input, result))
   }
 
@@ -29,7 +30,7 @@ pub fn round(input: Input, survey: Survey, guesses: [Plan], edit out: Output) ->
 
   head_start = if out.is_on_disk() { input.size / 3 / write_bytes * write_bytes } else { 0 }
   add_rounded(input, guesses, head_start, edit out)
-  plans = survey.make_plans(input, guesses)
+  plans = survey.plans_from_full_count(input, guesses)
   proof differ_only_in_width(survey, guesses, plans)
   if plans.map(plan => plan.kept) != guesses.map(guess => guess.kept) { out.truncate(0) }
   add_rounded(input, plans, input.size - out.size, edit out)

@@ -9,7 +9,7 @@ test "a wrong guess makes no difference to the plans or the rounded file" {
   input = Input.of(climate_file() + List.filled(3 * write_bytes, u8(7)))
   header = header_of(input.held)
   survey = Survey.new(header, usual)
-  plans = survey.make_plans(input)
+  plans = survey.plans_from_full_count(input)
   var expected = List.filled(input.size, u8(0)), guesses = copy plans
   read_rounded(input, plans, 0, edit expected)
 

@@ -1,12 +1,12 @@
 import system { FakeDisk }
 import ./cut { Share }
 import ./floats { FractionBits }
-import ./plan { Survey }
 import ./request { Request, Width }
 import ./rewriting
 import ./samples {
   Sample, climate_file, damage, header_of, mixed_file, netcdf_file, signal_and_noise,
 }
+import ./survey { Survey }
 
 with Fs, Disk, FileInfo, FileControl = FakeDisk.new()
 
@@ -24,14 +24,19 @@ fn packed_at(file: [u8], width: FractionBits) -> List<u8> {
   (input, header) = (Input.of(copy file), header_of(file))
   survey = survey_at(header, width)
   output.in_memory((edit out) => {
-    _ = archive.pack(input, header, survey, survey.guess_plans(input), edit out)
+    _ = archive.pack(input, header, survey, survey.plans_from_sample(input), edit out)
   })
 }
 
 fn rounded_at(file: [u8], width: FractionBits) -> List<u8> {
   (input, header) = (Input.of(copy file), header_of(file))
   var rounded = List.filled(file.size, u8(0))
-  rewriting.read_rounded(input, survey_at(header, width).make_plans(input), 0, edit rounded)
+  rewriting.read_rounded(
+    input,
+    survey_at(header, width).plans_from_full_count(input),
+    0,
+    edit rounded,
+  )
   rounded
 }
 
@@ -96,7 +101,7 @@ test "a long header with a blank name, which earlier versions packed, still read
   header = netcdf.read_header(input, 0, file.size, file.size)
   packed = output.in_memory((edit out) => {
     survey = survey_at(header, 0)
-    _ = archive.pack(input, header, survey, survey.guess_plans(input), edit out)
+    _ = archive.pack(input, header, survey, survey.plans_from_sample(input), edit out)
   })
 
   expect header_of(file) fails netcdf.Problem.bad_header

@@ -2,6 +2,7 @@ import random
 import ./bounds { Bound, MaxError }
 import ./cut { Share }
 import ./floats { Precision }
+import ./missing { Missing }
 import ./netcdf { Value }
 import ./request { Mistake, Width }
 import ./samples {
@@ -9,7 +10,7 @@ import ./samples {
 }
 
 fn plans_for(file: [u8], request: Request = usual) -> List<Plan> {
-  Survey.new(header_of(file), request).make_plans(Input.of(copy file))
+  Survey.new(header_of(file), request).plans_from_full_count(Input.of(copy file))
 }
 
 fn outcome(
@@ -169,8 +170,9 @@ test "a guess from any width makes no difference to a bounded plan" {
     widths: Map.of_pairs([("air", each(Width.all, :bits(0), :bits(4)))]),
   }
 
-  guesses = Survey.new(header, other).guess_plans(input)
-  expect Survey.new(header, request).make_plans(input, guesses) == plans_for(file, request)
+  guesses = Survey.new(header, other).plans_from_sample(input)
+  expect Survey.new(header, request).plans_from_full_count(input, guesses)
+    == plans_for(file, request)
 }
 
 test "a ceiling lowers a cut that's over it, and no other" {
@@ -220,7 +222,7 @@ test "a ceiling never adds a bit, and only a bound takes a cut over it" (
 test "a guess is under the ceiling too" {
   file = climate_file()
   survey = Survey.new(header_of(file), Request { ..usual, ceiling: 2 })
-  expect survey.guess_plans(Input.of(copy file)).map(plan => plan.kept) == [52, 2, 2, 2, 2]
+  expect survey.plans_from_sample(Input.of(copy file)).map(plan => plan.kept) == [52, 2, 2, 2, 2]
 }
 
 test "a request that doesn't fit the file is refused" {
