@@ -1,5 +1,6 @@
 import system { FakeDisk }
 import tasks
+import ./growing { record_count_end }
 
 const size = 3 * first_bytes
 
@@ -142,7 +143,9 @@ test "a header that changes before the checksum is taken is noticed" {
 
 test "a file that grows is noticed on a first try, or if it isn't one that has records" {
   var input = Input.open("in")
-  if each(true, false) { input.allow_new_records(size) } else { input.start_again() }
+  is_retry = each(false, true)
+  if is_retry { input.start_again() }
+  expect input.is_retry == is_retry
   io.open_to_write("in").add("more")
   expect input.check_unchanged() fails io.Error { reason: :changed, .. }
 }
