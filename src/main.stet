@@ -155,7 +155,7 @@ fn open_unless_output(path: Path, to: Path) -> Input {
 }
 
 fn load_header(edit input: Input) -> Header {
-  header = netcdf.load_header(edit input, 0, input.size, input.size)
+  header = netcdf.read_header(edit input, 0, input.size, input.size)
   field.hold_if_scattered(edit input, header.fields())
   if input.is_retry { input.allow_new_records(header.data_end) }
   header

@@ -56,27 +56,33 @@ const dimensions_tag = 10
 const variables_tag = 11
 const attributes_tag = 12
 
-// Reads a header from a range of the input, and holds as much of the input as that takes.
+// Zeros read as nameless dimensions and empty lists, and small integers as names that start with a
+// zero byte. Those are put up with in a header of this size, which costs little to load.
+const short_header = 64 * 1024
+
+// Reads a header from a range of the input, and holds the input as far as its end. Every variable
+// of the result lies inside the file, after the header, and apart from the others.
 //
-// A damaged count can make a header seem to go on for gigabytes. So it's skimmed first, which
-// checks it without loading its names and values.
-pub fn load_header(edit input: Input, from: Size, to: Size, file_size: Size) -> Header {
+// A damaged count can make a header seem to go on for gigabytes. So it's outlined first, which
+// checks it without loading its names and values. Past its first `trusted_bytes`, it's also refused
+// if it looks like data.
+pub fn read_header(
+  edit input: Input,
+  from: Size,
+  to: Size,
+  file_size: Size,
+  trusted_bytes: Size = short_header,
+) -> Header {
   require from <= to <= input.size
 
-  var skimmer = Reader { input, from, at: from, to, is_skimming: true }
-  _ = skimmer.header(file_size)
-  end = skimmer.at
-  if end > input.held.size { input.hold(end) }
-  read_header(input, from, end, file_size)
-}
-
-// Every variable of the result lies inside the file, after the header, and apart from the others.
-// With no skim, a damaged header can take a lot of memory.
-pub fn read_header(input: Input, from: Size, to: Size, file_size: Size) -> Header {
-  require from <= to <= input.size
-
-  var reader = Reader { input, from, at: from, to, is_skimming: false }
-  reader.header(file_size)
+  // What isn't held yet may change, so the outline that's used is of held bytes alone.
+  loop {
+    var reader = Reader { input, from, at: from, to, trusted_bytes }
+    outline = reader.outline(file_size)
+    end = reader.at
+    if end <= input.held.size { return outline.load(input.held) }
+    input.hold(end)
+  }
 }
 
 pub fn Header.fields(self) -> List<Field> { @variables.filter_map(variable => variable.field) }
@@ -120,152 +126,57 @@ pub fn Header.floats_before(self, offset: Size) -> Size {
   @variables.sum(variable => Int(variable.field?.bytes_before(offset) else 0))
 }
 
-type Reader {
-  input: read Input,
-  from: Size,
-  at: Size,
-  to: Size,
-  is_skimming: Bool,  // if so, it only reads the first byte of each name and value
-  version: u8 = 0,
-  window: List<u8> = [],  // the part of the input that was read last
-  window_at: Size = 0,
+// A header that has been checked, but whose names and values are still in the input.
+data Outline {
+  size: Size,
+  dimensions: List<ListedDimension>,
+  attributes: List<ListedAttribute>,
+  entries: List<Entry>,
+  records: Size,
+  record_bytes: Size,
 }
 
-const window_bytes = 64 * 1024
-
-// Zeros read as nameless dimensions and empty lists, and small integers as names that start with a
-// zero byte. A skim puts up with those in a header of this size, which costs little to load.
-const short_header = 64 * 1024
-
-fn Reader.position(self) -> Size { @at - @from }
-
-fn Reader.refuse_if_astray(self, looks_like_data: Bool) {
-  if @is_skimming and looks_like_data and @position() > short_header { fail Problem.bad_header }
-}
+data Span { at: Size, size: Size }  // in the input
+data ListedDimension { name: Span, length: Size }
+data ListedAttribute { name: Span, kind: Kind, value: Span }
 
 // A variable as the header lists it, before the number and the size of the records are known.
-data Entry { variable: Variable, kind: Kind, start: Size, slab_bytes: Size }
-
-fn Reader.header(edit self, file_size: Size) -> Header {
-  @version = version_in(@bytes(min(4, @to - @at)))
-  stated_records = @record_count()
-
-  var dimensions = List<Dimension>(), entries = List<Entry>()
-  for _ in 0..@list_size(dimensions_tag) {
-    dimensions.push(Dimension { name: @name(), length: @count() })
-  }
-
-  attributes = @attributes()
-  for _ in 0..@list_size(variables_tag) { entries.push(@entry(dimensions)) }
-  @refuse_if_astray(entries.is_empty() and file_size - @position() > short_header)
-
-  (record_bytes, records) = check_layout(entries, @position(), stated_records, file_size)
-  for edit dimension in dimensions {
-    if dimension.length == 0 { dimension.length = records }
-  }
-
-  variables =
-    entries.map(entry => Variable { ..entry.variable, field: entry.field(records, record_bytes) })
-  ends = entries.filter_map(entry => entry.end(records, record_bytes))
-  Header { dimensions, attributes, variables, records, data_end: ends.max() else @position() }
+data Entry {
+  name: Span,
+  dimensions: List<Size>,
+  attributes: List<ListedAttribute>,
+  has_records: Bool,
+  kind: Kind,
+  start: Size,
+  slab_bytes: Size,
 }
 
-fn version_in(start: [u8]) -> u8 {
-  if start == [0x89, 'H', 'D', 'F'] { fail Problem.netcdf4 }
-  ['C', 'D', 'F', version] = start else fail Problem.not_netcdf
-  if version is not (1 | 2 | 5) { fail Problem.not_netcdf }
-  version
+// `held` is the input as far as the header's end.
+fn Outline.load(self, held: [u8]) -> Header {
+  dimensions = @dimensions.map(listed => Dimension {
+    name: listed.name.text_in(held),
+    length: if listed.length == 0 { @records } else { listed.length },
+  })
+
+  variables = @entries.map(entry => Variable {
+    name: entry.name.text_in(held),
+    dimensions: entry.dimensions,
+    attributes: load_attributes(entry.attributes, held),
+    has_records: entry.has_records,
+    field: entry.field(@records, @record_bytes),
+  })
+
+  attributes = load_attributes(@attributes, held)
+  ends = @entries.filter_map(entry => entry.end(@records, @record_bytes))
+  Header { dimensions, attributes, variables, records: @records, data_end: ends.max() else @size }
 }
 
-// Returns the offset after its last cell, if it has any.
-fn Entry.end(self, records: Size, record_bytes: Size) -> Size? {
-  if not @variable.has_records { return @start + @slab_bytes }
-  if records == 0 { none } else { @start + (records - 1) * record_bytes + @slab_bytes }
-}
+fn Span.text_in(self, held: [u8]) -> Text { held[@at..][..@size].utf8_lossy() }
 
-fn Entry.field(self, records: Size, record_bytes: Size) -> Field? {
-  precision = try @kind.precision
-  (slabs, slab_stride) = if @variable.has_records {
-    (records, record_bytes)
-  } else {
-    (1, @slab_bytes)
-  }
-
-  Field { precision, start: @start, slab_cells: @slab_bytes / precision.bytes, slabs, slab_stride }
-}
-
-// Returns the size of a record, and how many there are.
-fn check_layout(
-  entries: [Entry],
-  header_size: Size,
-  stated_records: Size?,
-  file_size: Size,
-) -> (Size, Size) {
-  var fixed_end = header_size
-  for entry in entries {
-    if entry.variable.has_records { continue }
-    if entry.start < fixed_end { fail Problem.bad_header }
-    fixed_end = checked_size(entry.start + entry.slab_bytes)
-  }
-
-  if fixed_end > file_size { fail Problem.cut_short }
-  if stated_records == 0 { return (0, 0) }
-  in_records = entries.filter(entry => entry.variable.has_records)
-  first = in_records.first() else return (0, stated_records else 0)
-
-  var record_bytes: Size = 0, end = fixed_end
-  for entry in in_records {
-    if entry.start < end { fail Problem.bad_header }
-    end = checked_size(entry.start + entry.slab_bytes)
-
-    // Slabs are padded, unless a record has only one.
-    padded = if in_records.size == 1 { entry.slab_bytes } else { entry.slab_bytes.round_up(4) }
-    record_bytes = checked_size(record_bytes + padded)
-  }
-
-  if end - first.start > record_bytes { fail Problem.bad_header }
-  whole_records = if file_size < end { 0 } else { 1 + (file_size - end) / record_bytes }
-  records = stated_records else whole_records
-  if records > whole_records { fail Problem.cut_short }
-  (record_bytes, records)
-}
-
-fn checked_size(size: Int?) -> Size {
-  number = size else fail Problem.bad_header
-  Size.of(number) else fail Problem.bad_header
-}
-
-fn Reader.entry(edit self, known: [Dimension]) -> Entry {
-  name = @name()
-  var dimensions = List<Size>(), has_records = false, slab_cells: Size = 1
-  for position in 0..@count() {
-    id = @count()
-    dimension = known.get(id) else fail Problem.bad_header
-    dimensions.push(id)
-    if dimension.length > 0 {
-      slab_cells = checked_size(slab_cells.checked_mul(dimension.length))
-    } else if position == 0 {
-      has_records = true  // The unlimited dimension is listed with a length of 0.
-    } else {
-      fail Problem.bad_header
-    }
-  }
-
-  attributes = @attributes()
-  kind = @kind()
-  _ = @number(wide: @version == 5)  // The stated size is redundant, and wrong for a huge variable.
-  start = checked_size(Int.of(@number(wide: @version != 1)))
-  variable = Variable { name, dimensions, attributes, has_records, field: none }
-  Entry { variable, kind, start, slab_bytes: checked_size(slab_cells * kind.bytes) }
-}
-
-fn Reader.attributes(edit self) -> Map<Text, Value> {
+fn load_attributes(listed: [ListedAttribute], held: [u8]) -> Map<Text, Value> {
   var attributes = Map<Text, Value>()
-  for _ in 0..@list_size(attributes_tag) {
-    name = @name()
-    kind = @kind()
-    bytes = @padded(@count() * kind.bytes)
-    if not @is_skimming { attributes[name] = to_value(kind, bytes) }
+  for ListedAttribute { name, kind, value } in listed {
+    attributes[name.text_in(held)] = to_value(kind, held[value.at..][..value.size])
   }
 
   attributes
@@ -292,6 +203,138 @@ fn to_number(kind: Kind, item: [u8]) -> F64 {
   }
 }
 
+type Reader {
+  input: read Input,
+  from: Size,
+  at: Size,
+  to: Size,
+  trusted_bytes: Size,
+  version: u8 = 0,
+  window: List<u8> = [],  // the part of the input that was read last
+  window_at: Size = 0,
+}
+
+const window_bytes = 64 * 1024
+
+fn Reader.position(self) -> Size { @at - @from }
+fn Reader.is_wary(self) -> Bool { @position() > @trusted_bytes }
+
+fn Reader.outline(edit self, file_size: Size) -> Outline {
+  @version = version_in(@bytes(min(4, @to - @at)))
+  stated_records = @record_count()
+
+  var dimensions = List<ListedDimension>(), entries = List<Entry>()
+  for _ in 0..@list_size(dimensions_tag) {
+    dimensions.push(ListedDimension { name: @name(), length: @count() })
+  }
+
+  attributes = @attributes()
+  for _ in 0..@list_size(variables_tag) { entries.push(@entry(dimensions)) }
+  size = @position()
+  if @is_wary() and entries.is_empty() and file_size - size > short_header {
+    fail Problem.bad_header
+  }
+
+  (record_bytes, records) = check_layout(entries, size, stated_records, file_size)
+  Outline { size, dimensions, attributes, entries, records, record_bytes }
+}
+
+fn version_in(start: [u8]) -> u8 {
+  if start == [0x89, 'H', 'D', 'F'] { fail Problem.netcdf4 }
+  ['C', 'D', 'F', version] = start else fail Problem.not_netcdf
+  if version is not (1 | 2 | 5) { fail Problem.not_netcdf }
+  version
+}
+
+// Returns the offset after its last cell, if it has any.
+fn Entry.end(self, records: Size, record_bytes: Size) -> Size? {
+  if not @has_records { return @start + @slab_bytes }
+  if records == 0 { none } else { @start + (records - 1) * record_bytes + @slab_bytes }
+}
+
+fn Entry.field(self, records: Size, record_bytes: Size) -> Field? {
+  precision = try @kind.precision
+  (slabs, slab_stride) = if @has_records { (records, record_bytes) } else { (1, @slab_bytes) }
+
+  Field { precision, start: @start, slab_cells: @slab_bytes / precision.bytes, slabs, slab_stride }
+}
+
+// Returns the size of a record, and how many there are.
+fn check_layout(
+  entries: [Entry],
+  header_size: Size,
+  stated_records: Size?,
+  file_size: Size,
+) -> (Size, Size) {
+  var fixed_end = header_size
+  for entry in entries {
+    if entry.has_records { continue }
+    if entry.start < fixed_end { fail Problem.bad_header }
+    fixed_end = checked_size(entry.start + entry.slab_bytes)
+  }
+
+  if fixed_end > file_size { fail Problem.cut_short }
+  if stated_records == 0 { return (0, 0) }
+  in_records = entries.filter(entry => entry.has_records)
+  first = in_records.first() else return (0, stated_records else 0)
+
+  var record_bytes: Size = 0, end = fixed_end
+  for entry in in_records {
+    if entry.start < end { fail Problem.bad_header }
+    end = checked_size(entry.start + entry.slab_bytes)
+
+    // Slabs are padded, unless a record has only one.
+    padded = if in_records.size == 1 { entry.slab_bytes } else { entry.slab_bytes.round_up(4) }
+    record_bytes = checked_size(record_bytes + padded)
+  }
+
+  if end - first.start > record_bytes { fail Problem.bad_header }
+  whole_records = if file_size < end { 0 } else { 1 + (file_size - end) / record_bytes }
+  records = stated_records else whole_records
+  if records > whole_records { fail Problem.cut_short }
+  (record_bytes, records)
+}
+
+fn checked_size(size: Int?) -> Size {
+  number = size else fail Problem.bad_header
+  Size.of(number) else fail Problem.bad_header
+}
+
+fn Reader.entry(edit self, known: [ListedDimension]) -> Entry {
+  name = @name()
+  var dimensions = List<Size>(), has_records = false, slab_cells: Size = 1
+  for position in 0..@count() {
+    id = @count()
+    dimension = known.get(id) else fail Problem.bad_header
+    dimensions.push(id)
+    if dimension.length > 0 {
+      slab_cells = checked_size(slab_cells.checked_mul(dimension.length))
+    } else if position == 0 {
+      has_records = true  // The unlimited dimension is listed with a length of 0.
+    } else {
+      fail Problem.bad_header
+    }
+  }
+
+  attributes = @attributes()
+  kind = @kind()
+  _ = @number(wide: @version == 5)  // The stated size is redundant, and wrong for a huge variable.
+  start = checked_size(Int.of(@number(wide: @version != 1)))
+  slab_bytes = checked_size(slab_cells * kind.bytes)
+  Entry { name, dimensions, attributes, has_records, kind, start, slab_bytes }
+}
+
+fn Reader.attributes(edit self) -> List<ListedAttribute> {
+  var attributes = List<ListedAttribute>()
+  for _ in 0..@list_size(attributes_tag) {
+    name = @name()
+    kind = @kind()
+    attributes.push(ListedAttribute { name, kind, value: @skip_padded(@count() * kind.bytes) })
+  }
+
+  attributes
+}
+
 // A program that streams its output writes all ones, and leaves the count to the file's size.
 fn Reader.record_count(edit self) -> Size? {
   stated = @number(wide: @version == 5)
@@ -308,11 +351,10 @@ fn Reader.list_size(edit self, tag: u32) -> Size {
 
 fn Reader.kind(edit self) -> Kind { Kind.all.get(Int(@word()) - 1) else fail Problem.bad_header }
 
-fn Reader.name(edit self) -> Text {
-  bytes = @padded(@count())
-  if not @is_skimming { return bytes.utf8_lossy() }
-  @refuse_if_astray(bytes.is_empty() or bytes[0] == 0)
-  ""
+fn Reader.name(edit self) -> Span {
+  name = @skip_padded(@count())
+  if @is_wary() and (name.size == 0 or @bytes_at(name.at, 1)[0] == 0) { fail Problem.bad_header }
+  name
 }
 
 fn Reader.count(edit self) -> Size { checked_size(Int.of(@number(wide: @version == 5))) }
@@ -324,23 +366,25 @@ fn Reader.number(edit self, wide: Bool) -> u64 {
 fn Reader.word(edit self) -> u32 { @bytes(4).load_be32(0) }
 
 fn Reader.bytes(edit self, size: Size) -> edit [u8] fails Problem | io.Error {
-  @first_of(size, size)
+  @bytes_at(@skip(size), size)
 }
 
-fn Reader.padded(edit self, size: Int) -> edit [u8] fails Problem | io.Error {
-  @first_of(size.round_up(4), if @is_skimming { min(size, 1) } else { size })
-}
+fn Reader.skip_padded(edit self, size: Int) -> Span { Span { at: @skip(size.round_up(4)), size } }
 
-// Moves past `size` bytes, and returns the first `wanted` of them.
-fn Reader.first_of(edit self, size: Int, wanted: Int) -> edit [u8] fails Problem | io.Error {
+// Moves past `size` bytes, and returns their offset.
+fn Reader.skip(edit self, size: Int) -> Size {
   if size > @to - @at { fail Problem.cut_short }
-  start = @at
   @at += size
-  if start + wanted > @window_at + @window.size {
-    buffers.resize(edit @window, min(max(wanted, window_bytes), @to - start))
+  @at - size
+}
+
+// The window only moves forward, so `start` can't be less than it was last time.
+fn Reader.bytes_at(edit self, start: Size, size: Size) -> edit [u8] fails io.Error {
+  if start + size > @window_at + @window.size {
+    buffers.resize(edit @window, min(window_bytes, @to - start))
     @input.read(start, edit @window)
     @window_at = start
   }
 
-  @window[start - @window_at..][..wanted]
+  @window[start - @window_at..][..size]
 }

@@ -88,7 +88,7 @@ test "whichever bit of a header is flipped, the data after it isn't loaded or se
       Fs.files["in"][at] ^= u8(1) << bit
       var input = Input.open("in")
       (held, reads) = (input.held.size, Disk.read_at.calls.size)
-      _ = load_header(edit input, 0, input.size, input.size) catch Problem(_) {}
+      _ = read_header(edit input, 0, input.size, input.size) catch Problem(_) {}
       expect input.held.size == held and Disk.read_at.calls.size - reads <= 3
       Fs.files["in"][at] ^= u8(1) << bit
     }
@@ -110,7 +110,7 @@ test "a long header is read whole, whether it has many items or one large one" {
 
   Fs.files["in"] = netcdf_file(dimensions, samples, version: each(1, 2, 5), attributes: attributes)
   var input = Input.open("in")
-  header = load_header(edit input, 0, input.size, input.size)
+  header = read_header(edit input, 0, input.size, input.size)
   expect header.dimensions.map(one => (one.name, Int(one.length))) == dimensions
   expect header.variables.map(variable => variable.name) == samples.map(sample => sample.name)
   expect attributes.all(((name, value)) => header.attributes.get(name) == value)

@@ -174,7 +174,7 @@ pub fn mixed_file(version: u8 = 1) -> List<u8> {
 
 pub fn header_of(file: [u8]) -> Header {
   var input = Input.of(copy file)
-  netcdf.load_header(edit input, 0, file.size, file.size)
+  netcdf.read_header(edit input, 0, file.size, file.size)
 }
 
 // Returns the bytes with one of them replaced, or cut off at that one.

@@ -78,11 +78,11 @@ fn find_blocks(edit input: Input, chunk_bytes: Size) -> Index {
   Index { file_size, header, rest_at, fields: scan.found }
 }
 
-// Earlier versions packed some odd headers that a skim refuses, so the checksum has the last word.
+// Earlier versions packed some odd headers that look like data, so the checksum has the last word.
 fn load_header(edit input: Input, from: Size, to: Size, file_size: Size) -> Header {
-  netcdf.load_header(edit input, from, to, file_size) catch netcdf.Problem(_) {
+  netcdf.read_header(edit input, from, to, file_size) catch netcdf.Problem(_) {
     if checksum_of(input) != stated_checksum(input) { fail Damaged {} }
-    netcdf.read_header(input, from, to, file_size)
+    netcdf.read_header(edit input, from, to, file_size, trusted_bytes: to - from)
   }
 }
 

@@ -97,8 +97,8 @@ test "any file whose header is accepted reads back" (position: u16, new_byte: u8
 
 test "a long header with a blank name, which earlier versions packed, still reads back" {
   file = netcdf_file([("x".repeat(200_000), 1), ("", 1)], [])
-  input = Input.of(copy file)
-  header = netcdf.read_header(input, 0, file.size, file.size)
+  var input = Input.of(copy file)
+  header = netcdf.read_header(edit input, 0, file.size, file.size, trusted_bytes: file.size)
   packed = output.in_memory((edit out) => {
     survey = survey_at(header, 0)
     _ = archive.pack(input, header, survey, survey.plans_from_sample(input), edit out)
