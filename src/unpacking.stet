@@ -36,6 +36,7 @@ pub type Index {
 type PackedField { field: Field, dropped: Dropped, marks: List<Size> }
 
 const marked_blocks = 8
+const checksum_bytes = 4
 
 // Only tests choose how much is read at a time.
 pub fn read_index(edit input: Input, chunk_bytes: Size = chunks.usual_bytes) -> Index
@@ -43,7 +44,7 @@ pub fn read_index(edit input: Input, chunk_bytes: Size = chunks.usual_bytes) -> 
   require chunk_bytes > 0
 
   if not input.held.starts_with(signature) { fail Problem.not_packed }
-  if input.size < signature.size + 1 + 4 { fail Problem.damaged }
+  if input.size < signature.size + 1 + checksum_bytes { fail Problem.damaged }
   if input.held[signature.size] != version { fail Problem.other_version }
   find_blocks(edit input, chunk_bytes) catch e {
     if e is io.Error(error) { fail error }
@@ -52,20 +53,47 @@ pub fn read_index(edit input: Input, chunk_bytes: Size = chunks.usual_bytes) -> 
 }
 
 fn find_blocks(edit input: Input, chunk_bytes: Size) -> Index {
-  end = input.size - 4
+  end = input.size - checksum_bytes
   var start = cursor.new(input.held[..min(input.held.size, end)])
   _ = start.bytes(signature.size + 1)
   file_size = start.varint_size()
   rest_size = start.varint_size()
   rest_at = start.position()
   if rest_size > end - rest_at { fail Damaged {} }
-  header = load_header(edit input, rest_at, rest_at + rest_size, file_size)
+  header = find_header(edit input, rest_at, rest_at + rest_size, file_size, chunk_bytes)
   if rest_size + header.floats_before(file_size) != file_size { fail Damaged {} }
+  fields = scan_and_check(input, header.fields(), rest_at + rest_size, chunk_bytes)
+  Index { file_size, header, rest_at, fields }
+}
+
+// Earlier versions packed some odd headers that look like data, so the checksum has the last word.
+fn find_header(
+  edit input: Input,
+  from: Size,
+  to: Size,
+  file_size: Size,
+  chunk_bytes: Size,
+) -> Header {
+  netcdf.read_header(edit input, from, to, file_size) catch netcdf.Problem(_) {
+    _ = scan_and_check(input, [], input.size - checksum_bytes, chunk_bytes)
+    netcdf.read_header(edit input, from, to, file_size, trusted_bytes: to - from)
+  }
+}
+
+// Checks the whole file's checksum, and finds these fields' blocks, which have to fill it from
+// offset `first` up to the checksum.
+fn scan_and_check(
+  input: Input,
+  fields: [Field],
+  first: Size,
+  chunk_bytes: Size,
+) -> List<PackedField> {
+  end = input.size - checksum_bytes
 
   // Each chunk has a little of the next, so that the size of any block that starts in it is whole.
   scan = buffers.fold(
     buffers.offsets(0, end, chunk_bytes),
-    Scan { fields: header.fields(), next: rest_at + rest_size, end },
+    Scan { fields, next: first, end },
     (at, edit chunk) => {
       buffers.resize(edit chunk, min(chunk_bytes + leb128.max_size, end - at))
       input.read(at, edit chunk)
@@ -74,33 +102,10 @@ fn find_blocks(edit input: Input, chunk_bytes: Size) -> Index {
     (edit so_far, at, chunk) => so_far.add(at, chunk, min(chunk_bytes, end - at)),
   )
 
-  if scan.checksum != stated_checksum(input) or not scan.is_complete() { fail Damaged {} }
-  Index { file_size, header, rest_at, fields: scan.found }
-}
-
-// Earlier versions packed some odd headers that look like data, so the checksum has the last word.
-fn load_header(edit input: Input, from: Size, to: Size, file_size: Size) -> Header {
-  netcdf.read_header(edit input, from, to, file_size) catch netcdf.Problem(_) {
-    if checksum_of(input) != stated_checksum(input) { fail Damaged {} }
-    netcdf.read_header(edit input, from, to, file_size, trusted_bytes: to - from)
-  }
-}
-
-fn checksum_of(input: Input) -> u32 {
-  var buffer = List.filled(chunks.usual_bytes, u8(0)), checksum = u32(0)
-  for at in 0..input.size - 4 by buffer.size {
-    edit chunk = buffer[..min(chunks.usual_bytes, input.size - 4 - at)]
-    input.read(at, edit chunk)
-    checksum = crc.crc32c(checksum, chunk)
-  }
-
-  checksum
-}
-
-fn stated_checksum(input: Input) -> u32 {
-  var stated = [u8(0); 4]
-  input.read(input.size - 4, edit stated)
-  stated.load_le32(0)
+  var stated = [u8(0); checksum_bytes]
+  input.read(end, edit stated)
+  if scan.checksum != stated.load_le32(0) or not scan.is_complete() { fail Damaged {} }
+  scan.found
 }
 
 // Follows the blocks' sizes through the packed file, and works out its checksum.
