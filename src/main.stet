@@ -88,8 +88,8 @@ fn run(command: Command) {
 
   input.retry_if_changed((edit opened) => match command {
     :measure(_, options) => measure(edit opened, options)
-    :round(_, to, options) => round(edit opened, to.path(), options)
-    :pack(_, to, options) => pack(edit opened, to.path(), options)
+    :round(_, to, options) => write_rounded(edit opened, to.path(), :netcdf, options)
+    :pack(_, to, options) => write_rounded(edit opened, to.path(), :packed, options)
     :unpack(_, to) => unpack(edit opened, to.path())
   })
 }
@@ -99,45 +99,39 @@ fn measure(edit input: Input, options: Options) {
     last Survey.plans_from_full_count returned plans and identical(plans, charted)
   }
 
-  header = load_header(edit input)
+  header = read_header_and_prepare_input(edit input)
   plans = survey_for(header, options).plans_from_full_count(input)
   input.check_unchanged()
   print(draw_charts(plans, options))
 }
 
-fn round(edit input: Input, to: Path, options: Options) {
+type Format = netcdf | packed
+
+fn write_rounded(edit input: Input, to: Path, format: Format, options: Options) {
   claim before draw_charts(charted, _) {
-    last rewriting.round returned plans and identical(plans, charted)
+    match format {
+      :netcdf => last rewriting.round returned plans and identical(plans, charted)
+      :packed => last archive.pack returned plans and identical(plans, charted)
+    }
   }
 
-  header = load_header(edit input)
-  survey = survey_for(header, options)
-  var plans = List<Plan>()
-  output.save(to, input.size, (edit out) => {
-    plans = rewriting.round(input, survey, survey.plans_from_sample(input), edit out)
-    input.check_unchanged()
-  })
-
-  print_apart_from(to, draw_charts(plans, options))
-}
-
-fn pack(edit input: Input, to: Path, options: Options) {
-  claim before draw_charts(charted, _) {
-    last archive.pack returned plans and identical(plans, charted)
-  }
-
-  header = load_header(edit input)
+  header = read_header_and_prepare_input(edit input)
   survey = survey_for(header, options)
   var plans = List<Plan>(), size = 0
   output.save(to, input.size, (edit out) => {
-    plans = archive.pack(input, header, survey, survey.plans_from_sample(input), edit out)
+    guesses = survey.plans_from_sample(input)
+    plans = match format {
+      :netcdf => rewriting.round(input, survey, guesses, edit out)
+      :packed => archive.pack(input, header, survey, guesses, edit out)
+    }
+
     input.check_unchanged()
     size = out.size
   })
 
-  percent = (100.0 * F64(size) / F64(input.size)).to_fixed(1)
-  summary = "Packed {input.size.with_commas()} bytes into {size.with_commas()} ({percent}%)."
-  print_apart_from(to, "{draw_charts(plans, options)}\n{summary}\n")
+  var report = draw_charts(plans, options)
+  if format is :packed { report.add("\n{packing_summary(input.size, size)}\n") }
+  print_apart_from(to, report)
 }
 
 fn unpack(edit input: Input, to: Path) {
@@ -154,7 +148,9 @@ fn open_unless_output(path: Path, to: Path) -> Input {
   Input.open(path)
 }
 
-fn load_header(edit input: Input) -> Header {
+// The header says how the cells are best read: from memory if they're scattered, and allowing for
+// new records if the file has already changed once.
+fn read_header_and_prepare_input(edit input: Input) -> Header {
   header = netcdf.read_header(edit input, 0, input.size, input.size)
   field.hold_if_scattered(edit input, header.fields())
   if input.is_retry { input.allow_new_records(header.data_end) }
@@ -177,6 +173,11 @@ fn survey_for(header: Header, options: Options) -> Survey {
 fn draw_charts(plans: [Plan], options: Options) -> Text {
   if plans.is_empty() { return "No variable holds floats.\n" }
   plans.map(one => chart.draw(one, options.share)).join("\n")
+}
+
+fn packing_summary(before: Size, after: Size) -> Text {
+  percent = (100.0 * F64(after) / F64(before)).to_fixed(1)
+  "Packed {before.with_commas()} bytes into {after.with_commas()} ({percent}%)."
 }
 
 inline fn print_apart_from(saved: Path, lines: Str) {
