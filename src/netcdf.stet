@@ -75,13 +75,16 @@ pub fn read_header(
 ) -> Header {
   require from <= to <= input.size
 
-  // What isn't held yet may change, so the outline that's used is of held bytes alone.
   loop {
     var reader = Reader { input, from, at: from, to, trusted_bytes }
     outline = reader.outline(file_size)
     end = reader.at
-    if end <= input.held.size { return outline.load(input.held) }
-    input.hold(end)
+    if end > input.held.size {
+      input.hold(end)
+      if input.has_changed() { continue }  // The outline may not be of the bytes that are held.
+    }
+
+    return outline.load(input.held)
   }
 }
 

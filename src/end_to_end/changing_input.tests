@@ -5,7 +5,9 @@ import io
 import sim
 import tasks
 import server/scenarios { CommandResult, read_file_bytes, run_command }
+import ../input { Input }
 import ../main { refusal, with_tool }
+import ../netcdf
 import ../samples { Sample, netcdf_file, signal_and_noise }
 
 // With a record for each 1,000 cells. Each seed gives another cut.
@@ -140,6 +142,29 @@ test "no change to a cell goes unnoticed, whatever the input's new size and time
 test "an input that gains a record is read whole, with it or without" with scenarios {
   command = each("measure", "round", "pack")
   with_tool(() => expect_no_mixing(command, records_file(30, 1), records_file(31, 1)))
+}
+
+// A program that only reads a header. The real one's retry could excuse a change that came before
+// its checksums were taken, so the header has to be of one moment without their help.
+fn print_second_dimension() -> u8 {
+  {
+    var input = Input.open("in")
+    dimension = netcdf.read_header(edit input, 0, input.size, input.size).dimensions[1]
+    Console.print("{dimension.name} {dimension.length}")
+  } catch _ {
+    return 1
+  }
+
+  0
+}
+
+test "a long header that changes while it's read is never a mix of the two" with scenarios {
+  long: (Text, Int) = ("x".repeat(100_000), 1)
+  (first, second) = (netcdf_file([long, ("old", 2)], []), netcdf_file([long, ("new", 3)], []))
+  scenarios.run(print_second_dimension, autostart: false, () => {
+    expect outcomes_of_change("measure", first, second).map(outcome => outcome.printed.stdout)
+      == ["new 3\n", "old 2\n"]
+  })
 }
 
 // Runs the command, and calls `change` before every other one of its file operations.

@@ -9,6 +9,11 @@ fn stamp_of(file: io.File) -> Stamp {
   Stamp { size: details.size, modified: details.modified, changed: details.changed }
 }
 
+// Whether it has changed in any way since this try began, even by gaining records.
+pub fn Input.has_changed(self) -> Bool {
+  @rest is some(opened) and stamp_of(opened.file) != opened.at_start
+}
+
 // Fails if the parts that were read may not belong together.
 pub fn Input.check_unchanged(self) {
   some(opened) = @rest else return
