@@ -1,23 +1,27 @@
 # keepbits
 
-Climate models write many digits that are only noise. For each variable of a NetCDF file, keepbits
-measures how well each bit predicts the same bit in the neighboring cell, takes off what chance would
-give, and keeps the fewest fraction bits that hold the share of that information you ask for. It
-rounds away the rest, and packs what remains by bit plane. The method follows Klöwer and others,
-*Compressing atmospheric data into its real information content* (2021).
+Climate models write many digits that are only noise. keepbits finds the bits of a NetCDF file that
+carry real information, rounds away the rest, and packs what remains into a much smaller file.
+
+For each variable, it measures how well each bit predicts the same bit in the neighboring cell, and
+takes off what chance would give. It then keeps the fewest fraction bits that hold the share of that
+information you ask for, which it calls the cut. The method follows Klöwer and others, *Compressing
+atmospheric data into its real information content* (2021).
 
 ## Try it
 
+These commands build the program, make an example file of 4 MB, and run each job on it.
+
     stet build -o tmp/keepbits
     cd tmp
-    python3 ../examples/make_sample.py sample.nc
+    python3 ../examples/make_sample.py example.nc
 
-    ./keepbits measure sample.nc                          # chart each variable's cut
-    ./keepbits round sample.nc rounded.nc --share 99.9%   # the same file, with the noise zeroed
-    ./keepbits pack sample.nc sample.kb --keep pr=4       # round, and pack by bit plane
-    ./keepbits unpack sample.kb unpacked.nc               # what round would have written
+    ./keepbits measure example.nc             # chart each variable's cut
+    ./keepbits round example.nc rounded.nc    # write the same file, with the noise zeroed
+    ./keepbits pack example.nc example.kb     # round, and pack by bit plane
+    ./keepbits unpack example.kb unpacked.nc  # write what round would have written
 
-The first three print a chart like this for each variable:
+The first three jobs print a chart like this for each variable:
 
     tas: float32, time 4 × lat 192 × lon 288
       Cells: 221,184. Missing: 0. Pairs of neighbors along lon: 220,416.
@@ -37,6 +41,15 @@ The first three print a chart like this for each variable:
       fraction 9-23   no better than chance
       Keeps 7 of 23 fraction bits, the fewest that reach 99% of the information.
 
+The charts go to standard error if the output is standard output, as with /dev/stdout. The exit code
+is 1 for input that's damaged or of another kind, 2 for a wrong command line, and 3 if a file can't
+be read or written.
+
+## Choosing how much to keep
+
+`measure`, `round` and `pack` take the same options. Rounding can't be undone, so read the
+[limits](#limits) before you throw away an original.
+
 | Option | Meaning |
 |-|-|
 | `-s`, `--share SHARE` | How much of the information to keep, as `0.99` or `99%`, which is the default |
@@ -46,57 +59,56 @@ The first three print a chart like this for each variable:
 | `--max-error BOUND` | Add bits until no value moves further than this. It can be repeated, and every bound is met |
 | `--errors` | Report how far the values move. Any `--max-error` does so too, for the whole file |
 
-The exit code is 1 for input that's damaged or of another kind, 2 for a wrong command line, and 3 if
-a file can't be read or written.
+### What is left exact
 
-## How much evidence a cut needs
+Only floats and doubles are rounded. Two kinds of variable are left exact, at any share and under
+any ceiling or bound, unless `--keep` names them. Their charts say why.
 
-The share cuts a variable only if it has at least 100 pairs, and at least one bit has information of
-0.05 or more, after the allowance for chance. The sign and the exponent count too. Any other variable
-is left exact, at any share and under any ceiling, and its chart says why. `--keep` can still round it.
+- **The grid** is left exact. A variable is part of it if its dimension or an attribute such as
+  `coordinates` names it, or if its units are a latitude's, a longitude's or a date's, such as
+  `degrees_north` or `days since 1850`.
+- **A variable with too little evidence** is left exact. A cut needs at least 100 pairs of
+  neighbors, and one bit with information of 0.05 or more, after the allowance for chance. That bit
+  may be the sign or part of the exponent.
 
-      Left exact, since no bit holds enough information.
+Missing cells keep every bit too, and never count as evidence. They are NaNs, infinities, and the
+cells that `_FillValue`, `missing_value` or a valid range marks. A variable with no `missing_value`
+takes the file's, and no other attribute of the file marks cells.
 
-The rule has limits:
+In a double variable, a `missing_value` or `_FillValue` that's stored as a float marks two values:
+the float's own, and the double nearest to the shortest decimal that reads back as that float. So
+-999.9f marks -999.9000244140625 and -999.9, but no other near value. A marker that's given as text
+marks one value, and a valid range ends at the float's own.
 
-- A long run of odd cells that aren't marked as missing can still decide a cut. Among 5,000 noisy
-  temperatures, 35 zeros in a row do. Mark them with `missing_value`, or use `--keep NAME=all`.
-- So can short noise that's repeated in each step, as for 100 stations. Noise with barely 100 pairs
-  can also pass by luck, about 1 time in 5,000.
-- A very sparse field, such as rain in a few cells among zeros, stays exact even under a ceiling.
-  Use `--keep` to round it.
-
-## One ceiling for the whole file
+### Setting a ceiling
 
 `--max-bits` lowers each cut that's over it, for floats and doubles alike, even though that falls
-short of the share. This takes the packed sample from 698,277 bytes to 445,285, by lowering `pr`:
+short of the share. This packs the example file into 445,285 bytes in place of 698,277, by lowering
+`pr`:
 
-    ./keepbits pack sample.nc sample.kb --max-bits 10
+    ./keepbits pack example.nc example.kb --max-bits 10
 
       Keeps 10 of 23 fraction bits, lowered from 23 by --max-bits.
 
-Three kinds of variable can still be wider than the ceiling:
+A variable can still be wider than the ceiling if `--keep` names it, if it's left exact, or if a
+bound needs more bits.
 
-- One that `--keep` names, with a number or `all`.
-- One that's left exact, which is the grid and any with too little evidence. `--keep` can round it.
-- One that would break a bound of `--max-error`. It gets the fewest added bits that meet its bounds,
-  and its chart says that it was raised.
+### Bounding the errors
 
-## How far values move
+A cell's error is the exact distance from its value in the input to the one that's written, in
+stored units. Its relative error is that over the size of the input's value. `--errors` adds a line
+to each chart that has a width, with both figures rounded up:
 
-A cell's error is the exact distance from its value in the input to the one that's written, in stored
-units. Its relative error is that over the size of the input's value. `--errors` adds a line to each
-chart that has a width, with both figures rounded up:
-
-    ./keepbits measure sample.nc --errors
+    ./keepbits measure example.nc --errors
 
       Keeps 7 of 23 fraction bits, the fewest that reach 99% of the information.
       Cells moved: 221,179. Largest error: 1.00e+00. Largest relative error: 0.3889%.
 
 `--max-error` starts from the width that the share, `--max-bits` or `--keep` gives, and keeps the
-fewest bits from there up that meet all the variable's bounds. An error that equals a bound meets it.
+fewest bits from there up that meet all the variable's bounds. An error that equals a bound meets
+it.
 
-    ./keepbits pack sample.nc sample.kb --max-error tas=0.05
+    ./keepbits pack example.nc example.kb --max-error tas=0.05
 
       Keeps 12 of 23 fraction bits, raised from 7 to stay within --max-error.
       Cells moved: 221,088. Largest error: 3.13e-02. Largest relative error: 0.0122%.
@@ -107,49 +119,50 @@ fewest bits from there up that meet all the variable's bounds. An error that equ
 | `tas=0.5%` | Each relative error in it. It's from 0 to 100%, with at most four decimal places |
 | `0.5%` | Each relative error in every variable |
 
-- **Errors are against this run's input, so rounding twice can add to them.**
-- To round by a bound alone, as for rainfall or noise, write `--keep pr=0 --max-error pr=1%`.
-- A variable that's left exact, such as the grid, stays so.
+To round by a bound alone, as for rainfall or noise, write `--keep pr=0 --max-error pr=1%`.
+
+## Limits
+
+**Some values can lose more than you expect.** `--keep NAME=all` protects any variable.
+
+- Fraction bits that never change can be dropped, since they hold no information. So a field of 12
+  and 24 becomes 8 and 32, even at `--share 100%`. `--max-error NAME=0` prevents that too.
+- A ceiling also rounds codes, and coordinates and fill values that aren't recognized. With
+  `--max-bits 7`, the region numbers 1000 to 1099 merge, and an unmarked -999.9 becomes -1000.
+- A coordinate that nothing names is rounded if it has other units, such as `m` or plain `degrees`.
+- A long run of odd cells that aren't marked as missing can decide a cut. Among 5,000 noisy
+  temperatures, 35 zeros in a row do. Marking them with `missing_value` prevents that.
+- Short noise that's repeated in each step, as for 100 stations, can decide a cut too. Noise with
+  barely 100 pairs can also pass by luck, about 1 time in 5,000.
+- Packing or rounding a rounded file can round it further, since the cut is a share of what's left.
+  `--max-error 0%` prevents that, and so does giving the same widths with `--keep`.
+- Errors are measured against this run's input, so rounding twice can add to them.
 - More bits can give a larger error, since a cell stays exact if its nearest value would be missing.
   So a bound that's met at one width may not be at the next.
 
-## What can go wrong
+**Some variables keep more than you expect.** `--keep` can round them.
 
-- **A ceiling also rounds codes, and coordinates and fill values that aren't recognized.** With
-  `--max-bits 7`, the region numbers 1000 to 1099 merge, and an unmarked -999.9 becomes -1000.
-  `--keep NAME=all` prevents that.
-- **Fraction bits that never change can be dropped,** since they hold no information. So a field of
-  12 and 24 becomes 8 and 32, even at `--share 100%`. `--keep NAME=all` prevents that, and so does
-  `--max-error NAME=0`.
-- **Packing a rounded file can round it further,** and so can rounding it again, since the cut is a
-  share of what's left. `--max-error 0%` prevents that, and so does giving the same widths with
-  `--keep`.
+- Runs of exact zeros, as in rainfall, are evidence and make every bit predictable, so such a
+  variable may keep all its bits. Its chart has a flat tail, as that of `pr` in the example file
+  does. `--max-bits` lowers all such variables at once.
+- A very sparse field, such as rain in a few cells among zeros, stays exact even under a ceiling.
 
-## Good to know
+**There are some things that it can't read, name or see.**
 
-- It reads classic NetCDF (CDF-1, 2 and 5). Convert NetCDF-4 first, with `nccopy -k cdf5`.
-- If the output is standard output, as with /dev/stdout, the charts go to standard error.
-- Only floats and doubles are rounded. Coordinates and the rest of the grid stay exact. A variable
-  is part of the grid if its dimension or an attribute such as `coordinates` names it, or if its
-  units are a latitude's, a longitude's or a date's, such as `degrees_north` or `days since 1850`.
-- A coordinate in other units, such as `m` or plain `degrees`, that nothing names, is rounded. Use
-  `--keep NAME=all` for it.
-- A variable with no `missing_value` takes the file's, as if it were its own. One that has its own
-  ignores the file's. No other attribute of the file marks cells.
-- In a double variable, a `missing_value` or `_FillValue` that's stored as a float marks two values:
-  the float's own, and the double nearest to the shortest decimal that reads back as that float. So
-  -999.9f marks -999.9000244140625 and -999.9. No other near value is missing. A marker that's given
-  as text marks one value, and a valid range ends at the float's own.
-- Runs of exact zeros, as in rainfall, make every bit predictable, so such a variable may keep all
-  its bits. The chart then has a flat tail, as the sample's `pr` does. Use `--max-bits` to lower
-  all such variables at once, or `--keep` for one.
-- The packed format is described at the top of src/archive.stet, src/blocks.stet,
-  src/bitplanes.stet and src/planes.stet. src/block_format.stet defines a block's bytes exactly.
+- It reads only classic NetCDF (CDF-1, 2 and 5). Convert NetCDF-4 first, with `nccopy -k cdf5`.
+- `--keep` can't name a variable that has `=` in its name, though `--max-error NAME=0` can.
+- "Never changes" in a chart speaks only of the cells that are in pairs. A cell whose neighbors are
+  missing may hold another value.
+- A NetCDF file has no checksum, so damage that leaves it well formed isn't noticed.
+- A write to the input during a run isn't noticed if it moves neither of the file's times. That can
+  happen through a memory map, or within the same tick of the disk's clock as the write before.
+- The whole input is held in memory if it's a pipe, or if its records have less than about 1 KB for
+  each variable of floats. The whole output is if it's a symbolic link, a pipe or a device.
 
 ## Speed and memory
 
-These are for ten years of daily output, 4 GB, on four cores with AVX-512 and with the input in the
-system's cache. slow/ten_years.sh makes that file and times it.
+These figures are for ten years of daily output, 4 GB, on four cores with AVX-512 and with the input
+in the system's cache. slow/ten_years.sh makes that file and times it.
 
 | Command | Time | Memory | What limits it |
 |-|-|-|-|
@@ -158,96 +171,110 @@ system's cache. slow/ten_years.sh makes that file and times it.
 | pack | 0.65 s | 11 MB | the processor |
 | unpack | 1.9 s | 7 MB | the disk |
 
-- `round` and `pack` start writing by the widths that a sample suggests. Every pair is still counted,
-  and the count decides. If the sample was wrong, they write that part again, which takes longer.
-- `--max-bits` takes the same time as giving its widths with `--keep`, unless the sample is wrong
-  about them. For a field so sparse that the sample saw only zeros, `pack` took twice as long.
+- `round` and `pack` guess the widths from a small part of the cells, and start writing by those.
+  Every pair is still counted, and the count decides. After a wrong guess they write that part
+  again.
+- `--max-bits` takes the same time as giving its widths with `--keep`, unless the guess is wrong.
+  For a field so sparse that the guess saw only zeros, `pack` took twice as long.
 - `--errors` and `--max-error` take one more pass over each variable that's rounded, in the same
-  memory, and another if a cell that the sample missed needs more bits. With a bound on every
+  memory, and another if a cell that the guess missed needs more bits. With a bound on every
   variable, `pack` took 1.5 to 2.5 times as long, which includes packing the added bits.
-- A header is checked before it's loaded. Any flipped bit that gets this file's header refused takes
-  a few milliseconds.
+- A header is checked before it's loaded, so any flipped bit that gets this file's header refused
+  takes a few milliseconds.
 - A file that gains records while it's read takes a second try and two passes for checksums, which
   need 1 MB of memory for each GB.
-- The whole input is held in memory if it's a pipe, or if its records have less than about 1 KB for
-  each variable of floats. The whole output is if it's a symbolic link, a pipe or a device, such as
-  /dev/stdout.
 
-## What's proved
+## What you can rely on
 
-These are about the code that really runs, vector loops included, for every input. They cover the
-calls that succeed, so they don't rule out a panic, or a good file being refused. The longer proofs
-are in src/proofs.
+It's proved that values are rounded correctly, that missing cells are left alone, that the cut is
+the smallest that holds your share of what was measured, and that packed cells come back exactly.
+The formula for information, and the reading and writing of whole files, are only tested.
 
-- **Rounding** (`round_cells`). Each cell that it's given goes to the nearest number of the kept
-  width, and a tie goes to the even one. The exceptions are a missing cell, and one whose nearest
-  number would be missing, which keep all their bits. So a cell is missing afterward exactly if it
-  was before. Rounding again at the same width changes nothing.
-- **Missing cells** (`missing_cells`, `mark_present`). NaNs, infinities, and the numbers that were
-  read from `_FillValue` and `missing_value` are missing. So are those from the file's
-  `missing_value`, if the variable has none. The loop that marks missing cells for the count marks
-  just those that the variable's markers and limits name.
-- **Counting** (`chunk_is_counted`). For each chunk of cells that has been read, the word-at-a-time
-  count equals a count of one pair and one bit at a time. A pair adds nothing if either cell is
-  missing, or if the first ends its line.
-- **The cut** (`Survey.plan`). Before any bound, a variable keeps the fewest bits that reach the
-  share of its measured information, or the ceiling if that's lower. There are two exceptions, which
-  the ceiling doesn't lower. A variable that `--keep` names gets that width. Otherwise, one that has
-  under 100 pairs or no bit with 0.05 of measured information, or was found to be part of the grid,
-  keeps all its bits.
-- **Errors** (`Trial.add_block`, `Errors.add_cells`). For each block of cells that has been read, the
-  errors are measured on the same rounding that's written. The largest error is exact, and the
-  largest relative error is the exact one rounded up. The loop that counts moved cells is exact too.
-- **Bounds** (`Survey.bounded`). A bound never takes a bit away, and with no bound none is added. A
-  width is only accepted if the errors that were found pass a check against each of the variable's
-  bounds. That check is only tested, so it isn't proved that every value stays within a bound.
-- **The width that's written** (`rewriting.round`, `archive.pack`). The width that's handed to the
-  chart comes from counting the whole variable, and never from the sample. Anything that was written
-  at another width is taken back, and written again at that one.
-- **Packing** (`block_reads_back`, `plane_reads_back`, `changes_read_back`). Unpacking a block gives
-  back the cells that were packed, byte for byte, for any cells, either precision and any width.
-  That includes its Gray code, its planes and its exceptions.
-- **The input.** Nothing is saved until a check has found that the output isn't the input.
-- **The output.** The charts only go to standard output if a check has found that it isn't the file
-  that was saved.
+### What's proved
 
-## What's checked on every run
+These hold for every input, in the code that really runs. They are about cells that have been read
+into memory and calls that succeed, so they don't rule out a crash, or a good file being refused.
 
-- That a variable's count has looked at as many cells as it has.
-- A packed file's checksum, before anything is unpacked.
-- That the input hasn't changed, before anything is saved or printed. That goes by its size and its
+- **A value is rounded to the nearest number of the kept width,** and a tie goes to the even one.
+  Rounding again at the same width changes nothing.
+- **A missing cell stays missing, and no other becomes so.** A cell keeps all its bits if it's
+  missing, or if its nearest number would be. NaNs and infinities are missing, and so are the
+  numbers that were read from `_FillValue` and `missing_value`, or from the file's `missing_value`
+  if the variable has none.
+- **Missing cells are never evidence.** The fast count of the cells in memory equals a count of one
+  pair and one bit at a time. A pair adds nothing if either cell is missing, or if the first ends
+  its line.
+- **A variable keeps the fewest bits that reach the share** of its measured information, or the
+  ceiling if that's lower, before any bound. There are two exceptions, which the ceiling doesn't
+  lower. A variable that `--keep` names gets that width. Otherwise, one keeps all its bits if it has
+  under 100 pairs or no bit with 0.05 of measured information, or was found to be part of the grid.
+- **The chart is given the width that's written.** That width comes from counting the whole
+  variable, and never from the guess. Anything that was written at another width is written again.
+- **Errors aren't understated** for the cells in memory. They're measured on the same rounding
+  that's written. The largest error is exact, and the largest relative error is the exact one
+  rounded up. The loop that counts moved cells is exact too.
+- **A bound never takes a bit away,** and with no bound none is added. A width is only accepted if
+  its errors pass a check against each of the variable's bounds. That check is only tested, so it
+  isn't proved that every value stays within a bound.
+- **Packing loses nothing more.** Cells are packed up to 4,096 at a time, and unpacking those gives
+  them back byte for byte, at either precision and any width.
+- **Your input isn't replaced.** Nothing is saved until a check has found that the output isn't the
+  input.
+- **The charts stay out of your output.** They only go to standard output if a check has found that
+  it isn't the file that was saved.
+
+### What's checked on every run
+
+- A variable's count has to have looked at as many cells as the variable has.
+- A packed file's checksum has to be right before anything is unpacked.
+- The input has to be unchanged before anything is saved or printed. That goes by its size and its
   times, including the one that `cp -p` can't set back. A file that's gaining records goes by
-  checksums of the counted ones, as they're read and again at the end. A write that moves neither
-  time isn't noticed, as with one through a memory map, or within the same tick of the disk's clock
-  as the one before.
+  checksums of the counted ones, as they're read and again at the end.
 
-## What's only tested
+### What's only tested
 
-The proofs stop at a chunk or a block that's in memory. Moving those to and from files is tested.
+- A whole file unpacks to the rounded file, including all that isn't floats. `round` reaches each
+  cell of a variable, and leaves every other byte alone. Generated files of many layouts are
+  compared with a plain version.
+- The command line, the header and its attributes are read correctly, and the cells and the grid are
+  found. That includes units, the valid range, the default fill, the second value of a float marker,
+  and that no other cell is missing.
+- The grid, and a variable with too little evidence, come out of the whole command unchanged.
+- The counts of a variable's pieces add up to that of the whole. The information, the allowance for
+  chance and the text of the chart are right. test/reference.py compares the cuts and the values
+  with a plain version's.
+- No value in a whole file is further off than a bound, the fewest bits are added, and the errors
+  that are printed are those of all the cells. test/bounds.py checks that with exact fractions.
+- A bound on one variable widens no other, and the ceiling adds no bit to one that a bound widens.
+- A wrong guess leaves no trace in the output.
+- One generated file, at three sets of widths, is rounded and packed to the same bytes as the first
+  version wrote. Other files may differ from that version's, since more is now left exact or taken
+  as missing. A file that was packed by earlier rules still unpacks to the same bytes.
+- Damaged input is refused and doesn't cause a crash, and a crash leaves no half-written output. A
+  flipped bit in a header doesn't make a command load the data after it.
+- Each command starts again if its input is replaced or edited before any one of its file
+  operations. It gives up if that keeps happening, unless the input only gains records. Those may be
+  appended, or filled in after room was made for them.
 
-- That a whole file unpacks to the rounded file. The proof leaves out how its blocks are framed and
-  found, and all that isn't floats. Generated files of many layouts are compared with a plain version.
-- That `round` reaches each cell of a variable, and leaves every other byte alone.
-- Reading NetCDF and the command line, finding a variable's cells and the grid, and reading its
-  attributes. That includes its units, the valid range, the default fill, the second value of a
-  float marker, and that no other cell is missing.
-- That the grid, and a variable with too little evidence, come out of the whole command unchanged.
-- Cutting a variable into chunks, reading each with its neighbors, and adding up their counts.
-- That no value in a whole file is further off than a bound, and that the fewest bits are added.
-  That includes trying every block, adding up their errors and moved cells, and printing those. It
-  also includes that a bound on one variable widens no other. test/bounds.py checks the widths, the
-  values and the figures against exact fractions.
-- That the ceiling adds no bit to a variable that a bound then widens.
-- The information, the allowance for chance, and the text of the chart.
-- That the whole command makes the same cuts and values as a plain version, test/reference.py.
-- That bytes which are taken back after a wrong guess leave no trace in the output.
-- That files come out as the first version wrote them, and that one which was packed by earlier
-  rules still unpacks to the same bytes.
-- That damaged input is refused and doesn't cause a crash, and that a crash leaves no half-written
-  output. A NetCDF file has no checksum, so damage that leaves it well formed isn't noticed.
-- That a flipped bit in a header doesn't make a command load the data after it.
-- That each command starts again if its input is replaced or edited before any one of its file
-  operations, and gives up if that keeps happening, unless the input only gains records. Those
-  may be appended, or filled in after room was made for them.
+The test files come from three small writers in this project, and from the owner's example cases,
+which are in test/data. None is known to have come from the NetCDF library itself.
 
-The test files come from two writers in this project. None came from the NetCDF library itself.
+## Working on it
+
+`stet prove --thorough` proves the claims, and `stet test --thorough --scripts` runs the tests.
+NOTES.md has the rules that must always hold, and the finer ones that this page leaves out. The
+tests of the whole command are in src/end_to_end, and the longer proofs are in src/proofs.
+
+| Job | Where it's done in src/ | Where its main claims are |
+|-|-|-|
+| Reading | netcdf.stet, input.stet, growing.stet | These are only tested |
+| Finding missing cells | conventions.stet, missing.stet | `missing_cells`, `mark_present` |
+| Counting | pairs.stet, columns.stet | `chunk_is_counted` |
+| Choosing the cut | survey.stet, evidence.stet, cut.stet | `Survey.plan_from_full_tally` |
+| Errors and bounds | trials.stet, errors.stet | `Trial.add_block`, `Errors.add_cells`, `Survey.bounded` |
+| Rounding | rounding.stet | `round_cells` |
+| Writing | main.stet, rewriting.stet, archive.stet | The top of main.stet, `rewriting.round`, `archive.pack` |
+| Packing | blocks.stet, bitplanes.stet, planes.stet | `block_reads_back`, `changes_read_back`, `plane_reads_back` |
+
+The packed format is described at the top of archive.stet and the three files for packing.
+block_format.stet defines a block's bytes exactly.
