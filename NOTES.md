@@ -20,54 +20,59 @@
 9. Damaged input is refused, and never causes a crash.
 
 ## Other rules
-- Only classic NetCDF is read. NetCDF-4 is refused, with advice on converting it.
-- A header may be any length. One over 64 KB is called damaged if a name that ends past that point
-  is empty or starts with a zero byte, or if it lists no variables and over 64 KB follows it. A
-  packed file with such a header still unpacks.
-- A cell is missing if it's NaN or infinite, equals `_FillValue` or a `missing_value`, or is outside
-  `valid_min`, `valid_max` or `valid_range`. With no `_FillValue`, NetCDF's default fill is missing.
-  A missing cell keeps all of its bits.
-- Those attributes may be text, such as `"-999, 1.e+20f"` or `"1.0D+20"`. A word that isn't a number
-  is passed over. A NaN at one end of `valid_range` leaves that end open.
+
+### Missing cells
+- A cell is missing if it's outside `valid_min`, `valid_max` or `valid_range`. A NaN at one end of
+  `valid_range` leaves that end open. With no `_FillValue`, NetCDF's default fill is missing.
+- The attributes that mark cells may be text, such as `"-999, 1.e+20f"` or `"1.0D+20"`. A word that
+  isn't a number is passed over.
 - If a float marker has two shortest decimals, the nearer one counts, or on a tie the even one.
-- A cell whose nearest value would be missing stays exact. That happens if the value is a marker, is
-  outside the valid range or is infinite.
-- Exact zeros aren't missing, so they're evidence. A field such as rainfall may then keep every bit.
-- A pair counts only if neither cell is missing. The last cell of a line has no neighbor, even if the
-  grid goes around the globe.
-- A bit's information is its mutual information with the neighbor's, less an allowance for chance,
-  and never below 0. With 100 pairs or more, independent noise stays under that allowance, at all
-  of a variable's bits, about 99 times in 100.
-- A variable with too little evidence is left exact at any share, 0 included. Its chart gives the
-  first reason that fits: it has too few pairs (under 100), no bit holds enough information (but one
-  has some), it never changes, it has too few pairs (under 1,000), or no bit does better than chance.
-- The sign and the exponent are measured as they're stored. They're always kept, and their
-  information counts toward the share.
-- A share has at most six decimal places, or four as a percentage. A bare `99` is refused.
-- With no fraction bits, a tie goes to the value whose stored exponent is even.
-- The grid is each coordinate variable, and each that's named by a `coordinates`, `bounds`,
-  `climatology`, `formula_terms` or `cell_measures` attribute, of a variable or of the file. Commas
-  may come between the names. `--keep` can still round one.
+
+### The grid
+- The attributes that name part of the grid are `coordinates`, `bounds`, `climatology`,
+  `formula_terms` and `cell_measures`, of a variable or of the file. Commas may come between names.
 - A variable is also part of the grid if its `units`, split at any of Unicode's white space, are
   three words or more of which the second is `since`, or are one of `degrees_north`, `degree_north`,
   `degrees_N`, `degree_N`, `degreesN`, `degreeN` and the same six with `east` and `E`. Case matters.
-- If `--keep` names a variable twice, the last one counts. A name that isn't in the file is refused,
-  there, in `--along` and in `--max-error`.
-- A bound may have a `+` but no `-`, even as `-0`. One that's too large for a double is refused, as
-  infinite, and one that's too small is 0. A bound's percentage is otherwise written as a share's is.
-- The name in a bound ends at the last `=`.
+
+### Measuring and rounding
+- The last cell of a line has no neighbor, even if the grid goes around the globe.
+- A bit's information is its mutual information with the neighbor's, less an allowance for chance,
+  and never below 0. With 100 pairs or more, independent noise stays under that allowance, at all
+  of a variable's bits, about 99 times in 100.
+- The sign and the exponent are measured as they're stored. They're always kept, and their
+  information counts toward the share.
+- The chart of a variable with too little evidence gives the first reason that fits: it has too few
+  pairs (under 100), no bit holds enough information (but one has some), it never changes, it has
+  too few pairs (under 1,000), or no bit does better than chance.
+- "Lowered from" gives the share's width. If a bound then adds bits, the chart says "raised from"
+  the ceiling.
+- With no fraction bits, a tie goes to the value whose stored exponent is even.
+- A tiny value that's rounded to zero has a relative error of 100%.
+
+### Options
+- A share has at most six decimal places, or four as a percentage. A bare `99` is refused.
+- A ceiling may have leading zeros.
+- If `--share` or `--max-bits` is given twice, or `--keep` names a variable twice, the last one
+  counts. Only the last share or ceiling is checked.
+- A name that isn't in the file is refused, in `--keep`, `--along` and `--max-error`.
+- The name in a bound ends at the last `=`. The amount may have a `+` but no `-`, even as `-0`. One
+  that's too large for a double is refused, as infinite, and one that's too small is 0. A percentage
+  is otherwise written as a share's is.
 - A bound on a variable that's left exact is met, and isn't refused. With `--keep`, the grid and
   noise are bounded like any other variable.
-- The ceiling is applied to the share's width, and bounds are tried from there up. So "lowered from"
-  gives the share's width, and if a bound then adds bits, the chart says "raised from" the ceiling.
-- A ceiling may have leading zeros. If it's given twice, only the last is checked, as with `--share`.
-- A tiny value that's rounded to zero has a relative error of 100%.
+
+### Files
+- NetCDF-4 is refused with advice on converting it.
+- A header may be any length. One over 64 KB is called damaged if a name that ends past that point
+  is empty or starts with a zero byte, or if it lists no variables and over 64 KB follows it. A
+  packed file with such a header still unpacks.
 - The header is copied as it is, so a rounded file doesn't record its widths.
+- Only floats are compressed. A variable of a few cells takes up to 130 bytes more when it's packed.
 - An existing output is replaced, unless it's the input. A run that's killed may leave a hidden file
   beside it, as large as the output, which the next run with that output removes.
-- If the input changes while it's read, the command starts again, and fails the third time. It isn't
-  called damaged. An input that's moved or removed meanwhile is still read.
-- A NetCDF file that only gains records makes it start again just once, and the records that were
-  counted then are read. What follows them may be written meanwhile, and is copied as it's found,
-  unrounded and uncounted. A count of records that falls is a change.
-- Only floats are compressed. A variable of a few cells takes up to 130 bytes more when it's packed.
+- If the input changes while it's read, the command fails on the third try, and doesn't call it
+  damaged. An input that's moved or removed meanwhile is still read.
+- A NetCDF file that only gains records makes the command start again just once, and the records
+  that were counted then are read. What follows them may be written meanwhile, and is copied as it's
+  found, unrounded and uncounted. A count of records that falls is a change.
